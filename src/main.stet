@@ -1,0 +1,53 @@
+// wipeboard FOLDER
+//
+// Shows which camera cards can be wiped, from the production and the logs in FOLDER.
+import cli
+import io
+import screen_io { ScreenIo }
+import terminal
+import extra/term_ui as ui
+import ./app { App }
+import ./production { Production }
+import ./view
+
+// Shows which camera cards can be wiped. FOLDER holds production.json and the *.jsonl logs.
+data Options { folder: cli.File }
+
+Options is cli.Cli { folder as "FOLDER" }
+
+// How long the program has to finish after a signal such as SIGTERM.
+const time_to_stop = 5s
+
+// Takes over the terminal, runs the view until it ends, and then puts the terminal back.
+fn run_on_screen(edit app: App) -> ui.Ending {
+  (ending, received) = terminal.full_screen(time_to_stop, screen => with ScreenIo = screen.io() {
+    ui.run(edit app, (edit draft, edit provider) => with ui.View = edit provider {
+      view.show(edit draft)
+    })
+  })
+
+  // If a signal stopped the program, it exits by that signal once main has returned.
+  if received is some(signal) { Signals.exit_with_signal(signal) }
+  ending
+}
+
+fn main() -> u8 {
+  options = cli.read<Options>("wipeboard") catch e { return cli.report(e) }
+  source = io.read("{options.folder.path()}/production.json") catch e {
+    return io.report(1, "wipeboard: {e}")
+  }
+
+  production = Production.parse(source) catch e {
+    return io.report(1, "wipeboard: production.json: {e.reason}")
+  }
+
+  var app = App { production }
+  ending = run_on_screen(edit app) catch e {
+    return io.report(1, "wipeboard: can't use the terminal: {e}")
+  }
+
+  match ending {
+    :quit => 0
+    :interrupted => 130  // as a shell reports Ctrl-C
+  }
+}
