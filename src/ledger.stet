@@ -18,11 +18,43 @@ pub type Stage = missing | bad | unchecked | verified
 
 // `copies` is keyed by a clip's id, and then by folder.
 type Drive { is_lost: Bool = false, copies: Map<Text, Map<Text, Evidence>> = Map() }
+  // A lost drive has no current checks, so finding it again can't bring any back.
+  claim if @is_lost {
+    every _, folders in @copies {
+      every _, evidence in folders { evidence is not :checked(_, true) }
+    }
+  }
 
 // There's one entry in `drives` for each physical drive, in the production's order.
 pub type Ledger { pub readonly required: CopyCount, drives: List<Drive> }
 
+// Whether the copy in this folder counts: a check that's still current found the clip's own
+// identity, size and fingerprint there, and the drive isn't lost.
+spec fn is_verified(drive: Drive, clip: Clip, folder: Text) -> Bool {
+  not drive.is_lost
+    and drive.copies.get(clip.id) is some(folders)
+    and folders.get(folder) is some(:checked(found, true))
+    and found.size == clip.content.size
+    and found.fingerprint == clip.content.fingerprint
+}
+
+spec fn holds(drive: Drive, clip: Clip) -> Bool {
+  drive.copies.get(clip.id) is some(folders)
+    and any folder, _ in folders { is_verified(drive, clip, folder) }
+}
+
+pub spec fn Ledger.has_required_copies(self, clips: [Clip]) -> Bool {
+  every clip in clips { @drives.count(drive => holds(drive, clip)) >= @required }
+}
+
 pub fn Ledger.new(required: CopyCount, drive_count: Size) -> Ledger {
+  claim result.required == required and result.drives.size == drive_count
+  claim every drive in result.drives {
+    every clip: Clip {
+      every folder: Text { not is_verified(drive, clip, folder) }
+    }
+  }
+
   Ledger { required, drives: List.filled(drive_count, Drive {}) }
 }
 
@@ -31,15 +63,30 @@ pub fn Ledger.drive_count(self) -> Size { @drives.size }
 pub fn Ledger.is_lost(self, drive: Size) -> Bool { @drives[drive].is_lost }
 
 pub fn Ledger.is_cleared(self, clips: [Clip]) -> Bool {
+  claim result == (clips.size > 0 and @has_required_copies(clips))
+
+  // Where two copies are required, no one drive's death can take a cleared clip with it.
+  claim if result and @required >= 2 {
+    every clip in clips {
+      every dead in 0..@drives.size {
+        any other in 0..@drives.size { other != dead and holds(@drives[other], clip) }
+      }
+    }
+  }
+
   not clips.is_empty() and clips.all(clip => @verified_copies(clip) >= @required)
 }
 
 // Copies that share a drive count as one.
 pub fn Ledger.verified_copies(self, clip: Clip) -> Int {
+  claim result == @drives.count(drive => holds(drive, clip))
+
   @drives.count(drive => drive.has_verified(clip))
 }
 
 fn Drive.has_verified(self, clip: Clip) -> Bool {
+  claim result == holds(self, clip)
+
   folders = @copies.get(clip.id) else return false
   folders.any((_, evidence) => evidence.stage(clip.content) is :verified)
 }
@@ -71,6 +118,42 @@ fn Evidence.stage(self, expected: Content) -> Stage {
 }
 
 pub fn Ledger.record(edit self, id: Str, place: Place, report: Report) {
+  require place.drive < @drives.size
+  claim @required == old @required and @drives.size == (old @drives).size
+
+  // This copy counts afterward only if the report is a check that found exactly this clip. So it
+  // doesn't after a failure, a mismatch or a write.
+  claim every clip: Clip {
+    if clip.id == id and is_verified(@drives[place.drive], clip, place.folder) {
+      report is :checked(found) and found == clip.content
+    }
+  }
+
+  // A good check of a new copy does count.
+  claim every clip: Clip {
+    if clip.id == id
+        and report is :checked(found)
+        and found == clip.content
+        and not (old @drives)[place.drive].is_lost
+        and (old @drives)[place.drive].evidence(id, place.folder) is none | some(:unchecked) {
+      is_verified(@drives[place.drive], clip, place.folder)
+    }
+  }
+
+  // It says nothing about any other clip, folder or drive.
+  claim every clip: Clip {
+    every folder: Text {
+      if clip.id != id or folder != place.folder {
+        is_verified(@drives[place.drive], clip, folder)
+          == is_verified((old @drives)[place.drive], clip, folder)
+      }
+    }
+  }
+
+  claim every other in 0..@drives.size {
+    other == place.drive or identical(@drives[other], (old @drives)[other])
+  }
+
   edit drive = @drives[place.drive]
   next = evidence_after(drive.evidence(id, place.folder) else :unchecked, report, drive.is_lost)
   drive.copies.get_or_insert(id, Map())[place.folder] = next
@@ -92,13 +175,39 @@ fn evidence_after(known: Evidence, report: Report, is_drive_lost: Bool) -> Evide
 
 // Nobody knows what happens to a drive while it's missing, so its checks never count again.
 pub fn Ledger.lose(edit self, drive: Size) {
+  require drive < @drives.size
+  claim @required == old @required and @drives.size == (old @drives).size
+  claim every clip: Clip { not holds(@drives[drive], clip) }
+  claim every other in 0..@drives.size {
+    other == drive or identical(@drives[other], (old @drives)[other])
+  }
+
   edit lost = @drives[drive]
-  lost.is_lost = true
-  for _, edit folders in lost.copies {
-    for _, edit evidence in folders {
-      if evidence is :checked(found, _) { evidence = :checked(found, false) }
-    }
+  var copies = replace(edit lost.copies, Map())
+  for _, edit folders in copies { expire_checks(edit folders) }
+  lost = Drive { is_lost: true, copies }
+}
+
+fn expire_checks(edit folders: Map<Text, Evidence>) {
+  claim every _, evidence in folders { evidence is not :checked(_, true) }
+
+  for _, edit evidence in folders {
+    if evidence is :checked(found, _) { evidence = :checked(found, false) }
   }
 }
 
-pub fn Ledger.find(edit self, drive: Size) { @drives[drive].is_lost = false }
+pub fn Ledger.find(edit self, drive: Size) {
+  require drive < @drives.size
+  claim @required == old @required and @drives.size == (old @drives).size
+
+  // Finding a drive makes no copy count, on it or on any other.
+  claim every each in 0..@drives.size {
+    every clip: Clip {
+      every folder: Text {
+        is_verified(@drives[each], clip, folder) == is_verified((old @drives)[each], clip, folder)
+      }
+    }
+  }
+
+  @drives[drive].is_lost = false
+}
