@@ -1,0 +1,52 @@
+// The lines of a log. Each is one JSON object, and README.md describes them.
+import format
+import json { Json }
+import ./ledger { Clip, Content }
+import ./production { Name }
+
+pub data Line { at: Moment, event: format.Flat<Event> }
+Line is Json
+
+pub type Event =
+  | card(Inventory)
+  | wiped(CardLabel)
+  | copied(Copy)
+  | checked(Check)
+  | failed(Copy)
+  | lost(DriveName)
+  | found(DriveName)
+  | dismissed(ProblemId)
+
+pub Event is Json { tag = :member("type") }
+
+// An inventory is one line, so that half of one can never clear a card.
+pub data Inventory { card: Name, clips: List<ListedClip> }
+pub data ListedClip { clip: Name, name: Name, size: Size, fingerprint: Name }
+pub data CardLabel { card: Name }
+pub data Copy { clip: Name, folder: Name }
+pub data Check { clip: Name, folder: Name, size: Size, fingerprint: Name }
+pub data DriveName { drive: Name }
+pub data ProblemId { problem: Name }
+
+// An unknown field is refused, since it might be a tool's way of saying that a check failed.
+pub fn Line.parse(source: [u8]) -> Line { json.decode_strict<Line>(source) }
+
+pub fn Line.to_json(self) -> Text { json.encode(self) }
+
+pub fn ListedClip.to_clip(self) -> Clip {
+  Clip { id: @clip, name: @name, content: Content { size: @size, fingerprint: @fingerprint } }
+}
+
+pub fn Check.content(self) -> Content { Content { size: @size, fingerprint: @fingerprint } }
+
+// Orders lines of different logs that have the same time. A step comes before the one that follows
+// from it, and bad news has the last word.
+pub fn Event.rank(self) -> Int {
+  match self {
+    :wiped(_) | :found(_) | :dismissed(_) => 0
+    :card(_) => 1
+    :copied(_) => 2
+    :checked(_) => 3
+    :failed(_) | :lost(_) => 4
+  }
+}

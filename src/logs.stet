@@ -1,0 +1,99 @@
+// Reads logs as they grow, and puts all of their events in one order.
+import ./events { Event, Line }
+import ./problems { Problem }
+
+// How far a line's time may be out before it's a problem.
+pub const clock_tolerance = 1m
+
+const excerpt_bytes = 400
+
+// `order` is the greatest time and rank so far in the log, so sorting by it keeps the log's own
+// order even if its writer's clock was set back.
+pub data Entry { line_number: Size, at: Moment, order: (Moment, Int), event: Event }
+
+pub type EventLog {
+  pub readonly name: Text,
+  pub readonly entries: List<Entry> = [],
+  faults: List<(Size, Problem)> = [],  // by line number
+  source: List<u8> = [],
+  // These leave out a last line that has no line break yet.
+  whole_size: Size = 0,
+  whole_lines: Size = 0,
+}
+
+pub fn EventLog.new(name: Str) -> EventLog { EventLog { name } }
+
+// Takes the file's whole contents, and parses only what's new. Returns false if something that was
+// there before has changed or gone, in which case it starts over.
+pub fn EventLog.update(edit self, take source: List<u8>) -> Bool {
+  has_only_grown = source.starts_with(@source)
+  if not has_only_grown { self = EventLog.new(@name) }
+
+  if @entries.last() is some(last) and last.line_number > @whole_lines { _ = @entries.pop() }
+  whole_lines = @whole_lines
+  @faults.retain(fault => fault.0 <= whole_lines)
+
+  while source[@whole_size..].find('\n') is some(size) {
+    @read_line(source[@whole_size..@whole_size + size], is_whole: true)
+    (@whole_size, @whole_lines) = (@whole_size + size + 1, @whole_lines + 1)
+  }
+
+  @read_line(source[@whole_size..], is_whole: false)
+  @source = source
+  has_only_grown
+}
+
+fn EventLog.read_line(edit self, bytes: [u8], is_whole: Bool = true) {
+  text = bytes.trim()
+  if text.is_empty() { return }
+  line = Line.parse(text) catch e {
+    reason = "{e}"
+    return @add_fault(text, if is_whole { reason.trim_prefix("line 1: ") } else { "is unfinished" })
+  }
+
+  var order = (line.at, line.event.value.rank())
+  if @entries.last().map(last => (last.at, last.order)) is some((previous_at, previous_order)) {
+    // A clock that's set back is one problem, and not one for each line after it.
+    earliest = previous_order.0 - clock_tolerance
+    if line.at < earliest <= previous_at { @add_fault(text, "is dated before a line above it") }
+    if order < previous_order { order = previous_order }
+  }
+
+  @entries.push(Entry {
+    line_number: @whole_lines + 1,
+    at: line.at,
+    order,
+    event: line.event.value,
+  })
+}
+
+fn EventLog.add_fault(edit self, text: [u8], reason: Str) {
+  line_number = @whole_lines + 1
+  source = "{@name}:{line_number}"
+  excerpt = text.first_items(excerpt_bytes).utf8_lossy()
+  problem = Problem.dismissible(source, reason, excerpt, concat(["{source}:", text]))
+  @faults.push((line_number, problem))
+}
+
+pub fn EventLog.problems(self) -> List<Problem> { @faults.map(fault => fault.1) }
+
+pub fn EventLog.latest_time(self) -> Moment? { @entries.last().map(entry => entry.order.0) }
+
+// A pass that's dated in the future would outrank every failure until then, so this problem can't
+// be dismissed.
+pub fn EventLog.future_problem(self, now: Moment) -> Problem? {
+  ahead =
+    try @entries.get(@entries.partition_point(entry => entry.order.0 <= now + clock_tolerance))
+  Problem { source: "{@name}:{ahead.line_number}", reason: "is dated in the future, at {ahead.at}" }
+}
+
+// Returns the position of each log and entry, in the order in which the events happened.
+pub fn in_order(logs: [EventLog]) -> List<(Size, Size)> {
+  var keyed = List<((Moment, Int), Size, Size)>()
+  for log_position, log in logs {
+    for position, entry in log.entries { keyed.push((entry.order, log_position, position)) }
+  }
+
+  keyed.sort()
+  keyed.map(((_, log_position, position)) => (log_position, position))
+}
