@@ -1,4 +1,6 @@
-// A small production that the tests share.
+// A small production that the tests share, and lines for its logs.
+import ./board { Board }
+import ./logs { EventLog }
 import ./production { Production }
 
 pub const production_json = """
@@ -11,4 +13,63 @@ pub const production_json = """
 
 pub fn night_ferry() -> Production {
   Production.parse(production_json) catch e { panic("the sample is invalid: {e.reason}") }
+}
+
+// At 100 MB a second, a clip of this size takes a minute.
+pub const clip_size = 6_000_000_000
+
+// Each of these returns a line without its time, which `dated` adds.
+pub fn inventory(card: Str, clips: [Str]) -> Text {
+  listed = clips.map(id => {
+    """
+      \{"clip":"{id}","name":"{id}.mov","size":{clip_size},"fingerprint":"hash-{id}"}
+      """
+  })
+
+  line("card", [("card", card)]) + `,"clips":[` + listed.join(",") + "]"
+}
+
+pub fn copied(clip: Str, folder: Str) -> Text {
+  line("copied", [("clip", clip), ("folder", folder)])
+}
+
+pub fn failed(clip: Str, folder: Str) -> Text {
+  line("failed", [("clip", clip), ("folder", folder)])
+}
+
+pub fn lost(drive: Str) -> Text { line("lost", [("drive", drive)]) }
+pub fn found(drive: Str) -> Text { line("found", [("drive", drive)]) }
+pub fn wiped(card: Str) -> Text { line("wiped", [("card", card)]) }
+
+pub fn checked(clip: Str, folder: Str) -> Text {
+  line("checked", [("clip", clip), ("folder", folder), ("fingerprint", "hash-{clip}")])
+    + `,"size":`
+    + "{clip_size}"
+}
+
+pub fn line(type_name: Str, fields: [(Str, Str)]) -> Text {
+  var text = "\"type\":\"{type_name}\""
+  for (name, value) in fields { text.add(",\"{name}\":\"{value}\"") }
+  text
+}
+
+// The card A001 has one clip, a1, which is verified on RAID and Shuttle.
+pub fn safe_card() -> List<Text> {
+  [inventory("A001", ["a1"]), checked("a1", "/raid"), checked("a1", "/shuttle")]
+}
+
+pub const start = Moment.from_seconds(1_773_482_400)  // 2026-03-14T10:00:00Z
+
+pub fn dated(lines: [Text], at: Moment = start) -> Text {
+  lines.map(fields => "\{\"at\":\"{at}\",{fields}}\n").join("")
+}
+
+pub fn log_of(name: Str, text: Str) -> EventLog {
+  var log = EventLog.new(name)
+  _ = log.update(copy text.bytes)
+  log
+}
+
+pub fn board_of(lines: [Text]) -> Board {
+  Board.replay(night_ferry(), [log_of("day.jsonl", dated(lines))])
 }

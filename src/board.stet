@@ -1,0 +1,111 @@
+// Plays the logs' events in order, to find the state of the room.
+import ./cards { Card }
+import ./events { Event, Inventory }
+import ./ledger { Ledger, Report }
+import ./logs { EventLog }
+import ./problems { Problem }
+import ./production { Place, Production }
+
+pub type Board {
+  pub readonly production: Production,
+  pub readonly ledger: Ledger,
+  pub readonly cards: List<Card> = [],    // in order of arrival
+  latest_cards: Map<Text, Size> = Map(),  // the position in `cards` of each label's last load
+  places: Map<Text, Place?> = Map(),      // remembers what `production.locate` has said
+  dismissed: Set<Text> = Set(),
+  problems: List<Problem> = [],
+}
+
+// The name of something that an event is about, and that the board hasn't heard of.
+type Unknown = folder(Text) | drive(Text) | card(Text)
+
+// Logs arrive late and in any order, so the board is always built again from all of them.
+pub fn Board.replay(take production: Production, all_logs: [EventLog]) -> Board {
+  var board = Board { ledger: Ledger.new(production.copies, production.drives.size), production }
+  for log in all_logs { board.problems.append(log.problems()) }
+
+  // A name is reported at its first line, and not at each of the thousands that may follow.
+  var reported = Set<Unknown>()
+  for (log_position, position) in logs.in_order(all_logs) {
+    log = all_logs[log_position]
+    entry = log.entries[position]
+    board.apply(entry.event, entry.at) catch unknown {
+      if reported.add(unknown) {
+        board.problems.push(unknown.to_problem("{log.name}:{entry.line_number}"))
+      }
+    }
+  }
+
+  board
+}
+
+fn Unknown.to_problem(self, source: Str) -> Problem {
+  reason = match self {
+    :folder(folder) => "the folder {folder} isn't on any drive in production.json"
+    :drive(drive) => "the drive {drive} isn't in production.json"
+    :card(label) => "the card {label} has no inventory"
+  }
+
+  Problem.dismissible(source, reason, "", reason)
+}
+
+fn Board.apply(edit self, event: Event, at: Moment) {
+  match event {
+    :card(inventory) => @add_inventory(inventory, at)
+    :wiped(named) => {
+      position = @find_card(named.card) else fail Unknown.card(named.card)
+      @cards[position].mark_wiped()
+    }
+    :copied(file) => @record(file.clip, file.folder, :copied)
+    :checked(file) => @record(file.clip, file.folder, :checked(file.content()))
+    :failed(file) => @record(file.clip, file.folder, :failed)
+    :lost(named) => {
+      drive = @drive_named(named.drive)
+      @remember_clearances()
+      @ledger.lose(drive)
+    }
+    :found(named) => @ledger.find(@drive_named(named.drive))
+    :dismissed(named) => @dismissed.add(named.problem)
+  }
+}
+
+fn Board.add_inventory(edit self, inventory: Inventory, at: Moment) {
+  if not (@find_card(inventory.card) is some(position) and not @cards[position].is_wiped) {
+    @latest_cards[inventory.card] = @cards.size
+    @cards.push(Card.new(inventory.card, at))
+  }
+
+  edit card = @cards[@latest_cards[inventory.card]]
+  card.remember_clearance(@ledger)
+  card.add_clips(inventory.clips.map(listed => listed.to_clip()))
+}
+
+fn Board.record(edit self, clip_id: Str, folder: Str, report: Report) {
+  place = @place_of(folder)
+  if @ledger.would_undo_check(clip_id, place, report) { @remember_clearances() }
+  @ledger.record(clip_id, place, report)
+}
+
+fn Board.remember_clearances(edit self) {
+  for edit card in @cards { card.remember_clearance(@ledger) }
+}
+
+fn Board.place_of(edit self, folder: Str) -> Place {
+  @places.get_or_insert_by(folder, () => @production.locate(folder))
+    else fail Unknown.folder(folder)
+}
+
+fn Board.drive_named(self, name: Str) -> Size {
+  @production.find_drive(name) else fail Unknown.drive(name)
+}
+
+// Returns the position of the last load of the card with this label.
+pub fn Board.find_card(self, label: Str) -> Size? { @latest_cards.get(label) }
+
+pub fn Board.open_problems(self) -> List<Problem> {
+  @problems.filter(problem => not @has_dismissed(problem))
+}
+
+pub fn Board.has_dismissed(self, problem: Problem) -> Bool {
+  problem.id is some(id) and @dismissed.has(id)
+}

@@ -1,0 +1,133 @@
+import ./cards { Status }
+import ./samples {
+  board_of, checked, copied, dated, failed, found, inventory, line, log_of, lost, night_ferry,
+  safe_card, start, wiped,
+}
+
+fn Board.statuses(self) -> List<Status> {
+  @cards.map(card => card.status(@ledger, not @open_problems().is_empty()))
+}
+
+fn after_safe_card(lines: List<Text>) -> List<Status> { board_of(safe_card() + lines).statuses() }
+
+test "a card waits until its copies are checked" {
+  lines: List<Text> = [inventory("A001", ["a1"]), copied("a1", "/raid"), copied("a1", "/shuttle")]
+  expect board_of(lines).statuses() == [:waiting]
+  expect after_safe_card([]) == [:safe]
+  expect board_of([inventory("A001", [])]).statuses() == [:no_clips]
+}
+
+test "bad news withdraws a clearance, and a new verified copy restores it" {
+  news = each(
+    failed("a1", "/raid/"),
+    checked("a1", "/raid").replace("hash", "other"),
+    copied("a1", "/raid"),
+    lost("Shuttle"),
+  )
+  expect after_safe_card([news]) == [:withdrawn]
+  expect after_safe_card([news, checked("a1", "/tape")]) == [:safe]
+}
+
+test "a second inventory adds clips, and never removes one" {
+  expect after_safe_card([inventory("A001", ["a1"])]) == [:safe]
+  expect after_safe_card([inventory("A001", ["a2"]), inventory("A001", ["a1"])]) == [:withdrawn]
+}
+
+test "a wiped card's backups are still watched, and its label starts afresh" {
+  expect after_safe_card([wiped("A001"), inventory("A001", ["a2"])]) == [:wiped, :waiting]
+  expect after_safe_card([wiped("A001"), lost("RAID")]) == [:at_risk]
+}
+
+test "a failure in another log counts by its time, and not by the log's name" {
+  passes = log_of("m.jsonl", dated(safe_card(), start))
+  failure = log_of(each("a.jsonl", "z.jsonl"), dated([failed("a1", "/raid")], start + each(0s, 1h)))
+  all_logs = [passes, failure].sorted_by(log => log.name[..])
+  expect Board.replay(night_ferry(), all_logs).statuses() == [:withdrawn]
+}
+
+test "a line that makes no sense holds the clearance until it's dismissed" {
+  odd = each(lost("raid"), failed("a1", "/Raid"), wiped("A1"), line("exploded", []))
+  expect after_safe_card([odd]) == [:on_hold]
+  [problem] = board_of(safe_card() + [odd]).open_problems() else panic("it's one problem")
+  expect problem.source == "day.jsonl:4"
+  dismissal = line("dismissed", [("problem", problem.id else panic("it has an id"))])
+  expect after_safe_card([odd, dismissal]) == [:safe]
+  expect after_safe_card([odd, dismissal, line("exploded", [])]) == [:on_hold]
+}
+
+type ClipId = a1 | a2 | b1
+
+table Folder | path: Str  | drive: Str {
+  raid       | "/raid"    | "RAID"
+  edit_room  | "/edit"    | "RAID"
+  shuttle    | "/shuttle" | "Shuttle"
+  tape       | "/tape"    | "Tape"
+}
+
+type Step =
+  | write(ClipId, Folder)
+  | pass(ClipId, Folder)
+  | mismatch(ClipId, Folder)
+  | failure(ClipId, Folder)
+  | lose(Folder)
+  | find(Folder)
+
+fn Step.to_line(self) -> Text {
+  match self {
+    :write(clip, folder) => copied(clip.name, folder.path)
+    :pass(clip, folder) => checked(clip.name, folder.path)
+    :mismatch(clip, folder) => checked(clip.name, folder.path).replace("hash", "other")
+    :failure(clip, folder) => failed(clip.name, folder.path)
+    :lose(folder) => lost(folder.drive)
+    :find(folder) => found(folder.drive)
+  }
+}
+
+// The model keeps no state. It searches the history for a pass that nothing has spoiled.
+fn model_counts(history: [Step], clip: ClipId, folder: Folder) -> Bool {
+  written = history.find_last_where(step => step == :write(clip, folder)) else 0
+  if history[written..].has(:failure(clip, folder)) { return false }
+  if history[written..].has(:mismatch(clip, folder)) { return false }
+
+  var present_since = 0
+  if history.find_last_where(step => step is :lose(f) and f.drive == folder.drive) is some(loss) {
+    later = history[loss..].find_where(step => step is :find(f) and f.drive == folder.drive)
+    present_since = loss + (later else return false)
+  }
+
+  history[max(written, present_since)..].has(:pass(clip, folder))
+}
+
+fn model_clears(history: [Step], clips: [ClipId]) -> Bool {
+  clips.all(clip => {
+    good = Folder.all.filter(folder => model_counts(history, clip, folder))
+    good.any(first => good.any(second => first.drive != second.drive))
+  })
+}
+
+fn model_status(history: [Step], clips: [ClipId]) -> Status {
+  if model_clears(history, clips) { return :safe }
+  for size in 0..history.size {
+    if model_clears(history[..size], clips) { return :withdrawn }
+  }
+
+  :waiting
+}
+
+// The passes come first so that most runs have a clearance to lose.
+test "the board agrees with a search of the history" (
+  skipped: Set<(ClipId, Folder)>,
+  steps: List<Step>,
+) {
+  var history = List<Step>()
+  for clip in ClipId.all {
+    for folder in Folder.all {
+      if not skipped.has((clip, folder)) { history.push(:pass(clip, folder)) }
+    }
+  }
+
+  history.extend(steps)
+  cards: List<Text> = [inventory("A001", ["a1", "a2"]), inventory("B001", ["b1"])]
+  expect board_of(cards + history.map(step => step.to_line())).statuses()
+    == [model_status(history, [:a1, :a2]), model_status(history, [:b1])]
+}

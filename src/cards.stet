@@ -1,0 +1,66 @@
+// A camera card, and what the board says about it.
+import ./ledger { Clip, Ledger }
+
+// One load of a card, from its first inventory until it's wiped. The label is then used again.
+pub type Card {
+  pub readonly label: Text,
+  pub readonly arrived: Moment,
+  pub readonly clips: List<Clip> = [],
+  pub readonly is_wiped: Bool = false,
+  was_cleared: Bool = false,
+}
+
+// The most urgent comes first.
+pub type Status =
+  | withdrawn  // It was cleared, and no longer is.
+  | at_risk    // It has been wiped, and its backups fall short.
+  | safe
+  | on_hold  // It would be safe, but the logs have a problem.
+  | waiting
+  | no_clips
+  | wiped
+
+pub fn Card.new(label: Str, arrived: Moment) -> Card { Card { label, arrived } }
+
+// A second inventory can only add clips, since a scan that was cut short would list too few.
+pub fn Card.add_clips(edit self, clips: [Clip]) {
+  claim every clip: Clip {
+    @clips.has(clip) == ((old @clips).has(clip) or clips.has(clip))
+  }
+
+  var known = Set.of(@clips)
+  for clip in clips {
+    if known.add(clip) { @clips.push(clip) }
+  }
+}
+
+pub fn Card.mark_wiped(edit self) { @is_wiped = true }
+
+// Call this before anything that could take a clearance away, so that it shows as withdrawn.
+pub fn Card.remember_clearance(edit self, ledger: Ledger) {
+  if not @was_cleared and not @is_wiped { @was_cleared = ledger.is_cleared(@clips) }
+}
+
+pub fn Card.status(self, ledger: Ledger, has_problems: Bool) -> Status {
+  claim (result is :safe)
+    == (@clips.size > 0
+      and ledger.has_required_copies(@clips)
+      and not @is_wiped
+      and not has_problems)
+  claim (result is :at_risk) == (@is_wiped and not ledger.has_required_copies(@clips))
+
+  if @clips.is_empty() {
+    return if @is_wiped { :wiped } else { :no_clips }
+  }
+
+  is_cleared = ledger.is_cleared(@clips)
+  if @is_wiped {
+    return if is_cleared { :wiped } else { :at_risk }
+  }
+
+  if is_cleared {
+    return if has_problems { :on_hold } else { :safe }
+  }
+
+  if @was_cleared { :withdrawn } else { :waiting }
+}
