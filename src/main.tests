@@ -1,14 +1,8 @@
 // These tests run the real main on a fake terminal. Time is simulated, so waiting takes no time.
 import sockets { FakeSignals }
-import system { FakeDisk, FakeEnv, FakeLog, FakeStdin, FakeStdout }
+import system { FakeEnv, FakeLog, FakeStdin, FakeStdout }
 import unix { FakeTerminal }
-import ./samples { production_json }
-
-fn disk_with_production() -> FakeDisk {
-  var disk = FakeDisk.new()
-  disk.files["room/production.json"] = copy production_json.bytes
-  disk
-}
+import ./samples { disk_with_production }
 
 with Env = FakeEnv { vars: Map(), arguments: ["room"] },
   Fs, Disk, FileInfo, FileControl = disk_with_production(),

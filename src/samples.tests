@@ -1,4 +1,5 @@
 // A small production that the tests share, and lines for its logs.
+import system { FakeDisk }
 import ./board { Board }
 import ./logs { EventLog }
 import ./production { Production }
@@ -10,6 +11,12 @@ pub const production_json = """
     \{"name": "Tape", "folders": ["/tape"], "mb_per_second": 50}
   ]}
   """
+
+pub fn disk_with_production() -> FakeDisk {
+  var disk = FakeDisk.new()
+  disk.files["room/production.json"] = copy production_json.bytes
+  disk
+}
 
 pub fn night_ferry() -> Production {
   Production.parse(production_json) catch e { panic("the sample is invalid: {e.reason}") }

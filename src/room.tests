@@ -1,0 +1,78 @@
+import ./cards { Status }
+import ./samples { dated, disk_with_production, failed, production_json, safe_card, start }
+
+with Fs, Disk, FileInfo, FileControl = disk_with_production()
+
+fn write(name: Str, text: Str) { io.save("room/{name}", text) }
+
+fn room_with_safe_card() -> Room {
+  write("day.jsonl", dated(safe_card()))
+  Room.open("room", start)
+}
+
+fn Room.refreshed_status(edit self) -> Status {
+  _ = @refresh(start)
+  @board.cards[0].status(@board.ledger, not @problems(start).is_empty())
+}
+
+fn Room.complaints(self) -> List<Text> { @problems(start).map(p => "{p.source} {p.reason}") }
+
+test "a new log and a longer log are both noticed, and other files aren't" {
+  var room = room_with_safe_card()
+  write("notes.txt", "lunch")
+  write("._day.jsonl", "\x00")
+  expect not room.refresh(start) and room.refreshed_status() is :safe
+  io.append_lines("room/{each("day.jsonl", "a.jsonl")}", dated([failed("a1", "/raid")]))
+  expect room.refreshed_status() is :withdrawn and room.complaints() == []
+}
+
+test "a change to the production applies to cards that were already safe" {
+  var room = room_with_safe_card()
+  write("production.json", production_json.replace(`"copies": 2`, `"copies": 3`))
+  expect room.refreshed_status() is :waiting
+
+  // The two folders turn out to be on one drive.
+  write("production.json", production_json.replace("/shuttle", "/x").replace("/edit", "/shuttle"))
+  expect room.refreshed_status() is :waiting
+}
+
+test "a damaged production holds the board until it's mended" {
+  var room = room_with_safe_card()
+  write("production.json", "[")
+  expect room.refreshed_status() is :on_hold
+  write("production.json", production_json)
+  expect room.refreshed_status() is :safe
+}
+
+test "a log that can't be read holds the board" {
+  var room = room_with_safe_card()
+  io.make_folders("room/checks.jsonl")
+  expect room.refreshed_status() is :on_hold
+  io.remove("room/checks.jsonl")
+  expect room.refreshed_status() is :safe
+}
+
+test "a line from the future holds the board" {
+  var room = room_with_safe_card()
+  write("fast.jsonl", dated(safe_card(), start + 1h))
+  expect room.refreshed_status() is :on_hold
+}
+
+test "removing or emptying the log of a failure doesn't make the card safe" {
+  write("checks.jsonl", dated([failed("a1", "/raid")]))
+  var room = room_with_safe_card()
+  if each(true, false) { io.remove("room/checks.jsonl") } else { write("checks.jsonl", "") }
+  expect room.refreshed_status() is :on_hold and room.complaints().size == 1
+}
+
+test "whatever reads fail, a card isn't safe once its failure is in the folder" {
+  var room = room_with_safe_card()
+  io.append_lines("room/day.jsonl", dated([failed("a1", "/raid")]))
+  simulate(
+    () => for _ in 0..3 {
+      _ = room.refresh(start)
+      has_problems = not room.problems(start).is_empty()
+      expect room.board.cards.all(card => card.status(room.board.ledger, has_problems) is not :safe)
+    }
+  )
+}
