@@ -22,6 +22,9 @@ pub type Status =
 
 pub fn Card.new(label: Str, arrived: Moment) -> Card { Card { label, arrived } }
 
+// Tells this load from the others, even after a late line has changed their positions.
+pub fn Card.key(self) -> (Text, Moment) { (@label, @arrived) }
+
 // A second inventory can only add clips, since a scan that was cut short would list too few.
 pub fn Card.add_clips(edit self, clips: [Clip]) {
   claim every clip: Clip {

@@ -4,10 +4,12 @@
 import cli
 import io
 import screen_io { ScreenIo }
+import system
 import terminal
+import zone
 import extra/term_ui as ui
 import ./app { App }
-import ./production { Production }
+import ./room { Room }
 import ./view
 
 // Shows which camera cards can be wiped. FOLDER holds production.json and the *.jsonl logs.
@@ -21,9 +23,8 @@ const time_to_stop = 5s
 // Takes over the terminal, runs the view until it ends, and then puts the terminal back.
 fn run_on_screen(edit app: App) -> ui.Ending {
   (ending, received) = terminal.full_screen(time_to_stop, screen => with ScreenIo = screen.io() {
-    ui.run(edit app, (edit draft, edit provider) => with ui.View = edit provider {
-      view.show(edit draft)
-    })
+    // A panic ends the program, since a board that carried on might show an old clearance.
+    ui.run_without_undo((edit provider) => with ui.View = edit provider { view.show(edit app) })
   })
 
   // If a signal stopped the program, it exits by that signal once main has returned.
@@ -33,15 +34,12 @@ fn run_on_screen(edit app: App) -> ui.Ending {
 
 fn main() -> u8 {
   options = cli.read<Options>("wipeboard") catch e { return cli.report(e) }
-  source = io.read("{options.folder.path()}/production.json") catch e {
-    return io.report(1, "wipeboard: {e}")
+  local_zone = zone.local(system.time_zone()) catch e { return io.report(1, "wipeboard: {e}") }
+  room = Room.open(options.folder.path(), Clock.now()) catch e {
+    return io.report(1, "wipeboard: production.json: {system.unquoted_line(e.reason)}")
   }
 
-  production = Production.parse(source) catch e {
-    return io.report(1, "wipeboard: production.json: {e.reason}")
-  }
-
-  var app = App { production }
+  var app = App.new(room, local_zone, Clock.now())
   ending = run_on_screen(edit app) catch e {
     return io.report(1, "wipeboard: can't use the terminal: {e}")
   }

@@ -37,3 +37,9 @@ test "it says so if there's no terminal" {
   Terminal.attached = false
   expect main() == 1 and Log.lines.any(line => line.contains("can't use the terminal"))
 }
+
+test "it says so if there's no production" {
+  Fs.files.swap_remove("room/production.json")
+  expect main() == 1
+  expect Log.lines.any(line => line.contains("production.json: can't be read: no such file"))
+}

@@ -1,9 +1,99 @@
-// A Session runs the view with no terminal.
-import ./samples { night_ferry }
+// A Session runs the view with no terminal, on a folder of a fake disk.
+import io
+import tasks
+import zone { Zone }
+import ./room { Room }
+import ./samples {
+  checked, copied, dated, disk_with_production, failed, inventory, lost, safe_card,
+}
 
-test "the screen shows the requirement, and the folders of each drive" {
-  var app = App { production: night_ferry() }, session = ui.Session.new((80, 24))
-  frame = session.render((edit provider) => with ui.View = edit provider { show(edit app) })
-  expect frame.text().contains("Night Ferry · 2 copies needed")
-  expect frame.text().contains("/raid, /edit")
+with Fs, Disk, FileInfo, FileControl = disk_with_production()
+
+type Desk { app: App, session: ui.Session }
+
+fn log(lines: [Text]) { io.append_lines("room/day.jsonl", dated(lines, Clock.now())) }
+
+fn Desk.new(lines: [Text], size: (Int, Int) = (80, 24)) -> Desk {
+  run_as_written()
+  log(lines)
+  app = App.new(Room.open("room", Clock.now()), Zone.new_utc(), Clock.now())
+  var desk = Desk { app, session: ui.Session.new(size) }
+  _ = desk.screen()
+  desk
+}
+
+// Returns the text on the screen, with each run of spaces as one.
+fn Desk.screen(edit self) -> Text {
+  frame = @session.render((edit provider) => with ui.View = edit provider { show(edit @app) })
+  frame.text().lines().map(line => line.words().list().join(" ")).join("\n")
+}
+
+fn Desk.press(edit self, keys: Str) -> Text {
+  @session.send_keys(keys)
+  @screen()
+}
+
+fn Desk.wait(edit self, time: Duration = refresh_interval) -> Text {
+  _ = tasks.sleep(time)
+  @session.advance(time)
+  @screen()
+}
+
+fn Desk.row(edit self, start: Str) -> Text {
+  @screen().lines().first_where(line => line.starts_with(start)) else ""
+}
+
+fn waiting_card() -> List<Text> {
+  [
+    inventory("B001", ["b1", "b2", "b3"]),
+    checked("b1", "/raid"),
+    checked("b1", "/shuttle"),
+    copied("b2", "/raid"),
+    copied("b2", "/tape"),
+    checked("b3", "/raid"),
+    checked("b3", "/edit"),
+  ]
+}
+
+test "each card shows its status and what remains" {
+  var desk = Desk.new(waiting_card() + safe_card())
+  expect desk.screen().contains("Night Ferry · 2 verified copies on separate drives")
+  expect desk.row("A001").starts_with("A001 SAFE TO WIPE")
+  expect desk.row("B001").starts_with("B001 waiting")
+  expect desk.row("B001").contains("1/3 1 to copy, 1 to check")
+}
+
+test "bad news withdraws a clearance at the next refresh, and is on every page" {
+  var desk = Desk.new(safe_card())
+  log([each(failed("a1", "/raid"), lost("RAID"))])
+  expect not desk.wait().contains("SAFE") and desk.row("A001").starts_with("A001 WITHDRAWN")
+  for page in Page.all {
+    expect desk.press("{Int(page) + 1}").contains("DO NOT WIPE, clearance withdrawn: A001")
+    expect desk.app.page == page
+  }
+}
+
+test "a problem holds a safe card, and is listed with its line" {
+  var desk = Desk.new(safe_card())
+  io.append_lines("room/day.jsonl", "disk on fire\n")
+  expect not desk.wait().contains("SAFE") and desk.row("A001").starts_with("A001 ON HOLD")
+  expect desk.press("3").contains("day.jsonl:4:") and desk.screen().contains("disk on fire")
+}
+
+test "the cursor stays with its card when the order changes" {
+  var desk = Desk.new(waiting_card())
+  log(safe_card())
+  _ = desk.wait()
+  expect desk.app.selected_card == 1
+}
+
+test "the drives are shown with their folders" {
+  var desk = Desk.new([lost("Tape")])
+  expect desk.screen().contains("No cards yet")
+  expect desk.press("2").contains("RAID here /raid, /edit")
+    and desk.row("Tape") == "Tape LOST /tape"
+}
+
+test "a label can't send commands to the terminal" {
+  expect not Desk.new([inventory(`A\u001b[2J`, ["a1"])]).screen().contains("\x1b")
 }

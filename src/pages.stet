@@ -1,0 +1,46 @@
+// The pages behind the list of cards.
+import extra/term_ui as ui
+import ./app { App }
+import ./wording
+
+const drive_columns = [
+  ui.TableColumn { title: "Drive", width: :at_most(20) },
+  ui.TableColumn { title: "State", width: :fixed(7) },
+  ui.TableColumn { title: "Folders, which count as one copy" },
+]
+
+pub fn drives(edit app: App) {
+  count = app.room.board.production.drives.size
+  app.selected_drive = ui.table_list(
+    "drives",
+    drive_columns,
+    count,
+    app.selected_drive,
+    (position, column) => drive_cell(app, position, column),
+  )
+}
+
+fn drive_cell(app: App, position: Size, column: Size) {
+  drive = app.room.board.production.drives[position]
+  match column {
+    0 => ui.label(drive.name)
+    1 if app.room.board.ledger.is_lost(position) => ui.label("LOST", style: wording.alarm)
+    1 => ui.label("here")
+    else => ui.label(drive.folders.join(", "))
+  }
+}
+
+pub fn problems(edit app: App) {
+  if app.problems.is_empty() {
+    ui.label("Every line of every log makes sense.")
+    return ui.spacer()
+  }
+
+  app.selected_problem = ui.list("problems", app.problems.size, app.selected_problem, position => {
+    problem = app.problems[position]
+    ui.text("{problem.source}: {problem.reason}")
+    if not problem.excerpt.is_empty() {
+      ui.column(padding: (2, 0), () => ui.text(problem.excerpt, style: wording.muted))
+    }
+  })
+}
