@@ -19,6 +19,7 @@ pub data App {
   problems: List<Problem> = [],
   page: Page = :cards,
   selected_card: Size = 0,
+  selected_clip: Size? = none,  // none unless the selected card's clips are open
   selected_drive: Size = 0,
   selected_problem: Size = 0,
 }

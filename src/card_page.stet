@@ -1,7 +1,9 @@
-// The board's main page, which lists the cards.
+// The board's main page, which lists the cards, or the clips of one.
 import extra/term_ui as ui
-import extra/tui { Style }
+import extra/tui { Run, Style }
 import ./app { App }
+import ./board { Board }
+import ./ledger { Clip }
 import ./rows { Row }
 import ./wording
 
@@ -12,11 +14,20 @@ const card_columns = [
   ui.TableColumn { title: "Remaining" },
 ]
 
+const clip_columns = [
+  ui.TableColumn { title: "Clip", width: :at_most(28) },
+  ui.TableColumn { title: "Size", width: :fixed(8), align: :right },
+  ui.TableColumn { title: "Copies", width: :fixed(6) },
+  ui.TableColumn { title: "Where" },
+]
+
 pub fn show(edit app: App) {
   if app.rows.is_empty() {
     ui.label("No cards yet. They'll appear when a log in the folder lists them.")
     return ui.spacer()
   }
+
+  if app.selected_clip is some(selected) { return clip_list(edit app, selected) }
 
   app.selected_card = ui.table_list(
     "cards",
@@ -25,6 +36,8 @@ pub fn show(edit app: App) {
     app.selected_card,
     (position, column) => card_cell(app, app.rows[position], column),
   )
+  details(app, app.rows[app.selected_card])
+  if ui.is_pressed(:enter, help: "clips") { app.selected_clip = 0 }
 }
 
 fn card_cell(app: App, row: Row, column: Size) {
@@ -46,4 +59,70 @@ fn card_cell(app: App, row: Row, column: Size) {
     })
     else => ui.label(wording.remaining(row.progress))
   }
+}
+
+fn details(app: App, row: Row) {
+  board = app.room.board
+  card = app.card_in(row)
+  arrived = app.local_zone.format("%a %H:%M", card.arrived)
+  ui.panel("{card.label}, arrived {arrived}", height: :fixed(7), () => {
+    if card.clips.is_empty() {
+      ui.label("Its inventory is empty, which may be a failed read. Scan it again.")
+    } else if row.tallies.is_empty() {
+      ui.label("Nothing has been copied yet.")
+    }
+
+    for tally in row.tallies {
+      ui.row(gap: 1, () => {
+        ui.label(board.production.drives[tally.drive].name, width: :fixed(16))
+        if board.ledger.is_lost(tally.drive) {
+          ui.label("LOST", style: wording.alarm)
+        } else {
+          ui.label(wording.tally(tally), width: :fill)
+        }
+      })
+    }
+  })
+}
+
+fn clip_list(edit app: App, selected: Size) {
+  row = app.rows[app.selected_card]
+  card = app.card_in(row)
+  (status, style) = wording.status_label(row.status)
+  ui.styled_text([Run { text: "{card.label} " }, Run { text: status, style }])
+  app.selected_clip = ui.table_list(
+    "clips",
+    clip_columns,
+    card.clips.size,
+    selected,
+    (position, column) => clip_cell(app.room.board, card.clips[row.clip_order[position]], column),
+  )
+  if ui.is_pressed(:escape, help: "back") { app.selected_clip = none }
+}
+
+fn clip_cell(board: Board, clip: Clip, column: Size) {
+  match column {
+    0 => ui.label(clip.name)
+    1 => ui.label(wording.file_size(clip.content.size), align: :right)
+    2 => ui.label("{board.ledger.verified_copies(clip)} of {board.ledger.required}")
+    else => ui.styled_text(copies_of(board, clip), wraps: false)
+  }
+}
+
+fn copies_of(board: Board, clip: Clip) -> List<Run> {
+  var runs = List<Run>()
+  for position, drive in board.production.drives {
+    stage = board.ledger.stage_on_drive(clip, position)
+    if stage is :missing { continue }
+    (word, style) = if board.ledger.is_lost(position) {
+      ("LOST", wording.alarm)
+    } else {
+      wording.stage_label(stage)
+    }
+
+    runs.push(Run { text: if runs.is_empty() { "{drive.name} " } else { ", {drive.name} " } })
+    runs.push(Run { text: word, style })
+  }
+
+  runs
 }

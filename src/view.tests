@@ -63,6 +63,19 @@ test "each card shows its status and what remains" {
   expect desk.row("B001").contains("1/3 1 to copy, 1 to check")
 }
 
+test "the selected card shows what each drive has, and Enter lists its clips, the worst first" {
+  var desk = Desk.new(waiting_card() + [failed("b3", "/shuttle"), lost("Tape")])
+  expect desk.screen().contains("RAID 2 verified, 1 unchecked")
+  expect desk.screen().contains("Shuttle 1 BAD, 1 verified, 1 missing")
+  expect desk.screen().contains("Tape LOST")
+  expect desk.press("\r").contains("""
+    b2.mov 6.0 GB 0 of 2 RAID unchecked, Tape LOST
+    b3.mov 6.0 GB 1 of 2 RAID verified, Shuttle BAD
+    b1.mov 6.0 GB 2 of 2 RAID verified, Shuttle verified
+    """)
+  expect desk.press("\x1b").contains("Clips done")
+}
+
 test "bad news withdraws a clearance at the next refresh, and is on every page" {
   var desk = Desk.new(safe_card())
   log([each(failed("a1", "/raid"), lost("RAID"))])

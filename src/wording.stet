@@ -1,7 +1,8 @@
 // The words and colors that the screen uses.
 import extra/tui { Style }
 import ./cards { Status }
-import ./rows { Progress }
+import ./ledger { Stage }
+import ./rows { Progress, Tally }
 
 pub const alarm = Style { color: :white, background: :red, bold: true }
 pub const caution = Style { color: :black, background: :yellow }
@@ -20,12 +21,38 @@ pub table status_label(status: Status) -> (Str, Style) {
   :wiped     => ("wiped", muted)
 }
 
+pub table stage_label(stage: Stage) -> (Str, Style) {
+  :missing   => ("missing", muted)
+  :bad       => ("BAD", alarm)
+  :unchecked => ("unchecked", Style { color: :yellow })
+  :verified  => ("verified", Style { color: :green })
+}
+
+pub fn tally(on_drive: Tally) -> Text {
+  counts([
+    (on_drive.bad, "BAD"),
+    (on_drive.verified, "verified"),
+    (on_drive.unchecked, "unchecked"),
+    (on_drive.missing, "missing"),
+  ])
+}
+
+pub fn file_size(bytes: Size) -> Text {
+  for (unit, name) in [(1e12, "TB"), (1e9, "GB"), (1e6, "MB"), (1e3, "kB")] {
+    if F64(bytes) >= unit { return "{(F64(bytes) / unit).to_fixed(1)} {name}" }
+  }
+
+  "{bytes} B"
+}
+
+expect [file_size(0), file_size(1000), file_size(4_140_000_000)] == ["0 B", "1.0 kB", "4.1 GB"]
+
 pub fn remaining(progress: Progress) -> Text {
   counts([(progress.to_copy, "to copy"), (progress.to_check, "to check")])
 }
 
 // Lists the counts that aren't zero, as in "3 to copy, 1 to check".
-pub fn counts(items: [(Int, Str)]) -> Text {
+fn counts(items: [(Int, Str)]) -> Text {
   items
     .filter_map(((count, what)) => if count > 0 { some("{count} {what}") } else { none })
     .join(", ")
