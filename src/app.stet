@@ -1,6 +1,7 @@
 // The state of the interface, and what the user can do to it.
 import zone { Zone }
 import ./cards { Card, Status }
+import ./events { CardLabel, DriveName, Event, ProblemId }
 import ./problems { Problem }
 import ./room { Room }
 import ./rows { Row }
@@ -10,6 +11,9 @@ pub table Page | title: Str {
   drives       | "Drives"
   problems     | "Problems"
 }
+
+// These can't be undone, so the user is asked first.
+pub type Question = wiped(Card) | lost(Text) | dismiss(Problem)
 
 pub data App {
   room: Room,
@@ -22,6 +26,8 @@ pub data App {
   selected_clip: Size? = none,  // none unless the selected card's clips are open
   selected_drive: Size = 0,
   selected_problem: Size = 0,
+  question: Question? = none,
+  notice: Text = "",
 }
 
 pub fn App.new(take room: Room, take local_zone: Zone, now: Moment) -> App {
@@ -46,6 +52,60 @@ pub fn App.refresh(edit self, now: Moment) {
   // The cursor stays with its card as the list is sorted again.
   @rows = rows.list_cards(@room.board, has_problems)
   @selected_card = @rows.find_where(row => @card_in(row).key() == selected) else 0
+
+  if @question is some(:wiped(card)) and not @is_still_safe(card) {
+    @notice = "Stop: {card.label} has just changed, and hasn't been marked as wiped."
+    @question = none
+  }
+}
+
+// A card that has gained clips isn't the one that the user was asked about, even if they're safe.
+fn App.is_still_safe(self, asked: Card) -> Bool {
+  @rows.any(row => {
+    card = @card_in(row)
+    row.status is :safe and card.key() == asked.key() and card.clips == asked.clips
+  })
+}
+
+pub fn App.ask_if_wiped(edit self) {
+  row = @selected_row() else return
+  card = @card_in(row)
+  match row.status {
+    :safe => @question = :wiped(card)
+    :wiped | :at_risk => @notice = "{card.label} has already been wiped."
+    :withdrawn | :on_hold | :waiting | :no_clips => @notice = "{card.label} must not be wiped yet."
+  }
+}
+
+pub fn App.ask_to_dismiss(edit self) {
+  problem = @problems.get(@selected_problem) else return
+  if problem.id is none {
+    @notice = "This one can't be dismissed. It goes when its cause is mended."
+  } else {
+    @question = :dismiss(problem)
+  }
+}
+
+pub fn App.confirm(edit self, now: Moment) {
+  @refresh(now)  // This drops a question that bad news has overtaken.
+  question = @question.take() else return
+  event: Event = match question {
+    :wiped(card) => :wiped(CardLabel { card: card.label })
+    :lost(drive) => :lost(DriveName { drive })
+    :dismiss(problem) => :dismissed(ProblemId { problem: problem.id else panic("it was asked") })
+  }
+
+  @record(event, now)
+}
+
+pub fn App.mark_found(edit self, drive: Str, now: Moment) {
+  @notice = "The copies on {drive} will count when they've been checked again."
+  @record(:found(DriveName { drive }), now)
+}
+
+fn App.record(edit self, event: Event, now: Moment) {
+  @room.record(event, now)
+  @refresh(now)
 }
 
 pub fn App.selected_row(self) -> Row? { @rows.get(@selected_card) }

@@ -38,6 +38,7 @@ pub fn show(edit app: App) {
   )
   details(app, app.rows[app.selected_card])
   if ui.is_pressed(:enter, help: "clips") { app.selected_clip = 0 }
+  if ui.is_pressed(:char('w'), help: "mark wiped") { app.ask_if_wiped() }
 }
 
 fn card_cell(app: App, row: Row, column: Size) {

@@ -44,6 +44,11 @@ fn main() -> u8 {
     return io.report(1, "wipeboard: can't use the terminal: {e}")
   }
 
+  app.room.save() catch e {
+    Console.print(app.room.unsaved.trim_end())
+    return io.report(1, "wipeboard: the lines above weren't saved: {e}")
+  }
+
   match ending {
     :quit => 0
     :interrupted => 130  // as a shell reports Ctrl-C

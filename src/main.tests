@@ -43,3 +43,12 @@ test "it says so if there's no production" {
   expect main() == 1
   expect Log.lines.any(line => line.contains("production.json: can't be read: no such file"))
 }
+
+test "what couldn't be saved is printed at the end" {
+  run_as_written()
+  Fs.free_bytes = 0
+  Stdin.after(1s, "2lyq")
+  expect main() == 1
+    and Stdout.out.contains(`{"type":"lost",`)
+    and Stdout.out.ends_with(`"drive":"RAID"}` + "\n")
+}

@@ -18,6 +18,13 @@ pub fn drives(edit app: App) {
     app.selected_drive,
     (position, column) => drive_cell(app, position, column),
   )
+
+  drive = app.room.board.production.drives.get(app.selected_drive) else return
+  if app.room.board.ledger.is_lost(app.selected_drive) {
+    if ui.is_pressed(:char('f'), help: "found") { app.mark_found(drive.name, Clock.now()) }
+  } else if ui.is_pressed(:char('l'), help: "lost") {
+    app.question = :lost(drive.name)
+  }
 }
 
 fn drive_cell(app: App, position: Size, column: Size) {
@@ -43,4 +50,6 @@ pub fn problems(edit app: App) {
       ui.column(padding: (2, 0), () => ui.text(problem.excerpt, style: wording.muted))
     }
   })
+
+  if ui.is_pressed(:char('d'), help: "dismiss") { app.ask_to_dismiss() }
 }

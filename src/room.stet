@@ -1,19 +1,28 @@
 // Follows the room's folder, which holds production.json and the logs.
+import format
 import io
 import ./board { Board }
+import ./events { Event, Line }
 import ./logs { EventLog }
 import ./problems { Problem }
 import ./production { Production }
 
 const production_file = "production.json"
 
+// The board's own log, which is the only file that it writes.
+const own_log = "board.jsonl"
+
+// The screen is frozen while this board waits for another to finish writing.
+const lock_wait = 200ms
+
 pub type Room {
   folder: Path,
   pub readonly board: Board,
   logs: List<EventLog> = [],          // sorted by name
   stats: Map<Text, io.Stat> = Map(),  // each log's, from just before it was last read
-  unreadable: List<Problem> = [],     // found again at each refresh
+  file_errors: List<Problem> = [],    // found again at each refresh
   vanished: List<Problem> = [],       // logs that have lost lines while the board was watching
+  pub readonly unsaved: Text = "",    // lines that the board has yet to add to its own log
 }
 
 pub fn Room.open(take folder: Path, now: Moment) -> Room {
@@ -23,7 +32,7 @@ pub fn Room.open(take folder: Path, now: Moment) -> Room {
 }
 
 fn read_production(folder: Path) -> Production {
-  source = io.read("{folder}/production.json") catch e {
+  source = io.read("{folder}/{production_file}") catch e {
     fail production.Invalid { reason: "can't be read: {e.reason}" }
   }
 
@@ -32,9 +41,14 @@ fn read_production(folder: Path) -> Production {
 
 // Reads whatever has changed, and returns whether the board was built again.
 pub fn Room.refresh(edit self, now: Moment) -> Bool {
-  @unreadable.clear()
+  @file_errors.clear()
+  @save() catch e {
+    reason = "can't be written, and the board is still trying: {e.reason}"
+    @file_errors.push(Problem { source: own_log, reason })
+  }
+
   current = read_production(@folder) catch e {
-    @unreadable.push(Problem { source: production_file, reason: e.reason })
+    @file_errors.push(Problem { source: production_file, reason: e.reason })
     copy @board.production
   }
 
@@ -44,9 +58,28 @@ pub fn Room.refresh(edit self, now: Moment) -> Bool {
   true
 }
 
+// The next refresh saves the event, and then reads it back like any other line.
+pub fn Room.record(edit self, event: Event, now: Moment) {
+  // It has to come after all that the user has seen, even from a clock that's a little fast.
+  var at = now
+  for log in @logs {
+    if log.latest_time() is some(latest) and at <= latest < now + logs.clock_tolerance {
+      at = latest + 1us
+    }
+  }
+
+  @unsaved.add("{Line { at, event: format.Flat(event) }.to_json()}\n")
+}
+
+pub fn Room.save(edit self) {
+  if @unsaved.is_empty() { return }
+  io.append_lines("{@folder}/{own_log}", @unsaved, wait: lock_wait)
+  @unsaved.clear()
+}
+
 fn Room.refresh_logs(edit self, now: Moment) -> Bool {
   listing = io.list_names(@folder) catch e {
-    @unreadable.push(Problem { source: "the folder", reason: "can't be read: {e.reason}" })
+    @file_errors.push(Problem { source: "the folder", reason: "can't be read: {e.reason}" })
     return false
   }
 
@@ -61,7 +94,7 @@ fn Room.refresh_logs(edit self, now: Moment) -> Bool {
   var has_changed = not removed.is_empty()
   for name in names {
     was_read = @read_log(name, now) catch e {
-      @unreadable.push(Problem { source: name, reason: "can't be read: {e.reason}" })
+      @file_errors.push(Problem { source: name, reason: "can't be read: {e.reason}" })
       false
     }
 
@@ -98,7 +131,7 @@ fn Room.note_vanished(edit self, name: Str, how: Str, now: Moment) {
 }
 
 pub fn Room.problems(self, now: Moment) -> List<Problem> {
-  @unreadable
+  @file_errors
     + @logs.filter_map(log => log.future_problem(now))
     + @vanished.filter(problem => not @board.has_dismissed(problem))
     + @board.open_problems()

@@ -1,12 +1,13 @@
 // What the screen shows around its pages, and the keys that work on all of them.
 import extra/term_ui as ui
 import extra/tui { Style }
-import ./app { App, Page }
+import ./app { App, Page, Question }
 import ./card_page
 import ./pages
 import ./wording
 
 const refresh_interval = 250ms
+const notice_time = 6s
 
 // This runs again after every key or timer, so change the state only inside a handler.
 pub fn show(edit app: App) {
@@ -23,7 +24,38 @@ pub fn show(edit app: App) {
   }
 
   if ui.is_pressed(:char('q'), help: "quit") { ui.quit() }
+  notice(edit app)
   ui.key_help()
+  if copy app.question is some(question) { ask(edit app, question) }
+}
+
+fn notice(edit app: App) {
+  if app.notice.is_empty() { return }
+  ui.label(" {app.notice}", style: wording.caution)
+
+  // The timer is named after the notice, so a new one gets its full time.
+  if ui.after(app.notice, notice_time) { app.notice.clear() }
+}
+
+fn ask(edit app: App, question: Question) {
+  (title, consequence) = match question {
+    :wiped(card) => ("Mark {card.label} as wiped?", "Its next inventory will start a new card.")
+    :lost(drive) => (
+      "Mark {drive} as lost?",
+      "Its copies stop counting until it's found and they're checked again.",
+    )
+    :dismiss(problem) => (
+      "Dismiss {problem.source}?",
+      "Only do so if you're sure that it hides no failed check, lost drive or unlisted clip.",
+    )
+  }
+
+  ui.dialog("question", title, gap: 1, () => {
+    ui.text(consequence)
+    if ui.is_pressed(:char('y'), help: "yes") { app.confirm(Clock.now()) }
+    if ui.is_pressed(:char('n'), help: "no") or ui.is_pressed(:escape) { app.question = none }
+    ui.key_help()
+  })
 }
 
 // The seconds show that the board hasn't frozen.

@@ -4,7 +4,7 @@ import tasks
 import zone { Zone }
 import ./room { Room }
 import ./samples {
-  checked, copied, dated, disk_with_production, failed, inventory, lost, safe_card,
+  checked, copied, dated, disk_with_production, failed, found, inventory, lost, safe_card,
 }
 
 with Fs, Disk, FileInfo, FileControl = disk_with_production()
@@ -109,4 +109,66 @@ test "the drives are shown with their folders" {
 
 test "a label can't send commands to the terminal" {
   expect not Desk.new([inventory(`A\u001b[2J`, ["a1"])]).screen().contains("\x1b")
+}
+
+fn own_log() -> Text {
+  io.read_text("room/board.jsonl") catch io.Error { reason: :missing, .. } { "" }
+}
+
+test "a safe card is marked as wiped after a yes, and another board sees that" {
+  var desk = Desk.new(safe_card())
+  expect desk.press("w").contains("Mark A001 as wiped?")
+  expect desk.press("n").contains("A001 SAFE TO WIPE") and own_log() == ""
+  expect desk.press("wy").contains("A001 wiped")
+  expect Desk.new([]).screen().contains("A001 wiped")
+}
+
+test "a card that isn't safe can't be marked as wiped" {
+  var desk = Desk.new(waiting_card())
+  expect desk.press("wy").contains("B001 must not be wiped yet.") and own_log() == ""
+  expect not desk.wait(notice_time).contains("must not")
+}
+
+test "news that arrives while the question is open stops the wipe, even between refreshes" {
+  var desk = Desk.new(safe_card() + [checked("a2", "/raid"), checked("a2", "/tape")])
+  _ = desk.press("w")
+  log([each(failed("a1", "/raid"), "garbage", inventory("A001", ["a2"]))])
+  expect desk.press("y").contains("Stop: A001 has just changed") and own_log() == ""
+}
+
+test "a drive that's marked as lost withdraws its cards, and finding it doesn't restore them" {
+  var desk = Desk.new(safe_card())
+  expect desk.press("2ly").contains("clearance withdrawn: A001")
+  expect desk.press("f").contains("RAID here") and desk.screen().contains("withdrawn: A001")
+  _ = desk.wait()
+  log([checked("a1", "/raid")])
+  expect not desk.wait().contains("withdrawn")
+}
+
+test "a loss comes after the lines of a clock that's a little fast" {
+  var desk = Desk.new(safe_card())
+  io.save("room/fast.jsonl", dated([found("RAID"), checked("a1", "/raid")], Clock.now() + 30s))
+  expect desk.press("2ly").contains("clearance withdrawn: A001")
+}
+
+test "a loss that can't be saved holds the board until it can be" {
+  var desk = Desk.new(safe_card())
+  Fs.free_bytes = 0
+  expect desk.press("2ly1").contains("A001 ON HOLD")
+  expect desk.press("3d").contains("can't be dismissed")
+  Fs.free_bytes = 1_000_000
+  _ = desk.wait()
+  expect desk.press("1").contains("A001 WITHDRAWN") and own_log().lines().size == 1
+}
+
+test "dismissing a damaged line or a rewritten log lifts the hold" {
+  var desk = Desk.new(safe_card())
+  if each(true, false) {
+    log(["garbage"])
+  } else {
+    io.save("room/day.jsonl", "\n" + dated(safe_card()))
+  }
+
+  expect desk.wait().contains("A001 ON HOLD")
+  expect desk.press("3dy1").contains("A001 SAFE TO WIPE")
 }
