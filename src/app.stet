@@ -8,6 +8,7 @@ import ./rows { Row }
 
 pub table Page | title: Str {
   cards        | "Cards"
+  jobs         | "Jobs"
   drives       | "Drives"
   problems     | "Problems"
 }
@@ -24,6 +25,7 @@ pub data App {
   page: Page = :cards,
   selected_card: Size = 0,
   selected_clip: Size? = none,  // none unless the selected card's clips are open
+  selected_job: Size = 0,
   selected_drive: Size = 0,
   selected_problem: Size = 0,
   question: Question? = none,

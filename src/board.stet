@@ -1,6 +1,7 @@
 // Plays the logs' events in order, to find the state of the room.
 import ./cards { Card }
 import ./events { Event, Inventory }
+import ./jobs { Queue }
 import ./ledger { Ledger, Report }
 import ./logs { EventLog }
 import ./problems { Problem }
@@ -9,7 +10,8 @@ import ./production { Place, Production }
 pub type Board {
   pub readonly production: Production,
   pub readonly ledger: Ledger,
-  pub readonly cards: List<Card> = [],    // in order of arrival
+  pub readonly cards: List<Card> = [],  // in order of arrival
+  pub readonly queue: Queue = Queue.new(),
   latest_cards: Map<Text, Size> = Map(),  // the position in `cards` of each label's last load
   places: Map<Text, Place?> = Map(),      // remembers what `production.locate` has said
   dismissed: Set<Text> = Set(),
@@ -65,6 +67,12 @@ fn Board.apply(edit self, event: Event, at: Moment) {
       @ledger.lose(drive)
     }
     :found(named) => @ledger.find(@drive_named(named.drive))
+    :queued(job) => @queue.add(job.job, job.kind, job.card, @place_of(job.folder))
+
+    // Jobs only affect estimates, so one that was never queued is no reason to hold the board.
+    :started(named) => _ = @queue.start(named.job)
+    :ended(named) => @queue.end(named.job)
+    :moved_up(named) => @queue.move_up(named.jobs)
     :dismissed(named) => @dismissed.add(named.problem)
   }
 }

@@ -1,6 +1,7 @@
 // The lines of a log. Each is one JSON object, and README.md describes them.
 import format
 import json { Json }
+import ./jobs
 import ./ledger { Clip, Content }
 import ./production { Name }
 
@@ -15,6 +16,10 @@ pub type Event =
   | failed(Copy)
   | lost(DriveName)
   | found(DriveName)
+  | queued(NewJob)
+  | started(JobId)
+  | ended(JobId)
+  | moved_up(JobIds)
   | dismissed(ProblemId)
 
 pub Event is Json { tag = :member("type") }
@@ -26,6 +31,9 @@ pub data CardLabel { card: Name }
 pub data Copy { clip: Name, folder: Name }
 pub data Check { clip: Name, folder: Name, size: Size, fingerprint: Name }
 pub data DriveName { drive: Name }
+pub data NewJob { job: Name, kind: jobs.Kind, card: Name, folder: Name }
+pub data JobId { job: Name }
+pub data JobIds { jobs: List<Text> }
 pub data ProblemId { problem: Name }
 
 // An unknown field is refused, since it might be a tool's way of saying that a check failed.
@@ -44,9 +52,11 @@ pub fn Check.content(self) -> Content { Content { size: @size, fingerprint: @fin
 pub fn Event.rank(self) -> Int {
   match self {
     :wiped(_) | :found(_) | :dismissed(_) => 0
-    :card(_) => 1
-    :copied(_) => 2
-    :checked(_) => 3
-    :failed(_) | :lost(_) => 4
+    :card(_) | :queued(_) => 1
+    :started(_) | :moved_up(_) => 2
+    :copied(_) => 3
+    :checked(_) => 4
+    :ended(_) => 5
+    :failed(_) | :lost(_) => 6
   }
 }

@@ -47,7 +47,7 @@ test "it says so if there's no production" {
 test "what couldn't be saved is printed at the end" {
   run_as_written()
   Fs.free_bytes = 0
-  Stdin.after(1s, "2lyq")
+  Stdin.after(1s, "3lyq")
   expect main() == 1
     and Stdout.out.contains(`{"type":"lost",`)
     and Stdout.out.ends_with(`"drive":"RAID"}` + "\n")

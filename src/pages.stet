@@ -9,6 +9,43 @@ const drive_columns = [
   ui.TableColumn { title: "Folders, which count as one copy" },
 ]
 
+const job_columns = [
+  ui.TableColumn { title: "Job", width: :at_most(12) },
+  ui.TableColumn { title: "Work", width: :at_most(20) },
+  ui.TableColumn { title: "Drive", width: :at_most(16) },
+  ui.TableColumn { title: "Folder" },
+  ui.TableColumn { title: "State", width: :fixed(10) },
+]
+
+pub fn job_queue(edit app: App) {
+  count = app.room.board.queue.jobs.size
+  if count == 0 {
+    ui.label("No jobs are queued or running.")
+    return ui.spacer()
+  }
+
+  app.selected_job = ui.table_list(
+    "jobs",
+    job_columns,
+    count,
+    app.selected_job,
+    (position, column) => job_cell(app, position, column),
+  )
+}
+
+fn job_cell(app: App, position: Size, column: Size) {
+  board = app.room.board
+  job = board.queue.jobs[position]
+  match column {
+    0 => ui.label(job.id)
+    1 => ui.label("{wording.job_kind(job.kind)} {job.card}")
+    2 => ui.label(board.production.drives[job.place.drive].name)
+    3 => ui.label(job.place.folder)
+    _ if board.ledger.is_lost(job.place.drive) => ui.label("drive lost", style: wording.alarm)
+    else => ui.label(if job.is_running { "running" } else { "queued" })
+  }
+}
+
 pub fn drives(edit app: App) {
   count = app.room.board.production.drives.size
   app.selected_drive = ui.table_list(

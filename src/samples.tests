@@ -48,6 +48,13 @@ pub fn lost(drive: Str) -> Text { line("lost", [("drive", drive)]) }
 pub fn found(drive: Str) -> Text { line("found", [("drive", drive)]) }
 pub fn wiped(card: Str) -> Text { line("wiped", [("card", card)]) }
 
+pub fn started(job: Str) -> Text { line("started", [("job", job)]) }
+pub fn ended(job: Str) -> Text { line("ended", [("job", job)]) }
+
+pub fn queued(job: Str, kind: Str, card: Str, folder: Str) -> Text {
+  line("queued", [("job", job), ("kind", kind), ("card", card), ("folder", folder)])
+}
+
 pub fn checked(clip: Str, folder: Str) -> Text {
   line("checked", [("clip", clip), ("folder", folder), ("fingerprint", "hash-{clip}")])
     + `,"size":`

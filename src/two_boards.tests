@@ -22,8 +22,8 @@ test "two boards each lose a drive at once, and both losses survive a power cut"
     for board in boards { expect_to_show(board, "SAFE TO WIPE") }
 
     // The card has a copy to spare, so it takes both to withdraw it.
-    boards[0].type_text("2ly")
-    boards[1].type_text("2\x1b[Bly")
+    boards[0].type_text("3ly")
+    boards[1].type_text("3\x1b[Bly")
     for board in boards { expect_to_show(board, "clearance withdrawn: A001") }
 
     scenarios.power_loss()

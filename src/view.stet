@@ -19,6 +19,7 @@ pub fn show(edit app: App) {
   ui.separator()
   match app.page {
     :cards => card_page.show(edit app)
+    :jobs => pages.job_queue(edit app)
     :drives => pages.drives(edit app)
     :problems => pages.problems(edit app)
   }

@@ -4,7 +4,8 @@ import tasks
 import zone { Zone }
 import ./room { Room }
 import ./samples {
-  checked, copied, dated, disk_with_production, failed, found, inventory, lost, safe_card,
+  checked, copied, dated, disk_with_production, ended, failed, found, inventory, lost, queued,
+  safe_card, started,
 }
 
 with Fs, Disk, FileInfo, FileControl = disk_with_production()
@@ -90,7 +91,7 @@ test "a problem holds a safe card, and is listed with its line" {
   var desk = Desk.new(safe_card())
   io.append_lines("room/day.jsonl", "disk on fire\n")
   expect not desk.wait().contains("SAFE") and desk.row("A001").starts_with("A001 ON HOLD")
-  expect desk.press("3").contains("day.jsonl:4:") and desk.screen().contains("disk on fire")
+  expect desk.press("4").contains("day.jsonl:4:") and desk.screen().contains("disk on fire")
 }
 
 test "the cursor stays with its card when the order changes" {
@@ -103,7 +104,7 @@ test "the cursor stays with its card when the order changes" {
 test "the drives are shown with their folders" {
   var desk = Desk.new([lost("Tape")])
   expect desk.screen().contains("No cards yet")
-  expect desk.press("2").contains("RAID here /raid, /edit")
+  expect desk.press("3").contains("RAID here /raid, /edit")
     and desk.row("Tape") == "Tape LOST /tape"
 }
 
@@ -138,7 +139,7 @@ test "news that arrives while the question is open stops the wipe, even between 
 
 test "a drive that's marked as lost withdraws its cards, and finding it doesn't restore them" {
   var desk = Desk.new(safe_card())
-  expect desk.press("2ly").contains("clearance withdrawn: A001")
+  expect desk.press("3ly").contains("clearance withdrawn: A001")
   expect desk.press("f").contains("RAID here") and desk.screen().contains("withdrawn: A001")
   _ = desk.wait()
   log([checked("a1", "/raid")])
@@ -148,14 +149,14 @@ test "a drive that's marked as lost withdraws its cards, and finding it doesn't 
 test "a loss comes after the lines of a clock that's a little fast" {
   var desk = Desk.new(safe_card())
   io.save("room/fast.jsonl", dated([found("RAID"), checked("a1", "/raid")], Clock.now() + 30s))
-  expect desk.press("2ly").contains("clearance withdrawn: A001")
+  expect desk.press("3ly").contains("clearance withdrawn: A001")
 }
 
 test "a loss that can't be saved holds the board until it can be" {
   var desk = Desk.new(safe_card())
   Fs.free_bytes = 0
-  expect desk.press("2ly1").contains("A001 ON HOLD")
-  expect desk.press("3d").contains("can't be dismissed")
+  expect desk.press("3ly1").contains("A001 ON HOLD")
+  expect desk.press("4d").contains("can't be dismissed")
   Fs.free_bytes = 1_000_000
   _ = desk.wait()
   expect desk.press("1").contains("A001 WITHDRAWN") and own_log().lines().size == 1
@@ -170,5 +171,20 @@ test "dismissing a damaged line or a rewritten log lifts the hold" {
   }
 
   expect desk.wait().contains("A001 ON HOLD")
-  expect desk.press("3dy1").contains("A001 SAFE TO WIPE")
+  expect desk.press("4dy1").contains("A001 SAFE TO WIPE")
+}
+
+test "the jobs page follows the queue, and a job's end proves nothing" {
+  var desk = Desk.new([
+    inventory("A001", ["a1"]),
+    queued("j1", "copy", "A001", "/raid"),
+    queued("j2", "verify", "A001", "/shuttle/day1"),
+    started("j2"),
+  ])
+  expect desk.press("2").contains("""
+    j2 verify A001 Shuttle /shuttle/day1/ running
+    j1 copy A001 RAID /raid/ queued
+    """)
+  log([ended("j1"), ended("j2")])
+  expect desk.wait().contains("No jobs") and desk.press("1").contains("A001 waiting")
 }

@@ -1,6 +1,7 @@
 // The words and colors that the screen uses.
 import extra/tui { Style }
 import ./cards { Status }
+import ./jobs
 import ./ledger { Stage }
 import ./rows { Progress, Tally }
 
@@ -26,6 +27,11 @@ pub table stage_label(stage: Stage) -> (Str, Style) {
   :bad       => ("BAD", alarm)
   :unchecked => ("unchecked", Style { color: :yellow })
   :verified  => ("verified", Style { color: :green })
+}
+
+pub table job_kind(kind: jobs.Kind) -> Str {
+  :copy_files => "copy"
+  :verify     => "verify"
 }
 
 pub fn tally(on_drive: Tally) -> Text {

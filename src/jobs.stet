@@ -1,0 +1,45 @@
+// The copying and verification jobs that haven't ended.
+import json { Json }
+import ./production { Place }
+
+pub type Kind = copy_files | verify
+pub Kind is Json { copy_files as "copy" }
+
+pub data Job { id: Text, kind: Kind, card: Text, place: Place, is_running: Bool = false }
+
+// Each drive takes its own jobs in this order.
+pub type Queue { pub readonly jobs: List<Job> = [] }
+  // No waiting job is ever ahead of one that's running.
+  claim every later in 0..@jobs.size {
+    every earlier in 0..later {
+      if @jobs[later].is_running { @jobs[earlier].is_running }
+    }
+  }
+
+pub fn Queue.new() -> Queue { Queue {} }
+
+// A job that's queued again, as for a retry, goes to the back.
+pub fn Queue.add(edit self, id: Str, kind: Kind, card: Str, take place: Place) {
+  @end(id)
+  @jobs.push(Job { id, kind, card, place })
+}
+
+// Returns the job's drive, or none if no such job is waiting.
+pub fn Queue.start(edit self, id: Str) -> Size? {
+  position = try @jobs.find_where(job => job.id == id and not job.is_running)
+  job = Job { ..@jobs.remove(position), is_running: true }
+  drive = job.place.drive
+  @jobs.insert(@jobs.find_where(other => not other.is_running) else @jobs.size, job)
+  drive
+}
+
+pub fn Queue.end(edit self, id: Str) {
+  if @jobs.find_where(job => job.id == id) is some(position) { _ = @jobs.remove(position) }
+}
+
+// Puts these jobs, in this order, ahead of all the others that are waiting.
+pub fn Queue.move_up(edit self, ids: [Text]) {
+  claim is_permutation(@jobs, old @jobs)
+
+  @jobs.sort_by(job => if job.is_running { -1 } else { ids.find(job.id) else ids.size })
+}
