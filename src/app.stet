@@ -2,9 +2,14 @@
 import zone { Zone }
 import ./cards { Card, Status }
 import ./events { CardLabel, DriveName, Event, ProblemId }
+import ./forecast { Forecast }
 import ./problems { Problem }
 import ./room { Room }
 import ./rows { Row }
+import ./wording
+
+// Estimates change with the clock, even while the logs don't.
+const forecast_interval = 5s
 
 pub table Page | title: Str {
   cards        | "Cards"
@@ -20,8 +25,10 @@ pub data App {
   room: Room,
   local_zone: Zone,
   now: Moment,
-  rows: List<Row> = [],
-  problems: List<Problem> = [],
+  rows: List<Row>,
+  problems: List<Problem>,
+  forecast: Forecast,
+  forecast_time: Moment,
   page: Page = :cards,
   selected_card: Size = 0,
   selected_clip: Size? = none,  // none unless the selected card's clips are open
@@ -35,6 +42,8 @@ pub data App {
 pub fn App.new(take room: Room, take local_zone: Zone, now: Moment) -> App {
   problems = room.problems(now)
   App {
+    forecast: forecast.predict(room.board, room.board.queue.jobs, now),
+    forecast_time: now,
     rows: rows.list_cards(room.board, not problems.is_empty()),
     problems,
     room,
@@ -49,6 +58,7 @@ pub fn App.refresh(edit self, now: Moment) {
   has_changed = @room.refresh(now)
   (@now, @problems) = (now, @room.problems(now))
   has_problems = not @problems.is_empty()
+  if has_changed or (now - @forecast_time).abs() >= forecast_interval { @estimate() }
   if not has_changed and has_problems == had_problems { return }
 
   // The cursor stays with its card as the list is sorted again.
@@ -59,6 +69,16 @@ pub fn App.refresh(edit self, now: Moment) {
     @notice = "Stop: {card.label} has just changed, and hasn't been marked as wiped."
     @question = none
   }
+}
+
+fn App.estimate(edit self) {
+  @forecast = forecast.predict(@room.board, @room.board.queue.jobs, @now)
+  @forecast_time = @now
+}
+
+// Words a time from the forecast, as in "10:42, in 5 min".
+pub fn App.describe_time(self, wait: Duration) -> Text {
+  "{@local_zone.format("%H:%M", @forecast_time + wait)}, in {wording.duration(wait)}"
 }
 
 // A card that has gained clips isn't the one that the user was asked about, even if they're safe.

@@ -12,8 +12,9 @@ pub type Board {
   pub readonly ledger: Ledger,
   pub readonly cards: List<Card> = [],  // in order of arrival
   pub readonly queue: Queue = Queue.new(),
-  latest_cards: Map<Text, Size> = Map(),  // the position in `cards` of each label's last load
-  places: Map<Text, Place?> = Map(),      // remembers what `production.locate` has said
+  latest_cards: Map<Text, Size> = Map(),     // the position in `cards` of each label's last load
+  places: Map<Text, Place?> = Map(),         // remembers what `production.locate` has said
+  last_activity: Map<Size, Moment> = Map(),  // when each drive last started a job or ended a clip
   dismissed: Set<Text> = Set(),
   problems: List<Problem> = [],
 }
@@ -58,9 +59,9 @@ fn Board.apply(edit self, event: Event, at: Moment) {
       position = @find_card(named.card) else fail Unknown.card(named.card)
       @cards[position].mark_wiped()
     }
-    :copied(file) => @record(file.clip, file.folder, :copied)
-    :checked(file) => @record(file.clip, file.folder, :checked(file.content()))
-    :failed(file) => @record(file.clip, file.folder, :failed)
+    :copied(file) => @record(file.clip, file.folder, :copied, at)
+    :checked(file) => @record(file.clip, file.folder, :checked(file.content()), at)
+    :failed(file) => @record(file.clip, file.folder, :failed, at)
     :lost(named) => {
       drive = @drive_named(named.drive)
       @remember_clearances()
@@ -70,7 +71,7 @@ fn Board.apply(edit self, event: Event, at: Moment) {
     :queued(job) => @queue.add(job.job, job.kind, job.card, @place_of(job.folder))
 
     // Jobs only affect estimates, so one that was never queued is no reason to hold the board.
-    :started(named) => _ = @queue.start(named.job)
+    :started(named) => if @queue.start(named.job) is some(drive) { @last_activity[drive] = at }
     :ended(named) => @queue.end(named.job)
     :moved_up(named) => @queue.move_up(named.jobs)
     :dismissed(named) => @dismissed.add(named.problem)
@@ -88,8 +89,9 @@ fn Board.add_inventory(edit self, inventory: Inventory, at: Moment) {
   card.add_clips(inventory.clips.map(listed => listed.to_clip()))
 }
 
-fn Board.record(edit self, clip_id: Str, folder: Str, report: Report) {
+fn Board.record(edit self, clip_id: Str, folder: Str, report: Report, at: Moment) {
   place = @place_of(folder)
+  @last_activity[place.drive] = at
   if @ledger.would_undo_check(clip_id, place, report) { @remember_clearances() }
   @ledger.record(clip_id, place, report)
 }
@@ -109,6 +111,10 @@ fn Board.drive_named(self, name: Str) -> Size {
 
 // Returns the position of the last load of the card with this label.
 pub fn Board.find_card(self, label: Str) -> Size? { @latest_cards.get(label) }
+
+pub fn Board.quiet_time(self, drive: Size, now: Moment) -> Duration {
+  now - (@last_activity.get(drive) else now)
+}
 
 pub fn Board.open_problems(self) -> List<Problem> {
   @problems.filter(problem => not @has_dismissed(problem))

@@ -12,6 +12,7 @@ const card_columns = [
   ui.TableColumn { title: "Status", width: :fixed(12) },
   ui.TableColumn { title: "Clips done", width: :fixed(14) },
   ui.TableColumn { title: "Remaining" },
+  ui.TableColumn { title: "Release", width: :fixed(17) },
 ]
 
 const clip_columns = [
@@ -58,7 +59,20 @@ fn card_cell(app: App, row: Row, column: Size) {
       )
       ui.label("{row.progress.done}/{card.clips.size}")
     })
-    else => ui.label(wording.remaining(row.progress))
+    3 => ui.label(wording.remaining(row.progress))
+    else => ui.label(release(app, row))
+  }
+}
+
+fn release(app: App, row: Row) -> Text {
+  estimate = app.forecast.releases.get(row.position).map(wait => app.describe_time(wait))
+  match row.status {
+    :safe => "now"
+    :on_hold => "see Problems"
+    :waiting | :withdrawn => estimate else "needs a job"
+    :at_risk => if estimate is none { "needs a job" } else { "being repaired" }
+    :no_clips => "needs a scan"
+    :wiped => ""
   }
 }
 

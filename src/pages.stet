@@ -15,6 +15,7 @@ const job_columns = [
   ui.TableColumn { title: "Drive", width: :at_most(16) },
   ui.TableColumn { title: "Folder" },
   ui.TableColumn { title: "State", width: :fixed(10) },
+  ui.TableColumn { title: "Ends", width: :fixed(17) },
 ]
 
 pub fn job_queue(edit app: App) {
@@ -41,8 +42,10 @@ fn job_cell(app: App, position: Size, column: Size) {
     1 => ui.label("{wording.job_kind(job.kind)} {job.card}")
     2 => ui.label(board.production.drives[job.place.drive].name)
     3 => ui.label(job.place.folder)
-    _ if board.ledger.is_lost(job.place.drive) => ui.label("drive lost", style: wording.alarm)
-    else => ui.label(if job.is_running { "running" } else { "queued" })
+    4 if board.ledger.is_lost(job.place.drive) => ui.label("drive lost", style: wording.alarm)
+    4 => ui.label(if job.is_running { "running" } else { "queued" })
+    else =>
+      ui.label(app.forecast.slots[position].map(slot => app.describe_time(slot.end)) else "unknown")
   }
 }
 

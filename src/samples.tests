@@ -55,6 +55,13 @@ pub fn queued(job: Str, kind: Str, card: Str, folder: Str) -> Text {
   line("queued", [("job", job), ("kind", kind), ("card", card), ("folder", folder)])
 }
 
+// Queues a copy and then a check for each folder, with ids such as "copy A001 /raid".
+pub fn backup_jobs(card: Str, folders: [Str]) -> List<Text> {
+  folders.flat_map(folder => {
+    ["copy", "verify"].map(kind => queued("{kind} {card} {folder}", kind, card, folder))
+  })
+}
+
 pub fn checked(clip: Str, folder: Str) -> Text {
   line("checked", [("clip", clip), ("folder", folder), ("fingerprint", "hash-{clip}")])
     + `,"size":`

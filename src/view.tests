@@ -4,8 +4,8 @@ import tasks
 import zone { Zone }
 import ./room { Room }
 import ./samples {
-  checked, copied, dated, disk_with_production, ended, failed, found, inventory, lost, queued,
-  safe_card, started,
+  backup_jobs, checked, copied, dated, disk_with_production, ended, failed, found, inventory, lost,
+  queued, safe_card, started,
 }
 
 with Fs, Disk, FileInfo, FileControl = disk_with_production()
@@ -182,9 +182,17 @@ test "the jobs page follows the queue, and a job's end proves nothing" {
     started("j2"),
   ])
   expect desk.press("2").contains("""
-    j2 verify A001 Shuttle /shuttle/day1/ running
-    j1 copy A001 RAID /raid/ queued
+    j2 verify A001 Shuttle /shuttle/day1/ running 09:00, in 0 min
+    j1 copy A001 RAID /raid/ queued 09:01, in 1 min
     """)
   log([ended("j1"), ended("j2")])
   expect desk.wait().contains("No jobs") and desk.press("1").contains("A001 waiting")
+}
+
+test "a card's release is estimated once it has enough jobs, and slips while they don't start" {
+  var desk = Desk.new([inventory("A001", ["a1"])] + backup_jobs("A001", ["/raid"]))
+  expect desk.row("A001").ends_with("needs a job")
+  log(backup_jobs("A001", ["/tape"]))
+  expect desk.wait().contains("09:04, in 4 min")
+  expect desk.wait(10m).contains("09:14, in 4 min")
 }

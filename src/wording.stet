@@ -43,6 +43,14 @@ pub fn tally(on_drive: Tally) -> Text {
   ])
 }
 
+// Rounds up, since an estimate that's a little late does less harm.
+pub fn duration(time: Duration) -> Text {
+  minutes = time.round_up(1m) / 1m
+  if minutes < 60 { "{minutes} min" } else { "{minutes / 60} h {(minutes % 60).zero_pad(2)}" }
+}
+
+expect [duration(1s), duration(59m), duration(125m)] == ["1 min", "59 min", "2 h 05"]
+
 pub fn file_size(bytes: Size) -> Text {
   for (unit, name) in [(1e12, "TB"), (1e9, "GB"), (1e6, "MB"), (1e3, "kB")] {
     if F64(bytes) >= unit { return "{(F64(bytes) / unit).to_fixed(1)} {name}" }
