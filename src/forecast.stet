@@ -18,8 +18,14 @@ pub data Slot { start: Duration, end: Duration }
 // The clips of one card, by position, that a job will have verified on a drive.
 data Pass { drive: Size, end: Duration, clips: List<Size> }
 
-// `queue` has its running jobs first.
-pub fn predict(board: Board, queue: [Job], now: Moment) -> Forecast {
+// `queue` has its running jobs first. `reserved` is the time on each drive that other jobs will
+// take before the waiting ones begin.
+pub fn predict(
+  board: Board,
+  queue: [Job],
+  now: Moment,
+  reserved: Map<Size, Duration> = Map(),
+) -> Forecast {
   var slots = List<Slot?>(), busy_until = Map<Size, Duration>()
   var stages = Map<(Size, Place), List<Stage>>(), passes = Map<Size, List<Pass>>()
   for job in queue {
@@ -46,9 +52,11 @@ pub fn predict(board: Board, queue: [Job], now: Moment) -> Forecast {
       0s
     }
 
-    start = busy_until.get(drive) else 0s
-    end = start + times.sum() - credit
-    busy_until[drive] = end
+    length = times.sum() - credit
+    edit busy = busy_until.get_or_insert(drive, 0s)
+    start = if job.is_running { busy } else { busy + (reserved.get(drive) else 0s) }
+    end = start + length
+    busy += length
     slots.push(Slot { start, end })
     if job.kind is :verify {
       passes.get_or_insert(card, []).push(Pass { drive, end, clips: handled })
