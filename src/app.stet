@@ -1,7 +1,8 @@
 // The state of the interface, and what the user can do to it.
 import zone { Zone }
+import ./advice { Advice, Shortcut }
 import ./cards { Card, Status }
-import ./events { CardLabel, DriveName, Event, ProblemId }
+import ./events { CardLabel, DriveName, Event, JobIds, ProblemId }
 import ./forecast { Forecast }
 import ./problems { Problem }
 import ./room { Room }
@@ -29,6 +30,7 @@ pub data App {
   problems: List<Problem>,
   forecast: Forecast,
   forecast_time: Moment,
+  advice: Advice,
   page: Page = :cards,
   selected_card: Size = 0,
   selected_clip: Size? = none,  // none unless the selected card's clips are open
@@ -41,8 +43,10 @@ pub data App {
 
 pub fn App.new(take room: Room, take local_zone: Zone, now: Moment) -> App {
   problems = room.problems(now)
+  current = forecast.predict(room.board, room.board.queue.jobs, now)
   App {
-    forecast: forecast.predict(room.board, room.board.queue.jobs, now),
+    advice: advice.advise(room.board, current, now),
+    forecast: current,
     forecast_time: now,
     rows: rows.list_cards(room.board, not problems.is_empty()),
     problems,
@@ -74,11 +78,12 @@ pub fn App.refresh(edit self, now: Moment) {
 fn App.estimate(edit self) {
   @forecast = forecast.predict(@room.board, @room.board.queue.jobs, @now)
   @forecast_time = @now
+  @advice = advice.advise(@room.board, @forecast, @now)
 }
 
 // Words a time from the forecast, as in "10:42, in 5 min".
 pub fn App.describe_time(self, wait: Duration) -> Text {
-  "{@local_zone.format("%H:%M", @forecast_time + wait)}, in {wording.duration(wait)}"
+  "{@local_zone.format("%H:%M", @forecast_time + wait.round_up(1m))}, in {wording.duration(wait)}"
 }
 
 // A card that has gained clips isn't the one that the user was asked about, even if they're safe.
@@ -123,6 +128,16 @@ pub fn App.confirm(edit self, now: Moment) {
 pub fn App.mark_found(edit self, drive: Str, now: Moment) {
   @notice = "The copies on {drive} will count when they've been checked again."
   @record(:found(DriveName { drive }), now)
+}
+
+pub fn App.selected_shortcut(self) -> Shortcut? {
+  row = try @selected_row()
+  @advice.shortcuts.first_where(shortcut => shortcut.card == row.position)
+}
+
+pub fn App.move_up(edit self, take ids: List<Text>, now: Moment) {
+  @notice = "Moved up. Start the jobs in the order on the Jobs page."
+  @record(:moved_up(JobIds { jobs: ids }), now)
 }
 
 fn App.record(edit self, event: Event, now: Moment) {

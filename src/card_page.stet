@@ -1,6 +1,7 @@
 // The board's main page, which lists the cards, or the clips of one.
 import extra/term_ui as ui
 import extra/tui { Run, Style }
+import ./advice { Suggestion }
 import ./app { App }
 import ./board { Board }
 import ./ledger { Clip }
@@ -40,6 +41,29 @@ pub fn show(edit app: App) {
   details(app, app.rows[app.selected_card])
   if ui.is_pressed(:enter, help: "clips") { app.selected_clip = 0 }
   if ui.is_pressed(:char('w'), help: "mark wiped") { app.ask_if_wiped() }
+  if app.selected_shortcut() is some(shortcut)
+      and ui.is_pressed(:char('r'), help: "rush this card") {
+    app.move_up(shortcut.jobs.map(job => copy job.id), Clock.now())
+  }
+
+  if app.advice.suggestion is some(suggestion) {
+    ui.text(describe(app, suggestion), style: Style { color: :cyan })
+    if ui.is_pressed(:char('s'), help: "take suggestion") {
+      app.move_up(suggestion.order, Clock.now())
+    }
+  }
+}
+
+fn describe(app: App, suggestion: Suggestion) -> Text {
+  label = app.room.board.cards[suggestion.card].label
+  ids = suggestion.jobs.map(job => copy job.id).join(", ")
+  cost = match suggestion.delays.max() {
+    some(longest) => "delays {suggestion.delays.size.with_noun("card", "cards")} by up to {wording.duration(longest)}"
+    none => "delays no other card"
+  }
+
+  "Suggestion: move up {ids} to free {label} at {app.describe_time(suggestion.release)}. "
+    + "That's {wording.duration(suggestion.gain)} sooner, and {cost}."
 }
 
 fn card_cell(app: App, row: Row, column: Size) {
@@ -85,6 +109,10 @@ fn details(app: App, row: Row) {
       ui.label("Its inventory is empty, which may be a failed read. Scan it again.")
     } else if row.tallies.is_empty() {
       ui.label("Nothing has been copied yet.")
+    }
+
+    if app.selected_shortcut() is some(shortcut) {
+      ui.label("If rushed, it would be done at {app.describe_time(shortcut.release)}.")
     }
 
     for tally in row.tallies {

@@ -196,3 +196,39 @@ test "a card's release is estimated once it has enough jobs, and slips while the
   expect desk.wait().contains("09:04, in 4 min")
   expect desk.wait(10m).contains("09:14, in 4 min")
 }
+
+test "a suggestion is taken with s, and the card that it delayed can be rushed with r" {
+  var desk = Desk.new(
+    [inventory("BIG", ["b1", "b2", "b3"]), inventory("SMALL", ["s1"])]
+      + backup_jobs("BIG", ["/raid", "/shuttle"])
+      + backup_jobs("SMALL", ["/raid", "/shuttle"])
+  )
+  expect desk.screen()
+    .replace("\n", " ")
+    .contains(
+      "to free SMALL at 09:02, in 2 min. That's 6 min sooner, and delays 1 card by up to 2 min."
+    )
+  expect not desk.press("s").contains("Suggestion")
+  expect desk.row("SMALL").ends_with("in 2 min") and desk.row("BIG").ends_with("in 8 min")
+  expect Desk.new([]).press("2").contains("Ends\ncopy SMALL")
+
+  expect desk.screen().contains("If rushed, it would be done at 09:06, in 6 min.")
+  expect desk.press("r").contains("Suggestion") and desk.row("BIG").ends_with("in 6 min")
+}
+
+test "any keys can be pressed on any size of screen, and none makes a waiting card safe" (
+  choices: List<u8>,
+  columns: u8,
+  lines: u8,
+) {
+  jobs = backup_jobs("B001", ["/raid", "/tape"]) + backup_jobs("C001", ["/raid", "/tape"])
+  day = safe_card() + waiting_card() + [inventory("C001", ["c1"]), inventory("D001", []), "garbage"]
+  var desk = Desk.new(day + jobs, (columns / 2, lines / 8))
+  for choice in choices.first_items(40) {
+    events = desk.session.active_events()
+    desk.session.send_event(events[choice % events.size])
+    _ = desk.screen()
+    expect desk.app.labels_with(:safe).all(label => label == "A001")
+    expect desk.app.room.board.cards.all(card => card.label == "A001" or not card.is_wiped)
+  }
+}
