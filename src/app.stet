@@ -5,6 +5,7 @@ import ./cards { Card, Status }
 import ./events { CardLabel, DriveName, Event, JobIds, ProblemId }
 import ./forecast { Forecast }
 import ./problems { Problem }
+import ./production { Name }
 import ./room { Room }
 import ./rows { Row }
 import ./wording
@@ -20,7 +21,7 @@ pub table Page | title: Str {
 }
 
 // These can't be undone, so the user is asked first.
-pub type Question = wiped(Card) | lost(Text) | dismiss(Problem)
+pub type Question = wiped(Card) | lost(Name) | dismiss(Problem)
 
 pub data App {
   room: Room,
@@ -125,7 +126,7 @@ pub fn App.confirm(edit self, now: Moment) {
   @record(event, now)
 }
 
-pub fn App.mark_found(edit self, drive: Str, now: Moment) {
+pub fn App.mark_found(edit self, drive: Name, now: Moment) {
   @notice = "The copies on {drive} will count when they've been checked again."
   @record(:found(DriveName { drive }), now)
 }

@@ -1,9 +1,10 @@
 // A camera card, and what the board says about it.
 import ./ledger { Clip, Ledger }
+import ./production { Name }
 
 // One load of a card, from its first inventory until it's wiped. The label is then used again.
 pub type Card {
-  pub readonly label: Text,
+  pub readonly label: Name,
   pub readonly arrived: Moment,
   pub readonly clips: List<Clip> = [],
   pub readonly is_wiped: Bool = false,
@@ -20,7 +21,7 @@ pub type Status =
   | no_clips
   | wiped
 
-pub fn Card.new(label: Str, arrived: Moment) -> Card { Card { label, arrived } }
+pub fn Card.new(label: Name, arrived: Moment) -> Card { Card { label, arrived } }
 
 // Tells this load from the others, even after a late line has changed their positions.
 pub fn Card.key(self) -> (Text, Moment) { (@label, @arrived) }

@@ -34,7 +34,7 @@ pub data DriveName { drive: Name }
 pub data NewJob { job: Name, kind: jobs.Kind, card: Name, folder: Name }
 pub data JobId { job: Name }
 pub data JobIds { jobs: List<Text> }
-pub data ProblemId { problem: Name }
+pub data ProblemId { problem: Text }
 
 // An unknown field is refused, since it might be a tool's way of saying that a check failed.
 pub fn Line.parse(source: [u8]) -> Line { json.decode_strict<Line>(source) }

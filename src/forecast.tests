@@ -50,3 +50,10 @@ test "a cleared card and an unknown one have no release time" {
   expect forecast.releases.is_empty()
   expect forecast.slots.map(slot => slot?.end) == [2m, 4m, none, none]
 }
+
+test "the largest sizes give a distant estimate, and don't overflow" {
+  ids = List.filled_by(2000, number => "c{number}")
+  huge = inventory("A001", ids.map(id => id[..])).replace("{samples.clip_size}", "{Size.largest()}")
+  expect release_after([huge] + backup_jobs("A001", ["/raid", "/tape"])) is some(time)
+    and time > 100_000h
+}

@@ -17,6 +17,10 @@ data Options { folder: cli.File }
 
 Options is cli.Cli { folder as "FOLDER" }
 
+// The only way in which the board changes a file is by adding lines, and package.stet limits that
+// to its own log.
+claim never uses files except [files.read, io.append_lines]
+
 // How long the program has to finish after a signal such as SIGTERM.
 const time_to_stop = 5s
 

@@ -8,6 +8,14 @@ import settings
 import tasks
 import extra/tui
 
+const production =
+  `{"name":"P","copies":1,"drives":[{"name":"R","folders":["/r"],"mb_per_second":1}]}`
+
+const day = """
+  \{"at":"2026-03-14T10:00:00Z","type":"card","card":"A001","clips":[\{"clip":"c","name":"c.mov","size":1,"fingerprint":"f"}]}
+  \{"at":"2026-03-14T10:01:00Z","type":"checked","clip":"c","folder":"/r","size":1,"fingerprint":"f"}
+  """
+
 // Plays the program's output on `screen`, which is a terminal emulator, until that shows `text`.
 fn wait_for(terminal: net.Conn, edit screen: tui.Pane, text: Str) {
   while not screen.frame(0).text().contains(text) {
@@ -27,11 +35,14 @@ fn main() {
   }
 
   io.make_folders("room")
-  io.save("room/production.json", `{"name":"Night Ferry","copies":1,"drives":[]}`)
+  io.save("room/production.json", production)
+  io.save("room/day.jsonl", day)
   :started(child) = exec.start("{program} room", options) else panic("it didn't start")
   terminal = Exec.stream(child, :input) else panic("it has no terminal")
   var screen = tui.Pane.new(80, 24, 0)
-  wait_for(terminal, edit screen, "Night Ferry")
+  wait_for(terminal, edit screen, "SAFE TO WIPE")
+  terminal.add("wy".bytes)
+  wait_for(terminal, edit screen, "A001 wiped")
   terminal.add("q".bytes)
 
   // Read to the end, since it can't end while the terminal's buffer is full.
