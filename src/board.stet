@@ -20,21 +20,30 @@ pub type Board {
 }
 
 // The name of something that an event is about, and that the board hasn't heard of.
-type Unknown = folder(Text) | drive(Text) | card(Text)
+type Unknown = folder(Text) | drive(Text) | card(Text) | failed_copy(events.Copy)
 
 // Logs arrive late and in any order, so the board is always built again from all of them.
 pub fn Board.replay(take production: Production, all_logs: [EventLog]) -> Board {
   var board = Board { ledger: Ledger.new(production.copies, production.drives.size), production }
   for log in all_logs { board.problems.append(log.problems()) }
 
-  // A name is reported at its first line, and not at each of the thousands that may follow.
-  var reported = Set<Unknown>()
+  var reported = Set<Text>()
   for (log_position, position) in logs.in_order(all_logs) {
     log = all_logs[log_position]
     entry = log.entries[position]
     board.apply(entry.event, entry.at) catch unknown {
-      if reported.add(unknown) {
-        board.problems.push(unknown.to_problem("{log.name}:{entry.line_number}"))
+      (source, reason) = ("{log.name}:{entry.line_number}", unknown.reason())
+
+      // A name is reported at its first line, and not at each of the thousands that may follow. Bad
+      // news is reported every time, so that an earlier dismissal can't hide it.
+      identity = if entry.event is :failed(_) | :lost(_) {
+        "{source}: {reason}"
+      } else {
+        copy reason
+      }
+
+      if reported.add(identity) {
+        board.problems.push(Problem.dismissible(source, reason, "", identity))
       }
     }
   }
@@ -42,14 +51,14 @@ pub fn Board.replay(take production: Production, all_logs: [EventLog]) -> Board 
   board
 }
 
-fn Unknown.to_problem(self, source: Str) -> Problem {
-  reason = match self {
+fn Unknown.reason(self) -> Text {
+  match self {
     :folder(folder) => "the folder {folder} isn't on any drive in production.json"
     :drive(drive) => "the drive {drive} isn't in production.json"
     :card(label) => "the card {label} has no inventory"
+    :failed_copy(file) =>
+      "{file.clip} failed in {file.folder}, but that drive's copy was logged in another folder"
   }
-
-  Problem.dismissible(source, reason, "", reason)
 }
 
 fn Board.apply(edit self, event: Event, at: Moment) {
@@ -61,7 +70,12 @@ fn Board.apply(edit self, event: Event, at: Moment) {
     }
     :copied(file) => @record(file.clip, file.folder, :copied, at)
     :checked(file) => @record(file.clip, file.folder, :checked(file.content()), at)
-    :failed(file) => @record(file.clip, file.folder, :failed, at)
+    :failed(file) => {
+      // The two folders may be one, spelled in two ways.
+      is_doubtful = @ledger.is_only_elsewhere_on_drive(file.clip, @place_of(file.folder))
+      @record(file.clip, file.folder, :failed, at)
+      if is_doubtful { fail Unknown.failed_copy(file) }
+    }
     :lost(named) => {
       drive = @drive_named(named.drive)
       @remember_clearances()

@@ -46,13 +46,30 @@ test "a failure in another log counts by its time, and not by the log's name" {
 }
 
 test "a line that makes no sense holds the clearance until it's dismissed" {
-  odd = each(lost("raid"), failed("a1", "/Raid"), wiped("A1"), line("exploded", []))
+  odd = each(
+    lost("raid"),
+    failed("a1", "/Raid"),
+    failed("a1", "/raid/Day1"),
+    wiped("A1"),
+    line("exploded", []),
+  )
   expect after_safe_card([odd]) == [:on_hold]
   [problem] = board_of(safe_card() + [odd]).open_problems() else panic("it's one problem")
   expect problem.source == "day.jsonl:4"
   dismissal = line("dismissed", [("problem", problem.id else panic("it has an id"))])
   expect after_safe_card([odd, dismissal]) == [:safe]
   expect after_safe_card([odd, dismissal, line("exploded", [])]) == [:on_hold]
+}
+
+test "dismissing one misspelled loss doesn't hide the next" {
+  [problem] = board_of([lost("raid")]).open_problems() else panic("it's one problem")
+  dismissal = line("dismissed", [("problem", problem.id else panic("it has an id"))])
+  expect board_of([lost("raid"), dismissal]).open_problems() == []
+  expect board_of([lost("raid"), dismissal, lost("raid")]).open_problems().size == 1
+}
+
+test "an unlisted folder is one problem, however many copies are in it" {
+  expect board_of([copied("a1", "/usb"), checked("a2", "/usb")]).open_problems().size == 1
 }
 
 type ClipId = a1 | a2 | b1
@@ -105,8 +122,29 @@ fn model_clears(history: [Step], clips: [ClipId]) -> Bool {
   })
 }
 
+fn model_mentions(history: [Step], clip: ClipId, folder: Folder) -> Bool {
+  history.has(:write(clip, folder))
+    or history.has(:pass(clip, folder))
+    or history.has(:mismatch(clip, folder))
+    or history.has(:failure(clip, folder))
+}
+
+// Looks for a failure in a folder that's new to its clip, on a drive that isn't.
+fn model_holds(history: [Step]) -> Bool {
+  for position, step in history {
+    :failure(clip, folder) = step else continue
+    known = Folder.all.filter(other => model_mentions(history[..position], clip, other))
+    if not known.has(folder) and known.any(other => other.drive == folder.drive) { return true }
+  }
+
+  false
+}
+
 fn model_status(history: [Step], clips: [ClipId]) -> Status {
-  if model_clears(history, clips) { return :safe }
+  if model_clears(history, clips) {
+    return if model_holds(history) { :on_hold } else { :safe }
+  }
+
   for size in 0..history.size {
     if model_clears(history[..size], clips) { return :withdrawn }
   }

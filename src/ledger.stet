@@ -129,6 +129,11 @@ fn Evidence.stage(self, expected: Content) -> Stage {
   }
 }
 
+// Whether the drive has a copy of the clip, but has never had one in this folder.
+pub fn Ledger.is_only_elsewhere_on_drive(self, id: Str, place: Place) -> Bool {
+  @drives[place.drive].copies.get(id) is some(folders) and not folders.has(place.folder)
+}
+
 // Whether recording this report could stop a copy from counting.
 pub fn Ledger.would_undo_check(self, id: Str, place: Place, report: Report) -> Bool {
   @drives[place.drive].evidence(id, place.folder) is some(:checked(found, true))
