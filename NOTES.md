@@ -7,6 +7,8 @@
   suggestion reorders the board's queue and records that, for whoever starts the jobs to follow.
 - **What is "later" when two machines' clocks differ?** Lines of different logs are ordered by
   their times, so the room's clocks have to agree. The board can't see a clock that's always slow.
+- **May logs be deleted or rotated?** The board assumes not. It notices if that happens while it's
+  running, but after a restart it knows nothing of a failure that was in a deleted log.
 - **Is a card with no clips safe?** "Every clip" would say yes. The board says no, since a reader
   that failed could also list nothing.
 
@@ -22,3 +24,42 @@
 6. Taking a suggestion frees the card when it said it would, and never loses a job or interrupts
    one that's running.
 7. The board never changes footage or another program's log.
+
+## Other rules
+Copies and cards
+- Identities, fingerprints, labels and drive names are compared exactly, including case. So are
+  folders, apart from extra slashes and `.`. A folder with `..` in it is on no drive.
+- A check counts even if no `copied` line came before it, and even if it came before the inventory.
+- Writing a copy again makes it unchecked. A copy that has failed or mismatched has to be written
+  again before a pass counts.
+- After a drive is found, its copies have to be checked again. Checks while it was lost don't count.
+- A second inventory adds clips to a card. After `wiped`, the label starts a new card.
+- `w` only works on a safe card, and is called off if the card changes before the answer. A log's
+  `wiped` line is believed of any card.
+- A change to production.json applies to the whole history. A card that then falls short shows as
+  waiting. Two drives can't have the same folder, or names that differ only in case.
+- Cards are listed withdrawn first, then at risk, safe, on hold, waiting, no clips and wiped, each by
+  arrival. The cursor stays with its card.
+
+Logs and problems
+- A log's lines keep their order. Between logs, a failure or a loss wins a tie in time. Files whose
+  names begin with a dot, and subfolders, aren't read.
+- These problems can be dismissed: a line that's unreadable, unfinished or dated over a minute before
+  one above it; an unlisted drive or folder; a wipe of an unknown card; a failure in a folder where
+  the clip was never logged, if its drive has the clip in another; and a log that's removed or
+  rewritten while the board runs.
+- Dismissing an unlisted folder or drive covers its later lines too, but not a `failed` or a `lost`.
+- These last until they're mended: a file that can't be read, an invalid production.json, a line
+  dated over a minute ahead, and a key's line that can't be saved.
+- The board keeps trying to save. If it still can't when it quits, it prints the lines and exits
+  with 1. It also exits with 1 if production.json is missing or invalid at the start.
+
+Estimates and suggestions
+- Each drive is expected to take its jobs one at a time, starting now, at its listed speed, and every
+  check to pass. A job skips clips that don't need it, going by the lines that name its own folder.
+- A job on a lost drive, or for a card with no inventory, has no estimate and holds up nothing. A job
+  that's queued again goes to the back. `started` and `ended` are ignored for an unknown job.
+- A running job counts down through one clip, and then waits for its log. Estimates are worked out
+  at each change and every 5 seconds, and are rounded up to a minute.
+- The suggestion is for the quickest card that would gain at least a minute. It never delays a card
+  that's due by the time it promises, or the repair of a wiped card's backups. A rush may delay any.
