@@ -6,7 +6,7 @@ import ./ledger { Clip, Content }
 import ./production { Name }
 
 pub data Line { at: Moment, event: format.Flat<Event> }
-Line is Json
+Line is Json { is_saved = true }
 
 pub type Event =
   | card(Inventory)
