@@ -21,8 +21,8 @@
 4. No clip drops off a card's list until that card has been wiped.
 5. While there's a log or a line that the board can't make sense of, no card is called safe, since
    that might be the bad news.
-6. Taking a suggestion frees the card when it said it would, and never loses a job or interrupts
-   one that's running.
+6. Taking a suggestion gives the card the estimate that it promised, and never loses a job or
+   interrupts one that's running.
 7. The board never changes footage or another program's log.
 
 ## Other rules

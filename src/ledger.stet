@@ -43,6 +43,12 @@ spec fn holds(drive: Drive, clip: Clip) -> Bool {
     and any folder, _ in folders { is_verified(drive, clip, folder) }
 }
 
+// Whether nothing has been said about this copy since it was last written.
+spec fn is_new(drive: Drive, id: Str, folder: Str) -> Bool {
+  folders = drive.copies.get(id) else return true
+  folders.get(folder) is none | some(:unchecked)
+}
+
 pub spec fn Ledger.has_required_copies(self, clips: [Clip]) -> Bool {
   every clip in clips { @drives.count(drive => holds(drive, clip)) >= @required }
 }
@@ -158,7 +164,7 @@ pub fn Ledger.record(edit self, id: Str, place: Place, report: Report) {
         and report is :checked(found)
         and found == clip.content
         and not (old @drives)[place.drive].is_lost
-        and (old @drives)[place.drive].evidence(id, place.folder) is none | some(:unchecked) {
+        and is_new((old @drives)[place.drive], id, place.folder) {
       is_verified(@drives[place.drive], clip, place.folder)
     }
   }
