@@ -44,11 +44,14 @@ Copies and cards
 Logs and problems
 - A log's lines keep their order. Between logs, a failure or a loss wins a tie in time. Files whose
   names begin with a dot, and subfolders, aren't read.
+- Bad news is a `failed`, a `lost`, or a check that fits no listed clip with its identity. If no clip
+  has that identity, the check is compared with any that has it as a file name, or in another case.
 - These problems can be dismissed: a line that's unreadable, unfinished or dated over a minute before
-  one above it; an unlisted drive or folder; a wipe of an unknown card; a failure in a folder where
-  the clip was never logged, if its drive has the clip in another; and a log that's removed or
-  rewritten while the board runs.
-- Dismissing an unlisted folder or drive covers its later lines too, but not a `failed` or a `lost`.
+  one above it; an unlisted drive or folder; a wipe of an unknown card; a log that's removed or
+  rewritten while the board runs; and bad news that's in doubt.
+- Bad news is in doubt while no inventory lists its clip. So is bad news in a folder where the clip
+  was never logged, if its drive has the clip in another.
+- Dismissing an unlisted folder or drive covers its later lines too, but not bad news.
 - These last until they're mended: a file that can't be read, an invalid production.json, a line
   dated over a minute ahead, and a key's line that can't be saved.
 - The board keeps trying to save. If it still can't when it quits, it prints the lines and exits

@@ -1,5 +1,7 @@
 // Plays the logs' events in order, to find the state of the room.
 import ./cards { Card }
+import ./catalog { Catalog }
+import ./doubts
 import ./events { Event, Inventory }
 import ./jobs { Queue }
 import ./ledger { Ledger, Report }
@@ -17,33 +19,33 @@ pub type Board {
   last_activity: Map<Size, Moment> = Map(),  // when each drive last started a job or ended a clip
   dismissed: Set<Text> = Set(),
   problems: List<Problem> = [],
+  reported: Set<Text> = Set(),  // the reasons that `report_once` has given
 }
 
 // The name of something that an event is about, and that the board hasn't heard of.
-type Unknown = folder(Text) | drive(Text) | card(Text) | failed_copy(events.Copy)
+type Unknown = folder(Text) | drive(Text) | card(Text)
 
 // Logs arrive late and in any order, so the board is always built again from all of them.
 pub fn Board.replay(take production: Production, all_logs: [EventLog]) -> Board {
   var board = Board { ledger: Ledger.new(production.copies, production.drives.size), production }
   for log in all_logs { board.problems.append(log.problems()) }
 
-  var reported = Set<Text>()
+  var catalog = Catalog.of(all_logs)
   for (log_position, position) in logs.in_order(all_logs) {
     log = all_logs[log_position]
     entry = log.entries[position]
+    is_bad_news = catalog.is_bad_news(entry.event)
+    if is_bad_news
+        and doubts.review(entry.event, catalog, board.production, board.ledger) is some(reason) {
+      board.report_line(log.source_of(entry), reason)
+    }
+
+    // Bad news is reported every time, so that an earlier dismissal can't hide it.
     board.apply(entry.event, entry.at) catch unknown {
-      (source, reason) = ("{log.name}:{entry.line_number}", unknown.reason())
-
-      // A name is reported at its first line, and not at each of the thousands that may follow. Bad
-      // news is reported every time, so that an earlier dismissal can't hide it.
-      identity = if entry.event is :failed(_) | :lost(_) {
-        "{source}: {reason}"
+      if is_bad_news {
+        board.report_line(log.source_of(entry), unknown.reason())
       } else {
-        copy reason
-      }
-
-      if reported.add(identity) {
-        board.problems.push(Problem.dismissible(source, reason, "", identity))
+        board.report_once(log.source_of(entry), unknown.reason())
       }
     }
   }
@@ -51,13 +53,22 @@ pub fn Board.replay(take production: Production, all_logs: [EventLog]) -> Board 
   board
 }
 
+fn Board.report_line(edit self, source: Str, reason: Str) {
+  @problems.push(Problem.dismissible(source, reason, "", "{source}: {reason}"))
+}
+
+// A name is reported at its first line, and not at each of the thousands that may follow.
+fn Board.report_once(edit self, source: Str, reason: Str) {
+  if @reported.add(reason) {
+    @problems.push(Problem.dismissible(source, reason, "", reason))
+  }
+}
+
 fn Unknown.reason(self) -> Text {
   match self {
     :folder(folder) => "the folder {folder} isn't on any drive in production.json"
     :drive(drive) => "the drive {drive} isn't in production.json"
     :card(label) => "the card {label} has no inventory"
-    :failed_copy(file) =>
-      "{file.clip} failed in {file.folder}, but that drive's copy was logged in another folder"
   }
 }
 
@@ -70,12 +81,7 @@ fn Board.apply(edit self, event: Event, at: Moment) {
     }
     :copied(file) => @record(file.clip, file.folder, :copied, at)
     :checked(file) => @record(file.clip, file.folder, :checked(file.content()), at)
-    :failed(file) => {
-      // The two folders may be one, spelled in two ways.
-      is_doubtful = @ledger.is_only_elsewhere_on_drive(file.clip, @place_of(file.folder))
-      @record(file.clip, file.folder, :failed, at)
-      if is_doubtful { fail Unknown.failed_copy(file) }
-    }
+    :failed(file) => @record(file.clip, file.folder, :failed, at)
     :lost(named) => {
       drive = @drive_named(named.drive)
       @remember_clearances()

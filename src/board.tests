@@ -1,7 +1,7 @@
 import ./cards { Status }
 import ./samples {
-  board_of, checked, copied, dated, failed, found, inventory, line, log_of, lost, night_ferry,
-  safe_card, start, wiped,
+  board_of, checked, copied, dated, failed, found, inventory, line, log_of, lost, mismatched,
+  night_ferry, safe_card, start, wiped,
 }
 
 fn Board.statuses(self) -> List<Status> {
@@ -18,12 +18,8 @@ test "a card waits until its copies are checked" {
 }
 
 test "bad news withdraws a clearance, and a new verified copy restores it" {
-  news = each(
-    failed("a1", "/raid/"),
-    checked("a1", "/raid").replace("hash", "other"),
-    copied("a1", "/raid"),
-    lost("Shuttle"),
-  )
+  news =
+    each(failed("a1", "/raid/"), mismatched("a1", "/raid"), copied("a1", "/raid"), lost("Shuttle"))
   expect after_safe_card([news]) == [:withdrawn]
   expect after_safe_card([news, checked("a1", "/tape")]) == [:safe]
 }
@@ -50,6 +46,12 @@ test "a line that makes no sense holds the clearance until it's dismissed" {
     lost("raid"),
     failed("a1", "/Raid"),
     failed("a1", "/raid/Day1"),
+    mismatched("a1", "/raid/Day1"),
+    failed("A1", "/raid"),
+    failed("a1.mov", "/raid"),
+    failed("zz", "/raid"),
+    mismatched("A1", "/raid"),
+    mismatched("A1.MOV", "/raid"),
     wiped("A1"),
     line("exploded", []),
   )
@@ -66,6 +68,51 @@ test "dismissing one misspelled loss doesn't hide the next" {
   dismissal = line("dismissed", [("problem", problem.id else panic("it has an id"))])
   expect board_of([lost("raid"), dismissal]).open_problems() == []
   expect board_of([lost("raid"), dismissal, lost("raid")]).open_problems().size == 1
+}
+
+// Dismisses each problem that these lines have.
+fn with_dismissals(lines: List<Text>) -> List<Text> {
+  ids = board_of(lines).open_problems().filter_map(problem => problem.id)
+  lines + ids.map(id => line("dismissed", [("problem", id)]))
+}
+
+test "dismissing an unlisted folder doesn't hide a mismatch in it, before or after" {
+  lines = with_dismissals(safe_card() + [copied("a1", "/Raid")])
+  expect board_of(lines + [checked("a1", "/Raid")]).statuses() == [:safe]
+  expect board_of(lines + [mismatched("a1", "/Raid")]).statuses() == [:on_hold]
+  expect board_of(safe_card() + [copied("a1", "/Raid"), mismatched("a1", "/Raid")])
+      .open_problems()
+      .map(problem => problem.source)
+    == ["day.jsonl:4", "day.jsonl:5"]
+}
+
+test "a failure that comes before its inventory only holds the board until that arrives" {
+  early: List<Text> = [copied("b1", "/raid"), failed("b1", "/raid")]
+  expect after_safe_card(early) == [:on_hold]
+  expect after_safe_card(early + [inventory("B001", ["b1"])]) == [:safe, :waiting]
+}
+
+test "news that casts no doubt on a copy holds nothing" {
+  news = each(
+    checked("a1", "/raid/Day1"),
+    checked("b1", "/raid"),
+    checked("A1", "/raid").replace("hash-A1", "hash-a1"),
+    failed("a1", "/tape"),
+    mismatched("a1", "/tape"),
+  )
+  expect after_safe_card([news]) == [:safe]
+}
+
+test "a check that fits another clip with the same identity isn't bad news" {
+  namesake = inventory("B001", ["a1"]).replace("hash", "other")
+  expect after_safe_card([mismatched("a1", "/raid/Day2"), namesake]) == [:safe, :waiting]
+}
+
+// The ids are the first 12 bytes of a SHA-256, and are saved in board.jsonl.
+test "a dismissal that's already saved still names its problem" {
+  lines = safe_card() + [failed("a1", "/raid/Day1"), copied("a1", "/usb")]
+  expect board_of(lines).open_problems().filter_map(problem => problem.id)
+    == ["bc0bcf7a77be015ed87c9a65", "725f60197c67e003582a900f"]
 }
 
 test "an unlisted folder is one problem, however many copies are in it" {
@@ -93,7 +140,7 @@ fn Step.to_line(self) -> Text {
   match self {
     :write(clip, folder) => copied(clip.name, folder.path)
     :pass(clip, folder) => checked(clip.name, folder.path)
-    :mismatch(clip, folder) => checked(clip.name, folder.path).replace("hash", "other")
+    :mismatch(clip, folder) => mismatched(clip.name, folder.path)
     :failure(clip, folder) => failed(clip.name, folder.path)
     :lose(folder) => lost(folder.drive)
     :find(folder) => found(folder.drive)
@@ -129,10 +176,10 @@ fn model_mentions(history: [Step], clip: ClipId, folder: Folder) -> Bool {
     or history.has(:failure(clip, folder))
 }
 
-// Looks for a failure in a folder that's new to its clip, on a drive that isn't.
+// Looks for a failure or a mismatch in a folder that's new to its clip, on a drive that isn't.
 fn model_holds(history: [Step]) -> Bool {
   for position, step in history {
-    :failure(clip, folder) = step else continue
+    :failure(clip, folder) | :mismatch(clip, folder) = step else continue
     known = Folder.all.filter(other => model_mentions(history[..position], clip, other))
     if not known.has(folder) and known.any(other => other.drive == folder.drive) { return true }
   }

@@ -77,6 +77,8 @@ fn EventLog.add_fault(edit self, text: [u8], reason: Str) {
 
 pub fn EventLog.problems(self) -> List<Problem> { @faults.map(fault => fault.1) }
 
+pub fn EventLog.source_of(self, entry: Entry) -> Text { "{@name}:{entry.line_number}" }
+
 pub fn EventLog.latest_time(self) -> Moment? { @entries.last().map(entry => entry.order.0) }
 
 // A pass that's dated in the future would outrank every failure until then, so this problem can't

@@ -68,6 +68,8 @@ pub fn checked(clip: Str, folder: Str) -> Text {
     + "{clip_size}"
 }
 
+pub fn mismatched(clip: Str, folder: Str) -> Text { checked(clip, folder).replace("hash", "other") }
+
 pub fn line(type_name: Str, fields: [(Str, Str)]) -> Text {
   var text = "\"type\":\"{type_name}\""
   for (name, value) in fields { text.add(",\"{name}\":\"{value}\"") }
