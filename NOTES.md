@@ -49,8 +49,9 @@ Logs and problems
 - These problems can be dismissed: a line that's unreadable, unfinished or dated over a minute before
   one above it; an unlisted drive or folder; a wipe of an unknown card; a log that's removed or
   rewritten while the board runs; and bad news that's in doubt.
-- Bad news is in doubt while no inventory lists its clip. So is bad news in a folder where the clip
-  was never logged, if its drive has the clip in another.
+- Bad news is in doubt while no inventory lists its clip. It's also in doubt if its drive has the
+  clip in another folder, and either the two folders differ only in case, or the clip was never
+  written or checked in this one, apart from other bad news.
 - Dismissing an unlisted folder or drive covers its later lines too, but not bad news.
 - These last until they're mended: a file that can't be read, an invalid production.json, a line
   dated over a minute ahead, and a key's line that can't be saved.

@@ -1,7 +1,7 @@
 // Plays the logs' events in order, to find the state of the room.
 import ./cards { Card }
 import ./catalog { Catalog }
-import ./doubts
+import ./doubts { Doubts }
 import ./events { Event, Inventory }
 import ./jobs { Queue }
 import ./ledger { Ledger, Report }
@@ -30,13 +30,12 @@ pub fn Board.replay(take production: Production, all_logs: [EventLog]) -> Board 
   var board = Board { ledger: Ledger.new(production.copies, production.drives.size), production }
   for log in all_logs { board.problems.append(log.problems()) }
 
-  var catalog = Catalog.of(all_logs)
+  var doubts = Doubts.new(Catalog.of(all_logs))
   for (log_position, position) in logs.in_order(all_logs) {
     log = all_logs[log_position]
     entry = log.entries[position]
-    is_bad_news = catalog.is_bad_news(entry.event)
-    if is_bad_news
-        and doubts.review(entry.event, catalog, board.production, board.ledger) is some(reason) {
+    is_bad_news = doubts.is_bad_news(entry.event)
+    if doubts.review(entry.event, is_bad_news, board.production, board.ledger) is some(reason) {
       board.report_line(log.source_of(entry), reason)
     }
 

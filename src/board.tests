@@ -86,6 +86,23 @@ test "dismissing an unlisted folder doesn't hide a mismatch in it, before or aft
     == ["day.jsonl:4", "day.jsonl:5"]
 }
 
+test "dismissing a failure in the wrong folder doesn't hide the next" {
+  lines = with_dismissals(safe_card() + [failed("a1", "/raid/Day1")])
+  again = each(failed("a1", "/raid/Day1"), mismatched("a1", "/raid/Day1"))
+  expect board_of(lines + [again]).statuses() == [:on_hold]
+
+  // Once a copy has been written there, it's one that can fail by itself.
+  expect board_of(lines + [copied("a1", "/raid/Day1"), again]).statuses() == [:safe]
+}
+
+test "a copy that fails may be the verified one, if their folders differ only in case" {
+  lines: List<Text> = [inventory("A001", ["a1"]), checked("a1", "/raid/d"), checked("a1", "/tape")]
+  logged = each(copied("a1", "/raid/D"), checked("a1", "/raid/D"))
+  news = each(failed("a1", "/raid/D"), mismatched("a1", "/raid/D"))
+  expect board_of(lines + [logged]).statuses() == [:safe]
+  expect board_of(lines + [logged, news]).statuses() == [:on_hold]
+}
+
 test "a failure that comes before its inventory only holds the board until that arrives" {
   early: List<Text> = [copied("b1", "/raid"), failed("b1", "/raid")]
   expect after_safe_card(early) == [:on_hold]
@@ -176,12 +193,15 @@ fn model_mentions(history: [Step], clip: ClipId, folder: Folder) -> Bool {
     or history.has(:failure(clip, folder))
 }
 
-// Looks for a failure or a mismatch in a folder that's new to its clip, on a drive that isn't.
+// Looks for bad news in a folder where its clip was never written or passed, on a drive that has
+// it.
 fn model_holds(history: [Step]) -> Bool {
   for position, step in history {
     :failure(clip, folder) | :mismatch(clip, folder) = step else continue
-    known = Folder.all.filter(other => model_mentions(history[..position], clip, other))
-    if not known.has(folder) and known.any(other => other.drive == folder.drive) { return true }
+    before = history[..position]
+    if before.has(:write(clip, folder)) or before.has(:pass(clip, folder)) { continue }
+    others = Folder.all.filter(other => other != folder and other.drive == folder.drive)
+    if others.any(other => model_mentions(before, clip, other)) { return true }
   }
 
   false

@@ -1,23 +1,54 @@
 // Finds bad news that may have missed the copy that it's about, and so left that copy counting.
+import unicode
 import ./catalog { Catalog }
 import ./events { Event }
 import ./ledger { Ledger }
-import ./production { Production }
+import ./production { Place, Production }
 
-// Takes bad news that the ledger hasn't been told yet, and returns why it's in doubt, if it is.
-pub fn review(event: Event, catalog: Catalog, production: Production, ledger: Ledger) -> Text? {
+// `strays` has, for each clip's id, the places that only bad news has named.
+pub type Doubts { catalog: Catalog, strays: Map<Text, Set<Place>> = Map() }
+
+pub fn Doubts.new(take catalog: Catalog) -> Doubts { Doubts { catalog } }
+
+pub fn Doubts.is_bad_news(edit self, event: Event) -> Bool { @catalog.is_bad_news(event) }
+
+// Takes each event before the ledger does, and returns why it's in doubt, if it is.
+pub fn Doubts.review(
+  edit self,
+  event: Event,
+  is_bad_news: Bool,
+  production: Production,
+  ledger: Ledger,
+) -> Text? {
   (id, folder) = match event {
-    :failed(file) => (file.clip[..], file.folder[..])
+    :copied(file) | :failed(file) => (file.clip[..], file.folder[..])
     :checked(file) => (file.clip[..], file.folder[..])
     else => return none
   }
 
+  if not is_bad_news {
+    edit strays = @strays.get(id) else return none
+    _ = strays.swap_remove(try production.locate(folder))
+    return none
+  }
+
   place = try production.locate(folder)  // The board reports a folder that's on no drive.
-  if not catalog.lists(id) {
+  if not @catalog.lists(id) {
     return "{id} failed in {folder}, but no inventory lists that clip"
   }
 
+  logged = ledger.folders_on_drive(id, place.drive)
+  edit strays = @strays.get_or_insert(id, Set())
+  if not logged.has(place.folder) { _ = strays.add(place) }
+
   // The two folders may be one, spelled in two ways.
-  if not ledger.is_only_elsewhere_on_drive(id, place) { return none }
+  others = logged.filter(other => other != place.folder)
+  if not others.any(other => strays.has(place) or is_spelled_alike(other, place.folder)) {
+    return none
+  }
+
   "{id} failed in {folder}, but that drive's copy was logged in another folder"
 }
+
+// Many disks ignore case, and how an accent is encoded.
+fn is_spelled_alike(a: Str, b: Str) -> Bool { unicode.name_key(a) == unicode.name_key(b) }

@@ -135,9 +135,10 @@ fn Evidence.stage(self, expected: Content) -> Stage {
   }
 }
 
-// Whether the drive has a copy of the clip, but has never had one in this folder.
-pub fn Ledger.is_only_elsewhere_on_drive(self, id: Str, place: Place) -> Bool {
-  @drives[place.drive].copies.get(id) is some(folders) and not folders.has(place.folder)
+// Lists the folders of this drive in which anything has been recorded about the clip.
+pub fn Ledger.folders_on_drive(self, id: Str, drive: Size) -> List<Text> {
+  folders = @drives[drive].copies.get(id) else return []
+  folders.keys()
 }
 
 // Whether recording this report could stop a copy from counting.
