@@ -8,6 +8,7 @@ import ./ledger { Ledger, Report }
 import ./logs { EventLog }
 import ./problems { Problem }
 import ./production { Place, Production }
+import ./ties { Ties }
 
 pub type Board {
   pub readonly production: Production,
@@ -30,13 +31,17 @@ pub fn Board.replay(take production: Production, all_logs: [EventLog]) -> Board 
   var board = Board { ledger: Ledger.new(production.copies, production.drives.size), production }
   for log in all_logs { board.problems.append(log.problems()) }
 
-  var doubts = Doubts.new(Catalog.of(all_logs))
+  var doubts = Doubts.new(Catalog.of(all_logs)), ties = Ties.new()
   for (log_position, position) in logs.in_order(all_logs) {
     log = all_logs[log_position]
     entry = log.entries[position]
     is_bad_news = doubts.is_bad_news(entry.event)
     if doubts.review(entry.event, is_bad_news, board.production, board.ledger) is some(reason) {
       board.report_line(log.source_of(entry), reason)
+    }
+
+    if ties.undoes_bad_news(entry, log_position, is_bad_news, board.production) {
+      board.report_line(log.source_of(entry), "undoes another log's bad news of the same time")
     }
 
     // Bad news is reported every time, so that an earlier dismissal can't hide it.

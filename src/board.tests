@@ -41,6 +41,26 @@ test "a failure in another log counts by its time, and not by the log's name" {
   expect Board.replay(night_ferry(), all_logs).statuses() == [:withdrawn]
 }
 
+// Each log's first line puts the rest of it last among the lines with that time.
+test "another log's repair at the same time doesn't quietly undo bad news" {
+  (news, repair) = each(
+    (failed("a1", "/raid"), copied("a1", "/raid/")),
+    (mismatched("a1", "/raid"), copied("a1", "/raid")),
+    (lost("RAID"), found("RAID")),
+  )
+  repaired: List<Text> = [lost("Tape"), repair, checked("a1", "/raid")]
+  earlier = [log_of("0.jsonl", dated(safe_card())), log_of("a.jsonl", dated([news], start + 1s))]
+  statuses = [1s, 2s].map(delay => {
+    Board.replay(night_ferry(), earlier + [log_of("z.jsonl", dated(repaired, start + delay))])
+      .statuses()
+  })
+
+  expect statuses == [[:on_hold], [:safe]]
+
+  // Within one log, the order of the lines settles it.
+  expect after_safe_card([news] + repaired) == [:safe]
+}
+
 test "a line that makes no sense holds the clearance until it's dismissed" {
   odd = each(
     lost("raid"),
