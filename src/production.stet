@@ -15,16 +15,78 @@ pub data Place { drive: Size, folder: Text }
 
 pub data Invalid { reason: Text }
 
+// A folder's names, without "." or extra slashes, and each followed by one slash. So one folder is
+// at or above another exactly when its spelling begins the other's.
+pub spec fn spelling(folder: Str) -> [u8] {
+  opaque
+
+  claim result.size > 0
+
+  root = if folder.starts_with("/") { "/".bytes } else { "./".bytes }
+  root + folder.parts('/')
+    .flat_map(name => if name == "" or name == "." { [] } else { name + "/".bytes })
+}
+
+spec fn climbs(folder: Str) -> Bool {
+  any name in folder.parts('/') { name == ".." }
+}
+
+spec fn is_parent(listed: Str, standard: [u8]) -> Bool {
+  not climbs(listed) and spelling(listed).is_prefix_of(standard)
+}
+
+// Whether the drive lists a folder at or above this one, whose spelling has this size.
+spec fn DriveSetup.has_parent(self, standard: [u8], size: Int) -> Bool {
+  any listed in @folders {
+    is_parent(listed, standard) and spelling(listed).size == size
+  }
+}
+
+spec fn DriveSetup.is_no_closer(self, standard: [u8], size: Int) -> Bool {
+  every listed in @folders {
+    if is_parent(listed, standard) { spelling(listed).size <= size }
+  }
+}
+
+spec fn shares_no_folder(drives: [DriveSetup]) -> Bool {
+  every later in 0..drives.size {
+    every earlier in 0..later {
+      every a in drives[earlier].folders {
+        every b in drives[later].folders { spelling(a) != spelling(b) }
+      }
+    }
+  }
+}
+
 // Refuses a list of drives by which one device could count as two.
 pub fn Production.parse(source: [u8]) -> Production {
+  claim if succeeds { shares_no_folder(result.drives) }
+
   production = json.decode_strict<Production>(source) catch e { fail Invalid { reason: "{e}" } }
   var names = Set<Text>(), folders = Set<Text>()
-  for drive in production.drives {
+  for position, drive in production.drives {
+    invariant shares_no_folder(production.drives[..position])
+    invariant every earlier in 0..position {
+      every listed in production.drives[earlier].folders {
+        any known in folders { known == spelling(listed) }
+      }
+    }
+
+    spec before = folders
     if not names.add(unicode.name_key(drive.name)) {
       fail Invalid { reason: "the drive {drive.name} is listed twice" }
     }
 
-    for folder in drive.folders {
+    for at, folder in drive.folders {
+      invariant every known in before { folders.has(known) }
+      invariant every done in 0..at {
+        any known in folders { known == spelling(drive.folders[done]) }
+      }
+
+      invariant every done in 0..at {
+        every known in before { known != spelling(drive.folders[done]) }
+      }
+
       standard = standard_spelling(folder) else fail Invalid { reason: "{folder} has .. in it" }
       if not folders.add(standard) {
         fail Invalid { reason: "the folder {folder} is listed twice" }
@@ -36,28 +98,70 @@ pub fn Production.parse(source: [u8]) -> Production {
 }
 
 pub fn Production.find_drive(self, name: Str) -> Size? {
+  claim if result is some(found) { found < @drives.size and @drives[found].name == name }
+  claim (result is none) == every drive in @drives { drive.name != name }
+
   @drives.find_where(drive => drive.name == name)
 }
 
 // A folder is on the drive of the nearest listed folder at or above it.
 pub fn Production.locate(self, folder: Str) -> Place? {
+  claim (result is not none)
+    == (not climbs(folder) and any drive in @drives {
+      any listed in drive.folders { is_parent(listed, spelling(folder)) }
+    })
+
+  claim if result is some(place) {
+    place.folder == spelling(folder)
+      and place.drive < @drives.size
+      and any listed in @drives[place.drive].folders {
+        is_parent(listed, place.folder)
+          and every other in @drives { other.is_no_closer(place.folder, spelling(listed).size) }
+      }
+  }
+
   standard = try standard_spelling(folder)
   var nearest: Size? = none, nearest_size = 0
   for position, drive in @drives {
-    for listed in drive.folders {
-      top = standard_spelling(listed) else continue
-      if standard.starts_with(top) and top.size > nearest_size {
-        (nearest, nearest_size) = (position, top.size)
-      }
+    invariant (nearest is none) == (nearest_size == 0) and nearest_size >= 0
+    invariant every earlier in 0..position { @drives[earlier].is_no_closer(standard, nearest_size) }
+    invariant if nearest is some(found) {
+      found < position and @drives[found].has_parent(standard, nearest_size)
     }
+
+    size = drive.closest_parent(standard)
+    if size > nearest_size { (nearest, nearest_size) = (position, size) }
   }
 
   Place { drive: try nearest, folder: standard }
 }
 
+// Returns the size of the longest listed folder at or above this one, or 0 if there's none.
+fn DriveSetup.closest_parent(self, standard: Str) -> Size {
+  claim @is_no_closer(standard, result)
+  claim result == 0 or @has_parent(standard, result)
+
+  var closest: Size = 0
+  for position, listed in @folders {
+    invariant every earlier in 0..position {
+      if is_parent(@folders[earlier], standard) { spelling(@folders[earlier]).size <= closest }
+    }
+
+    invariant closest == 0 or @has_parent(standard, closest)
+
+    top = standard_spelling(listed) else continue
+    if standard.starts_with(top) { closest = max(closest, top.size) }
+  }
+
+  closest
+}
+
 // Ends each name with one slash, so that /raid isn't a prefix of /raid2. A path with .. has no
 // standard spelling, since a link could make it lead to any drive.
 fn standard_spelling(folder: Str) -> Text? {
+  claim (result is none) == climbs(folder)
+  claim if result is some(text) { text == spelling(folder) }
+
   var standard: Text = if folder.starts_with("/") { "/" } else { "./" }
   for name in folder.split('/') {
     if name == ".." { return none }

@@ -33,3 +33,67 @@ test "a production needs at least one copy, and a misspelled field is refused" {
   expect refusal(`"copies"`, `"copys"`) == "line 1: the name at column 25 isn't allowed here"
   expect refusal(": 50", ": 0").contains("mb_per_second")
 }
+
+// These names begin alike, and few enough that generated folders overlap.
+table Word | text: Str {
+  raid     | "raid"
+  raid2    | "raid2"
+  capital  | "Raid"
+  dots     | "..raid"
+}
+
+table Gap | text: Str {
+  slash   | "/"
+  doubled | "//"
+  dot     | "/./"
+}
+
+type Words = List<Word> where it.size <= 3
+data Folder { is_relative: Bool, words: Words }
+
+fn Folder.spelled(self, gap: Gap, has_ending: Bool) -> Text {
+  var text: Text = if @is_relative { "." } else { "/" }
+  for word in @words { text.add("{gap.text}{word.text}") }
+  if has_ending { text + gap.text } else { text }
+}
+
+fn Folder.is_within(self, top: Folder) -> Bool {
+  @is_relative == top.is_relative and @words.first_items(top.words.size) == top.words
+}
+
+type Listing = List<(Folder, Gap, Bool)> where it.size <= 3
+type Listings = List<Listing> where it.size <= 3
+
+test "drives are found as a comparison of whole names would find them" (
+  listings: Listings,
+  gap: Gap,
+  has_ending: Bool,
+  below: Word,
+  is_relative: Bool,
+) {
+  var drives = List<DriveSetup>(), owners = List<(Folder, Size)>()
+  for drive, listing in listings {
+    folders =
+      listing.map(((folder, its_gap, its_ending)) => Name(folder.spelled(its_gap, its_ending)))
+    drives.push(DriveSetup { name: "drive {drive}", folders, mb_per_second: 1 })
+    for (folder, _, _) in listing { owners.push((folder, drive)) }
+  }
+
+  source = json.encode(Production { name: "P", copies: 2, drives })
+  if Set.of(owners.map(owner => owner.0)).size < owners.size {
+    expect Production.parse(source) fails Invalid { .. }
+    return
+  }
+
+  production = Production.parse(source)
+  for (listed, _) in owners {
+    top = listed.words.first_items(2)
+    for words in [copy listed.words[..], copy top, top + [below], copy top.first_items(1)] {
+      folder = Folder { is_relative, words }
+      parents = owners.filter(owner => folder.is_within(owner.0))
+      place = production.locate(folder.spelled(gap, has_ending))
+      expect place?.drive == parents.max_by(owner => owner.0.words.size)?.1
+      expect place == production.locate(folder.spelled(:slash, false))
+    }
+  }
+}
