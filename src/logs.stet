@@ -20,6 +20,11 @@ pub type EventLog {
   whole_size: Size = 0,
   whole_lines: Size = 0,
 }
+  claim every later in 0..@entries.size {
+    every earlier in 0..later { @entries[earlier].order <= @entries[later].order }
+  }
+
+  claim every entry in @entries { entry.at <= entry.order.0 }
 
 pub fn EventLog.new(name: Str) -> EventLog { EventLog { name } }
 
@@ -44,6 +49,18 @@ pub fn EventLog.update(edit self, take source: List<u8>) -> Bool {
 }
 
 fn EventLog.read_line(edit self, bytes: [u8], is_whole: Bool = true) {
+  // Each line that isn't blank becomes its event, or else a problem.
+  claim if Line.parse(bytes.trim()) returns line {
+    bytes.trim().is_empty()
+      or (@entries.size == (old @entries).size + 1
+        and @entries[@entries.size - 1].event == line.event.value)
+  }
+
+  claim bytes.trim().is_empty()
+    or @entries.size > (old @entries).size
+    or @faults.size > (old @faults).size
+  claim (old @entries).is_prefix_of(@entries) and (old @faults).is_prefix_of(@faults)
+
   text = bytes.trim()
   if text.is_empty() { return }
   line = Line.parse(text) catch e {
@@ -89,13 +106,74 @@ pub fn EventLog.future_problem(self, now: Moment) -> Problem? {
   Problem { source: "{@name}:{ahead.line_number}", reason: "is dated in the future, at {ahead.at}" }
 }
 
+pub spec fn is_entry(logs: [EventLog], at: (Size, Size)) -> Bool {
+  at.0 < logs.size and at.1 < logs[at.0].entries.size
+}
+
+// Within a log, the line above comes first. Between logs, the earlier time does, and then the rank.
+spec fn may_precede(logs: [EventLog], a: (Size, Size), b: (Size, Size)) -> Bool {
+  is_entry(logs, a)
+    and is_entry(logs, b)
+    and logs[a.0].entries[a.1].order <= logs[b.0].entries[b.1].order
+    and (a.0 != b.0 or a.1 < b.1)
+}
+
 // Returns the position of each log and entry, in the order in which the events happened.
 pub fn in_order(logs: [EventLog]) -> List<(Size, Size)> {
-  var keyed = List<((Moment, Int), Size, Size)>()
+  // Every line of every log is played, and only once.
+  claim every at in result { is_entry(logs, at) }
+  claim every log in 0..logs.size {
+    every position in 0..logs[log].entries.size { result.has((log, position)) }
+  }
+
+  claim every later in 0..result.size {
+    every earlier in 0..later { may_precede(logs, result[earlier], result[later]) }
+  }
+
+  var keyed = List<SortKey>()
   for log_position, log in logs {
-    for position, entry in log.entries { keyed.push((entry.order, log_position, position)) }
+    invariant every key in keyed { key.1 < log_position and is_key(logs, key) }
+    invariant is_distinct(keyed)
+    invariant every done in 0..log_position {
+      every at in 0..logs[done].entries.size { keyed.has((logs[done].entries[at].order, done, at)) }
+    }
+
+    for position, entry in log.entries {
+      invariant every key in keyed {
+        is_key(logs, key) and (key.1 < log_position or (key.1 == log_position and key.2 < position))
+      }
+
+      invariant is_distinct(keyed)
+      invariant every done in 0..log_position {
+        every at in 0..logs[done].entries.size {
+          keyed.has((logs[done].entries[at].order, done, at))
+        }
+      }
+
+      invariant every at in 0..position { keyed.has((log.entries[at].order, log_position, at)) }
+
+      keyed.push((entry.order, log_position, position))
+    }
   }
 
   keyed.sort()
+  prove is_distinct(keyed)
+  prove every key in keyed { is_key(logs, key) }
+  prove every later in 0..keyed.size {
+    every earlier in 0..later { keyed[earlier] < keyed[later] }
+  }
+
   keyed.map(((_, log_position, position)) => (log_position, position))
+}
+
+type SortKey = ((Moment, Int), Size, Size)
+
+spec fn is_key(logs: [EventLog], key: SortKey) -> Bool {
+  is_entry(logs, (key.1, key.2)) and key.0 == logs[key.1].entries[key.2].order
+}
+
+spec fn is_distinct(keys: [SortKey]) -> Bool {
+  every later in 0..keys.size {
+    every earlier in 0..later { keys[earlier] != keys[later] }
+  }
 }
