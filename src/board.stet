@@ -6,6 +6,7 @@ import ./events { Event, Inventory }
 import ./jobs { Queue }
 import ./ledger { Ledger, Report }
 import ./logs { EventLog }
+import ./meaning
 import ./problems { Problem }
 import ./production { Place, Production }
 import ./ties { Ties }
@@ -21,18 +22,37 @@ pub type Board {
   dismissed: Set<Text> = Set(),
   problems: List<Problem> = [],
   reported: Set<Text> = Set(),  // the reasons that `report_once` has given
+  pub readonly history: ProofOnly<List<Event>> = proof_only([]),  // the events that were played
 }
+  claim @ledger.required == @production.copies and @ledger.drive_count() == @production.drives.size
+  claim every folder, place in @places { place == @production.locate(folder) }
 
 // The name of something that an event is about, and that the board hasn't heard of.
 type Unknown = folder(Text) | drive(Text) | card(Text)
 
 // Logs arrive late and in any order, so the board is always built again from all of them.
 pub fn Board.replay(take production: Production, all_logs: [EventLog]) -> Board {
+  claim result.production == production
+  claim logs.is_played(all_logs, logs.in_order(all_logs), result.history)
+
+  // The copies that count are exactly those that the logs vouch for.
+  claim meaning.is_recorded_in(result.ledger, production, result.history)
+  claim every card in result.cards {
+    result.ledger.has_required_copies(card.clips)
+      == meaning.is_backed_up(production, card.clips, result.history)
+  }
+
   var board = Board { ledger: Ledger.new(production.copies, production.drives.size), production }
   for log in all_logs { board.problems.append(log.problems()) }
 
   var doubts = Doubts.new(Catalog.of(all_logs)), ties = Ties.new()
-  for (log_position, position) in logs.in_order(all_logs) {
+  order = logs.in_order(all_logs)
+  for played, (log_position, position) in order {
+    invariant board.production == old production
+    invariant logs.is_played(all_logs, order[..played], board.history)
+    invariant meaning.is_recorded_in(board.ledger, board.production, board.history)
+
+    spec was = board
     log = all_logs[log_position]
     entry = log.entries[position]
     is_bad_news = doubts.is_bad_news(entry.event)
@@ -52,6 +72,20 @@ pub fn Board.replay(take production: Production, all_logs: [EventLog]) -> Board 
         board.report_once(log.source_of(entry), unknown.reason())
       }
     }
+
+    proof meaning.step_is_recorded(
+      was.ledger, board.ledger, board.production, board.history, entry.event,
+    )
+    board.history = proof_only(board.history + [entry.event])
+  }
+
+  prove every card in board.cards {
+    board.ledger.has_required_copies(card.clips)
+      == meaning.is_backed_up(board.production, card.clips, board.history)
+  } by {
+    meaning.ledger_clears_what_is_backed_up(
+      board.ledger, board.production, card.clips, board.history,
+    )
   }
 
   board
@@ -77,6 +111,8 @@ fn Unknown.reason(self) -> Text {
 }
 
 fn Board.apply(edit self, event: Event, at: Moment) {
+  claim meaning.is_step(old @ledger, @ledger, @production, event)
+
   match event {
     :card(inventory) => @add_inventory(inventory, at)
     :wiped(named) => {
@@ -125,6 +161,9 @@ fn Board.remember_clearances(edit self) {
 }
 
 fn Board.place_of(edit self, folder: Str) -> Place {
+  claim fails == (@production.locate(folder) is none)
+  claim if succeeds { @production.locate(folder) == result }
+
   @places.get_or_insert_by(folder, () => @production.locate(folder))
     else fail Unknown.folder(folder)
 }

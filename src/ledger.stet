@@ -49,6 +49,48 @@ spec fn is_new(drive: Drive, id: Str, folder: Str) -> Bool {
   folders.get(folder) is none | some(:unchecked)
 }
 
+// Whether this copy has failed a check, or was found to be something else, since it was written.
+spec fn has_failed(drive: Drive, clip: Clip, folder: Text) -> Bool {
+  folders = drive.copies.get(clip.id) else return false
+  match folders.get(folder) {
+    some(:failed) => true
+    some(:checked(found, _)) => found != clip.content
+    some(:unchecked) | none => false
+  }
+}
+
+pub spec fn Ledger.counts(self, clip: Clip, place: Place) -> Bool {
+  place.drive < @drives.size and is_verified(@drives[place.drive], clip, place.folder)
+}
+
+pub spec fn Ledger.has_failed(self, clip: Clip, place: Place) -> Bool {
+  place.drive < @drives.size and has_failed(@drives[place.drive], clip, place.folder)
+}
+
+pub spec fn Ledger.has_lost(self, drive: Size) -> Bool {
+  drive < @drives.size and @drives[drive].is_lost
+}
+
+pub spec fn Ledger.has_copy(self, clip: Clip, drive: Int) -> Bool {
+  any place: Place { place.drive == drive and @counts(clip, place) }
+}
+
+pub spec fn Ledger.copy_count(self, clip: Clip) -> Int {
+  @drives.count(drive => holds(drive, clip))
+}
+
+pub proof fn Ledger.counts_drives(self, clip: Clip) {
+  claim @copy_count(clip) == range_list(0, @drives.size).count(drive => @has_copy(clip, drive))
+
+  prove every drive in 0..@drives.size {
+    holds(@drives[drive], clip) == @has_copy(clip, drive)
+  } by {
+    prove every folder: Text {
+      is_verified(@drives[drive], clip, folder) == @counts(clip, Place { drive, folder })
+    }
+  }
+}
+
 pub spec fn Ledger.has_required_copies(self, clips: [Clip]) -> Bool {
   every clip in clips { @drives.count(drive => holds(drive, clip)) >= @required }
 }
@@ -60,6 +102,14 @@ pub fn Ledger.new(required: CopyCount, drive_count: Size) -> Ledger {
       every folder: Text { not is_verified(drive, clip, folder) }
     }
   }
+
+  claim every clip: Clip {
+    every place: Place {
+      not result.counts(clip, place) and not result.has_failed(clip, place)
+    }
+  }
+
+  claim every drive: Size { not result.has_lost(drive) }
 
   Ledger { required, drives: List.filled(drive_count, Drive {}) }
 }
@@ -184,6 +234,37 @@ pub fn Ledger.record(edit self, id: Str, place: Place, report: Report) {
     other == place.drive or identical(@drives[other], (old @drives)[other])
   }
 
+  claim every drive: Size { @has_lost(drive) == (old self).has_lost(drive) }
+
+  // A failure or a mismatch stands until the copy is written again, and no pass counts until then.
+  claim every clip: Clip {
+    every at: Place {
+      @has_failed(clip, at)
+        == if clip.id != id or at != place {
+          (old self).has_failed(clip, at)
+        } else {
+          match report {
+            :copied => false
+            :failed => true
+            :checked(found) => found != clip.content or (old self).has_failed(clip, at)
+          }
+        }
+    }
+  }
+
+  claim every clip: Clip {
+    every at: Place {
+      @counts(clip, at)
+        == if clip.id != id or at != place {
+          (old self).counts(clip, at)
+        } else {
+          report == :checked(clip.content)
+            and not (old self).has_failed(clip, at)
+            and not @has_lost(at.drive)
+        }
+    }
+  }
+
   edit drive = @drives[place.drive]
   next = evidence_after(drive.evidence(id, place.folder) else :unchecked, report, drive.is_lost)
   drive.copies.get_or_insert(id, Map())[place.folder] = next
@@ -212,14 +293,31 @@ pub fn Ledger.lose(edit self, drive: Size) {
     other == drive or identical(@drives[other], (old @drives)[other])
   }
 
+  claim every each: Size {
+    @has_lost(each) == (each == drive or (old self).has_lost(each))
+  }
+
+  claim every clip: Clip {
+    every at: Place {
+      @counts(clip, at) == (at.drive != drive and (old self).counts(clip, at))
+        and @has_failed(clip, at) == (old self).has_failed(clip, at)
+    }
+  }
+
   edit lost = @drives[drive]
   var copies = replace(edit lost.copies, Map())
   for _, edit folders in copies { expire_checks(edit folders) }
   lost = Drive { is_lost: true, copies }
 }
 
+spec fn expired(evidence: Evidence?) -> Evidence? {
+  if evidence is some(:checked(found, _)) { some(:checked(found, false)) } else { evidence }
+}
+
 fn expire_checks(edit folders: Map<Text, Evidence>) {
   claim every _, evidence in folders { evidence is not :checked(_, true) }
+
+  claim every folder: Text { folders.get(folder) == expired((old folders).get(folder)) }
 
   for _, edit evidence in folders {
     if evidence is :checked(found, _) { evidence = :checked(found, false) }
@@ -236,6 +334,17 @@ pub fn Ledger.find(edit self, drive: Size) {
       every folder: Text {
         is_verified(@drives[each], clip, folder) == is_verified((old @drives)[each], clip, folder)
       }
+    }
+  }
+
+  claim every each: Size {
+    @has_lost(each) == (each != drive and (old self).has_lost(each))
+  }
+
+  claim every clip: Clip {
+    every at: Place {
+      @counts(clip, at) == (old self).counts(clip, at)
+        and @has_failed(clip, at) == (old self).has_failed(clip, at)
     }
   }
 

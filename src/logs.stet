@@ -110,6 +110,13 @@ pub spec fn is_entry(logs: [EventLog], at: (Size, Size)) -> Bool {
   at.0 < logs.size and at.1 < logs[at.0].entries.size
 }
 
+// Whether `history` is the events of these entries.
+pub spec fn is_played(logs: [EventLog], order: [(Size, Size)], history: [Event]) -> Bool {
+  history.size == order.size and every step, at in order {
+    is_entry(logs, at) and identical(history[step], logs[at.0].entries[at.1].event)
+  }
+}
+
 // Within a log, the line above comes first. Between logs, the earlier time does, and then the rank.
 spec fn may_precede(logs: [EventLog], a: (Size, Size), b: (Size, Size)) -> Bool {
   is_entry(logs, a)
