@@ -4,7 +4,7 @@ import ./catalog { Catalog }
 import ./doubts { Doubts }
 import ./events { Event, Inventory }
 import ./jobs { Queue }
-import ./ledger { Ledger, Report }
+import ./ledger { Clip, Ledger, Report }
 import ./logs { EventLog }
 import ./meaning
 import ./problems { Problem }
@@ -26,6 +26,49 @@ pub type Board {
 }
   claim @ledger.required == @production.copies and @ledger.drive_count() == @production.drives.size
   claim every folder, place in @places { place == @production.locate(folder) }
+  claim every label, position in @latest_cards {
+    position < @cards.size and @cards[position].label == label
+  }
+
+  // So a label has at most one card that hasn't been wiped.
+  claim every position, card in @cards {
+    card.is_wiped or @latest_cards.get(card.label) == position
+  }
+
+// Whether the card with this label has the clip, and hasn't been wiped.
+spec fn Board.has_on_card(self, label: Text, clip: Clip) -> Bool {
+  @latest_cards.get(label) is some(position)
+    and position < @cards.size
+    and not @cards[position].is_wiped
+    and @cards[position].clips.has(clip)
+}
+
+// Whether any load of the card, wiped or not, has the clip.
+spec fn Board.watches(self, label: Text, clip: Clip) -> Bool {
+  any card in @cards { card.label == label and card.clips.has(clip) }
+}
+
+spec fn Board.has_cards_of(self, history: [Event]) -> Bool {
+  opaque
+
+  every label: Text {
+    every clip: Clip {
+      @has_on_card(label, clip) == meaning.is_on_card(label, clip, history)
+        and @watches(label, clip) == meaning.was_ever_listed(label, clip, history)
+    }
+  }
+}
+
+spec fn Board.has_cards_after(self, was: Board, event: Event) -> Bool {
+  every label: Text {
+    every clip: Clip {
+      @has_on_card(label, clip)
+          == (meaning.lists(event, label, clip)
+            or (was.has_on_card(label, clip) and not meaning.wipes(event, label)))
+        and @watches(label, clip) == (meaning.lists(event, label, clip) or was.watches(label, clip))
+    }
+  }
+}
 
 // The name of something that an event is about, and that the board hasn't heard of.
 type Unknown = folder(Text) | drive(Text) | card(Text)
@@ -42,6 +85,14 @@ pub fn Board.replay(take production: Production, all_logs: [EventLog]) -> Board 
       == meaning.is_backed_up(production, card.clips, result.history)
   }
 
+  // A card has exactly the clips that were listed since its last wipe, and no clip is forgotten.
+  claim result.has_cards_of(result.history)
+  claim every card in result.cards {
+    every clip: Clip {
+      card.is_wiped or card.clips.has(clip) == meaning.is_on_card(card.label, clip, result.history)
+    }
+  }
+
   var board = Board { ledger: Ledger.new(production.copies, production.drives.size), production }
   for log in all_logs { board.problems.append(log.problems()) }
 
@@ -51,6 +102,8 @@ pub fn Board.replay(take production: Production, all_logs: [EventLog]) -> Board 
     invariant board.production == old production
     invariant logs.is_played(all_logs, order[..played], board.history)
     invariant meaning.is_recorded_in(board.ledger, board.production, board.history)
+
+    invariant board.has_cards_of(board.history)
 
     spec was = board
     log = all_logs[log_position]
@@ -76,6 +129,7 @@ pub fn Board.replay(take production: Production, all_logs: [EventLog]) -> Board 
     proof meaning.step_is_recorded(
       was.ledger, board.ledger, board.production, board.history, entry.event,
     )
+    prove board.has_cards_of(board.history + [entry.event])
     board.history = proof_only(board.history + [entry.event])
   }
 
@@ -112,6 +166,7 @@ fn Unknown.reason(self) -> Text {
 
 fn Board.apply(edit self, event: Event, at: Moment) {
   claim meaning.is_step(old @ledger, @ledger, @production, event)
+  claim @has_cards_after(old self, event)
 
   match event {
     :card(inventory) => @add_inventory(inventory, at)
@@ -139,6 +194,8 @@ fn Board.apply(edit self, event: Event, at: Moment) {
 }
 
 fn Board.add_inventory(edit self, inventory: Inventory, at: Moment) {
+  claim @has_cards_after(old self, :card(inventory))
+
   if not (@find_card(inventory.card) is some(position) and not @cards[position].is_wiped) {
     @latest_cards[inventory.card] = @cards.size
     @cards.push(Card.new(inventory.card, at))
@@ -157,6 +214,9 @@ fn Board.record(edit self, clip_id: Str, folder: Str, report: Report, at: Moment
 }
 
 fn Board.remember_clearances(edit self) {
+  claim @cards.size == (old @cards).size
+  claim every position, card in @cards { card.is_same_load((old @cards)[position]) }
+
   for edit card in @cards { card.remember_clearance(@ledger) }
 }
 

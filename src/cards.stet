@@ -26,6 +26,10 @@ pub fn Card.new(label: Name, arrived: Moment) -> Card { Card { label, arrived } 
 // Tells this load from the others, even after a late line has changed their positions.
 pub fn Card.key(self) -> (Text, Moment) { (@label, @arrived) }
 
+pub spec fn Card.is_same_load(self, other: Card) -> Bool {
+  @label == other.label and @is_wiped == other.is_wiped and identical(@clips, other.clips)
+}
+
 // A second inventory can only add clips, since a scan that was cut short would list too few.
 pub fn Card.add_clips(edit self, clips: [Clip]) {
   claim every clip: Clip {

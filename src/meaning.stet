@@ -1,5 +1,5 @@
-// What a history of events says about each copy. Only claims use this, and it shares no code with
-// the ledger. Finding a folder's drive has its own claims.
+// What a history of events says about each copy and card. Only claims use this, and it shares no
+// code with the ledger. Finding a folder's drive has its own claims.
 import ./events { Event }
 import ./ledger { Clip, Ledger }
 import ./production { Place, Production }
@@ -162,4 +162,29 @@ pub proof fn only_a_pass_that_stands_counts(subject: Subject, history: [Event]) 
   if history.size > 0 {
     only_a_pass_that_stands_counts(subject, history[..history.size - 1])
   }
+}
+
+pub spec fn lists(event: Event, label: Str, clip: Clip) -> Bool {
+  event is :card(inventory) and inventory.card == label and any listed in inventory.clips {
+    listed.clip == clip.id
+      and listed.name == clip.name
+      and listed.size == clip.content.size
+      and listed.fingerprint == clip.content.fingerprint
+  }
+}
+
+pub spec fn wipes(event: Event, label: Str) -> Bool {
+  event is :wiped(named) and named.card == label
+}
+
+// Rule 4: a clip is on a card from any inventory that lists it until the card's next wipe.
+pub spec fn is_on_card(label: Str, clip: Clip, history: [Event]) -> Bool {
+  last = history.last() else return false
+  lists(last, label, clip)
+    or (not wipes(last, label) and is_on_card(label, clip, history[..history.size - 1]))
+}
+
+pub spec fn was_ever_listed(label: Str, clip: Clip, history: [Event]) -> Bool {
+  last = history.last() else return false
+  lists(last, label, clip) or was_ever_listed(label, clip, history[..history.size - 1])
 }
