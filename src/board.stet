@@ -70,6 +70,25 @@ spec fn Board.has_cards_after(self, was: Board, event: Event) -> Bool {
   }
 }
 
+// Whether this is a failure or a loss that can't have reached any listed clip's copy.
+spec fn is_stray(event: Event, production: Production, all_logs: [EventLog]) -> Bool {
+  (event is :failed(_) | :lost(_) and meaning.is_misplaced(production, event))
+    or (event is :failed(file) and not catalog.is_listed(all_logs, file.clip))
+}
+
+spec fn Board.reports_if_stray(self, all_logs: [EventLog], at: (Size, Size)) -> Bool {
+  log = all_logs.get(at.0) else return true
+  entry = log.entries.get(at.1) else return true
+  not is_stray(entry.event, @production, all_logs)
+    or any problem in @problems { log.is_source(entry, problem.source) }
+}
+
+spec fn Board.reports_faults(self, all_logs: [EventLog]) -> Bool {
+  every log in all_logs {
+    every fault in log.faults { @problems.has(fault.1) }
+  }
+}
+
 // The name of something that an event is about, and that the board hasn't heard of.
 type Unknown = folder(Text) | drive(Text) | card(Text)
 
@@ -93,8 +112,21 @@ pub fn Board.replay(take production: Production, all_logs: [EventLog]) -> Board 
     }
   }
 
+  // Rule 5: a line that can't be read is a problem, and so is each stray failure or loss.
+  claim result.reports_faults(all_logs)
+  claim every at in logs.in_order(all_logs) { result.reports_if_stray(all_logs, at) }
+
+  // Only a line can dismiss a problem.
+  claim every id in result.dismissed {
+    any event in result.history { event is :dismissed(named) and named.problem == id }
+  }
+
   var board = Board { ledger: Ledger.new(production.copies, production.drives.size), production }
-  for log in all_logs { board.problems.append(log.problems()) }
+  for done, log in all_logs {
+    invariant board.reports_faults(all_logs[..done])
+
+    board.problems.append(log.problems())
+  }
 
   var doubts = Doubts.new(Catalog.of(all_logs)), ties = Ties.new()
   order = logs.in_order(all_logs)
@@ -104,6 +136,15 @@ pub fn Board.replay(take production: Production, all_logs: [EventLog]) -> Board 
     invariant meaning.is_recorded_in(board.ledger, board.production, board.history)
 
     invariant board.has_cards_of(board.history)
+    invariant board.reports_faults(all_logs)
+    invariant every at in order[..played] { board.reports_if_stray(all_logs, at) }
+    invariant every id: Text {
+      if doubts.catalog.lists(id) { catalog.is_listed(all_logs, id) }
+    }
+
+    invariant every id in board.dismissed {
+      any event in board.history { event is :dismissed(named) and named.problem == id }
+    }
 
     spec was = board
     log = all_logs[log_position]
@@ -129,6 +170,8 @@ pub fn Board.replay(take production: Production, all_logs: [EventLog]) -> Board 
     proof meaning.step_is_recorded(
       was.ledger, board.ledger, board.production, board.history, entry.event,
     )
+    prove was.problems.is_prefix_of(board.problems)
+    prove board.reports_if_stray(all_logs, (log_position, position))
     prove board.has_cards_of(board.history + [entry.event])
     board.history = proof_only(board.history + [entry.event])
   }
@@ -167,6 +210,10 @@ fn Unknown.reason(self) -> Text {
 fn Board.apply(edit self, event: Event, at: Moment) {
   claim meaning.is_step(old @ledger, @ledger, @production, event)
   claim @has_cards_after(old self, event)
+  claim if meaning.is_misplaced(@production, event) { fails }
+  claim every id in @dismissed {
+    (old @dismissed).has(id) or (event is :dismissed(named) and named.problem == id)
+  }
 
   match event {
     :card(inventory) => @add_inventory(inventory, at)
@@ -240,6 +287,9 @@ pub fn Board.quiet_time(self, drive: Size, now: Moment) -> Duration {
 }
 
 pub fn Board.open_problems(self) -> List<Problem> {
+  claim result.is_empty()
+    == every problem in @problems { problem.id is some(id) and @dismissed.has(id) }
+
   @problems.filter(problem => not @has_dismissed(problem))
 }
 

@@ -10,8 +10,20 @@ pub type Catalog {
   by_nickname: Map<Text, Set<Content>>? = none,  // made when it's first needed, which is seldom
 }
 
+pub spec fn is_listed(all_logs: [EventLog], id: Text) -> Bool {
+  any log in all_logs {
+    any entry in log.entries {
+      entry.event is :card(inventory) and any listed in inventory.clips { listed.clip == id }
+    }
+  }
+}
+
 // Takes all of the logs at once, since a check may come before its inventory.
 pub fn Catalog.of(all_logs: [EventLog]) -> Catalog {
+  claim every id: Text {
+    if result.lists(id) { is_listed(all_logs, id) }
+  }
+
   var by_id = Map<Text, List<Clip>>()
   for log in all_logs {
     for entry in log.entries {
@@ -27,6 +39,8 @@ pub fn Catalog.lists(self, id: Str) -> Bool { @by_id.has(id) }
 
 // Bad news is a failure, a loss, or a check that fits none of the clips that it could mean.
 pub fn Catalog.is_bad_news(edit self, event: Event) -> Bool {
+  claim if event is :failed(_) | :lost(_) { result }
+
   :checked(check) = event else return event is :failed(_) | :lost(_)
   found = check.content()
   if @by_id.get(check.clip) is some(clips) { return not clips.any(clip => clip.content == found) }

@@ -6,7 +6,7 @@ import ./ledger { Ledger }
 import ./production { Place, Production }
 
 // `strays` has, for each clip's id, the places that only bad news has named.
-pub type Doubts { catalog: Catalog, strays: Map<Text, Set<Place>> = Map() }
+pub type Doubts { pub readonly catalog: Catalog, strays: Map<Text, Set<Place>> = Map() }
 
 pub fn Doubts.new(take catalog: Catalog) -> Doubts { Doubts { catalog } }
 
@@ -20,6 +20,10 @@ pub fn Doubts.review(
   production: Production,
   ledger: Ledger,
 ) -> Text? {
+  claim if is_bad_news and event is :failed(file) and not @catalog.lists(file.clip) {
+    result is not none or production.locate(file.folder) is none
+  }
+
   (id, folder) = match event {
     :copied(file) | :failed(file) => (file.clip[..], file.folder[..])
     :checked(file) => (file.clip[..], file.folder[..])

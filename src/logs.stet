@@ -14,7 +14,7 @@ pub data Entry { line_number: Size, at: Moment, order: (Moment, Int), event: Eve
 pub type EventLog {
   pub readonly name: Text,
   pub readonly entries: List<Entry> = [],
-  faults: List<(Size, Problem)> = [],  // by line number
+  pub readonly faults: List<(Size, Problem)> = [],  // by line number
   source: List<u8> = [],
   // These leave out a last line that has no line break yet.
   whole_size: Size = 0,
@@ -94,7 +94,15 @@ fn EventLog.add_fault(edit self, text: [u8], reason: Str) {
 
 pub fn EventLog.problems(self) -> List<Problem> { @faults.map(fault => fault.1) }
 
-pub fn EventLog.source_of(self, entry: Entry) -> Text { "{@name}:{entry.line_number}" }
+pub spec fn EventLog.is_source(self, entry: Entry, source: Text) -> Bool {
+  source == "{@name}:{entry.line_number}"
+}
+
+pub fn EventLog.source_of(self, entry: Entry) -> Text {
+  claim @is_source(entry, result)
+
+  "{@name}:{entry.line_number}"
+}
 
 pub fn EventLog.latest_time(self) -> Moment? { @entries.last().map(entry => entry.order.0) }
 

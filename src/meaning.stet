@@ -188,3 +188,13 @@ pub spec fn was_ever_listed(label: Str, clip: Clip, history: [Event]) -> Bool {
   last = history.last() else return false
   lists(last, label, clip) or was_ever_listed(label, clip, history[..history.size - 1])
 }
+
+// Whether this line names a folder or a drive that the production doesn't have.
+pub spec fn is_misplaced(production: Production, event: Event) -> Bool {
+  match event {
+    :copied(file) | :failed(file) => production.locate(file.folder) is none
+    :checked(file) => production.locate(file.folder) is none
+    :lost(named) | :found(named) => production.find_drive(named.drive) is none
+    else => false
+  }
+}
