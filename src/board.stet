@@ -35,6 +35,23 @@ pub type Board {
     card.is_wiped or @latest_cards.get(card.label) == position
   }
 
+// Whether every line of these logs was played or is a problem, and the ledger clears just the cards
+// that those lines back up.
+pub spec fn Board.is_built_from(self, all_logs: [EventLog]) -> Bool {
+  opaque
+
+  logs.is_history_of(all_logs, @history)
+    and @reports_faults(all_logs)
+    and @clears_what_is_backed_up()
+}
+
+pub spec fn Board.clears_what_is_backed_up(self) -> Bool {
+  every card in @cards {
+    @ledger.has_required_copies(card.clips)
+      == meaning.is_backed_up(@production, card.clips, @history)
+  }
+}
+
 // Whether the card with this label has the clip, and hasn't been wiped.
 spec fn Board.has_on_card(self, label: Text, clip: Clip) -> Bool {
   @latest_cards.get(label) is some(position)
@@ -95,14 +112,10 @@ type Unknown = folder(Text) | drive(Text) | card(Text)
 // Logs arrive late and in any order, so the board is always built again from all of them.
 pub fn Board.replay(take production: Production, all_logs: [EventLog]) -> Board {
   claim result.production == production
-  claim logs.is_played(all_logs, logs.in_order(all_logs), result.history)
+  claim result.is_built_from(all_logs)
 
   // The copies that count are exactly those that the logs vouch for.
   claim meaning.is_recorded_in(result.ledger, production, result.history)
-  claim every card in result.cards {
-    result.ledger.has_required_copies(card.clips)
-      == meaning.is_backed_up(production, card.clips, result.history)
-  }
 
   // A card has exactly the clips that were listed since its last wipe, and no clip is forgotten.
   claim result.has_cards_of(result.history)
@@ -112,8 +125,7 @@ pub fn Board.replay(take production: Production, all_logs: [EventLog]) -> Board 
     }
   }
 
-  // Rule 5: a line that can't be read is a problem, and so is each stray failure or loss.
-  claim result.reports_faults(all_logs)
+  // Rule 5: each stray failure or loss is a problem.
   claim every at in logs.in_order(all_logs) { result.reports_if_stray(all_logs, at) }
 
   // Only a line can dismiss a problem.
@@ -122,6 +134,7 @@ pub fn Board.replay(take production: Production, all_logs: [EventLog]) -> Board 
   }
 
   var board = Board { ledger: Ledger.new(production.copies, production.drives.size), production }
+
   for done, log in all_logs {
     invariant board.reports_faults(all_logs[..done])
 
@@ -286,9 +299,12 @@ pub fn Board.quiet_time(self, drive: Size, now: Moment) -> Duration {
   now - (@last_activity.get(drive) else now)
 }
 
+pub spec fn Board.has_no_open_problems(self) -> Bool {
+  every problem in @problems { problem.id is some(id) and @dismissed.has(id) }
+}
+
 pub fn Board.open_problems(self) -> List<Problem> {
-  claim result.is_empty()
-    == every problem in @problems { problem.id is some(id) and @dismissed.has(id) }
+  claim result.is_empty() == @has_no_open_problems()
 
   @problems.filter(problem => not @has_dismissed(problem))
 }

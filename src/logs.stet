@@ -133,17 +133,24 @@ spec fn may_precede(logs: [EventLog], a: (Size, Size), b: (Size, Size)) -> Bool 
     and (a.0 != b.0 or a.1 < b.1)
 }
 
+// Whether this has every line of every log, once and in order.
+pub spec fn is_order_of(logs: [EventLog], order: [(Size, Size)]) -> Bool {
+  (every at in order { is_entry(logs, at) })
+    and (every log in 0..logs.size {
+      every position in 0..logs[log].entries.size { order.has((log, position)) }
+    })
+    and every later in 0..order.size {
+      every earlier in 0..later { may_precede(logs, order[earlier], order[later]) }
+    }
+}
+
+pub spec fn is_history_of(logs: [EventLog], history: [Event]) -> Bool {
+  any order: List<(Size, Size)> { is_order_of(logs, order) and is_played(logs, order, history) }
+}
+
 // Returns the position of each log and entry, in the order in which the events happened.
 pub fn in_order(logs: [EventLog]) -> List<(Size, Size)> {
-  // Every line of every log is played, and only once.
-  claim every at in result { is_entry(logs, at) }
-  claim every log in 0..logs.size {
-    every position in 0..logs[log].entries.size { result.has((log, position)) }
-  }
-
-  claim every later in 0..result.size {
-    every earlier in 0..later { may_precede(logs, result[earlier], result[later]) }
-  }
+  claim is_order_of(logs, result)
 
   var keyed = List<SortKey>()
   for log_position, log in logs {

@@ -25,7 +25,20 @@ pub type Room {
   pub readonly unsaved: Text = "",    // lines that the board has yet to add to its own log
 }
 
+// Whether the board was built from the logs as they were last read.
+pub spec fn Room.is_current(self) -> Bool { @board.is_built_from(@logs) }
+
+// Whether nothing could be hiding bad news.
+pub spec fn Room.is_clear(self, now: Moment) -> Bool {
+  @file_errors.is_empty()
+    and (every log in @logs { log.future_problem(now) is none })
+    and (every problem in @vanished { @board.has_dismissed(problem) })
+    and @board.has_no_open_problems()
+}
+
 pub fn Room.open(take folder: Path, now: Moment) -> Room {
+  claim if succeeds { result.is_current() }
+
   var room = Room { board: Board.replay(read_production(folder), []), folder }
   _ = room.refresh(now)
   room
@@ -41,6 +54,17 @@ fn read_production(folder: Path) -> Production {
 
 // Reads whatever has changed, and returns whether the board was built again.
 pub fn Room.refresh(edit self, now: Moment) -> Bool {
+  claim if (old self).is_current() { @is_current() }
+  claim result or identical(@board, old @board)
+
+  // Whatever couldn't be read or saved is a problem.
+  claim if read_production failed _
+      or Room.read_log failed _
+      or io.list_names failed _
+      or not @unsaved.is_empty() {
+    not @file_errors.is_empty()
+  }
+
   @file_errors.clear()
   @save() catch e {
     reason = "can't be written, and the board is still trying: {e.reason}"
@@ -60,6 +84,8 @@ pub fn Room.refresh(edit self, now: Moment) -> Bool {
 
 // The next refresh saves the event, and then reads it back like any other line.
 pub fn Room.record(edit self, event: Event, now: Moment) {
+  claim identical(self, Room { ..old self, unsaved: @unsaved })
+
   // It has to come after all that the user has seen, even from a clock that's a little fast.
   var at = now
   for log in @logs {
@@ -78,6 +104,10 @@ pub fn Room.save(edit self) {
 }
 
 fn Room.refresh_logs(edit self, now: Moment) -> Bool {
+  claim result or identical(@logs, old @logs)
+  claim @file_errors.size >= (old @file_errors).size
+  claim if Room.read_log failed _ or io.list_names failed _ { not @file_errors.is_empty() }
+
   listing = io.list_names(@folder) catch e {
     @file_errors.push(Problem { source: "the folder", reason: "can't be read: {e.reason}" })
     return false
@@ -111,6 +141,8 @@ fn is_log(name: Str) -> Bool {
 
 // Returns false if the log is as it was.
 fn Room.read_log(edit self, name: Str, now: Moment) -> Bool {
+  claim (succeeds and result) or identical(@logs, old @logs)
+
   path: Path = "{@folder}/{name}"
   stat = io.stat(path) else fail io.error(path, :missing)
   if stat.kind is not :file { fail io.error(path, :not_file) }
@@ -131,6 +163,8 @@ fn Room.note_vanished(edit self, name: Str, how: Str, now: Moment) {
 }
 
 pub fn Room.problems(self, now: Moment) -> List<Problem> {
+  claim result.is_empty() == @is_clear(now)
+
   @file_errors
     + @logs.filter_map(log => log.future_problem(now))
     + @vanished.filter(problem => not @board.has_dismissed(problem))
