@@ -1,6 +1,7 @@
 // The state of the interface, and what the user can do to it.
 import zone { Zone }
 import ./advice { Advice, Shortcut }
+import ./board { Board }
 import ./cards { Card, Status }
 import ./events { CardLabel, DriveName, Event, JobIds, ProblemId }
 import ./forecast { Forecast }
@@ -23,26 +24,47 @@ pub table Page | title: Str {
 // These can't be undone, so the user is asked first.
 pub type Question = wiped(Card) | lost(Name) | dismiss(Problem)
 
-pub data App {
-  room: Room,
-  local_zone: Zone,
-  now: Moment,
-  rows: List<Row>,
-  problems: List<Problem>,
-  forecast: Forecast,
+pub type App {
+  pub readonly room: Room,
+  pub readonly local_zone: Zone,
+  pub readonly now: Moment,
+  pub readonly rows: List<Row>,
+  pub readonly problems: List<Problem>,
+  pub readonly forecast: Forecast,
   forecast_time: Moment,
-  advice: Advice,
-  page: Page = :cards,
-  selected_card: Size = 0,
-  selected_clip: Size? = none,  // none unless the selected card's clips are open
-  selected_job: Size = 0,
-  selected_drive: Size = 0,
-  selected_problem: Size = 0,
-  question: Question? = none,
-  notice: Text = "",
+  pub readonly advice: Advice,
+  pub readonly question: Question? = none,
+  pub page: Page = :cards,
+  pub selected_card: Size = 0,
+  pub selected_clip: Size? = none,  // none unless the selected card's clips are open
+  pub selected_job: Size = 0,
+  pub selected_drive: Size = 0,
+  pub selected_problem: Size = 0,
+  pub notice: Text = "",
+}
+  // The rows and the problems are never older than the logs that were read.
+  claim @room.is_current()
+  claim @problems.is_empty() == @room.is_clear(@now)
+  claim rows.are_rows_of(@rows, @room.board, not @problems.is_empty())
+
+  // The user is never left looking at a question about wiping a card that isn't safe.
+  claim if @question is some(:wiped(asked)) {
+    any row in @rows {
+      row.status is :safe
+        and @room.board.cards.get(row.position) is some(card)
+        and card.label == asked.label
+    }
+  }
+
+pub proof fn App.rows_follow_the_logs(self) {
+  claim every row in @rows {
+    (row.status is :safe) == @room.is_safe(@room.board.cards[row.position], @now)
+  }
 }
 
 pub fn App.new(take room: Room, take local_zone: Zone, now: Moment) -> App {
+  proved require room.is_current()
+
   problems = room.problems(now)
   current = forecast.predict(room.board, room.board.queue.jobs, now)
   App {
@@ -58,23 +80,28 @@ pub fn App.new(take room: Room, take local_zone: Zone, now: Moment) -> App {
 }
 
 pub fn App.refresh(edit self, now: Moment) {
+  claim @now == now
+
   selected = @selected_row().map(row => @card_in(row).key())
   had_problems = not @problems.is_empty()
   has_changed = @room.refresh(now)
   (@now, @problems) = (now, @room.problems(now))
   has_problems = not @problems.is_empty()
-  if has_changed or (now - @forecast_time).abs() >= forecast_interval { @estimate() }
-  if not has_changed and has_problems == had_problems { return }
+  if has_changed or has_problems != had_problems {
+    @rows = rows.list_cards(@room.board, has_problems)
+    if @question is some(:wiped(card)) and not is_still_safe(card, @room.board, @rows) {
+      @notice = "Stop: {card.label} has just changed, and hasn't been marked as wiped."
+      @question = none
+    }
 
-  // The cursor stays with its card as the list is sorted again.
-  @rows = rows.list_cards(@room.board, has_problems)
-  @selected_card = @rows.find_where(row => @card_in(row).key() == selected) else 0
-
-  if @question is some(:wiped(card)) and not @is_still_safe(card) {
-    @notice = "Stop: {card.label} has just changed, and hasn't been marked as wiped."
-    @question = none
+    // The cursor stays with its card as the list is sorted again.
+    @selected_card = @rows.find_where(row => @card_in(row).key() == selected) else 0
   }
+
+  if has_changed or (now - @forecast_time).abs() >= forecast_interval { @estimate() }
 }
+
+pub fn App.save(edit self) { @room.save() }
 
 fn App.estimate(edit self) {
   @forecast = forecast.predict(@room.board, @room.board.queue.jobs, @now)
@@ -88,9 +115,9 @@ pub fn App.describe_time(self, wait: Duration) -> Text {
 }
 
 // A card that has gained clips isn't the one that the user was asked about, even if they're safe.
-fn App.is_still_safe(self, asked: Card) -> Bool {
-  @rows.any(row => {
-    card = @card_in(row)
+fn is_still_safe(asked: Card, board: Board, listed: [Row]) -> Bool {
+  listed.any(row => {
+    card = board.cards[row.position]
     row.status is :safe and card.key() == asked.key() and card.clips == asked.clips
   })
 }
@@ -104,6 +131,10 @@ pub fn App.ask_if_wiped(edit self) {
     :withdrawn | :on_hold | :waiting | :no_clips => @notice = "{card.label} must not be wiped yet."
   }
 }
+
+pub fn App.ask_if_lost(edit self, drive: Name) { @question = :lost(drive) }
+
+pub fn App.cancel(edit self) { @question = none }
 
 pub fn App.ask_to_dismiss(edit self) {
   problem = @problems.get(@selected_problem) else return
@@ -142,6 +173,10 @@ pub fn App.move_up(edit self, take ids: List<Text>, now: Moment) {
 }
 
 fn App.record(edit self, event: Event, now: Moment) {
+  proved require if event is :wiped(named) {
+    any card in @room.board.cards { card.label == named.card and @room.is_safe(card, now) }
+  }
+
   @room.record(event, now)
   @refresh(now)
 }

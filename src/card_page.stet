@@ -36,7 +36,7 @@ pub fn show(edit app: App) {
     card_columns,
     app.rows.size,
     app.selected_card,
-    (position, column) => card_cell(app, app.rows[position], column),
+    (position, column) => card_cell(app, position, column),
   )
   details(app, app.rows[app.selected_card])
   if ui.is_pressed(:enter, help: "clips") { app.selected_clip = 0 }
@@ -66,7 +66,18 @@ fn describe(app: App, suggestion: Suggestion) -> Text {
     + "That's {wording.duration(suggestion.gain)} sooner, and {cost}."
 }
 
-fn card_cell(app: App, row: Row, column: Size) {
+fn card_cell(app: App, position: Size, column: Size) {
+  require position < app.rows.size
+
+  // Beside a card's label, the screen says SAFE TO WIPE exactly when the logs make that card safe.
+  spec shown = app.room.board.cards[app.rows[position].position]
+  claim if column <= 1 { ui.label called }
+  claim before ui.label(text, _, _, _, _) {
+    (column != 0 or text == shown.label)
+      and (column != 1 or (text == "SAFE TO WIPE") == app.room.is_safe(shown, app.now))
+  }
+
+  row = app.rows[position]
   card = app.card_in(row)
   match column {
     0 => ui.label(card.label)

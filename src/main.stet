@@ -48,7 +48,7 @@ fn main() -> u8 {
     return io.report(1, "wipeboard: can't use the terminal: {e}")
   }
 
-  app.room.save() catch e {
+  app.save() catch e {
     Console.print(app.room.unsaved.trim_end())
     return io.report(1, "wipeboard: the lines above weren't saved: {e}")
   }

@@ -63,7 +63,7 @@ pub fn drives(edit app: App) {
   if app.room.board.ledger.is_lost(app.selected_drive) {
     if ui.is_pressed(:char('f'), help: "found") { app.mark_found(drive.name, Clock.now()) }
   } else if ui.is_pressed(:char('l'), help: "lost") {
-    app.question = :lost(drive.name)
+    app.ask_if_lost(drive.name)
   }
 }
 

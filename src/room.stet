@@ -2,8 +2,10 @@
 import format
 import io
 import ./board { Board }
+import ./cards { Card }
 import ./events { Event, Line }
 import ./logs { EventLog }
+import ./meaning
 import ./problems { Problem }
 import ./production { Production }
 
@@ -34,6 +36,14 @@ pub spec fn Room.is_clear(self, now: Moment) -> Bool {
     and (every log in @logs { log.future_problem(now) is none })
     and (every problem in @vanished { @board.has_dismissed(problem) })
     and @board.has_no_open_problems()
+}
+
+// Rules 1 and 5, in terms of the logs' own lines.
+pub spec fn Room.is_safe(self, card: Card, now: Moment) -> Bool {
+  card.clips.size > 0
+    and not card.is_wiped
+    and meaning.is_backed_up(@board.production, card.clips, @board.history)
+    and @is_clear(now)
 }
 
 pub fn Room.open(take folder: Path, now: Moment) -> Room {
@@ -84,6 +94,11 @@ pub fn Room.refresh(edit self, now: Moment) -> Bool {
 
 // The next refresh saves the event, and then reads it back like any other line.
 pub fn Room.record(edit self, event: Event, now: Moment) {
+  // The board itself only ever marks a safe card as wiped.
+  proved require if event is :wiped(named) {
+    any card in @board.cards { card.label == named.card and @is_safe(card, now) }
+  }
+
   claim identical(self, Room { ..old self, unsaved: @unsaved })
 
   // It has to come after all that the user has seen, even from a clock that's a little fast.

@@ -17,10 +17,32 @@ pub data Row {
   clip_order: List<Size>,  // the positions of its clips, those with the fewest copies first
 }
 
+// Whether each card has a row, and each row has its own card's status.
+pub spec fn are_rows_of(rows: [Row], board: Board, has_problems: Bool) -> Bool {
+  rows.size == board.cards.size
+    and (every position in 0..board.cards.size {
+      any row in rows { row.position == position }
+    })
+    and every row in rows { row.is_row_of(board, has_problems) }
+}
+
+pub spec fn Row.is_row_of(self, board: Board, has_problems: Bool) -> Bool {
+  card = board.cards.get(@position) else return false
+  is_backed_up = board.ledger.has_required_copies(card.clips)
+  (@status is :safe)
+      == (card.clips.size > 0 and is_backed_up and not card.is_wiped and not has_problems)
+    and (@status is :at_risk) == (card.is_wiped and not is_backed_up)
+}
+
 // The most urgent cards come first, and then those that arrived first.
 pub fn list_cards(board: Board, has_problems: Bool) -> List<Row> {
+  claim are_rows_of(result, board, has_problems)
+
   var rows = List<Row>()
   for position, card in board.cards {
+    invariant rows.size == position
+    invariant every at, row in rows { row.position == at and row.is_row_of(board, has_problems) }
+
     copies = card.clips.map(clip => board.ledger.verified_copies(clip))
     rows.push(Row {
       position,

@@ -54,7 +54,7 @@ fn ask(edit app: App, question: Question) {
   ui.dialog("question", title, gap: 1, () => {
     ui.text(consequence)
     if ui.is_pressed(:char('y'), help: "yes") { app.confirm(Clock.now()) }
-    if ui.is_pressed(:char('n'), help: "no") or ui.is_pressed(:escape) { app.question = none }
+    if ui.is_pressed(:char('n'), help: "no") or ui.is_pressed(:escape) { app.cancel() }
     ui.key_help()
   })
 }

@@ -5,7 +5,7 @@ import zone { Zone }
 import ./room { Room }
 import ./samples {
   backup_jobs, checked, copied, dated, disk_with_production, ended, failed, found, inventory, lost,
-  queued, safe_card, started,
+  queued, safe_card, started, wiped,
 }
 
 with Fs, Disk, FileInfo, FileControl = disk_with_production()
@@ -62,6 +62,41 @@ test "each card shows its status and what remains" {
   expect desk.row("A001").starts_with("A001 SAFE TO WIPE")
   expect desk.row("B001").starts_with("B001 waiting")
   expect desk.row("B001").contains("1/3 1 to copy, 1 to check")
+}
+
+test "each status is beside its own card, in the list and above that card's clips" {
+  (extra, third) =
+    each((List<Text>(), "A001 SAFE TO WIPE"), (List<Text>() + ["garbage"], "A001 ON HOLD"))
+  backed_up: List<Text> = [checked("w1", "/raid"), checked("w1", "/tape")]
+  var desk = Desk.new(
+    [inventory("DONE", ["a1"]), wiped("DONE"), inventory("EMPTY", []), inventory("WAIT", ["b1"])]
+      + safe_card()
+      + [inventory("RISK", ["r1"]), wiped("RISK"), inventory("BACK", ["w1"])]
+      + backed_up
+      + [lost("Tape")]
+      + extra,
+    (80, 30),
+  )
+  expected = [
+    "BACK WITHDRAWN",
+    "RISK AT RISK",
+    third,
+    "WAIT waiting",
+    "EMPTY no clips",
+    "DONE wiped",
+  ]
+  rows = desk.screen()
+    .lines()
+    .filter(line => expected.any(start => line.starts_with(start)))
+    .map(line => copy line)
+  expect rows.size == expected.size
+  for position, start in expected {
+    expect rows[position].starts_with(start)
+    expect rows[position].ends_with("now") == (start == "A001 SAFE TO WIPE")
+    expect desk.press("\r").lines().has(start)
+    _ = desk.press("\x1b")
+    _ = desk.press("\x1b[B")
+  }
 }
 
 test "the selected card shows what each drive has, and Enter lists its clips, the worst first" {

@@ -22,6 +22,10 @@ pub table status_label(status: Status) -> (Str, Style) {
   :wiped     => ("wiped", muted)
 }
 
+claim every status: Status {
+  (status_label(status).0 == "SAFE TO WIPE") == (status is :safe)
+}
+
 pub table stage_label(stage: Stage) -> (Str, Style) {
   :missing   => ("missing", muted)
   :bad       => ("BAD", alarm)
