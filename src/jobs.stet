@@ -20,12 +20,18 @@ pub fn Queue.new() -> Queue { Queue {} }
 
 // A job that's queued again, as for a retry, goes to the back.
 pub fn Queue.add(edit self, id: Str, kind: Kind, card: Str, take place: Place) {
+  claim every job in old @jobs { job.id == id or @jobs.has(job) }
+  claim @jobs.last() == Job { id, kind, card, place }
+
   @end(id)
   @jobs.push(Job { id, kind, card, place })
 }
 
 // Returns the job's drive, or none if no such job is waiting.
 pub fn Queue.start(edit self, id: Str) -> Size? {
+  claim @jobs.size == (old @jobs).size
+  claim every job in old @jobs { job.id == id or @jobs.has(job) }
+
   position = try @jobs.find_where(job => job.id == id and not job.is_running)
   job = Job { ..@jobs.remove(position), is_running: true }
   drive = job.place.drive
@@ -34,12 +40,34 @@ pub fn Queue.start(edit self, id: Str) -> Size? {
 }
 
 pub fn Queue.end(edit self, id: Str) {
+  claim every job in old @jobs { job.id == id or @jobs.has(job) }
+
   if @jobs.find_where(job => job.id == id) is some(position) { _ = @jobs.remove(position) }
 }
+
+spec fn is_left(job: Job, ids: [Text]) -> Bool { not job.is_running and not ids.has(job.id) }
 
 // Puts these jobs, in this order, ahead of all the others that are waiting.
 pub fn Queue.move_up(edit self, ids: [Text]) {
   claim is_permutation(@jobs, old @jobs)
+
+  // A waiting job that's named is behind no waiting job but those that are named before it.
+  claim every later in 0..@jobs.size {
+    every earlier in 0..later {
+      if not @jobs[earlier].is_running and ids.find(@jobs[later].id) is some(turn) {
+        ids.find(@jobs[earlier].id) is some(ahead) and ahead <= turn
+      }
+    }
+  }
+
+  // The running jobs keep their order, and so do those that aren't named.
+  claim every later in 0..@jobs.size {
+    every earlier in 0..later {
+      if @jobs[later].is_running or (is_left(@jobs[earlier], ids) and is_left(@jobs[later], ids)) {
+        appears_before(old @jobs, @jobs[earlier], @jobs[later])
+      }
+    }
+  }
 
   @jobs.sort_by(job => if job.is_running { -1 } else { ids.find(job.id) else ids.size })
 }
