@@ -67,5 +67,8 @@ Estimates and suggestions
   that's queued again goes to the back. `started` and `ended` are ignored for an unknown job.
 - A running job counts down through one clip, and then waits for its log. Estimates are worked out
   at each change and every 5 seconds, and are rounded up to a minute.
-- The suggestion is for the quickest card that would gain at least a minute. It never delays a card
-  that's due by the time it promises, or the repair of a wiped card's backups. A rush may delay any.
+- A card is released at the end of the job that clears it. A job is for its label's latest card, and
+  isn't expected to help or spoil another card's clip that has the same identity.
+- The suggestion is for the quickest card that would gain at least a minute by going right after the
+  quicker ones. It never delays a card that's due by the time it promises, or the repair of a wiped
+  card's backups, even one with too few jobs. A rush may delay any.

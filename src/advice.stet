@@ -70,6 +70,16 @@ fn release_if_next(
 // Takes the quickest card that would gain by going right after the quicker ones.
 fn suggest(board: Board, current: Forecast, ranked: [Shortcut], now: Moment) -> Suggestion? {
   var kept = List<Size>(), reserved = Map<Size, Duration>()
+
+  // A repair with too few jobs has no release, so it isn't ranked, but every copy of it helps.
+  for position, job in board.queue.jobs {
+    slot = current.slots[position] else continue
+    if not job.is_running and is_partial_repair(board, current, job) {
+      kept.push(position)
+      reserved.get_or_insert(job.place.drive, 0s) += slot.end - slot.start
+    }
+  }
+
   for shortcut in ranked {
     card = shortcut.card
     if not board.cards[card].is_wiped
@@ -91,6 +101,14 @@ fn suggest(board: Board, current: Forecast, ranked: [Shortcut], now: Moment) -> 
   }
 
   none
+}
+
+fn is_partial_repair(board: Board, current: Forecast, job: Job) -> Bool {
+  position = board.find_card(job.card) else return false
+  card = board.cards[position]
+  card.is_wiped
+    and not current.releases.has(position)
+    and card.status(board.ledger, false) is :at_risk
 }
 
 // Forecasts the whole queue in its new order. That mustn't delay a card that was due by the time

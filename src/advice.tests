@@ -40,6 +40,14 @@ test "nothing is suggested ahead of the repair of a wiped card's backups" {
   expect advice_for(without_tape() + [wiped("BIG")]).suggestion is none
 }
 
+test "nor is anything suggested ahead of a repair that would only make one copy" {
+  lines = [inventory("GONE", ["g1", "g2"]), wiped("GONE"), inventory("SMALL", ["s1"])]
+    + backup_jobs("GONE", ["/raid"])
+    + backup_jobs("SMALL", ["/raid", "/shuttle"])
+  expect advice_for(lines).suggestion is none
+  expect advice_for(lines.filter(text => text != wiped("GONE"))).suggestion?.gain == 4m
+}
+
 test "one card that's already first doesn't hide the next suggestion" {
   lines = [inventory("TINY", ["t1"]), checked("t1", "/tape")]
     + backup_jobs("TINY", ["/raid"])

@@ -1,6 +1,7 @@
 // Checks estimates and suggestions against a crew that works through the queue, tick by tick. The
 // crew keeps its own queue and its own copies, and calls none of the board's code.
 import json
+import ./advice { Advice }
 import ./board { Board }
 import ./forecast
 import ./samples { copied, dated, failed, line, log_of, night_ferry, queued, start }
@@ -250,4 +251,65 @@ test "each estimate is when the crew would really finish" (
   for card in Label.all {
     expect estimate.releases.get(Int(card)) == outcome.releases.get(card)
   }
+}
+
+fn Crew.advice(self) -> Advice {
+  board = @board()
+  advice.advise(board, forecast.predict(board, board.queue.jobs, @now()), @now())
+}
+
+fn Crew.work_after(self, ids: [Text]) -> Outcome {
+  var moved = copy self
+  moved.move_up(ids)
+  moved.work()
+}
+
+test "the crew bears out all that a suggestion or a rush promises" (
+  order: List<(Label, Folder)>,
+  steps: Steps,
+) {
+  crew = crew_after(order, steps)
+  (offered, before) = (crew.advice(), crew.work())
+  for shortcut in offered.shortcuts {
+    rushed = crew.work_after(shortcut.jobs.map(job => copy job.id))
+    expect rushed.releases[Label.all[shortcut.card]] <= shortcut.release
+  }
+
+  suggestion = offered.suggestion else return
+  (card, after) = (Label.all[suggestion.card], crew.work_after(suggestion.order))
+  expect after.releases[card] == suggestion.release and not crew.wiped.has(card)
+  expect before.releases[card] - suggestion.release == suggestion.gain and suggestion.gain >= 1m
+  delays = before.releases.map((other, due) => after.releases[other] - due)
+  expect suggestion.delays.sorted() == delays.filter(delay => delay > 0s).sorted()
+  for other, due in before.releases {
+    if due <= suggestion.release or crew.wiped.has(other) { expect after.releases[other] <= due }
+  }
+
+  // Nothing that's running ends later, and nor does a repair that only gets part of the way.
+  for task, end in before.ends {
+    is_short = not crew.is_backed_up(task.card) and not before.releases.has(task.card)
+    if crew.running.has(task) or (crew.wiped.has(task.card) and is_short) {
+      expect after.ends[task] <= end
+    }
+  }
+}
+
+test "a card that would gain can be rushed, and is suggested if it's the quickest" (
+  order: List<(Label, Folder)>,
+  steps: Steps,
+) {
+  crew = crew_after(order, steps.filter(step => step is not :wipe(_)))
+  (offered, before) = (crew.advice(), crew.work())
+  for card, due in before.releases {
+    own = crew.waiting.filter(task => task.card == card).map(task => task.id())
+    release = crew.work_after(own).releases[card]
+    if due - release >= 1m {
+      expect offered.shortcuts.any(rush => rush.card == Int(card) and rush.release <= release)
+    }
+  }
+
+  // A card that has no rush on offer may still be up to a minute quicker than it's due.
+  quickest = offered.shortcuts.min_by(rush => rush.release) else return
+  if before.releases.any((_, due) => due - 1m < quickest.release) { return }
+  expect offered.suggestion?.card == quickest.card
 }
