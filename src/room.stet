@@ -104,7 +104,7 @@ pub fn Room.record(edit self, event: Event, now: Moment) {
   // It has to come after all that the user has seen, even from a clock that's a little fast.
   var at = now
   for log in @logs {
-    if log.latest_time() is some(latest) and at <= latest < now + logs.clock_tolerance {
+    if log.latest_time() is some(latest) and at <= latest <= now + logs.clock_tolerance {
       at = latest + 1us
     }
   }

@@ -1,5 +1,7 @@
 import ./cards { Status }
-import ./samples { dated, disk_with_production, failed, production_json, safe_card, start }
+import ./samples {
+  checked, dated, disk_with_production, failed, found, production_json, safe_card, start,
+}
 
 with Fs, Disk, FileInfo, FileControl = disk_with_production()
 
@@ -56,6 +58,15 @@ test "a line from the future holds the board" {
   var room = room_with_safe_card()
   write("fast.jsonl", dated(safe_card(), start + 1h))
   expect room.refreshed_status() is :on_hold
+}
+
+test "a key's line comes after every line that isn't too far ahead to be believed" {
+  var room = room_with_safe_card()
+  ahead = start + each(0s, 59s, logs.clock_tolerance)
+  write("fast.jsonl", dated([found("RAID"), checked("a1", "/raid")], ahead))
+  expect room.refreshed_status() is :safe
+  room.record(:lost(events.DriveName { drive: "RAID" }), start)
+  expect room.refreshed_status() is :withdrawn
 }
 
 test "removing or emptying the log of a failure doesn't make the card safe" {
