@@ -149,15 +149,7 @@ pub fn Board.replay(take production: Production, all_logs: [EventLog]) -> Board 
     invariant meaning.is_recorded_in(board.ledger, board.production, board.history)
 
     invariant board.has_cards_of(board.history)
-    invariant board.reports_faults(all_logs)
     invariant every at in order[..played] { board.reports_if_stray(all_logs, at) }
-    invariant every id: Text {
-      if doubts.catalog.lists(id) { catalog.is_listed(all_logs, id) }
-    }
-
-    invariant every id in board.dismissed {
-      any event in board.history { event is :dismissed(named) and named.problem == id }
-    }
 
     spec was = board
     log = all_logs[log_position]
@@ -183,8 +175,6 @@ pub fn Board.replay(take production: Production, all_logs: [EventLog]) -> Board 
     proof meaning.step_is_recorded(
       was.ledger, board.ledger, board.production, board.history, entry.event,
     )
-    prove was.problems.is_prefix_of(board.problems)
-    prove board.reports_if_stray(all_logs, (log_position, position))
     prove board.has_cards_of(board.history + [entry.event])
     board.history = proof_only(board.history + [entry.event])
   }

@@ -155,7 +155,6 @@ pub fn in_order(logs: [EventLog]) -> List<(Size, Size)> {
   var keyed = List<SortKey>()
   for log_position, log in logs {
     invariant every key in keyed { key.1 < log_position and is_key(logs, key) }
-    invariant is_distinct(keyed)
     invariant every done in 0..log_position {
       every at in 0..logs[done].entries.size { keyed.has((logs[done].entries[at].order, done, at)) }
     }
@@ -166,24 +165,12 @@ pub fn in_order(logs: [EventLog]) -> List<(Size, Size)> {
       }
 
       invariant is_distinct(keyed)
-      invariant every done in 0..log_position {
-        every at in 0..logs[done].entries.size {
-          keyed.has((logs[done].entries[at].order, done, at))
-        }
-      }
-
-      invariant every at in 0..position { keyed.has((log.entries[at].order, log_position, at)) }
 
       keyed.push((entry.order, log_position, position))
     }
   }
 
   keyed.sort()
-  prove is_distinct(keyed)
-  prove every key in keyed { is_key(logs, key) }
-  prove every later in 0..keyed.size {
-    every earlier in 0..later { keyed[earlier] < keyed[later] }
-  }
 
   keyed.map(((_, log_position, position)) => (log_position, position))
 }

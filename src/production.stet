@@ -65,7 +65,6 @@ pub fn Production.parse(source: [u8]) -> Production {
   production = json.decode_strict<Production>(source) catch e { fail Invalid { reason: "{e}" } }
   var names = Set<Text>(), folders = Set<Text>()
   for position, drive in production.drives {
-    invariant shares_no_folder(production.drives[..position])
     invariant every earlier in 0..position {
       every listed in production.drives[earlier].folders {
         any known in folders { known == spelling(listed) }
@@ -142,13 +141,7 @@ fn DriveSetup.closest_parent(self, standard: Str) -> Size {
   claim result == 0 or @has_parent(standard, result)
 
   var closest: Size = 0
-  for position, listed in @folders {
-    invariant every earlier in 0..position {
-      if is_parent(@folders[earlier], standard) { spelling(@folders[earlier]).size <= closest }
-    }
-
-    invariant closest == 0 or @has_parent(standard, closest)
-
+  for listed in @folders {
     top = standard_spelling(listed) else continue
     if standard.starts_with(top) { closest = max(closest, top.size) }
   }

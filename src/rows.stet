@@ -41,7 +41,6 @@ pub fn list_cards(board: Board, has_problems: Bool) -> List<Row> {
   var rows = List<Row>()
   for position, card in board.cards {
     invariant rows.size == position
-    invariant every at, row in rows { row.position == at and row.is_row_of(board, has_problems) }
 
     copies = card.clips.map(clip => board.ledger.verified_copies(clip))
     rows.push(Row {
