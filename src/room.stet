@@ -66,6 +66,8 @@ fn read_production(folder: Path) -> Production {
 pub fn Room.refresh(edit self, now: Moment) -> Bool {
   claim if (old self).is_current() { @is_current() }
   claim result or identical(@board, old @board)
+  claim read_production called
+  claim every read_production(_) returned current { @board.production == current }
 
   // Whatever couldn't be read or saved is a problem.
   claim if read_production failed _
