@@ -9,6 +9,9 @@
   their times, so the room's clocks have to agree. The board can't see a clock that's always slow.
 - **May logs be deleted or rotated?** The board assumes not. It notices if that happens while it's
   running, but after a restart it knows nothing of a failure that was in a deleted log.
+- **Should good news that may be misaddressed hold the board?** Only bad news does. So a `copied` in
+  `/s1/D` leaves the copy in `/s1/d` counting, though on a disk that ignores case it has overwritten
+  it. And a check of a clip that no inventory lists holds nothing, since its inventory may be late.
 - **Is a card with no clips safe?** "Every clip" would say yes. The board says no, since a reader
   that failed could also list nothing.
 
