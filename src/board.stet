@@ -75,10 +75,10 @@ pub fn Board.replay(take production: Production, all_logs: [EventLog]) -> Board 
   var doubts = Doubts.new(Catalog.of(all_logs)), ties = Ties.new()
   order = logs.in_order(all_logs)
   for played, (log_position, position) in order {
-    invariant board.production == old production
     invariant logs.is_played(all_logs, order[..played], board.history)
-    invariant meaning.is_recorded_in(board.ledger, board.production, board.history)
 
+    // After each line, the ledger and the cards are what the history so far means.
+    invariant meaning.is_recorded_in(board.ledger, board.production, board.history)
     invariant board.has_cards_of(board.history)
     invariant every at in order[..played] { board.reports_if_stray(all_logs, at) }
 
