@@ -61,6 +61,17 @@ test "another log's repair at the same time doesn't quietly undo bad news" {
   expect after_safe_card([news] + repaired) == [:safe]
 }
 
+// Jobs that share a log may write their lines a little out of order.
+test "a line above a repair doesn't quietly carry it past another log's later failure" {
+  repair: List<Text> = [copied("a1", "/raid"), checked("a1", "/raid")]
+  all_logs = [
+    log_of("0.jsonl", dated(safe_card())),
+    log_of("a.jsonl", dated([copied("b1", "/tape")], start + 50s) + dated(repair, start + 10s)),
+    log_of("z.jsonl", dated([failed("a1", "/raid")], start + 30s)),
+  ]
+  expect Board.replay(night_ferry(), all_logs).statuses() == [:on_hold]
+}
+
 test "a line that makes no sense holds the clearance until it's dismissed" {
   odd = each(
     lost("raid"),
