@@ -1,0 +1,98 @@
+// Generates logs whose times can't all be taken at their word, and checks that this never quietly
+// leaves a card safe. These tests know nothing of how the board merges logs.
+import ./board { Board }
+import ./samples {
+  checked, copied, dated, failed, found, log_of, lost, mismatched, night_ferry, safe_card, start,
+}
+
+// All but the last are about the copy of a1 on RAID, without which A001 isn't safe.
+type Fact = write | pass | failure | mismatch | loss | find | unrelated
+
+fn Fact.to_line(self) -> Text {
+  match self {
+    :write => copied("a1", "/raid")
+    :pass => checked("a1", "/raid")
+    :failure => failed("a1", "/raid")
+    :mismatch => mismatched("a1", "/raid")
+    :loss => lost("RAID")
+    :find => found("RAID")
+    :unrelated => copied("b1", "/tape")
+  }
+}
+
+type Writer = first | second | third
+
+// The times are within a minute, so no line is a problem just for being out of order.
+type Tick = Int where 1 <= it <= 4
+data Written { fact: Fact, writer: Writer, tick: Tick }
+type Lines = List<Written> where it.size <= 8
+
+fn board_after(lines: [Written]) -> Board {
+  others = Writer.all.map(writer => {
+    own = lines.filter(line => line.writer == writer)
+    texts = own.map(line => dated([line.fact.to_line()], start + 15s * line.tick))
+    log_of("{writer.name}.jsonl", texts.join(""))
+  })
+
+  Board.replay(night_ferry(), [log_of("day.jsonl", dated(safe_card()))] + others)
+}
+
+// Whether the line at `later` is known to have happened after the other, or in the same instant if
+// `may_tie`.
+fn follows(lines: [Written], later: Int, earlier: Int, may_tie: Bool) -> Bool {
+  (a, b) = (lines[earlier], lines[later])
+  if a.writer == b.writer {
+    later > earlier
+  } else {
+    b.tick > a.tick or (may_tie and b.tick == a.tick)
+  }
+}
+
+// Whether each failure is followed by a write, each loss by a find, and each write and each of
+// those finds by a pass.
+fn is_all_made_good(lines: [Written]) -> Bool {
+  positions = List.filled_by(lines.size, at => at)
+  passed = positions.filter(at => {
+    positions.any(later => lines[later].fact is :pass and follows(lines, later, at, true))
+  })
+
+  positions.all(at => {
+    repair: Fact = match lines[at].fact {
+      :failure | :mismatch => :write
+      :loss => :find
+      :write => return passed.has(at)
+      :pass | :find | :unrelated => return true
+    }
+
+    passed.any(later => lines[later].fact == repair and follows(lines, later, at, false))
+  })
+}
+
+// The last three lines are a repair and its pass, below a line that may be dated after them.
+test "a card is only safe if its repairs are known to follow its bad news" (
+  before: Lines,
+  above: Tick,
+  writer: Writer,
+  is_drive: Bool,
+  repaired: Tick,
+  passed: Tick,
+) {
+  repair: Fact = if is_drive { :find } else { :write }
+  lines = before + [
+    Written { fact: :unrelated, writer, tick: above },
+    Written { fact: repair, writer, tick: repaired },
+    Written { fact: :pass, writer, tick: passed },
+  ]
+  for size in 0..=lines.size {
+    board = board_after(lines[..size])
+    if board.cards[0].status(board.ledger, not board.open_problems().is_empty()) is :safe {
+      expect is_all_made_good(lines[..size])
+    }
+  }
+}
+
+test "lines that are out of order are no problem while the logs take turns" (lines: Lines) {
+  in_turns =
+    lines.map(line => Written { ..line, writer: if line.tick <= 2 { :first } else { :second } })
+  expect board_after(in_turns).open_problems() == []
+}
