@@ -45,9 +45,9 @@ Copies and cards
   arrival. The cursor stays with its card.
 
 Logs and problems
-- A log's lines keep their order. Between logs, a failure or a loss wins a tie in time. If a
-  log's own order puts its `copied` or `found` after another's bad news of the same time, that's a
-  problem, which can be dismissed.
+- A log's lines keep their order. Between logs, a failure or a loss wins a tie in time. It's a
+  problem, which can be dismissed, if a log's own order puts its `copied` or `found` after another's
+  bad news that's no earlier, or its check after another's later `copied` or `found`.
 - Files whose names begin with a dot, and subfolders, aren't read.
 - Bad news is a `failed`, a `lost`, or a check that fits no listed clip with its identity. If no clip
   has that identity, the check is compared with any that has it as a file name, or in another case.

@@ -9,9 +9,9 @@ import ./jobs { Queue }
 import ./ledger { Clip, Ledger, Report }
 import ./logs { EventLog }
 import ./meaning
+import ./overtaking { Overtaking }
 import ./problems { Problem }
 import ./production { Place, Production }
-import ./ties { Ties }
 
 pub type Board {
   pub readonly production: Production,
@@ -72,7 +72,7 @@ pub fn Board.replay(take production: Production, all_logs: [EventLog]) -> Board 
     board.problems.append(log.problems())
   }
 
-  var doubts = Doubts.new(Catalog.of(all_logs)), ties = Ties.new()
+  var doubts = Doubts.new(Catalog.of(all_logs)), overtaking = Overtaking.new()
   order = logs.in_order(all_logs)
   for played, (log_position, position) in order {
     invariant logs.is_played(all_logs, order[..played], board.history)
@@ -90,8 +90,8 @@ pub fn Board.replay(take production: Production, all_logs: [EventLog]) -> Board 
       board.report_line(log.source_of(entry), reason)
     }
 
-    if ties.undoes_bad_news(entry, log_position, is_bad_news, board.production) {
-      board.report_line(log.source_of(entry), "undoes another log's bad news of the same time")
+    if overtaking.review(entry, log_position, is_bad_news, board.production) is some(reason) {
+      board.report_line(log.source_of(entry), reason)
     }
 
     // Bad news is reported every time, so that an earlier dismissal can't hide it.

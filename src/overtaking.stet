@@ -1,0 +1,69 @@
+// Each log keeps its own order, so the lines above a repair or a pass can carry it past a line of
+// another log that should have had the last word. Nobody can tell which of the two came last.
+import ./logs { Entry }
+import ./production { Production }
+
+// A line about a clip's copy in a folder, or with no folder, about a drive.
+data Mention { log: Size, time: Moment, folder: Text? }
+
+// The lines that have been played so far, by the clip or drive that they name.
+type Mentions = Map<Text, List<Mention>>
+
+// A repair is a `copied` or a `found`. It undoes bad news, and calls for a new check.
+pub type Overtaking { bad_news: Mentions = Map(), repairs: Mentions = Map() }
+
+pub fn Overtaking.new() -> Overtaking { Overtaking {} }
+
+// Takes each entry in order, and returns why it's in doubt, if it has overtaken a line that
+// matters.
+pub fn Overtaking.review(
+  edit self,
+  entry: Entry,
+  log: Size,
+  is_bad_news: Bool,
+  production: Production,
+) -> Text? {
+  (name, folder): (Str, Str?) = match entry.event {
+    :copied(file) | :failed(file) => (file.clip[..], some(file.folder[..]))
+    :checked(file) => (file.clip[..], some(file.folder[..]))
+    :lost(named) | :found(named) => (named.drive[..], none)
+    else => return none
+  }
+
+  if not is_bad_news and entry.event is :checked(file) {
+    if entry.at == entry.order.0 { return none }
+    drive = production.drives[(try production.locate(file.folder)).drive]
+
+    // It may tie with the repair that it checks.
+    own = Mention { log, time: entry.at + 1us, folder }
+    is_stale = last_rival(@repairs, name, own, production) is not none
+      or last_rival(@repairs, drive.name, Mention { ..own, folder: none }, production) is not none
+    if not is_stale { return none }
+    return "is a check that may be older than another log's copy or find"
+  }
+
+  edit played = if is_bad_news { @bad_news } else { @repairs }
+  played.get_or_insert(name, []).push(Mention { log, time: entry.order.0, folder })
+  if is_bad_news { return none }
+
+  time = try last_rival(@bad_news, name, Mention { log, time: entry.at, folder }, production)
+  if time == entry.order.0 { return "undoes another log's bad news of the same time" }
+  "undoes another log's bad news, which may be later"
+}
+
+// Returns the time of another log's last line about the same copy or drive, if it's no earlier.
+fn last_rival(played: Mentions, name: Str, own: Mention, production: Production) -> Moment? {
+  for other in reverse try played.get(name) {
+    if other.time < own.time { break }
+    if other.log != own.log and is_same_place(other.folder, own.folder, production) {
+      return other.time
+    }
+  }
+
+  none
+}
+
+fn is_same_place(a: Text?, b: Text?, production: Production) -> Bool {
+  (some(first), some(second)) = (a, b) else return a == b
+  production.locate(first) == production.locate(second)
+}
