@@ -1,6 +1,6 @@
 import ./cards { Status }
 import ./samples {
-  checked, dated, disk_with_production, failed, found, production_json, safe_card, start,
+  checked, copied, dated, disk_with_production, failed, found, production_json, safe_card, start,
 }
 
 with Fs, Disk, FileInfo, FileControl = disk_with_production()
@@ -12,9 +12,9 @@ fn room_with_safe_card() -> Room {
   Room.open("room", start)
 }
 
-fn Room.refreshed_status(edit self) -> Status {
-  _ = @refresh(start)
-  @board.cards[0].status(@board.ledger, not @problems(start).is_empty())
+fn Room.refreshed_status(edit self, now: Moment = start) -> Status {
+  _ = @refresh(now)
+  @board.cards[0].status(@board.ledger, not @problems(now).is_empty())
 }
 
 fn Room.complaints(self) -> List<Text> { @problems(start).map(p => "{p.source} {p.reason}") }
@@ -58,6 +58,14 @@ test "a line from the future holds the board" {
   var room = room_with_safe_card()
   write("fast.jsonl", dated(safe_card(), start + 1h))
   expect room.refreshed_status() is :on_hold
+}
+
+test "a repair from the future doesn't hide the next failure once its time has come" {
+  var room = room_with_safe_card()
+  write("fast.jsonl", dated([copied("a1", "/raid"), checked("a1", "/raid")], start + 5m))
+  _ = room.refresh(start)
+  write("checks.jsonl", dated([failed("a1", "/raid")], start + 2m))
+  expect room.refreshed_status(start + each(2m, 4m, 5m, 1h)) is :on_hold
 }
 
 test "a key's line comes after every line that isn't too far ahead to be believed" {
