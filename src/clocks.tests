@@ -1,9 +1,16 @@
 // Generates logs whose times can't all be taken at their word, and checks that this never quietly
 // leaves a card safe. These tests know nothing of how the board merges logs.
+import io
+import zone { Zone }
+import ./app { App }
 import ./board { Board }
+import ./room { Room }
 import ./samples {
-  checked, copied, dated, failed, found, log_of, lost, mismatched, night_ferry, safe_card, start,
+  checked, copied, dated, disk_with_production, failed, found, log_of, lost, mismatched,
+  night_ferry, safe_card, start,
 }
+
+with Fs, Disk, FileInfo, FileControl = disk_with_production()
 
 // All but the last are about the copy of a1 on RAID, without which A001 isn't safe.
 type Fact = write | pass | failure | mismatch | loss | find | unrelated
@@ -95,4 +102,65 @@ test "lines that are out of order are no problem while the logs take turns" (lin
   in_turns =
     lines.map(line => Written { ..line, writer: if line.tick <= 2 { :first } else { :second } })
   expect board_after(in_turns).open_problems() == []
+}
+
+// How a machine dates its lines.
+type Dating = right | fast
+
+type News = Fact where it is :failure | :mismatch | :loss
+type Step = report(News, Writer, Dating) | repair(Writer, Dating) | wait | dismiss
+type Steps = List<Step> where it.size <= 8
+
+// `is_unanswered` says that bad news has been written, and no repair or dismissal since.
+type Day { app: App, now: Moment = start, is_unanswered: Bool = false }
+
+fn Day.new() -> Day {
+  io.save("room/day.jsonl", dated(safe_card()))
+  Day { app: App.new(Room.open("room", start), Zone.new_utc(), start) }
+}
+
+fn Day.log(edit self, fact: Fact, writer: Writer, dating: Dating) {
+  at = match dating {
+    :right => @now
+    :fast => @now + 5m
+  }
+
+  io.append_lines("room/{writer.name}.jsonl", dated([fact.to_line()], at))
+  @is_unanswered = fact is :failure | :mismatch | :loss
+}
+
+fn Day.take_step(edit self, step: Step) {
+  @now += 30s
+  match step {
+    :report(news, writer, dating) => @log(news, writer, dating)
+    :repair(writer, dating) => for fact in [Fact.find, :write, :pass] { @log(fact, writer, dating) }
+    :wait => @now += 4m
+    :dismiss => for position in reverse 0..@app.problems.size {
+      @app.selected_problem = position
+      @app.ask_to_dismiss()
+      if @app.question is not none { @is_unanswered = false }
+      @app.confirm(@now)
+    }
+  }
+
+  @app.refresh(@now)
+}
+
+// Each day ends with bad news, and enough time for any clock's lines to be in the past.
+test "no card is safe after bad news, until someone repairs it or dismisses a problem" (
+  steps: Steps,
+  news: News,
+  writer: Writer,
+  dating: Dating,
+) {
+  run_as_written()
+  var day = Day.new()
+  for step in steps + [Step.report(news, writer, dating), :wait, :wait] {
+    day.take_step(step)
+    if day.is_unanswered { expect day.app.labels_with(:safe) == [] }
+  }
+
+  // Every hold can be lifted in the end.
+  for step in [Step.repair(:first, :right), :dismiss] { day.take_step(step) }
+  expect day.app.labels_with(:safe) == ["A001"]
 }
