@@ -58,8 +58,10 @@ Logs and problems
   clip in another folder, and either the two folders differ only in case, or the clip was never
   written or checked in this one, apart from other bad news.
 - Dismissing an unlisted folder or drive covers its later lines too, but not bad news.
-- These last until they're mended: a file that can't be read, an invalid production.json, a line
-  dated over a minute ahead, and a key's line that can't be saved.
+- These last until they're mended: a file that can't be read, an invalid production.json, and a
+  key's line that can't be saved.
+- A line that's read over a minute ahead of its time is a problem, which can only be dismissed once
+  all of that log's early lines are in the past.
 - The board keeps trying to save. If it still can't when it quits, it prints the lines and exits
   with 1. It also exits with 1 if production.json is missing or invalid at the start.
 

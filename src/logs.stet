@@ -11,10 +11,14 @@ const excerpt_bytes = 400
 // order even if its writer's clock was set back.
 pub data Entry { line_number: Size, at: Moment, order: (Moment, Int), event: Event }
 
+// The first of a log's lines that are too far in the future, and the time of the last.
+data Ahead { line_number: Size, at: Moment, until: Moment }
+
 pub type EventLog {
   pub readonly name: Text,
   pub readonly entries: List<Entry> = [],
   pub readonly faults: List<(Size, Problem)> = [],  // by line number
+  was_ahead: Ahead? = none,
   source: List<u8> = [],
   // These leave out a last line that has no line break yet.
   whole_size: Size = 0,
@@ -106,12 +110,28 @@ pub fn EventLog.source_of(self, entry: Entry) -> Text {
 
 pub fn EventLog.latest_time(self) -> Moment? { @entries.last().map(entry => entry.order.0) }
 
-// A pass that's dated in the future would outrank every failure until then, so this problem can't
-// be dismissed.
-pub fn EventLog.future_problem(self, now: Moment) -> Problem? {
-  ahead =
+fn EventLog.ahead_of(self, now: Moment) -> Ahead? {
+  first =
     try @entries.get(@entries.partition_point(entry => entry.order.0 <= now + clock_tolerance))
-  Problem { source: "{@name}:{ahead.line_number}", reason: "is dated in the future, at {ahead.at}" }
+  Ahead { line_number: first.line_number, at: first.at, until: try @latest_time() }
+}
+
+// Call this after each update, since a line won't look early once its time has come.
+pub fn EventLog.note_future(edit self, now: Moment) {
+  if @ahead_of(now) is some(ahead) { @was_ahead = ahead }
+}
+
+// A repair that's dated in the future outranks every failure until then. So this problem can't be
+// dismissed before that, and doesn't go by itself afterward.
+pub fn EventLog.future_problem(self, now: Moment) -> Problem? {
+  ahead = try (@ahead_of(now) else @was_ahead)
+  source = "{@name}:{ahead.line_number}"
+  if now < ahead.until {
+    return Problem { source, reason: "is dated in the future, at {ahead.at}" }
+  }
+
+  reason = "was dated in the future, so it may be hiding bad news from before {ahead.until}"
+  Problem.dismissible(source, reason, "", "{@name} was ahead until {ahead.until}")
 }
 
 pub spec fn is_entry(logs: [EventLog], at: (Size, Size)) -> Bool {

@@ -33,7 +33,9 @@ pub spec fn Room.is_current(self) -> Bool { @board.is_built_from(@logs) }
 // Whether nothing could be hiding bad news.
 pub spec fn Room.is_clear(self, now: Moment) -> Bool {
   @file_errors.is_empty()
-    and (every log in @logs { log.future_problem(now) is none })
+    and (every log in @logs {
+      if log.future_problem(now) is some(problem) { @board.has_dismissed(problem) }
+    })
     and (every problem in @vanished { @board.has_dismissed(problem) })
     and @board.has_no_open_problems()
 }
@@ -170,6 +172,7 @@ fn Room.read_log(edit self, name: Str, now: Moment) -> Bool {
   if not @stats.has(name) { @logs.insert(position, EventLog.new(name)) }
   @stats[name] = stat
   if not @logs[position].update(source) { @note_vanished(name, "was rewritten", now) }
+  @logs[position].note_future(now)
   true
 }
 
@@ -183,7 +186,9 @@ pub fn Room.problems(self, now: Moment) -> List<Problem> {
   claim result.is_empty() == @is_clear(now)
 
   @file_errors
-    + @logs.filter_map(log => log.future_problem(now))
+    + @logs
+      .filter_map(log => log.future_problem(now))
+      .filter(problem => not @board.has_dismissed(problem))
     + @vanished.filter(problem => not @board.has_dismissed(problem))
     + @board.open_problems()
 }
