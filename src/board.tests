@@ -134,6 +134,15 @@ test "a copy that fails may be the verified one, if their folders differ only in
   expect board_of(lines + [logged, news]).statuses() == [:on_hold]
 }
 
+test "dismissing a clock that was set back doesn't hide a failure that it dates too early" {
+  set_back = dated([copied("b1", "/tape")], start) + dated([copied("b2", "/tape")], start - 1h)
+  [problem] = log_of("slow.jsonl", set_back).problems() else panic("it's one problem")
+  dismissal = line("dismissed", [("problem", problem.id else panic("it has an id"))])
+  day = log_of("day.jsonl", dated([dismissal, copied("a1", "/raid")] + safe_card(), start + 5m))
+  slow = log_of("slow.jsonl", set_back + dated([failed("a1", "/raid")], start - 50m))
+  expect Board.replay(night_ferry(), [day, slow]).statuses() == [:on_hold]
+}
+
 test "a failure that comes before its inventory only holds the board until that arrives" {
   early: List<Text> = [copied("b1", "/raid"), failed("b1", "/raid")]
   expect after_safe_card(early) == [:on_hold]
