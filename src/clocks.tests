@@ -105,7 +105,7 @@ test "lines that are out of order are no problem while the logs take turns" (lin
 }
 
 // How a machine dates its lines.
-type Dating = right | fast
+type Dating = right | fast | set_back
 
 type News = Fact where it is :failure | :mismatch | :loss
 type Step = report(News, Writer, Dating) | repair(Writer, Dating) | wait | dismiss
@@ -114,8 +114,14 @@ type Steps = List<Step> where it.size <= 8
 // `is_unanswered` says that bad news has been written, and no repair or dismissal since.
 type Day { app: App, now: Moment = start, is_unanswered: Bool = false }
 
+// The first line has the right time, since nobody could tell that a clock is always slow.
+fn begin_log(writer: Writer, now: Moment) {
+  io.save("room/{writer.name}.jsonl", dated([Fact.unrelated.to_line()], now))
+}
+
 fn Day.new() -> Day {
   io.save("room/day.jsonl", dated(safe_card()))
+  for writer in Writer.all { begin_log(writer, start) }
   Day { app: App.new(Room.open("room", start), Zone.new_utc(), start) }
 }
 
@@ -123,6 +129,7 @@ fn Day.log(edit self, fact: Fact, writer: Writer, dating: Dating) {
   at = match dating {
     :right => @now
     :fast => @now + 5m
+    :set_back => @now - 2h
   }
 
   io.append_lines("room/{writer.name}.jsonl", dated([fact.to_line()], at))
@@ -146,21 +153,24 @@ fn Day.take_step(edit self, step: Step) {
   @app.refresh(@now)
 }
 
-// Each day ends with bad news, and enough time for any clock's lines to be in the past.
+// Each half of the day ends with the same bad news, and time for every line to be in the past.
 test "no card is safe after bad news, until someone repairs it or dismisses a problem" (
-  steps: Steps,
+  morning: Steps,
+  afternoon: Steps,
   news: News,
   writer: Writer,
   dating: Dating,
 ) {
   run_as_written()
   var day = Day.new()
-  for step in steps + [Step.report(news, writer, dating), :wait, :wait] {
-    day.take_step(step)
-    if day.is_unanswered { expect day.app.labels_with(:safe) == [] }
-  }
+  for steps in [morning, afternoon] {
+    for step in steps + [Step.report(news, writer, dating), :wait, :wait] {
+      day.take_step(step)
+      if day.is_unanswered { expect day.app.labels_with(:safe) == [] }
+    }
 
-  // Every hold can be lifted in the end.
-  for step in [Step.repair(:first, :right), :dismiss] { day.take_step(step) }
-  expect day.app.labels_with(:safe) == ["A001"]
+    // Every hold can be lifted in the end.
+    for step in [Step.repair(:first, :right), :dismiss] { day.take_step(step) }
+    expect day.app.labels_with(:safe) == ["A001"]
+  }
 }
