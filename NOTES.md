@@ -57,7 +57,8 @@ Logs and problems
 - Bad news is in doubt while no inventory lists its clip. It's also in doubt if its drive has the
   clip in another folder, and either the two folders differ only in case, or the clip was never
   written or checked in this one, apart from other bad news.
-- Dismissing an unlisted folder or drive covers its later lines too, but not bad news.
+- Dismissing an unlisted folder or drive, a wipe of an unknown card, or a clock that was set back
+  covers its later lines too, but not bad news.
 - These last until they're mended: a file that can't be read, an invalid production.json, and a
   key's line that can't be saved.
 - A line that's read over a minute ahead of its time is a problem, which can only be dismissed once

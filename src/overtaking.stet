@@ -14,8 +14,8 @@ pub type Overtaking { bad_news: Mentions = Map(), repairs: Mentions = Map() }
 
 pub fn Overtaking.new() -> Overtaking { Overtaking {} }
 
-// Takes each entry in order, and returns why it's in doubt, if it has overtaken a line that
-// matters.
+// Takes each entry in order, and returns why it's in doubt, if its place in that order
+// could be hiding bad news.
 pub fn Overtaking.review(
   edit self,
   entry: Entry,
@@ -44,7 +44,11 @@ pub fn Overtaking.review(
 
   edit played = if is_bad_news { @bad_news } else { @repairs }
   played.get_or_insert(name, []).push(Mention { log, time: entry.order.0, folder })
-  if is_bad_news { return none }
+  if is_bad_news {
+    // A clock that's set back is one problem, but dismissing that mustn't hide its later bad news.
+    if entry.at >= entry.order.0 - logs.clock_tolerance { return none }
+    return "is bad news from a clock that was set back, so it may be later than a repair"
+  }
 
   time = try last_rival(@bad_news, name, Mention { log, time: entry.at, folder }, production)
   if time == entry.order.0 { return "undoes another log's bad news of the same time" }
