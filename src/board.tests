@@ -101,6 +101,16 @@ test "dismissing one misspelled loss doesn't hide the next" {
   expect board_of([lost("raid"), dismissal, lost("raid")]).open_problems().size == 1
 }
 
+test "a dismissal doesn't cover a later loss that has the same line number in a new log" {
+  old_log = log_of("drives.jsonl", dated([lost("raid")]))
+  [problem] = Board.replay(night_ferry(), [old_log]).open_problems() else panic("it's one problem")
+  dismissal = line("dismissed", [("problem", problem.id else panic("it has an id"))])
+  day = log_of("day.jsonl", dated(safe_card() + [dismissal], start + 1m))
+  new_log = log_of("drives.jsonl", dated([lost("raid")], start + 1h))
+  expect Board.replay(night_ferry(), [day, old_log]).statuses() == [:safe]
+  expect Board.replay(night_ferry(), [day, new_log]).statuses() == [:on_hold]
+}
+
 // Dismisses each problem that these lines have.
 fn with_dismissals(lines: List<Text>) -> List<Text> {
   ids = board_of(lines).open_problems().filter_map(problem => problem.id)
