@@ -107,7 +107,20 @@ test "lines that are out of order are no problem while the logs take turns" (lin
 // How a machine dates its lines.
 type Dating = right | fast | set_back
 
-type News = Fact where it is :failure | :mismatch | :loss
+type News = failure | mismatch | loss | wrong_drive | wrong_folder | wrong_clip | unreadable
+
+fn News.to_line(self) -> Text {
+  match self {
+    :failure => Fact.failure.to_line()
+    :mismatch => Fact.mismatch.to_line()
+    :loss => Fact.loss.to_line()
+    :wrong_drive => lost("raid")
+    :wrong_folder => failed("a1", "/raid/Day1")
+    :wrong_clip => mismatched("A1", "/raid")
+    :unreadable => samples.line("exploded", [])
+  }
+}
+
 type Step = report(News, Writer, Dating) | repair(Writer, Dating) | wait | dismiss
 type Steps = List<Step> where it.size <= 8
 
@@ -115,32 +128,39 @@ type Steps = List<Step> where it.size <= 8
 type Day { app: App, now: Moment = start, is_unanswered: Bool = false }
 
 // The first line has the right time, since nobody could tell that a clock is always slow.
-fn begin_log(writer: Writer, now: Moment) {
-  io.save("room/{writer.name}.jsonl", dated([Fact.unrelated.to_line()], now))
+fn begin_logs(now: Moment) {
+  for writer in Writer.all {
+    io.save("room/{writer.name}.jsonl", dated([Fact.unrelated.to_line()], now))
+  }
 }
 
 fn Day.new() -> Day {
   io.save("room/day.jsonl", dated(safe_card()))
-  for writer in Writer.all { begin_log(writer, start) }
+  begin_logs(start)
   Day { app: App.new(Room.open("room", start), Zone.new_utc(), start) }
 }
 
-fn Day.log(edit self, fact: Fact, writer: Writer, dating: Dating) {
+fn Day.log(self, text: Text, writer: Writer, dating: Dating) {
   at = match dating {
     :right => @now
     :fast => @now + 5m
     :set_back => @now - 2h
   }
 
-  io.append_lines("room/{writer.name}.jsonl", dated([fact.to_line()], at))
-  @is_unanswered = fact is :failure | :mismatch | :loss
+  io.append_lines("room/{writer.name}.jsonl", dated([text], at))
 }
 
 fn Day.take_step(edit self, step: Step) {
   @now += 30s
   match step {
-    :report(news, writer, dating) => @log(news, writer, dating)
-    :repair(writer, dating) => for fact in [Fact.find, :write, :pass] { @log(fact, writer, dating) }
+    :report(news, writer, dating) => {
+      @log(news.to_line(), writer, dating)
+      @is_unanswered = true
+    }
+    :repair(writer, dating) => {
+      for fact in [Fact.find, :write, :pass] { @log(fact.to_line(), writer, dating) }
+      @is_unanswered = false
+    }
     :wait => @now += 4m
     :dismiss => for position in reverse 0..@app.problems.size {
       @app.selected_problem = position
@@ -153,17 +173,20 @@ fn Day.take_step(edit self, step: Step) {
   @app.refresh(@now)
 }
 
-// Each half of the day ends with the same bad news, and time for every line to be in the past.
+// Each half of the day ends with the same bad news, and time for every line to be in the past. If
+// the day starts over, the logs are replaced, and the morning's lines come again with the same
+// numbers.
 test "no card is safe after bad news, until someone repairs it or dismisses a problem" (
   morning: Steps,
   afternoon: Steps,
   news: News,
   writer: Writer,
   dating: Dating,
+  starts_over: Bool,
 ) {
   run_as_written()
   var day = Day.new()
-  for steps in [morning, afternoon] {
+  for steps in [morning, if starts_over { morning } else { afternoon }] {
     for step in steps + [Step.report(news, writer, dating), :wait, :wait] {
       day.take_step(step)
       if day.is_unanswered { expect day.app.labels_with(:safe) == [] }
@@ -172,5 +195,9 @@ test "no card is safe after bad news, until someone repairs it or dismisses a pr
     // Every hold can be lifted in the end.
     for step in [Step.repair(:first, :right), :dismiss] { day.take_step(step) }
     expect day.app.labels_with(:safe) == ["A001"]
+    if starts_over {
+      begin_logs(day.now)
+      for step in [Step.wait, :dismiss] { day.take_step(step) }
+    }
   }
 }
