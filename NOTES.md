@@ -58,7 +58,8 @@ Logs and problems
   clip in another folder, and either the two folders differ only in case, or the clip was never
   written or checked in this one, apart from other bad news.
 - Dismissing an unlisted folder or drive, a wipe of an unknown card, or a clock that was set back
-  covers its later lines too, but not bad news.
+  covers its later lines too, but not bad news. An unreadable line has no time, so its dismissal also
+  covers the same text at the same line of a log that has replaced it.
 - These last until they're mended: a file that can't be read, an invalid production.json, and a
   key's line that can't be saved.
 - A line that's read over a minute ahead of its time is a problem, which can only be dismissed once

@@ -81,6 +81,9 @@ pub fn Board.replay(take production: Production, all_logs: [EventLog]) -> Board 
     invariant meaning.is_recorded_in(board.ledger, board.production, board.history)
     invariant board.has_cards_of(board.history)
     invariant every at in order[..played] { board.reports_if_stray(all_logs, at) }
+    invariant every id in board.dismissed {
+      any event in board.history { event is :dismissed(named) and named.problem == id }
+    }
 
     spec was = board
     log = all_logs[log_position]
@@ -123,7 +126,13 @@ pub fn Board.replay(take production: Production, all_logs: [EventLog]) -> Board 
 }
 
 fn Board.report_line(edit self, source: Str, reason: Str) {
-  @problems.push(Problem.dismissible(source, reason, "", "{source}: {reason}"))
+  claim every id in @dismissed { (old @dismissed).has(id) }
+
+  problem = Problem.dismissible(source, reason, "", "{source}: {reason}")
+
+  // A dismissal from before this line was for another that had its number, in a log that's gone.
+  if problem.id is some(own) { _ = @dismissed.swap_remove(own) }
+  @problems.push(problem)
 }
 
 // A name is reported at its first line, and not at each of the thousands that may follow.
