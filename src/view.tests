@@ -99,6 +99,15 @@ test "each status is beside its own card, in the list and above that card's clip
   }
 }
 
+test "two long labels that end differently can be told apart" {
+  var desk = Desk.new(
+    safe_card().map(text => text.replace("A001", "NightFerry_Day03_A001"))
+      + [inventory("NightFerry_Day03_A002", ["b1"])]
+  )
+  expect desk.row("NightFerry_Day03_A001").contains("SAFE TO WIPE")
+  expect desk.row("NightFerry_Day03_A002").contains("waiting")
+}
+
 test "the selected card shows what each drive has, and Enter lists its clips, the worst first" {
   var desk = Desk.new(waiting_card() + [failed("b3", "/shuttle"), lost("Tape")])
   expect desk.screen().contains("RAID 2 verified, 1 unchecked")
