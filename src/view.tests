@@ -108,6 +108,32 @@ test "two long labels that end differently can be told apart" {
   expect desk.row("NightFerry_Day03_A002").contains("waiting")
 }
 
+// Names tend to differ at the end, which is what a cut would lose.
+type NameSize = Int where 0 <= it <= 40
+
+test "on any screen, a card is only called safe beside its whole label" (
+  size: NameSize,
+  is_wide: Bool,
+  columns: u8,
+) {
+  label = (if is_wide { "夜" } else { "N" }).repeat(size) + "A001"
+  var desk = Desk.new(safe_card().map(text => text.replace("A001", label)), (columns / 2, 24))
+  rows = desk.screen().lines().filter(line => line.contains("SAFE")).map(line => copy line)
+  expect rows.all(row => row.starts_with("{label} SAFE"))
+  if columns / 2 >= 2 * size + 20 { expect desk.row(label).contains("SAFE TO WIPE") }
+}
+
+test "no page cuts a name short while it has room" (size: NameSize) {
+  stem = "N".repeat(size)
+  (card, clip, drive, job) = ("{stem}card", "{stem}clip", "{stem}drive", "{stem}job")
+  io.save("room/production.json", samples.production_json.replace("RAID", drive))
+  var desk = Desk.new(
+    [inventory(card, [clip]), copied(clip, "/raid"), queued(job, "verify", card, "/raid")],
+    (200, 24),
+  )
+  for keys in ["1", "\r", "2", "3", "l"] { expect not desk.press(keys).contains("…") }
+}
+
 test "the selected card shows what each drive has, and Enter lists its clips, the worst first" {
   var desk = Desk.new(waiting_card() + [failed("b3", "/shuttle"), lost("Tape")])
   expect desk.screen().contains("RAID 2 verified, 1 unchecked")
