@@ -42,7 +42,8 @@ Copies and cards
 - A change to production.json applies to the whole history. A card that then falls short shows as
   waiting. Two drives can't have the same folder, or names that differ only in case.
 - Cards are listed withdrawn first, then at risk, safe, on hold, waiting, no clips and wiped, each by
-  arrival. The cursor stays with its card.
+  arrival. The cursor stays with its card. The list has room for its longest label, so a screen
+  that's too narrow loses the other columns, from the right.
 
 Logs and problems
 - A log's lines keep their order. Between logs, a failure or a loss wins a tie in time. It's a

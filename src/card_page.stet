@@ -8,16 +8,19 @@ import ./ledger { Clip }
 import ./rows { Row }
 import ./wording
 
-const card_columns = [
-  ui.TableColumn { title: "Card", width: :at_most(20) },
-  ui.TableColumn { title: "Status", width: :fixed(12) },
-  ui.TableColumn { title: "Clips done", width: :fixed(14) },
-  ui.TableColumn { title: "Remaining" },
-  ui.TableColumn { title: "Release", width: :fixed(17) },
-]
+fn card_columns(board: Board) -> List<ui.TableColumn> {
+  label_width = wording.column_width("Card", board.cards.map(card => card.label[..]))
+  [
+    ui.TableColumn { title: "Card", width: label_width },
+    ui.TableColumn { title: "Status", width: :fixed(12) },
+    ui.TableColumn { title: "Clips done", width: :fixed(14) },
+    ui.TableColumn { title: "Remaining" },
+    ui.TableColumn { title: "Release", width: :fixed(17) },
+  ]
+}
 
 const clip_columns = [
-  ui.TableColumn { title: "Clip", width: :at_most(28) },
+  ui.TableColumn { title: "Clip", width: :fit },
   ui.TableColumn { title: "Size", width: :fixed(8), align: :right },
   ui.TableColumn { title: "Copies", width: :fixed(6) },
   ui.TableColumn { title: "Where" },
@@ -33,7 +36,7 @@ pub fn show(edit app: App) {
 
   app.selected_card = ui.table_list(
     "cards",
-    card_columns,
+    card_columns(app.room.board),
     app.rows.size,
     app.selected_card,
     (position, column) => card_cell(app, position, column),
@@ -126,9 +129,10 @@ fn details(app: App, row: Row) {
       ui.label("If rushed, it would be done at {app.describe_time(shortcut.release)}.")
     }
 
+    name_width = wording.column_width("", board.production.drives.map(drive => drive.name[..]))
     for tally in row.tallies {
       ui.row(gap: 1, () => {
-        ui.label(board.production.drives[tally.drive].name, width: :fixed(16))
+        ui.label(board.production.drives[tally.drive].name, width: name_width)
         if board.ledger.is_lost(tally.drive) {
           ui.label("LOST", style: wording.alarm)
         } else {

@@ -1,22 +1,33 @@
 // The pages behind the list of cards.
 import extra/term_ui as ui
 import ./app { App }
+import ./board { Board }
+import ./jobs { Job }
 import ./wording
 
 const drive_columns = [
-  ui.TableColumn { title: "Drive", width: :at_most(20) },
+  ui.TableColumn { title: "Drive", width: :fit },
   ui.TableColumn { title: "State", width: :fixed(7) },
   ui.TableColumn { title: "Folders, which count as one copy" },
 ]
 
-const job_columns = [
-  ui.TableColumn { title: "Job", width: :at_most(12) },
-  ui.TableColumn { title: "Work", width: :at_most(20) },
-  ui.TableColumn { title: "Drive", width: :at_most(16) },
-  ui.TableColumn { title: "Folder" },
-  ui.TableColumn { title: "State", width: :fixed(10) },
-  ui.TableColumn { title: "Ends", width: :fixed(17) },
-]
+fn job_columns(board: Board) -> List<ui.TableColumn> {
+  work = board.queue.jobs.map(job => describe_work(job))
+  drive_names = board.production.drives.map(drive => drive.name[..])
+  [
+    ui.TableColumn { title: "Job", width: :fit },
+    ui.TableColumn {
+      title: "Work",
+      width: wording.column_width("Work", work.map(text => text[..])),
+    },
+    ui.TableColumn { title: "Drive", width: wording.column_width("Drive", drive_names) },
+    ui.TableColumn { title: "Folder" },
+    ui.TableColumn { title: "State", width: :fixed(10) },
+    ui.TableColumn { title: "Ends", width: :fixed(17) },
+  ]
+}
+
+fn describe_work(job: Job) -> Text { "{wording.job_kind(job.kind)} {job.card}" }
 
 pub fn job_queue(edit app: App) {
   count = app.room.board.queue.jobs.size
@@ -27,7 +38,7 @@ pub fn job_queue(edit app: App) {
 
   app.selected_job = ui.table_list(
     "jobs",
-    job_columns,
+    job_columns(app.room.board),
     count,
     app.selected_job,
     (position, column) => job_cell(app, position, column),
@@ -39,7 +50,7 @@ fn job_cell(app: App, position: Size, column: Size) {
   job = board.queue.jobs[position]
   match column {
     0 => ui.label(job.id)
-    1 => ui.label("{wording.job_kind(job.kind)} {job.card}")
+    1 => ui.label(describe_work(job))
     2 => ui.label(board.production.drives[job.place.drive].name)
     3 => ui.label(job.place.folder)
     4 if board.ledger.is_lost(job.place.drive) => ui.label("drive lost", style: wording.alarm)

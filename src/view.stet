@@ -51,7 +51,8 @@ fn ask(edit app: App, question: Question) {
     )
   }
 
-  ui.dialog("question", title, gap: 1, () => {
+  width = max(tui.display_width(title) + 4, 50)  // The title has a corner and a space on each side.
+  ui.dialog("question", title, width: :fixed(width), gap: 1, () => {
     ui.text(consequence)
     if ui.is_pressed(:char('y'), help: "yes") { app.confirm(Clock.now()) }
     if ui.is_pressed(:char('n'), help: "no") or ui.is_pressed(:escape) { app.cancel() }

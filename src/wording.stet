@@ -1,4 +1,5 @@
 // The words and colors that the screen uses.
+import extra/term_ui as ui
 import extra/tui { Style }
 import ./cards { Status }
 import ./jobs
@@ -36,6 +37,11 @@ pub table stage_label(stage: Stage) -> (Str, Style) {
 pub table job_kind(kind: jobs.Kind) -> Str {
   :copy_files => "copy"
   :verify     => "verify"
+}
+
+// Names tend to differ at the end, so their column is fixed, and a narrow screen cuts the others.
+pub fn column_width(title: Str, names: [Str]) -> ui.Length {
+  :fixed(max(title.size, names.map(name => tui.display_width(name)).max() else 0))
 }
 
 pub fn tally(on_drive: Tally) -> Text {
