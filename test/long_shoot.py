@@ -17,6 +17,7 @@ import time
 CARDS = int(sys.argv[1]) if len(sys.argv) > 1 else 300
 WAITING_CARDS = CARDS // 5
 CLIPS_PER_CARD = 100
+FRAMES = 20_000
 FOLDERS = ["/raid", "/shuttle", "/tape"]
 
 
@@ -43,6 +44,17 @@ def card_lines(number):
             yield line("checked", **where, size=clip["size"], fingerprint=clip["fingerprint"])
 
 
+def frame_card_lines():
+    """A card with a clip for each frame, whose last job stops one frame short and is run again."""
+    frames = [{"clip": f"F{n}", "name": f"{n}.ari", "size": 10**7, "fingerprint": f"{n:032x}"} for n in range(FRAMES)]
+    yield line("card", card="F0001", clips=frames)
+    for folder, done in [("/raid", frames), ("/shuttle", frames), ("/tape", frames[:-1]), ("/tape", frames)]:
+        for frame in done:
+            where = {"clip": frame["clip"], "folder": folder}
+            yield line("copied", **where)
+            yield line("checked", **where, size=frame["size"], fingerprint=frame["fingerprint"])
+
+
 def wait_for(terminal, text, seconds):
     start, output = time.monotonic(), b""
     while text.encode() not in output:
@@ -59,6 +71,7 @@ with open("room/production.json", "w") as file:
 with open("room/shoot.jsonl", "w") as file:
     for number in range(CARDS):
         file.writelines(card_lines(number))
+    file.writelines(frame_card_lines())
 
 terminal, child_end = pty.openpty()
 fcntl.ioctl(child_end, termios.TIOCSWINSZ, struct.pack("HHHH", 24, 80, 0, 0))
