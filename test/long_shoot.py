@@ -1,7 +1,7 @@
 #!/usr/bin/env python3
-"""Runs the built board on a long shoot's logs, and times how soon bad news reaches the screen.
+"""Runs the built board on big logs, and times how soon bad news reaches the screen.
 
-The number of cards can be given as an argument.
+The number of cards in the long shoot can be given as an argument.
 """
 import fcntl
 import json
@@ -25,6 +25,11 @@ def line(event_type, **fields):
     return json.dumps({"at": "2026-03-14T10:00:00Z", "type": event_type, **fields}) + "\n"
 
 
+def passed(clip, folder):
+    found = {"size": clip["size"], "fingerprint": clip["fingerprint"]}
+    return line("checked", clip=clip["clip"], folder=folder, **found)
+
+
 def card_lines(number):
     card = f"A{number:04}"
     clips = [
@@ -39,20 +44,27 @@ def card_lines(number):
             continue
 
         for clip in clips:
-            where = {"clip": clip["clip"], "folder": folder}
-            yield line("copied", **where)
-            yield line("checked", **where, size=clip["size"], fingerprint=clip["fingerprint"])
+            yield line("copied", clip=clip["clip"], folder=folder)
+            yield passed(clip, folder)
 
 
-def frame_card_lines():
-    """A card with a clip for each frame, whose last job stops one frame short and is run again."""
-    frames = [{"clip": f"F{n}", "name": f"{n}.ari", "size": 10**7, "fingerprint": f"{n:032x}"} for n in range(FRAMES)]
+def rework_lines(rework, missing, order):
+    """A card with a clip for each frame lacks one copy, and the others on that drive are made again."""
+    frames = [
+        {"clip": f"F{n}", "name": f"{n}.ari", "size": 10**7, "fingerprint": f"{n:032x}"}
+        for n in range(FRAMES)
+    ]
+    lacking = frames[missing]
     yield line("card", card="F0001", clips=frames)
-    for folder, done in [("/raid", frames), ("/shuttle", frames), ("/tape", frames[:-1]), ("/tape", frames)]:
-        for frame in done:
-            where = {"clip": frame["clip"], "folder": folder}
-            yield line("copied", **where)
-            yield line("checked", **where, size=frame["size"], fingerprint=frame["fingerprint"])
+    for folder in FOLDERS:
+        for frame in frames:
+            if folder != "/tape" or frame is not lacking:
+                yield passed(frame, folder)
+
+    for frame in [frame for frame in frames[::order] if frame is not lacking] + [lacking]:
+        for event_type in rework:
+            yield line(event_type, clip=frame["clip"], folder="/tape")
+        yield passed(frame, "/tape")
 
 
 def wait_for(terminal, text, seconds):
@@ -64,27 +76,42 @@ def wait_for(terminal, text, seconds):
     print(f"{text}: {time.monotonic() - start:.2f} s")
 
 
+def time_news(history, news):
+    """Starts a board on these lines, and then logs each piece of news and waits for its text."""
+    with open("room/shoot.jsonl", "w") as file:
+        file.writelines(history)
+
+    terminal, child_end = pty.openpty()
+    fcntl.ioctl(child_end, termios.TIOCSWINSZ, struct.pack("HHHH", 24, 80, 0, 0))
+    board = subprocess.Popen([os.environ["PROGRAM"], "room"], stdin=child_end, stdout=child_end)
+    try:
+        wait_for(terminal, "SAFE TO WIPE", 30)
+        for text, shown in news:
+            with open("room/shoot.jsonl", "a") as file:
+                file.write(text)
+            wait_for(terminal, shown, 5)
+        os.write(terminal, b"q")
+        assert board.wait(10) == 0
+    finally:
+        board.kill()
+
+
 os.mkdir("room")
 with open("room/production.json", "w") as file:
     drives = [{"name": folder[1:], "folders": [folder], "mb_per_second": 200} for folder in FOLDERS]
     json.dump({"name": "Long Shoot", "copies": 3, "drives": drives}, file)
-with open("room/shoot.jsonl", "w") as file:
-    for number in range(CARDS):
-        file.writelines(card_lines(number))
-    file.writelines(frame_card_lines())
 
-terminal, child_end = pty.openpty()
-fcntl.ioctl(child_end, termios.TIOCSWINSZ, struct.pack("HHHH", 24, 80, 0, 0))
-board = subprocess.Popen([os.environ["PROGRAM"], "room"], stdin=child_end, stdout=child_end)
-try:
-    wait_for(terminal, "SAFE TO WIPE", 30)
-    with open("room/shoot.jsonl", "a") as file:
-        file.write(line("failed", clip="A0007C42", folder="/tape"))
-    wait_for(terminal, "clearance withdrawn: A0007", 5)
-    with open("room/shoot.jsonl", "a") as file:
-        file.write(line("lost", drive="raid"))
-    wait_for(terminal, "A0001, A0002", 5)
-    os.write(terminal, b"q")
-    assert board.wait(10) == 0
-finally:
-    board.kill()
+loss = line("lost", drive="raid")
+time_news(
+    (text for number in range(CARDS) for text in card_lines(number)),
+    [
+        (line("failed", clip="A0007C42", folder="/tape"), "clearance withdrawn: A0007"),
+        (loss, "A0001, A0002"),
+    ],
+)
+
+# However a big card's work is done again, the time for a refresh has to follow the number of lines.
+for rework in [[], ["copied"], ["failed", "copied"]]:
+    for missing, order in [(-1, 1), (0, -1), (FRAMES // 2, 1), (FRAMES // 2, -1)]:
+        print(f"{rework} with frame {missing} missing, in order {order}")
+        time_news(rework_lines(rework, missing, order), [(loss, "clearance withdrawn: F0001")])
