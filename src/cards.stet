@@ -9,6 +9,7 @@ pub type Card {
   pub readonly clips: List<Clip> = [],
   pub readonly is_wiped: Bool = false,
   was_cleared: Bool = false,
+  short_clip: Size = 0,  // the position of the clip that was last found to be short of copies
 }
 
 // The most urgent comes first.
@@ -46,7 +47,15 @@ pub fn Card.mark_wiped(edit self) { @is_wiped = true }
 
 // Call this before anything that could take a clearance away, so that it shows as withdrawn.
 pub fn Card.remember_clearance(edit self, ledger: Ledger) {
-  if not @was_cleared and not @is_wiped { @was_cleared = ledger.is_cleared(@clips) }
+  if @was_cleared or @is_wiped or @clips.is_empty() { return }
+
+  // This may run at every line. The same clip is usually still short, so the search begins there.
+  for _ in 0..@clips.size {
+    if ledger.verified_copies(@clips[@short_clip]) < ledger.required { return }
+    @short_clip = (@short_clip + 1) % @clips.size
+  }
+
+  @was_cleared = true
 }
 
 pub fn Card.status(self, ledger: Ledger, has_problems: Bool) -> Status {
