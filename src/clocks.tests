@@ -176,18 +176,11 @@ fn Day.take_step(edit self, step: Step) {
 // Each half of the day ends with the same bad news, and time for every line to be in the past. If
 // the day starts over, the logs are replaced, and the morning's lines come again with the same
 // numbers.
-test "no card is safe after bad news, until someone repairs it or dismisses a problem" (
-  morning: Steps,
-  afternoon: Steps,
-  news: News,
-  writer: Writer,
-  dating: Dating,
-  starts_over: Bool,
-) {
+fn play_day(morning: Steps, afternoon: Steps, last_report: Step, starts_over: Bool) {
   run_as_written()
   var day = Day.new()
   for steps in [morning, if starts_over { morning } else { afternoon }] {
-    for step in steps + [Step.report(news, writer, dating), :wait, :wait] {
+    for step in steps + [last_report, :wait, :wait] {
       day.take_step(step)
       if day.is_unanswered { expect day.app.labels_with(:safe) == [] }
     }
@@ -200,4 +193,20 @@ test "no card is safe after bad news, until someone repairs it or dismisses a pr
       for step in [Step.wait, :dismiss] { day.take_step(step) }
     }
   }
+}
+
+test "no card is safe after bad news, until someone repairs it or dismisses a problem" (
+  morning: Steps,
+  afternoon: Steps,
+  news: News,
+  writer: Writer,
+  dating: Dating,
+  starts_over: Bool,
+) {
+  play_day(morning, afternoon, :report(news, writer, dating), starts_over)
+}
+
+test "an old dismissal doesn't cover bad news in a new log whose clock is set back" {
+  morning: Steps = [:repair(:first, :set_back), :dismiss, :report(:wrong_clip, :first, :set_back)]
+  play_day(morning, [], :report(:loss, :third, :set_back), starts_over: true)
 }
