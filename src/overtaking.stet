@@ -45,9 +45,10 @@ pub fn Overtaking.review(
   edit played = if is_bad_news { @bad_news } else { @repairs }
   played.get_or_insert(name, []).push(Mention { log, time: entry.order.0, folder })
   if is_bad_news {
-    // A clock that's set back is one problem, but dismissing that mustn't hide its later bad news.
+    // A clock that's set back is one problem, but no dismissal may hide its later bad news. The
+    // date tells this line from any that had its number in an older log.
     if entry.at >= entry.order.0 - logs.clock_tolerance { return none }
-    return "is bad news from a clock that was set back, so it may be later than a repair"
+    return "is bad news dated {entry.at} by a clock that was set back, so it may be later"
   }
 
   time = try last_rival(@bad_news, name, Mention { log, time: entry.at, folder }, production)
