@@ -6,14 +6,24 @@
 - **Does a suggestion control the jobs?** The board only follows logs, so it runs nothing. Taking a
   suggestion reorders the board's queue and records that, for whoever starts the jobs to follow.
 - **What is "later" when two machines' clocks differ?** Lines of different logs are ordered by
-  their times, so the room's clocks have to agree. The board can't see a clock that's always slow.
-- **May logs be deleted or rotated?** The board assumes not. It notices if that happens while it's
-  running, but after a restart it knows nothing of a failure that was in a deleted log.
+  their times, so the room's clocks have to agree. A failure that's dated before a repair is taken
+  as repaired, so a clock that's always slow, or under a minute fast, can leave a card safe.
+- **May logs be deleted or rotated?** The board assumes not, and holds every card if it sees that.
+- **Should a hold survive a restart?** Only a running board can see that a log was removed or
+  rewritten, or that a line now in the past came from a fast clock. One that's started later knows
+  nothing of it, and may call a failed card safe. The board could log what it sees, and not just
+  keys.
+- **Should every card that has been shown as safe get the DO NOT WIPE banner when it stops being
+  so?** WITHDRAWN goes by the logs' history. So a safe card just changes to waiting if
+  production.json asks for more, or if a late log has a failure that's dated before the card's last
+  pass.
 - **Should good news that may be misaddressed hold the board?** Only bad news does. So a `copied` in
   `/s1/D` leaves the copy in `/s1/d` counting, though on a disk that ignores case it has overwritten
-  it. And a check of a clip that no inventory lists holds nothing, since its inventory may be late.
+  it. A pass in `/s1/d` counts after a failure in `/s1/D`, and two drives may list those two
+  folders. And a check of a clip that no inventory lists holds nothing, since its inventory may be
+  late.
 - **Is a card with no clips safe?** "Every clip" would say yes. The board says no, since a reader
-  that failed could also list nothing.
+  that failed could also list nothing. But an empty second scan leaves a safe card safe.
 
 ## Rules that must always hold
 1. A card is only called safe when every clip on it has the required number of verified copies,
@@ -52,15 +62,18 @@ Logs and problems
 - Files whose names begin with a dot, and subfolders, aren't read.
 - Bad news is a `failed`, a `lost`, or a check that fits no listed clip with its identity. If no clip
   has that identity, the check is compared with any that has it as a file name, or in another case.
-- These problems can be dismissed: a line that's unreadable, unfinished or dated over a minute before
-  one above it; an unlisted drive or folder; a wipe of an unknown card; a log that's removed or
-  rewritten while the board runs; and bad news that's in doubt.
-- Bad news is in doubt while no inventory lists its clip. It's also in doubt if its drive has the
-  clip in another folder, and either the two folders differ only in case, or the clip was never
-  written or checked in this one, apart from other bad news.
+- These problems can be dismissed: a line that's unreadable or unfinished; a clock that's set back,
+  so that a line is dated over a minute before one above it; an unlisted drive or folder; a wipe of
+  an unknown card; a log that's removed or rewritten while the board runs; and bad news that's in
+  doubt.
+- Bad news is in doubt while no inventory lists its clip. It's also in doubt if its drive already
+  has the clip in another folder, and either the two folders differ only in case, or the clip was
+  never written or checked in this one, apart from other bad news.
 - Dismissing an unlisted folder or drive, a wipe of an unknown card, or a clock that was set back
-  covers its later lines too, but not bad news. An unreadable line has no time, so its dismissal also
-  covers the same text at the same line of a log that has replaced it.
+  covers its later lines too, but not bad news.
+- A dismissal names a line by its log and number. In a log that has been replaced, it still covers
+  the same problem at that number, if the line is dated before the dismissal, or is unreadable in
+  the same words.
 - These last until they're mended: a file that can't be read, an invalid production.json, and a
   key's line that can't be saved.
 - A line that's read over a minute ahead of its time is a problem, which can only be dismissed once
