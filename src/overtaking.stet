@@ -1,5 +1,7 @@
 // Each log keeps its own order, so the lines above a repair or a pass can carry it past a line of
 // another log that should have had the last word. Nobody can tell which of the two came last.
+// The same goes for bad news from a clock that was set back.
+import ./events { Check }
 import ./logs { Entry }
 import ./production { Production }
 
@@ -14,8 +16,8 @@ pub type Overtaking { bad_news: Mentions = Map(), repairs: Mentions = Map() }
 
 pub fn Overtaking.new() -> Overtaking { Overtaking {} }
 
-// Takes each entry in order, and returns why it's in doubt, if its place in that order
-// could be hiding bad news.
+// Takes each entry in order, and returns why it's in doubt, if its place could be hiding
+// bad news.
 pub fn Overtaking.review(
   edit self,
   entry: Entry,
@@ -31,29 +33,41 @@ pub fn Overtaking.review(
   }
 
   if not is_bad_news and entry.event is :checked(file) {
-    if entry.at == entry.order.0 { return none }
-    drive = production.drives[(try production.locate(file.folder)).drive]
-
-    // It may tie with the repair that it checks.
-    own = Mention { log, time: entry.at + 1us, folder }
-    is_stale = last_rival(@repairs, name, own, production) is not none
-      or last_rival(@repairs, drive.name, Mention { ..own, folder: none }, production) is not none
-    if not is_stale { return none }
+    if not @is_stale_check(entry, file, log, production) { return none }
     return "is a check that may be older than another log's copy or find"
   }
 
-  edit played = if is_bad_news { @bad_news } else { @repairs }
-  played.get_or_insert(name, []).push(Mention { log, time: entry.order.0, folder })
+  mention = Mention { log, time: entry.order.0, folder }
   if is_bad_news {
-    // A clock that's set back is one problem, but no dismissal may hide its later bad news. The
-    // date tells this line from any that had its number in an older log.
+    @bad_news.get_or_insert(name, []).push(mention)
     if entry.at >= entry.order.0 - logs.clock_tolerance { return none }
+
+    // Each is reported, so that dismissing the clock can't hide it. The date tells this line from
+    // any that had its number in an older log.
     return "is bad news dated {entry.at} by a clock that was set back, so it may be later"
   }
 
+  @repairs.get_or_insert(name, []).push(mention)
   time = try last_rival(@bad_news, name, Mention { log, time: entry.at, folder }, production)
   if time == entry.order.0 { return "undoes another log's bad news of the same time" }
   "undoes another log's bad news, which may be later"
+}
+
+// Whether the check has been carried past a repair of its copy or its drive.
+fn Overtaking.is_stale_check(
+  self,
+  entry: Entry,
+  check: Check,
+  log: Size,
+  production: Production,
+) -> Bool {
+  if entry.at == entry.order.0 { return false }
+  place = production.locate(check.folder) else return false
+  drive = production.drives[place.drive].name
+  time = entry.at + 1us  // It may tie with the repair that it follows.
+  last_rival(@repairs, check.clip, Mention { log, time, folder: check.folder }, production)
+      is not none
+    or last_rival(@repairs, drive, Mention { log, time, folder: none }, production) is not none
 }
 
 // Returns the time of another log's last line about the same copy or drive, if it's no earlier.
