@@ -110,6 +110,10 @@ pub fn Board.replay(take production: Production, all_logs: [EventLog]) -> Board 
       was.ledger, board.ledger, board.production, board.history, entry.event,
     )
     prove board.has_cards_of(board.history + [entry.event])
+    prove every id in board.dismissed {
+      was.dismissed.has(id) or (entry.event is :dismissed(named) and named.problem == id)
+    }
+
     board.history = proof_only(board.history + [entry.event])
   }
 
