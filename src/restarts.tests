@@ -47,3 +47,116 @@ test "a line that was read early holds the card after a restart, until it's dism
   desk.dismiss_all()
   expect desk.cards() == "A1 SAFE TO WIPE" and Desk.start(ten + 7m).cards() == "A1 SAFE TO WIPE"
 }
+
+type Writer = b | c
+type Seat = left | right
+
+type Step =
+  | add(Writer, is_fast: Bool)
+  | cut(Writer)  // drops its last line
+  | remove(Writer)
+  | restore(Writer)  // puts back what it had before it was last cut or removed
+  | kill(Seat)
+  | look(Seat)  // starts the board if it isn't running
+  | dismiss(Seat)
+  | wait
+
+type Steps = List<Step> where it.size <= 24
+
+// Each line is a failure of A1, so a log is just the times of its lines.
+type Times = List<Moment>
+
+// The model has one memory for all boards, and never forgets.
+type Day {
+  now: Moment = ten,
+  desks: Map<Seat, Desk> = Map(),
+  files: Map<Writer, Times> = Map(),
+  backups: Map<Writer, Times> = Map(),
+  last_read: Map<Writer, Times> = Map(),
+  shortened: Set<Writer> = Set(),
+  early: Map<Writer, Moment> = Map(),  // when each of these can be dismissed
+}
+
+fn Day.write(edit self, writer: Writer, times: Times) {
+  lines = times.map(at => samples.dated([failed("a1", "/s1/d")], at))
+  io.save("room/{writer.name}.jsonl", lines.join(""))
+  @files[writer] = times
+}
+
+fn Day.look(edit self, seat: Seat) {
+  for writer, times in @last_read {
+    if @files.get(writer).map(file => file.first_items(times.size) == times) == true { continue }
+    _ = @shortened.add(writer)
+    if @early.has(writer) { @early[writer] = @now }
+  }
+
+  @last_read = @files
+  for writer, times in @files {
+    if times.last() is some(last) and last > @now + 1m { @early[writer] = last }
+  }
+
+  now = @now
+  edit desk = @desks.get_or_insert_by(seat, () => Desk.start(now))
+  cards = desk.look(now)
+  owed = (@shortened.keys() + @early.keys()).map(writer => "{writer.name}.jsonl")
+  expect desk.problems().map(source => copy source.cut(':').0).sorted() == owed.sorted()
+  is_safe = owed.is_empty() and @files.all((_, times) => times.is_empty())
+  expect (cards == "A1 SAFE TO WIPE") == is_safe
+}
+
+fn Day.take_step(edit self, step: Step) {
+  @now += 1s
+  match step {
+    :add(writer, is_fast) => {
+      times = @files.get(writer) else []
+      at = max(if is_fast { @now + 5m } else { @now }, times.last() else @now)
+      @write(writer, times + [at])
+    }
+    :cut(writer) => if copy @files.get(writer) is some(times) {
+      @write(writer, copy times.first_items(max(times.size - 1, 0)))
+      @backups[writer] = times
+    }
+    :remove(writer) => if @files.swap_remove(writer) is some(times) {
+      io.remove("room/{writer.name}.jsonl")
+      @backups[writer] = times
+    }
+    :restore(writer) => if copy @backups.get(writer) is some(times) { @write(writer, times) }
+    :kill(seat) => _ = @desks.swap_remove(seat)
+    :look(seat) => @look(seat)
+    :dismiss(seat) => {
+      @look(seat)
+      @desks[seat].dismiss_all()
+      now = @now
+      @shortened.clear()
+      @early.retain((_, until) => until > now)
+    }
+    :wait => @now += 3m
+  }
+}
+
+fn own_log() -> Text {
+  io.read_text("room/board.jsonl") catch io.Error { reason: :missing, .. } { "" }
+}
+
+// Most steps are followed by a look, so that there's something to remember.
+test "every board lists just the warnings that any board has had, and nobody has dismissed" (
+  steps: Steps,
+  unwatched: Set<u8>,
+  watcher: Seat,
+) {
+  run_as_written()
+  var day = Day {}
+  for position, step in [Step.add(:b, false)] + steps {
+    day.take_step(step)
+    if not unwatched.any(at => at % 24 == position) { day.look(watcher) }
+  }
+
+  // Nothing more is written while nothing changes, even by a board that starts.
+  day.look(:left)
+  written = own_log()
+  for step in [Step.look(:right), :wait, :look(:left), :kill(:right), :look(:right), :look(:left)] {
+    day.take_step(step)
+  }
+
+  expect own_log() == written
+}
