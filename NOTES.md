@@ -8,11 +8,6 @@
 - **What is "later" when two machines' clocks differ?** Lines of different logs are ordered by
   their times, so the room's clocks have to agree. A failure that's dated before a repair is taken
   as repaired, so a clock that's always slow, or under a minute fast, can leave a card safe.
-- **May logs be deleted or rotated?** The board assumes not, and holds every card if it sees that.
-- **Should a hold survive a restart?** Only a running board can see that a log was removed or
-  rewritten, or that a line now in the past came from a fast clock. One that's started later knows
-  nothing of it, and may call a failed card safe. The board could log what it sees, and not just
-  keys.
 - **Should every card that has been shown as safe get the DO NOT WIPE banner when it stops being
   so?** WITHDRAWN goes by the logs' history. So a safe card just changes to waiting if
   production.json asks for more, or if a late log has a failure that's dated before the card's last
@@ -37,6 +32,8 @@
 6. Taking a suggestion gives the card the estimate that it promised, and never loses a job or
    interrupts one that's running.
 7. The board never changes footage or another program's log.
+8. Restarting the board never makes a card safe that wasn't, if the folder is unchanged.
+9. Boards write nothing while nothing changes, even when several share a folder.
 
 ## Other rules
 Copies and cards
@@ -64,7 +61,7 @@ Logs and problems
   has that identity, the check is compared with any that has it as a file name, or in another case.
 - These problems can be dismissed: a line that's unreadable or unfinished; a clock that's set back,
   so that a line is dated over a minute before one above it; an unlisted drive or folder; a wipe of
-  an unknown card; a log that's removed or rewritten while the board runs; and bad news that's in
+  an unknown card; a log that's removed or rewritten; and bad news that's in
   doubt.
 - Bad news is in doubt while no inventory lists its clip. It's also in doubt if its drive already
   has the clip in another folder, and either the two folders differ only in case, or the clip was
@@ -75,9 +72,11 @@ Logs and problems
   the same problem at that number, if the line is dated before the dismissal, or is unreadable in
   the same words.
 - These last until they're mended: a file that can't be read, an invalid production.json, and a
-  key's line that can't be saved.
+  key or a note that can't be saved.
 - A line that's read over a minute ahead of its time is a problem, which can only be dismissed once
-  all of that log's early lines are in the past.
+  all of that log's early lines are in the past, or the log has been removed or rewritten.
+- A log is listed once for being removed or rewritten, and once for early lines, each time for the
+  latest. Putting a log back doesn't lift its problem.
 - The board keeps trying to save. If it still can't when it quits, it prints the lines and exits
   with 1. It also exits with 1 if production.json is missing or invalid at the start.
 

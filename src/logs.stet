@@ -1,5 +1,6 @@
 // Reads logs as they grow, and puts all of their events in one order.
 import ./events { Event, Line }
+import ./notes { Note }
 import ./problems { Problem }
 
 // How far a line's time may be out before it's a problem.
@@ -11,14 +12,11 @@ const excerpt_bytes = 400
 // order even if its writer's clock was set back.
 pub data Entry { line_number: Size, at: Moment, order: (Moment, Int), event: Event }
 
-// The first of a log's lines that are too far in the future, and the time of the last.
-data Ahead { line_number: Size, at: Moment, until: Moment }
-
 pub type EventLog {
   pub readonly name: Text,
   pub readonly entries: List<Entry> = [],
   pub readonly faults: List<(Size, Problem)> = [],  // by line number
-  was_ahead: Ahead? = none,
+  notes: List<Note> = [],                           // those that haven't been taken
   source: List<u8> = [],
   // These leave out a last line that has no line break yet.
   whole_size: Size = 0,
@@ -53,7 +51,7 @@ pub fn EventLog.update(edit self, take source: List<u8>) -> Bool {
 }
 
 fn EventLog.read_line(edit self, bytes: [u8], is_whole: Bool = true) {
-  // Each line that isn't blank becomes its event, or else a problem.
+  // Each line that isn't blank becomes its event, or a board's note, or else a problem.
   claim if Line.parse(bytes.trim()) returns line {
     bytes.trim().is_empty()
       or (@entries.size == (old @entries).size + 1
@@ -63,11 +61,13 @@ fn EventLog.read_line(edit self, bytes: [u8], is_whole: Bool = true) {
   claim bytes.trim().is_empty()
     or @entries.size > (old @entries).size
     or @faults.size > (old @faults).size
+    or (Note.parse(bytes.trim()) is not none and @notes.size > (old @notes).size)
   claim (old @entries).is_prefix_of(@entries) and (old @faults).is_prefix_of(@faults)
 
   text = bytes.trim()
   if text.is_empty() { return }
   line = Line.parse(text) catch e {
+    if Note.parse(text) is some(note) { return @notes.push(note) }
     reason = "{e}"
     return @add_fault(text, if is_whole { reason.trim_prefix("line 1: ") } else { "is unfinished" })
   }
@@ -96,6 +96,8 @@ fn EventLog.add_fault(edit self, text: [u8], reason: Str) {
   @faults.push((line_number, problem))
 }
 
+pub fn EventLog.take_notes(edit self) -> List<Note> { replace(edit @notes, []) }
+
 pub fn EventLog.problems(self) -> List<Problem> { @faults.map(fault => fault.1) }
 
 pub spec fn EventLog.is_source(self, entry: Entry, source: Text) -> Bool {
@@ -110,28 +112,9 @@ pub fn EventLog.source_of(self, entry: Entry) -> Text {
 
 pub fn EventLog.latest_time(self) -> Moment? { @entries.last().map(entry => entry.order.0) }
 
-fn EventLog.ahead_of(self, now: Moment) -> Ahead? {
-  first =
-    try @entries.get(@entries.partition_point(entry => entry.order.0 <= now + clock_tolerance))
-  Ahead { line_number: first.line_number, at: first.at, until: try @latest_time() }
-}
-
-// Call this after each update, since a line won't look early once its time has come.
-pub fn EventLog.note_future(edit self, now: Moment) {
-  if @ahead_of(now) is some(ahead) { @was_ahead = ahead }
-}
-
-// A repair that's dated in the future outranks every failure until then. So this problem can't be
-// dismissed before that, and doesn't go by itself afterward.
-pub fn EventLog.future_problem(self, now: Moment) -> Problem? {
-  ahead = try (@ahead_of(now) else @was_ahead)
-  source = "{@name}:{ahead.line_number}"
-  if now < ahead.until {
-    return Problem { source, reason: "is dated in the future, at {ahead.at}" }
-  }
-
-  reason = "was dated in the future, so it may be hiding bad news from before {ahead.until}"
-  Problem.dismissible(source, reason, "", "{@name} was ahead until {ahead.until}")
+// Returns the first line that's too far in the future.
+pub fn EventLog.first_ahead_of(self, now: Moment) -> read Entry? {
+  @entries.get(@entries.partition_point(entry => entry.order.0 <= now + clock_tolerance))
 }
 
 pub spec fn is_entry(logs: [EventLog], at: (Size, Size)) -> Bool {

@@ -70,20 +70,3 @@ test "a log keeps its own order when its clock is set back, which is one problem
   expect complaints(log) == ["a.jsonl:2 is dated before a line above it"]
   expect complaints(log_of("{found}\n{lost.replace("10:00", "09:59")}")) == []
 }
-
-test "a line from the future is a problem that can't be dismissed" {
-  log = log_of(lost)
-  at = log.entries[0].at
-  expect log.future_problem(at - 1m) is none
-  expect log.future_problem(at - 61s) is some(problem) and problem.id is none
-}
-
-test "a line that was read early can be dismissed once its time has come, and not before" {
-  var log = log_of(lost)
-  at = log.entries[0].at
-  log.note_future(at - 1m)
-  expect log.future_problem(at) is none
-  log.note_future(at - 61s)
-  expect log.future_problem(at - 1s) is some(early) and early.id is none
-  expect log.future_problem(at) is some(due) and due.id is not none
-}

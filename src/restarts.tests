@@ -1,5 +1,7 @@
 // A warning has to last until it's dismissed, whichever boards stop and start in the meantime.
+import file_details
 import io
+import sim
 import ./morning { Desk, disk_with_safe_card, log, nine, ten }
 import ./samples { checked, copied, failed, found }
 
@@ -46,6 +48,69 @@ test "a line that was read early holds the card after a restart, until it's dism
   expect desk.cards() == "A1 ON HOLD" and desk.problems() == ["b.jsonl:1"]
   desk.dismiss_all()
   expect desk.cards() == "A1 SAFE TO WIPE" and Desk.start(ten + 7m).cards() == "A1 SAFE TO WIPE"
+}
+
+test "a line that's years ahead can be dismissed once it's been taken out of its log" {
+  log("b", ten + 100_000h, [found("S2")])
+  _ = Desk.start()
+  io.save("room/b.jsonl", "")
+  var desk = Desk.start()
+  expect desk.problems() == ["b.jsonl:1", "b.jsonl"]
+  desk.dismiss_all()
+  expect desk.cards() == "A1 SAFE TO WIPE"
+}
+
+test "a log that can't be noted holds the card, and is remembered until it can be" {
+  var desk = Desk.start()
+  log("b", nine + 2m, [found("S2")])
+  Fs.free_bytes = 0
+  expect desk.look() == "A1 ON HOLD" and desk.problems() == ["board.jsonl"]
+  io.remove("room/b.jsonl")
+  _ = desk.look()
+  Fs.free_bytes = 1_000_000
+  _ = desk.look()
+  expect desk.problems() == ["b.jsonl"] and Desk.start().problems() == ["b.jsonl"]
+}
+
+test "running boards save their warnings again if board.jsonl is lost" {
+  log("c", ten + 5m, [found("S2")])
+  var first = board_after_failure(), second = Desk.start()
+  io.remove("room/b.jsonl")
+  _ = first.look()
+  if each(true, false) { io.remove("room/board.jsonl") } else { io.save("room/board.jsonl", "") }
+  _ = (first.look(), second.look())
+  io.remove("room/a.jsonl")
+  expect Desk.start(ten + 6m).problems().sorted()
+    == ["a.jsonl", "b.jsonl", "board.jsonl", "c.jsonl:1"]
+}
+
+// The first board can't tell from the file's size and time that it has changed.
+test "a board that has missed a rewrite learns of it, and doesn't argue" {
+  var first = board_after_failure()
+  Fs.files["room/b.jsonl"] = copy io.read_text("room/b.jsonl").replace("/s1", "/s2").bytes
+  expect first.look() == "A1 WITHDRAWN"
+  var second = Desk.start()
+  written = own_log()
+  expect first.look() == "A1 ON HOLD" and second.look() == "A1 ON HOLD" and own_log() == written
+}
+
+test "a board doesn't keep writing about a link to its own log" {
+  var desk = Desk.start()
+  file_details.make_hard_link("room/board.jsonl", "room/latest.jsonl")
+  written = own_log()
+  expect desk.look() == "A1 SAFE TO WIPE" and own_log() == written
+}
+
+test "whatever fails, a log is remembered once it has been shown with no problem" {
+  log("b", nine + 2m, [failed("a1", "/s1/d")])
+  is_shown = simulate(() => {
+    desk = Desk.start() catch _ { return false }
+    desk.problems() == []
+  })
+
+  Disk.restart(Sim.below(9))
+  io.remove("room/b.jsonl")
+  if is_shown { expect Desk.start().problems().has("b.jsonl") }
 }
 
 type Writer = b | c

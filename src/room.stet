@@ -6,6 +6,7 @@ import ./cards { Card }
 import ./events { Event, Line }
 import ./logs { EventLog }
 import ./meaning
+import ./memory { Memory }
 import ./problems { Problem }
 import ./production { Production }
 
@@ -23,8 +24,8 @@ pub type Room {
   logs: List<EventLog> = [],          // sorted by name
   stats: Map<Text, io.Stat> = Map(),  // each log's, from just before it was last read
   file_errors: List<Problem> = [],    // found again at each refresh
-  vanished: List<Problem> = [],       // logs that have lost lines while the board was watching
-  pub readonly unsaved: Text = "",    // lines that the board has yet to add to its own log
+  memory: Memory = Memory.new(),
+  pub readonly unsaved: Text = "",  // lines that the board has yet to add to its own log
 }
 
 // Whether the board was built from the logs as they were last read.
@@ -33,10 +34,7 @@ pub spec fn Room.is_current(self) -> Bool { @board.is_built_from(@logs) }
 // Whether nothing could be hiding bad news.
 pub spec fn Room.is_clear(self, now: Moment) -> Bool {
   @file_errors.is_empty()
-    and (every log in @logs {
-      if log.future_problem(now) is some(problem) { @board.has_dismissed(problem) }
-    })
-    and (every problem in @vanished { @board.has_dismissed(problem) })
+    and (every problem in @memory.problems(now) { @board.has_dismissed(problem) })
     and @board.has_no_open_problems()
 }
 
@@ -80,20 +78,18 @@ pub fn Room.refresh(edit self, now: Moment) -> Bool {
   }
 
   @file_errors.clear()
-  @save() catch e {
-    reason = "can't be written, and the board is still trying: {e.reason}"
-    @file_errors.push(Problem { source: own_log, reason })
-  }
-
   current = read_production(@folder) catch e {
     @file_errors.push(Problem { source: production_file, reason: e.reason })
     copy @board.production
   }
 
-  have_logs_changed = @refresh_logs(now)
-  if not have_logs_changed and current == @board.production { return false }
-  @board = Board.replay(current, @logs)
-  true
+  // What has been seen is saved before it's shown, so that a kill can't lose it.
+  var has_changed = @refresh_logs(now)
+  if @try_saving(now) and @try_reading(own_log) { has_changed = true }
+  if current != @board.production { has_changed = true }
+  if has_changed { @board = Board.replay(current, @logs) }
+  if @file_errors.is_empty() { _ = @try_saving(now) }
+  has_changed
 }
 
 // The next refresh saves the event, and then reads it back like any other line.
@@ -122,35 +118,58 @@ pub fn Room.save(edit self) {
   @unsaved.clear()
 }
 
+// Saves the keys and the fresh notes, and returns whether it added anything to the board's log.
+fn Room.try_saving(edit self, now: Moment) -> Bool {
+  for note in @memory.take_fresh() { @unsaved.add("{note.to_json(now)}\n") }
+  if @unsaved.is_empty() { return false }
+  @save() catch e {
+    reason = "can't be written, and the board is still trying: {e.reason}"
+    @file_errors.push(Problem { source: own_log, reason })
+    return false
+  }
+
+  true
+}
+
 fn Room.refresh_logs(edit self, now: Moment) -> Bool {
   claim result or identical(@logs, old @logs)
   claim @file_errors.size >= (old @file_errors).size
   claim if Room.read_log failed _ or io.list_names failed _ { not @file_errors.is_empty() }
 
+  // The notes are read first, so that no log is older than what they say of it.
+  var has_changed = @try_reading(own_log)
   listing = io.list_names(@folder) catch e {
     @file_errors.push(Problem { source: "the folder", reason: "can't be read: {e.reason}" })
-    return false
+    return has_changed
   }
 
   names = listing.filter(name => is_log(name))
+  @memory.note_listing(names)
   removed = @logs.map(log => copy log.name).filter(name => not names.has(name))
   for name in removed {
-    @note_vanished(name, "was removed", now)
+    if name == own_log { @memory.note_loss_of_notes(name, was_removed: true) }
     @logs.retain(log => log.name != name)
     @stats.swap_remove(name)
+    has_changed = true
   }
 
-  var has_changed = not removed.is_empty()
   for name in names {
-    was_read = @read_log(name, now) catch e {
-      @file_errors.push(Problem { source: name, reason: "can't be read: {e.reason}" })
-      false
-    }
-
-    if was_read { has_changed = true }
+    if name != own_log and @try_reading(name) { has_changed = true }
   }
 
+  for log in @logs { @memory.note_early_lines(log, now) }
   has_changed
+}
+
+fn Room.try_reading(edit self, name: Str) -> Bool {
+  claim result or identical(@logs, old @logs)
+  claim @file_errors.size >= (old @file_errors).size
+  claim if Room.read_log failed _ { not @file_errors.is_empty() }
+
+  @read_log(name) catch e {
+    @file_errors.push_unique(Problem { source: name, reason: "can't be read: {e.reason}" })
+    false
+  }
 }
 
 // macOS leaves a binary ._NAME beside each file on a shared disk.
@@ -159,36 +178,33 @@ fn is_log(name: Str) -> Bool {
 }
 
 // Returns false if the log is as it was.
-fn Room.read_log(edit self, name: Str, now: Moment) -> Bool {
+fn Room.read_log(edit self, name: Str) -> Bool {
   claim (succeeds and result) or identical(@logs, old @logs)
 
   path: Path = "{@folder}/{name}"
+  if name == own_log and not io.exists(path) { return false }
   stat = io.stat(path) else fail io.error(path, :missing)
   if stat.kind is not :file { fail io.error(path, :not_file) }
-  if @stats.get(name) == stat { return false }
+
+  // A note about the board's own log, under any name, would change it and call for another.
+  is_own = name == own_log or (@stats.get(own_log) is some(own) and own.is_same_file(stat))
+  if @stats.get(name) == stat and (is_own or @memory.has_checked(name)) { return false }
 
   source = io.read(path)
+  if not is_own { @memory.note_contents(name, source) }
   position = @logs.partition_point(log => log.name < name)
   if not @stats.has(name) { @logs.insert(position, EventLog.new(name)) }
   @stats[name] = stat
-  if not @logs[position].update(source) { @note_vanished(name, "was rewritten", now) }
-  @logs[position].note_future(now)
+  has_only_grown = @logs[position].update(source)
+  if name == own_log and not has_only_grown { @memory.note_loss_of_notes(name, was_removed: false) }
+  for note in @logs[position].take_notes() { _ = @memory.recall(note) }
   true
-}
-
-fn Room.note_vanished(edit self, name: Str, how: Str, now: Moment) {
-  reason = "{how}, so bad news may have gone from it"
-  @vanished.retain(problem => problem.source != name)
-  @vanished.push(Problem.dismissible(name, reason, "", "{name} {how} {now}"))
 }
 
 pub fn Room.problems(self, now: Moment) -> List<Problem> {
   claim result.is_empty() == @is_clear(now)
 
   @file_errors
-    + @logs
-      .filter_map(log => log.future_problem(now))
-      .filter(problem => not @board.has_dismissed(problem))
-    + @vanished.filter(problem => not @board.has_dismissed(problem))
+    + @memory.problems(now).filter(problem => not @board.has_dismissed(problem))
     + @board.open_problems()
 }

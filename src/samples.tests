@@ -2,6 +2,7 @@
 import system { FakeDisk }
 import ./board { Board }
 import ./logs { EventLog }
+import ./notes { Note }
 import ./production { Production }
 
 pub const production_json = """
@@ -86,6 +87,9 @@ pub const start = Moment.from_seconds(1_773_482_400)  // 2026-03-14T10:00:00Z
 pub fn dated(lines: [Text], at: Moment = start) -> Text {
   lines.map(fields => "\{\"at\":\"{at}\",{fields}}\n").join("")
 }
+
+// Counts the lines of board.jsonl that aren't notes.
+pub fn count_keys(text: Str) -> Int { text.lines().count(each => Note.parse(each) is none) }
 
 pub fn log_of(name: Str, text: Str) -> EventLog {
   var log = EventLog.new(name)

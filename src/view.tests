@@ -182,21 +182,19 @@ test "a label can't send commands to the terminal" {
   expect not Desk.new([inventory(`A\u001b[2J`, ["a1"])]).screen().contains("\x1b")
 }
 
-fn own_log() -> Text {
-  io.read_text("room/board.jsonl") catch io.Error { reason: :missing, .. } { "" }
-}
+fn saved_keys() -> Int { samples.count_keys(io.read_text("room/board.jsonl")) }
 
 test "a safe card is marked as wiped after a yes, and another board sees that" {
   var desk = Desk.new(safe_card())
   expect desk.press("w").contains("Mark A001 as wiped?")
-  expect desk.press("n").contains("A001 SAFE TO WIPE") and own_log() == ""
+  expect desk.press("n").contains("A001 SAFE TO WIPE") and saved_keys() == 0
   expect desk.press("wy").contains("A001 wiped")
   expect Desk.new([]).screen().contains("A001 wiped")
 }
 
 test "a card that isn't safe can't be marked as wiped" {
   var desk = Desk.new(waiting_card())
-  expect desk.press("wy").contains("B001 must not be wiped yet.") and own_log() == ""
+  expect desk.press("wy").contains("B001 must not be wiped yet.") and saved_keys() == 0
   expect not desk.wait(notice_time).contains("must not")
 }
 
@@ -204,7 +202,7 @@ test "news that arrives while the question is open stops the wipe, even between 
   var desk = Desk.new(safe_card() + [checked("a2", "/raid"), checked("a2", "/tape")])
   _ = desk.press("w")
   log([each(failed("a1", "/raid"), "garbage", inventory("A001", ["a2"]))])
-  expect desk.press("y").contains("Stop: A001 has just changed") and own_log() == ""
+  expect desk.press("y").contains("Stop: A001 has just changed") and saved_keys() == 0
 }
 
 test "a drive that's marked as lost withdraws its cards, and finding it doesn't restore them" {
@@ -229,7 +227,7 @@ test "a loss that can't be saved holds the board until it can be" {
   expect desk.press("4d").contains("can't be dismissed")
   Fs.free_bytes = 1_000_000
   _ = desk.wait()
-  expect desk.press("1").contains("A001 WITHDRAWN") and own_log().lines().size == 1
+  expect desk.press("1").contains("A001 WITHDRAWN") and saved_keys() == 1
 }
 
 test "dismissing a damaged line or a rewritten log lifts the hold" {

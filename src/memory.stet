@@ -1,0 +1,159 @@
+// What the boards have seen, and the logs alone may no longer show. It's built from notes, which
+// may come more than once and in any order.
+import codec
+import sha256 { Sha256 }
+import ./logs { EventLog }
+import ./notes { EarlyLine, Loss, Note, Sighting }
+import ./problems { Problem }
+
+// What's known about the log with one name.
+type Trail {
+  edition: Int = 0,
+  was_removed: Bool = false,         // how the last edition ended
+  sightings: Set<Sighting> = Set(),  // of this edition
+  is_checked: Bool = false,          // whether the log has been compared with all of those
+  early: EarlyLine? = none,
+}
+
+// `fresh` has the notes that this board has made, and not yet handed over to be saved.
+pub type Memory { trails: Map<Text, Trail> = Map(), fresh: List<Note> = [] }
+
+pub fn Memory.new() -> Memory { Memory {} }
+
+pub fn Memory.take_fresh(edit self) -> List<Note> { replace(edit @fresh, []) }
+
+// Takes a note from any board, and returns whether it's news.
+pub fn Memory.recall(edit self, note: Note) -> Bool {
+  match note {
+    :seen(sighting) => {
+      edit trail = @trail(sighting.log)
+      _ = trail.advance(sighting.edition)
+      if sighting.edition < trail.edition or not trail.sightings.add(sighting) { return false }
+      trail.is_checked = false
+    }
+    :vanished(loss) => {
+      edit trail = @trail(loss.log)
+      if not trail.advance(loss.edition) { return false }
+      trail.was_removed = loss.was_removed
+    }
+    :early(line) => {
+      edit trail = @trail(line.log)
+      if trail.early is some(known) and (line.edition, line.until) <= (known.edition, known.until) {
+        return false
+      }
+
+      trail.early = line
+    }
+  }
+
+  true
+}
+
+fn Memory.trail(edit self, log: Str) -> edit Trail { @trails.get_or_insert(log, Trail {}) }
+
+// Returns false if the log has already reached this edition.
+fn Trail.advance(edit self, edition: Int) -> Bool {
+  if edition <= @edition { return false }
+  self = Trail { edition, early: @early }
+  true
+}
+
+fn Memory.note(edit self, take note: Note) {
+  if @recall(note) { @fresh.push(note) }
+}
+
+// The log that had the notes has lost lines, so all that this board knows has to be saved again.
+pub fn Memory.note_loss_of_notes(edit self, own_log: Str, was_removed: Bool) {
+  @note_loss(own_log, was_removed)
+  @fresh.clear()
+  for log, trail in @trails {
+    if trail.edition > 0 {
+      @fresh.push(:vanished(Loss { log, edition: trail.edition, was_removed: trail.was_removed }))
+    }
+
+    for sighting in trail.sightings { @fresh.push(:seen(sighting)) }
+    if trail.early is some(line) { @fresh.push(:early(line)) }
+  }
+}
+
+fn Memory.note_loss(edit self, log: Str, was_removed: Bool) {
+  edition = @trail(log).edition + 1
+  @note(:vanished(Loss { log, edition, was_removed }))
+}
+
+// `names` has to have been listed after the last note was recalled, or a new log could look
+// removed.
+pub fn Memory.note_listing(edit self, names: [Text]) {
+  seen = @trails.keys().filter(log => not @trails[log].sightings.is_empty())
+  for log in seen {
+    if not names.has(log) { @note_loss(log, was_removed: true) }
+  }
+}
+
+// Whether the log has been compared with all that any board has seen of it.
+pub fn Memory.has_checked(self, log: Str) -> Bool { @trails.get(log)?.is_checked == true }
+
+// `source` has to have been read after the last note was recalled, or a log that has grown could
+// look rewritten.
+pub fn Memory.note_contents(edit self, log: Str, source: [u8]) {
+  if not @trail(log).leads_to(source) { @note_loss(log, was_removed: false) }
+  edition = @trail(log).edition
+  whole = Sighting { log, edition, size: source.size, sha256: codec.hex(sha256.sha256(source)) }
+  @note(:seen(whole))
+
+  // Whatever begins with this begins with the others too.
+  edit trail = @trail(log)
+  (trail.sightings, trail.is_checked) = (Set.of([whole]), true)
+}
+
+// Whether `source` begins with all that has been seen of this edition.
+fn Trail.leads_to(self, source: [u8]) -> Bool {
+  var hash = Sha256.new(), done: Size = 0
+  for sighting in @sightings.keys().sorted_by(sighting => sighting.size) {
+    hash.add(source.slice(done, sighting.size) else return false)
+    done = sighting.size
+    if codec.hex(hash.digest()) != sighting.sha256 { return false }
+  }
+
+  true
+}
+
+// A line won't look early once its time has come, so this can't be worked out later.
+pub fn Memory.note_early_lines(edit self, log: EventLog, now: Moment) {
+  (some(first), some(until)) = (log.first_ahead_of(now), log.latest_time()) else return
+  edition = @trail(log.name).edition
+  @note(:early(EarlyLine {
+    log: log.name,
+    edition,
+    line: first.line_number,
+    dated: first.at,
+    until,
+  }))
+}
+
+// These include the ones that have been dismissed.
+pub fn Memory.problems(self, now: Moment) -> List<Problem> {
+  @trails.filter_map((_, trail) => trail.early_problem(now))
+    + @trails.filter_map((log, trail) => trail.loss_problem(log))
+}
+
+// A repair that's dated in the future outranks every failure until then. So this problem can't be
+// dismissed before that, unless the log has been replaced, and doesn't go by itself afterward.
+fn Trail.early_problem(self, now: Moment) -> Problem? {
+  early = try @early
+  source = "{early.log}:{early.line}"
+  if now < early.until and early.edition >= @edition {
+    return Problem { source, reason: "is dated in the future, at {early.dated}" }
+  }
+
+  reason = "was dated in the future, so it may be hiding bad news from before {early.until}"
+  identity = "{early.log} was ahead until {early.until} in edition {early.edition}"
+  Problem.dismissible(source, reason, "", identity)
+}
+
+fn Trail.loss_problem(self, log: Str) -> Problem? {
+  if @edition == 0 { return none }
+  how = if @was_removed { "removed" } else { "rewritten" }
+  reason = "was {how}, so bad news may have gone from it"
+  Problem.dismissible(log, reason, "", "{log} reached edition {@edition}")
+}

@@ -1,0 +1,31 @@
+// The lines in which a board writes down what it has seen. README.md describes them.
+//
+// A note isn't an event. Its time is only for people to read, so a board whose clock is wrong can't
+// disturb the order of the keys that share its log.
+import format
+import json { Json }
+
+data NoteLine { at: Moment, note: format.Flat<Note> }
+NoteLine is Json { is_saved = true }
+
+pub type Note = seen(Sighting) | vanished(Loss) | early(EarlyLine)
+pub Note is Json { tag = :member("type") }
+
+// A log's edition is the number of times that it has been found removed or rewritten. Two boards
+// that find the same loss give it the same number, so one dismissal does for both.
+pub data Sighting { log: Text, edition: Int, size: Size, sha256: Text }
+
+// `edition` is the one that begins with this loss.
+pub data Loss { log: Text, edition: Int, was_removed: Bool }
+
+// The first of a log's lines that were too far in the future, and the time of the last.
+pub data EarlyLine { log: Text, edition: Int, line: Size, dated: Moment, until: Moment }
+
+pub fn Note.parse(source: [u8]) -> Note? {
+  line = json.decode_strict<NoteLine>(source) catch _ { return none }
+  line.note.value
+}
+
+pub fn Note.to_json(self, at: Moment) -> Text {
+  json.encode(NoteLine { at, note: format.Flat(self) })
+}
