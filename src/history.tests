@@ -107,18 +107,23 @@ fn load_at(history: [Fact], arrival: Size, label: Label) -> (Set<Clip>, Bool) {
   (clips, false)
 }
 
-fn status_of(history: [Fact], arrival: Size, label: Label, required: Int, is_held: Bool) -> Status {
+fn Day.status_of(self, arrival: Size, label: Label, is_held: Bool) -> Status {
+  (history, required) = (@history(), @required)
   (clips, is_wiped) = load_at(history, arrival, label)
   is_enough = is_backed_up(history, clips, required)
   if is_wiped {
     return if is_enough { :wiped } else { :at_risk }
   }
 
-  if clips.is_empty() { return :no_clips }
-  if is_enough {
+  if is_enough and not clips.is_empty() {
     return if is_held { :on_hold } else { :safe }
   }
 
+  for serial in @serials()[arrival..] {
+    if @called_safe.has((label, serial)) { return :withdrawn }
+  }
+
+  if clips.is_empty() { return :no_clips }
   for size in arrival + 1..history.size {
     (then, _) = load_at(history[..size], arrival, label)
     if not then.is_empty() and is_backed_up(history[..size], then, required) { return :withdrawn }
@@ -129,12 +134,13 @@ fn status_of(history: [Fact], arrival: Size, label: Label, required: Int, is_hel
 
 data Row { label: Text, status: Status, clips: Size }
 
-fn expected_rows(history: [Fact], required: Int, is_held: Bool) -> List<Row> {
+fn Day.expected_rows(self, is_held: Bool) -> List<Row> {
+  history = @history()
   var rows = List<Row>(), in_use = Set<Label>()
   for position, fact in history {
     if fact is :wipe(label) { _ = in_use.swap_remove(label) }
     if fact is :scan(label, _) and in_use.add(label) {
-      status = status_of(history, position, label, required, is_held)
+      status = @status_of(position, label, is_held)
       rows.push(Row { label: label.name, status, clips: load_at(history, position, label).0.size })
     }
   }
@@ -201,12 +207,33 @@ type Step =
   | scan(Label, Clip)
   | deliver
   | dismiss
+  | ask_for(Required)
+  | restart
 
 type Steps = List<Step> where it.size <= 24
 type Required = Int where 1 <= it <= 3
 
 // A fact's serial number is its position in `facts`, and its time in seconds.
-type Day { facts: List<Fact> = [], held_back: List<Size> = [], dismissed: Set<Text> = Set() }
+type Day {
+  required: Int = 1,
+  facts: List<Fact> = [],
+  held_back: List<Size> = [],
+  dismissed: Set<Text> = Set(),
+  called_safe: Set<(Label, Size)> = Set(),  // the last scan of each card, whenever it was safe
+}
+
+fn Day.ask_for(edit self, required: Required) {
+  io.save("room/production.json", production_json.replace(`"copies": 2`, "\"copies\": {required}"))
+  @required = required
+}
+
+fn Day.note_safe_cards(edit self, rows: [Row]) {
+  for label in Label.all {
+    if not rows.any(row => row.label == label.name and row.status is :safe) { continue }
+    scans = @serials().filter(at => @facts[at] is :scan(scanned, _) and scanned == label)
+    _ = @called_safe.add((label, scans.last() else panic("it has a row")))
+  }
+}
 
 fn Day.log(edit self, fact: Fact, writer: Writer) {
   @facts.push(fact)
@@ -252,22 +279,24 @@ fn Day.take_step(edit self, step: Step, edit app: App) {
         app.confirm(evening)
       }
     }
+    :ask_for(required) => @ask_for(required)
+    :restart => app = App.new(Room.open("room", evening), Zone.new_utc(), evening)
   }
 }
 
 test "a whole board agrees with a search of the day's history" (required: Required, steps: Steps) {
   run_as_written()
-  io.save("room/production.json", production_json.replace(`"copies": 2`, "\"copies\": {required}"))
 
   // The day begins with a safe card, so that most runs have a clearance to lose.
   var day = Day {}
+  day.ask_for(required)
   day.log(:scan(:first, Set.of([Clip.a])), :copier)
   for folder in [Folder.raid, :shuttle, :tape].first_items(required) {
     day.log(:check(:a, folder, :original), :verifier)
   }
 
   var app = App.new(Room.open("room", evening), Zone.new_utc(), evening)
-  for step in steps {
+  for step in [Step.deliver] + steps {
     day.take_step(step, edit app)
     app.refresh(evening)
     problems = day.open_problems()
@@ -277,6 +306,7 @@ test "a whole board agrees with a search of the day's history" (required: Requir
       Row { label: card.label, status: row.status, clips: card.clips.size }
     })
 
-    expect rows == expected_rows(day.history(), required, not problems.is_empty())
+    expect rows == day.expected_rows(not problems.is_empty())
+    day.note_safe_cards(rows)
   }
 }
