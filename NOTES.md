@@ -8,10 +8,6 @@
 - **What is "later" when two machines' clocks differ?** Lines of different logs are ordered by
   their times, so the room's clocks have to agree. A failure that's dated before a repair is taken
   as repaired, so a clock that's always slow, or under a minute fast, can leave a card safe.
-- **Should every card that has been shown as safe get the DO NOT WIPE banner when it stops being
-  so?** WITHDRAWN goes by the logs' history. So a safe card just changes to waiting if
-  production.json asks for more, or if a late log has a failure that's dated before the card's last
-  pass.
 - **Should good news that may be misaddressed hold the board?** Only bad news does. So a `copied` in
   `/s1/D` leaves the copy in `/s1/d` counting, though on a disk that ignores case it has overwritten
   it. A pass in `/s1/d` counts after a failure in `/s1/D`, and two drives may list those two
@@ -34,6 +30,8 @@
 7. The board never changes footage or another program's log.
 8. Restarting the board never makes a card safe that wasn't, if the folder is unchanged.
 9. Boards write nothing while nothing changes, even when several share a folder.
+10. A card that has been called safe never shows as merely waiting. Until it's wiped, it's WITHDRAWN,
+    with the banner, whenever it falls short.
 
 ## Other rules
 Copies and cards
@@ -46,8 +44,11 @@ Copies and cards
 - A second inventory adds clips to a card. After `wiped`, the label starts a new card.
 - `w` only works on a safe card, and is called off if the card changes before the answer. A log's
   `wiped` line is believed of any card.
-- A change to production.json applies to the whole history. A card that then falls short shows as
-  waiting. Two drives can't have the same folder, or names that differ only in case.
+- A change to production.json applies to the whole history. Two drives can't have the same folder,
+  or names that differ only in case.
+- A card that was called safe stays so marked until its label has a `wiped` that's dated after the
+  last scan that it then had. If its inventories go from the logs, it's listed as WITHDRAWN with no
+  clips, until it's scanned and backed up again, or a log says that it was wiped.
 - Cards are listed withdrawn first, then at risk, safe, on hold, waiting, no clips and wiped, each by
   arrival. The cursor stays with its card. The list has room for its longest label, so a screen
   that's too narrow loses the other columns, from the right.

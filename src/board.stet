@@ -3,12 +3,14 @@ part board_terms
 
 import ./cards { Card }
 import ./catalog { Catalog }
+import ./clearances { Timeline }
 import ./doubts { Doubts }
 import ./events { Event, Inventory }
 import ./jobs { Queue }
 import ./ledger { Clip, Ledger, Report }
 import ./logs { EventLog }
 import ./meaning
+import ./notes { Clearance }
 import ./overtaking { Overtaking }
 import ./problems { Problem }
 import ./production { Place, Production }
@@ -18,6 +20,7 @@ pub type Board {
   pub readonly ledger: Ledger,
   pub readonly cards: List<Card> = [],  // in order of arrival
   pub readonly queue: Queue = Queue.new(),
+  pub readonly timeline: Timeline = Timeline.new(),
   latest_cards: Map<Text, Size> = Map(),     // the position in `cards` of each label's last load
   places: Map<Text, Place?> = Map(),         // remembers what `production.locate` has said
   last_activity: Map<Size, Moment> = Map(),  // when each drive last started a job or ended a clip
@@ -41,7 +44,11 @@ pub type Board {
 type Unknown = folder(Text) | drive(Text) | card(Text)
 
 // Logs arrive late and in any order, so the board is always built again from all of them.
-pub fn Board.replay(take production: Production, all_logs: [EventLog]) -> Board {
+pub fn Board.replay(
+  take production: Production,
+  all_logs: [EventLog],
+  called_safe: [Clearance] = [],
+) -> Board {
   claim result.production == production
   claim result.is_built_from(all_logs)
 
@@ -88,6 +95,7 @@ pub fn Board.replay(take production: Production, all_logs: [EventLog]) -> Board 
     spec was = board
     log = all_logs[log_position]
     entry = log.entries[position]
+    board.timeline.add(entry)
     is_bad_news = doubts.is_bad_news(entry.event)
     if doubts.review(entry.event, is_bad_news, board.production, board.ledger) is some(reason) {
       board.report_line(log.source_of(entry), reason)
@@ -117,6 +125,8 @@ pub fn Board.replay(take production: Production, all_logs: [EventLog]) -> Board 
     board.history = proof_only(board.history + [entry.event])
   }
 
+  for clearance in called_safe { board.recall(clearance) }
+
   prove every card in board.cards {
     board.ledger.has_required_copies(card.clips)
       == meaning.is_backed_up(board.production, card.clips, board.history)
@@ -127,6 +137,19 @@ pub fn Board.replay(take production: Production, all_logs: [EventLog]) -> Board 
   }
 
   board
+}
+
+// A card whose inventories have gone from the logs still needs its banner, so it's listed with no
+// clips.
+fn Board.recall(edit self, clearance: Clearance) {
+  claim every history: List<Event> {
+    if (old self).has_cards_of(history) { @has_cards_of(history) }
+  }
+
+  latest = @find_card(clearance.card)
+  if not @timeline.stands(clearance, if latest is some(at) { @cards[at] } else { none }) { return }
+  @add_inventory(Inventory { card: clearance.card, clips: [] }, clearance.scanned)
+  @cards[@latest_cards[clearance.card]].mark_cleared()
 }
 
 fn Board.report_line(edit self, source: Str, reason: Str) {

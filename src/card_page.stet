@@ -107,6 +107,7 @@ fn release(app: App, row: Row) -> Text {
   match row.status {
     :safe => "now"
     :on_hold => "see Problems"
+    :withdrawn if app.card_in(row).clips.is_empty() => "needs a scan"
     :waiting | :withdrawn => estimate else "needs a job"
     :at_risk => if estimate is none { "needs a job" } else { "being repaired" }
     :no_clips => "needs a scan"

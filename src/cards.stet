@@ -45,6 +45,8 @@ pub fn Card.add_clips(edit self, clips: [Clip]) {
 
 pub fn Card.mark_wiped(edit self) { @is_wiped = true }
 
+pub fn Card.mark_cleared(edit self) { @was_cleared = true }
+
 // Call this before anything that could take a clearance away, so that it shows as withdrawn.
 pub fn Card.remember_clearance(edit self, ledger: Ledger) {
   if @was_cleared or @is_wiped or @clips.is_empty() { return }
@@ -66,18 +68,15 @@ pub fn Card.status(self, ledger: Ledger, has_problems: Bool) -> Status {
       and not has_problems)
   claim (result is :at_risk) == (@is_wiped and not ledger.has_required_copies(@clips))
 
-  if @clips.is_empty() {
-    return if @is_wiped { :wiped } else { :no_clips }
-  }
-
   is_cleared = ledger.is_cleared(@clips)
   if @is_wiped {
-    return if is_cleared { :wiped } else { :at_risk }
+    return if is_cleared or @clips.is_empty() { :wiped } else { :at_risk }
   }
 
   if is_cleared {
     return if has_problems { :on_hold } else { :safe }
   }
 
-  if @was_cleared { :withdrawn } else { :waiting }
+  if @was_cleared { return :withdrawn }
+  if @clips.is_empty() { :no_clips } else { :waiting }
 }

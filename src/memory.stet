@@ -3,7 +3,7 @@
 import codec
 import sha256 { Sha256 }
 import ./logs { EventLog }
-import ./notes { EarlyLine, Loss, Note, Sighting }
+import ./notes { Clearance, EarlyLine, Loss, Note, Sighting }
 import ./problems { Problem }
 
 // What's known about the log with one name.
@@ -15,8 +15,11 @@ type Trail {
   early: EarlyLine? = none,
 }
 
-// `fresh` has the notes that this board has made, and not yet handed over to be saved.
-pub type Memory { trails: Map<Text, Trail> = Map(), fresh: List<Note> = [] }
+pub type Memory {
+  trails: Map<Text, Trail> = Map(),
+  pub readonly clearances: Set<Clearance> = Set(),
+  fresh: List<Note> = [],  // what this board has noted, and not yet handed over to be saved
+}
 
 pub fn Memory.new() -> Memory { Memory {} }
 
@@ -44,6 +47,7 @@ pub fn Memory.recall(edit self, note: Note) -> Bool {
 
       trail.early = line
     }
+    :cleared(clearance) => return @clearances.add(clearance)
   }
 
   true
@@ -74,7 +78,11 @@ pub fn Memory.note_loss_of_notes(edit self, own_log: Str, was_removed: Bool) {
     for sighting in trail.sightings { @fresh.push(:seen(sighting)) }
     if trail.early is some(line) { @fresh.push(:early(line)) }
   }
+
+  for clearance in @clearances { @fresh.push(:cleared(clearance)) }
 }
+
+pub fn Memory.note_clearance(edit self, take clearance: Clearance) { @note(:cleared(clearance)) }
 
 fn Memory.note_loss(edit self, log: Str, was_removed: Bool) {
   edition = @trail(log).edition + 1

@@ -4,11 +4,12 @@
 // disturb the order of the keys that share its log.
 import format
 import json { Json }
+import ./production { Name }
 
 data NoteLine { at: Moment, note: format.Flat<Note> }
 NoteLine is Json { is_saved = true }
 
-pub type Note = seen(Sighting) | vanished(Loss) | early(EarlyLine)
+pub type Note = seen(Sighting) | vanished(Loss) | early(EarlyLine) | cleared(Clearance)
 pub Note is Json { tag = :member("type") }
 
 // A log's edition is the number of times that it has been found removed or rewritten. Two boards
@@ -20,6 +21,9 @@ pub data Loss { log: Text, edition: Int, was_removed: Bool }
 
 // The first of a log's lines that were too far in the future, and the time of the last.
 pub data EarlyLine { log: Text, edition: Int, line: Size, dated: Moment, until: Moment }
+
+// A card that was called safe, with the time of its last scan, and one of its clips.
+pub data Clearance { card: Name, scanned: Moment, clip: Name, fingerprint: Name }
 
 pub fn Note.parse(source: [u8]) -> Note? {
   line = json.decode_strict<NoteLine>(source) catch _ { return none }

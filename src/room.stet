@@ -87,9 +87,22 @@ pub fn Room.refresh(edit self, now: Moment) -> Bool {
   var has_changed = @refresh_logs(now)
   if @try_saving(now) and @try_reading(own_log) { has_changed = true }
   if current != @board.production { has_changed = true }
-  if has_changed { @board = Board.replay(current, @logs) }
+  if has_changed {
+    @board = Board.replay(current, @logs, @memory.clearances.keys())
+  }
+
+  if @problems(now).is_empty() { @note_safe_cards() }
   if @file_errors.is_empty() { _ = @try_saving(now) }
   has_changed
+}
+
+fn Room.note_safe_cards(edit self) {
+  for card in @board.cards {
+    clearance = @board.timeline.clearance_of(card) else continue
+    if not @memory.clearances.has(clearance) and @board.ledger.is_cleared(card.clips) {
+      @memory.note_clearance(clearance)
+    }
+  }
 }
 
 // The next refresh saves the event, and then reads it back like any other line.

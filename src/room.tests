@@ -21,6 +21,7 @@ fn Room.complaints(self) -> List<Text> { @problems(start).map(p => "{p.source} {
 
 test "a new log and a longer log are both noticed, and other files aren't" {
   var room = room_with_safe_card()
+  _ = room.refresh(start)  // This reads the board's own note that the card is safe.
   write("notes.txt", "lunch")
   write("._day.jsonl", "\x00")
   expect not room.refresh(start) and room.refreshed_status() is :safe
@@ -31,11 +32,11 @@ test "a new log and a longer log are both noticed, and other files aren't" {
 test "a change to the production applies to cards that were already safe" {
   var room = room_with_safe_card()
   write("production.json", production_json.replace(`"copies": 2`, `"copies": 3`))
-  expect room.refreshed_status() is :waiting
+  expect room.refreshed_status() is :withdrawn
 
   // The two folders turn out to be on one drive.
   write("production.json", production_json.replace("/shuttle", "/x").replace("/edit", "/shuttle"))
-  expect room.refreshed_status() is :waiting
+  expect room.refreshed_status() is :withdrawn
 }
 
 test "a damaged production holds the board until it's mended" {
