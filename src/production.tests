@@ -35,11 +35,14 @@ test "a production needs at least one copy, and a misspelled field is refused" {
 }
 
 // These names begin alike, and few enough that generated folders overlap.
-table Word | text: Str {
-  raid     | "raid"
-  raid2    | "raid2"
-  capital  | "Raid"
-  dots     | "..raid"
+// Two are one name to a disk if they have the same `key`.
+table Word     | text: Str     | key: Int {
+  raid         | "raid"        | 1
+  raid2        | "raid2"       | 2
+  capital      | "Raid"        | 1
+  dots         | "..raid"      | 3
+  accent       | "ra\u{ef}d"   | 4
+  split_accent | "RAI\u{308}D" | 4
 }
 
 table Gap | text: Str {
@@ -61,6 +64,12 @@ fn Folder.is_within(self, top: Folder) -> Bool {
   @is_relative == top.is_relative and @words.first_items(top.words.size) == top.words
 }
 
+fn Folder.key(self) -> (Bool, List<Int>) { (@is_relative, @words.map(word => word.key)) }
+
+fn Folder.is_loosely_within(self, top: Folder) -> Bool {
+  Folder { ..self, words: copy @words.first_items(top.words.size) }.key() == top.key()
+}
+
 type Listing = List<(Folder, Gap, Bool)> where it.size <= 3
 type Listings = List<Listing> where it.size <= 3
 
@@ -80,7 +89,8 @@ test "drives are found as a comparison of whole names would find them" (
   }
 
   source = json.encode(Production { name: "P", copies: 2, drives })
-  if Set.of(owners.map(owner => owner.0)).size < owners.size {
+  is_shared = owners.any(a => owners.any(b => a.1 != b.1 and a.0.key() == b.0.key()))
+  if is_shared or Set.of(owners.map(owner => owner.0)).size < owners.size {
     expect Production.parse(source) fails Invalid { .. }
     return
   }
@@ -88,11 +98,19 @@ test "drives are found as a comparison of whole names would find them" (
   production = Production.parse(source)
   for (listed, _) in owners {
     top = listed.words.first_items(2)
-    for words in [copy listed.words[..], copy top, top + [below], copy top.first_items(1)] {
+    for words in [
+      copy listed.words[..],
+      copy top,
+      top + [below],
+      top.first_items(1) + [below],
+      copy top.first_items(1),
+    ] {
       folder = Folder { is_relative, words }
-      parents = owners.filter(owner => folder.is_within(owner.0))
+      parents = owners.filter(owner => folder.is_loosely_within(owner.0))
+      depth = parents.map(owner => owner.0.words.size).max()
+      nearest = parents.filter(owner => owner.0.words.size == depth and folder.is_within(owner.0))
       place = production.locate(folder.spelled(gap, has_ending))
-      expect place?.drive == parents.max_by(owner => owner.0.words.size)?.1
+      expect place?.drive == nearest.first()?.1
       expect place == production.locate(folder.spelled(:slash, false))
     }
   }
