@@ -8,11 +8,8 @@
 - **What is "later" when two machines' clocks differ?** Lines of different logs are ordered by
   their times, so the room's clocks have to agree. A failure that's dated before a repair is taken
   as repaired, so a clock that's always slow, or under a minute fast, can leave a card safe.
-- **Should good news that may be misaddressed hold the board?** Only bad news does. So a `copied` in
-  `/s1/D` leaves the copy in `/s1/d` counting, though on a disk that ignores case it has overwritten
-  it. A pass in `/s1/d` counts after a failure in `/s1/D`, and two drives may list those two
-  folders. And a check of a clip that no inventory lists holds nothing, since its inventory may be
-  late.
+- **Should good news that may be misaddressed hold the board?** Only bad news does. A check of a clip
+  that no inventory lists holds nothing, since its inventory may be late.
 - **Is a card with no clips safe?** "Every clip" would say yes. The board says no, since a reader
   that failed could also list nothing. But an empty second scan leaves a safe card safe.
 
@@ -35,8 +32,9 @@
 
 ## Other rules
 Copies and cards
-- Identities, fingerprints, labels and drive names are compared exactly, including case. So are
-  folders, apart from extra slashes and `.`. A folder with `..` in it is on no drive.
+- Identities, fingerprints, labels and drive names are compared exactly, including case.
+- Extra slashes and `.` in a folder are ignored, and one with `..` in it is on no drive. Case goes by
+  Unicode's full folding, so `ß` is `ss`. One drive may list a folder in several spellings.
 - A check counts even if no `copied` line came before it, and even if it came before the inventory.
 - Writing a copy again makes it unchecked. A copy that has failed or mismatched has to be written
   again before a pass counts.
@@ -65,8 +63,8 @@ Logs and problems
   an unknown card; a log that's removed or rewritten; and bad news that's in
   doubt.
 - Bad news is in doubt while no inventory lists its clip. It's also in doubt if its drive already
-  has the clip in another folder, and either the two folders differ only in case, or the clip was
-  never written or checked in this one, apart from other bad news.
+  has the clip in another folder, and the clip was never written or checked in this one, apart from
+  other bad news.
 - Dismissing an unlisted folder or drive, a wipe of an unknown card, or a clock that was set back
   covers its later lines too, but not bad news.
 - A dismissal names a line by its log and number. In a log that has been replaced, it still covers

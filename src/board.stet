@@ -200,7 +200,7 @@ fn Board.apply(edit self, event: Event, at: Moment) {
       @ledger.lose(drive)
     }
     :found(named) => @ledger.find(@drive_named(named.drive))
-    :queued(job) => @queue.add(job.job, job.kind, job.card, @place_of(job.folder))
+    :queued(job) => @queue.add(job.job, job.kind, job.card, job.folder, @place_of(job.folder))
 
     // Jobs only affect estimates, so one that was never queued is no reason to hold the board.
     :started(named) => if @queue.start(named.job) is some(drive) { @last_activity[drive] = at }

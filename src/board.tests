@@ -136,12 +136,14 @@ test "dismissing a failure in the wrong folder doesn't hide the next" {
   expect board_of(lines + [copied("a1", "/raid/Day1"), again]).statuses() == [:safe]
 }
 
-test "a copy that fails may be the verified one, if their folders differ only in case" {
+test "a copy that fails is the verified one, if their folders differ only in case" {
   lines: List<Text> = [inventory("A001", ["a1"]), checked("a1", "/raid/d"), checked("a1", "/tape")]
   logged = each(copied("a1", "/raid/D"), checked("a1", "/raid/D"))
   news = each(failed("a1", "/raid/D"), mismatched("a1", "/raid/D"))
-  expect board_of(lines + [logged]).statuses() == [:safe]
-  expect board_of(lines + [logged, news]).statuses() == [:on_hold]
+  expect board_of(lines + [logged]).statuses()
+    == [if logged.contains("copied") { :withdrawn } else { :safe }]
+  expect board_of(lines + [logged, news]).statuses() == [:withdrawn]
+  expect board_of(lines + [logged, news]).open_problems() == []
 }
 
 test "dismissing a clock that was set back doesn't hide a failure that it dates too early" {

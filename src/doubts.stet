@@ -1,5 +1,4 @@
 // Finds bad news that may have missed the copy that it's about, and so left that copy counting.
-import unicode
 import ./catalog { Catalog }
 import ./events { Event }
 import ./ledger { Ledger }
@@ -44,15 +43,6 @@ pub fn Doubts.review(
   logged = ledger.folders_on_drive(id, place.drive)
   edit strays = @strays.get_or_insert(id, Set())
   if not logged.has(place.folder) { _ = strays.add(place) }
-
-  // The two folders may be one, spelled in two ways.
-  others = logged.filter(other => other != place.folder)
-  if not others.any(other => strays.has(place) or is_spelled_alike(other, place.folder)) {
-    return none
-  }
-
+  if not strays.has(place) or logged.all(other => other == place.folder) { return none }
   "{id} failed in {folder}, but that drive's copy was logged in another folder"
 }
-
-// Many disks ignore case, and how an accent is encoded.
-fn is_spelled_alike(a: Str, b: Str) -> Bool { unicode.name_key(a) == unicode.name_key(b) }

@@ -72,6 +72,16 @@ fn Fact.to_line(self) -> Text {
   }
 }
 
+// The disks ignore case.
+fn Fact.on_disk(self) -> Fact {
+  match self {
+    :write(id, :capital) => :write(id, :raid)
+    :check(id, :capital, found) => :check(id, :raid, found)
+    :failure(id, :capital) => :failure(id, :raid)
+    else => self
+  }
+}
+
 fn counts(history: [Fact], clip: Clip, folder: Folder) -> Bool {
   written = history.find_last_where(fact => fact == :write(clip.id, folder)) else 0
   for fact in history[written..] {
@@ -188,11 +198,8 @@ fn problem_with(history: [Fact], position: Size, serial: Size) -> Text? {
   if listed_as(history, id).is_empty() { return "unlisted clip {serial}" }
 
   is_real = before.any(f => f.file() == (id, folder) and not is_bad_news(history, f))
-  is_in_doubt = Folder.all.any(other => {
-    other != folder
-      and other.drive == folder.drive
-      and before.any(f => f.file() == (id, other))
-      and (not is_real or other.path.lower_ascii() == folder.path.lower_ascii())
+  is_in_doubt = not is_real and Folder.all.any(other => {
+    other != folder and other.drive == folder.drive and before.any(f => f.file() == (id, other))
   })
 
   if is_in_doubt { "other folder {serial}" } else { none }
@@ -249,7 +256,7 @@ fn Day.serials(self) -> List<Size> {
   List.filled_by(@facts.size, at => Size(at)).filter(serial => not @held_back.has(serial))
 }
 
-fn Day.history(self) -> List<Fact> { @serials().map(serial => copy @facts[serial]) }
+fn Day.history(self) -> List<Fact> { @serials().map(serial => @facts[serial].on_disk()) }
 
 fn Day.open_problems(self) -> Set<Text> {
   history = @history()

@@ -5,7 +5,15 @@ import ./production { Place }
 pub type Kind = copy_files | verify
 pub Kind is Json { copy_files as "copy" }
 
-pub data Job { id: Text, kind: Kind, card: Text, place: Place, is_running: Bool = false }
+// `folder` is as the log has it, and is only for people to read.
+pub data Job {
+  id: Text,
+  kind: Kind,
+  card: Text,
+  folder: Text,
+  place: Place,
+  is_running: Bool = false,
+}
 
 // Each drive takes its own jobs in this order.
 pub type Queue { pub readonly jobs: List<Job> = [] }
@@ -19,12 +27,12 @@ pub type Queue { pub readonly jobs: List<Job> = [] }
 pub fn Queue.new() -> Queue { Queue {} }
 
 // A job that's queued again, as for a retry, goes to the back.
-pub fn Queue.add(edit self, id: Str, kind: Kind, card: Str, take place: Place) {
+pub fn Queue.add(edit self, id: Str, kind: Kind, card: Str, folder: Str, take place: Place) {
   claim every job in old @jobs { job.id == id or @jobs.has(job) }
-  claim @jobs.last() == Job { id, kind, card, place }
+  claim @jobs.last() == Job { id, kind, card, folder, place }
 
   @end(id)
-  @jobs.push(Job { id, kind, card, place })
+  @jobs.push(Job { id, kind, card, folder, place })
 }
 
 // Returns the job's drive, or none if no such job is waiting.

@@ -1,7 +1,7 @@
 fn queue_of(ids: [Str]) -> Queue {
   var queue = Queue.new()
   for id in ids {
-    queue.add(id, :verify, "A001", Place { drive: 0, folder: "/raid/" })
+    queue.add(id, :verify, "A001", "/raid", Place { drive: 0, folder: "/raid/" })
   }
 
   queue

@@ -10,7 +10,7 @@ pub data DriveSetup { name: Name, folders: List<Name>, mb_per_second: Speed }
 pub data Production { name: Name, copies: CopyCount, drives: List<DriveSetup> }
 Production is Json
 
-// A folder in its standard spelling, and the position of its drive in the production's list.
+// A folder's key, and the position of its drive in the production's list.
 pub data Place { drive: Size, folder: Text }
 
 pub data Invalid { reason: Text }
@@ -48,11 +48,27 @@ spec fn DriveSetup.is_no_closer(self, standard: [u8], size: Int) -> Bool {
   }
 }
 
+// Whether this listed folder is above the other or the same, on a disk that ignores case, and is
+// nearer than any that matches exactly.
+spec fn Production.is_nearer_in_other_spelling(self, listed: Str, folder: Str) -> Bool {
+  key_of(folder).starts_with(key_of(listed)) and every drive in @drives {
+    every exact in drive.folders {
+      if is_parent(exact, spelling(folder)) { key_of(exact).size < key_of(listed).size }
+    }
+  }
+}
+
+spec fn Production.misspells_nearest(self, folder: Str) -> Bool {
+  any drive in @drives {
+    any listed in drive.folders { @is_nearer_in_other_spelling(listed, folder) }
+  }
+}
+
 spec fn shares_no_folder(drives: [DriveSetup]) -> Bool {
   every later in 0..drives.size {
     every earlier in 0..later {
       every a in drives[earlier].folders {
-        every b in drives[later].folders { spelling(a) != spelling(b) }
+        every b in drives[later].folders { key_of(a) != key_of(b) }
       }
     }
   }
@@ -63,34 +79,26 @@ pub fn Production.parse(source: [u8]) -> Production {
   claim if succeeds { shares_no_folder(result.drives) }
 
   production = json.decode_strict<Production>(source) catch e { fail Invalid { reason: "{e}" } }
-  var names = Set<Text>(), folders = Set<Text>()
+  var names = Set<Text>(), keys = Set<Text>()
   for position, drive in production.drives {
     invariant every earlier in 0..position {
-      every listed in production.drives[earlier].folders {
-        any known in folders { known == spelling(listed) }
-      }
+      every listed in production.drives[earlier].folders { keys.has(key_of(listed)) }
     }
 
-    spec before = folders
     if not names.add(unicode.name_key(drive.name)) {
       fail Invalid { reason: "the drive {drive.name} is listed twice" }
     }
 
-    for at, folder in drive.folders {
-      invariant every known in before { folders.has(known) }
-      invariant every done in 0..at {
-        any known in folders { known == spelling(drive.folders[done]) }
-      }
-
-      invariant every done in 0..at {
-        every known in before { known != spelling(drive.folders[done]) }
-      }
-
+    // One drive may list a folder in several spellings, so that logs can use any of them.
+    var spellings = Set<Text>()
+    for folder in drive.folders {
       standard = standard_spelling(folder) else fail Invalid { reason: "{folder} has .. in it" }
-      if not folders.add(standard) {
+      if not spellings.add(standard) or keys.has(key_of(folder)) {
         fail Invalid { reason: "the folder {folder} is listed twice" }
       }
     }
+
+    for folder in drive.folders { _ = keys.add(key_of(folder)) }
   }
 
   production
@@ -103,19 +111,20 @@ pub fn Production.find_drive(self, name: Str) -> Size? {
   @drives.find_where(drive => drive.name == name)
 }
 
-// A folder is on the drive of the nearest listed folder at or above it.
+// A folder is on the drive of the nearest listed folder at or above it, which it has to spell
+// exactly.
 pub fn Production.locate(self, folder: Str) -> Place? {
   claim (result is not none)
-    == (not climbs(folder) and any drive in @drives {
+    == (not climbs(folder) and not @misspells_nearest(folder) and any drive in @drives {
       any listed in drive.folders { is_parent(listed, spelling(folder)) }
     })
 
   claim if result is some(place) {
-    place.folder == spelling(folder)
+    place.folder == key_of(folder)
       and place.drive < @drives.size
       and any listed in @drives[place.drive].folders {
-        is_parent(listed, place.folder)
-          and every other in @drives { other.is_no_closer(place.folder, spelling(listed).size) }
+        is_parent(listed, spelling(folder))
+          and every other in @drives { other.is_no_closer(spelling(folder), spelling(listed).size) }
       }
   }
 
@@ -132,7 +141,23 @@ pub fn Production.locate(self, folder: Str) -> Place? {
     if size > nearest_size { (nearest, nearest_size) = (position, size) }
   }
 
-  Place { drive: try nearest, folder: standard }
+  if @is_misspelled(folder, standard) { return none }
+  Place { drive: try nearest, folder: key_of(folder) }
+}
+
+// `standard` is the folder's standard spelling.
+fn Production.is_misspelled(self, folder: Str, standard: Str) -> Bool {
+  proved require standard == spelling(folder)
+  claim result == @misspells_nearest(folder)
+
+  key = key_of(folder)
+  @drives.any(drive => drive.folders.any(listed => {
+    top = key_of(listed)
+    key.starts_with(top) and @drives.all(other => other.folders.all(exact => {
+      not (standard_spelling(exact) is some(start) and standard.starts_with(start))
+        or key_of(exact).size < top.size
+    }))
+  }))
 }
 
 // Returns the size of the longest listed folder at or above this one, or 0 if there's none.
@@ -149,9 +174,13 @@ fn DriveSetup.closest_parent(self, standard: Str) -> Size {
   closest
 }
 
+// Two folders are one if they have the same key. The disks ignore case, and how an accent is
+// encoded.
+fn key_of(folder: Str) -> Text { unicode.name_key(standard_spelling(folder) else folder) }
+
 // Ends each name with one slash, so that /raid isn't a prefix of /raid2. A path with .. has no
 // standard spelling, since a link could make it lead to any drive.
-fn standard_spelling(folder: Str) -> Text? {
+pub fn standard_spelling(folder: Str) -> Text? {
   claim (result is none) == climbs(folder)
   claim if result is some(text) { text == spelling(folder) }
 
