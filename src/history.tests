@@ -186,7 +186,7 @@ fn problem_with(history: [Fact], position: Size, serial: Size) -> Text? {
   if fact is :nonsense | :lose(:unlisted) { return "line {serial}" }
   if fact is :find(:unlisted) { return "unlisted drive" }
   if fact is :wipe(label) and not before.any(f => f is :scan(scanned, _) and scanned == label) {
-    return "unknown card {label.name}"
+    return "line {serial}"
   }
 
   (id, folder) = try fact.file()
