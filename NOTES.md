@@ -65,11 +65,13 @@ Logs and problems
 - Bad news is in doubt while no inventory lists its clip. It's also in doubt if its drive already
   has the clip in another folder, and the clip was never written or checked in this one, apart from
   other bad news.
-- Dismissing an unlisted folder or drive, a wipe of an unknown card, or a clock that was set back
-  covers its later lines too, but not bad news.
+- Dismissing an unlisted folder or drive, or a clock that was set back, covers its later lines too,
+  but not bad news.
+- Each wipe of an unknown card is its own problem. A dismissal that an older board saved covers only
+  the first wipe of that name, which is the one that it listed.
 - A dismissal names a line by its log and number. In a log that has been replaced, it still covers
   the same problem at that number, if the line is dated before the dismissal, or is unreadable in
-  the same words.
+  the same words. A wipe has to have the same date.
 - These last until they're mended: a file that can't be read, an invalid production.json, and a
   key or a note that can't be saved.
 - A line that's read over a minute ahead of its time is a problem, which can only be dismissed once

@@ -26,7 +26,7 @@ pub type Board {
   last_activity: Map<Size, Moment> = Map(),  // when each drive last started a job or ended a clip
   dismissed: Set<Text> = Set(),
   problems: List<Problem> = [],
-  reported: Set<Text> = Set(),  // the reasons that `report_once` has given
+  reported: Set<Text> = Set(),  // the reasons that have been given for unknown names
   pub readonly history: ProofOnly<List<Event>> = proof_only([]),  // the events that were played
 }
   claim @ledger.required == @production.copies and @ledger.drive_count() == @production.drives.size
@@ -80,6 +80,7 @@ pub fn Board.replay(
   }
 
   var doubts = Doubts.new(Catalog.of(all_logs)), overtaking = Overtaking.new()
+  dismissals = dismissal_times(all_logs)
   order = logs.in_order(all_logs)
   for played, (log_position, position) in order {
     invariant logs.is_played(all_logs, order[..played], board.history)
@@ -109,6 +110,8 @@ pub fn Board.replay(
     board.apply(entry.event, entry.at) catch unknown {
       if is_bad_news {
         board.report_line(log.source_of(entry), unknown.reason())
+      } else if unknown is :card(_) {
+        board.report_wipe(log.source_of(entry), unknown.reason(), entry.at, dismissals)
       } else {
         board.report_once(log.source_of(entry), unknown.reason())
       }
@@ -167,6 +170,35 @@ fn Board.report_once(edit self, source: Str, reason: Str) {
   if @reported.add(reason) {
     @problems.push(Problem.dismissible(source, reason, "", reason))
   }
+}
+
+// The date tells this wipe from any that had its number in an older log.
+fn Board.report_wipe(
+  edit self,
+  source: Str,
+  reason: Str,
+  at: Moment,
+  dismissals: Map<Text, Moment>,
+) {
+  // Older boards listed only a name's first wipe, and their dismissals still cover that one.
+  by_name = Problem.dismissible(source, reason, "", reason)
+  is_first = @reported.add(reason)
+  if is_first and by_name.id is some(id) and dismissals.get(id) is some(time) and at <= time {
+    return @problems.push(by_name)
+  }
+
+  @problems.push(Problem.dismissible(source, reason, "", "{source}: {reason} at {at}"))
+}
+
+fn dismissal_times(all_logs: [EventLog]) -> Map<Text, Moment> {
+  var times = Map<Text, Moment>()
+  for log in all_logs {
+    for entry in log.entries {
+      if entry.event is :dismissed(named) { times[named.problem] = entry.at }
+    }
+  }
+
+  times
 }
 
 fn Unknown.reason(self) -> Text {

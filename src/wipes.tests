@@ -1,7 +1,7 @@
 // A wipe of an unknown card may be of a safe one, which could be back on set with new footage.
 import io
 import ./morning { Desk, disk_with_safe_card, log, nine }
-import ./samples { wiped }
+import ./samples { dated, line, wiped }
 
 with Fs, Disk, FileInfo, FileControl = disk_with_safe_card()
 
@@ -14,6 +14,19 @@ test "dismissing one misspelled wipe doesn't hide the next" {
   expect desk.cards() == "A1 SAFE TO WIPE"
   log("b", nine + each(2m, 3m, 1h), [wiped("a1")])
   expect desk.look() == "A1 ON HOLD" and desk.problems() == ["b.jsonl:2"]
+}
+
+test "an older board's dismissal still covers the wipe that it listed, and no other" {
+  run_as_written()
+  log("b", nine + 2m, [wiped("a1")])
+  log("board", nine + 10m, [line("dismissed", [("problem", "82b9156dbe0cfaf7486a2215")])])
+  var desk = Desk.start()
+  expect desk.cards() == "A1 SAFE TO WIPE"
+  log("b", nine + each(3m, 20m), [wiped("a1")])
+  expect desk.look() == "A1 ON HOLD" and desk.problems() == ["b.jsonl:2"]
+
+  io.save("room/b.jsonl", dated([wiped("a1")], nine + 30m))
+  expect Desk.start().problems() == ["b.jsonl", "b.jsonl:1"]
 }
 
 type Writer = b | c
