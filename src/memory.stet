@@ -104,9 +104,9 @@ pub fn Memory.has_checked(self, log: Str) -> Bool { @trails.get(log)?.is_checked
 // `source` has to have been read after the last note was recalled, or a log that has grown could
 // look rewritten.
 pub fn Memory.note_contents(edit self, log: Str, source: [u8]) {
-  if not @trail(log).leads_to(source) { @note_loss(log, was_removed: false) }
-  edition = @trail(log).edition
-  whole = Sighting { log, edition, size: source.size, sha256: codec.hex(sha256.sha256(source)) }
+  (is_intact, digest) = compare(source, @trail(log).sightings.keys())
+  if not is_intact { @note_loss(log, was_removed: false) }
+  whole = Sighting { log, edition: @trail(log).edition, size: source.size, sha256: digest }
   @note(:seen(whole))
 
   // Whatever begins with this begins with the others too.
@@ -114,16 +114,17 @@ pub fn Memory.note_contents(edit self, log: Str, source: [u8]) {
   (trail.sightings, trail.is_checked) = (Set.of([whole]), true)
 }
 
-// Whether `source` begins with all that has been seen of this edition.
-fn Trail.leads_to(self, source: [u8]) -> Bool {
-  var hash = Sha256.new(), done: Size = 0
-  for sighting in @sightings.keys().sorted_by(sighting => sighting.size) {
-    hash.add(source.slice(done, sighting.size) else return false)
-    done = sighting.size
-    if codec.hex(hash.digest()) != sighting.sha256 { return false }
+// Returns whether `source` begins with all that was seen, and its own hash, from one pass over it.
+fn compare(source: [u8], sightings: [Sighting]) -> (Bool, Text) {
+  var hash = Sha256.new(), done: Size = 0, is_intact = true
+  for sighting in sightings.sorted_by(sighting => sighting.size) {
+    end = min(sighting.size, source.size)
+    hash.add(source[done..end])
+    done = end
+    if codec.hex(hash.digest()) != sighting.sha256 { is_intact = false }
   }
 
-  true
+  (is_intact, codec.hex(hash.digest_with(source[done..])))
 }
 
 // A line won't look early once its time has come, so this can't be worked out later.
