@@ -98,11 +98,13 @@ pub fn Board.replay(
     entry = log.entries[position]
     board.timeline.add(entry)
     is_bad_news = doubts.is_bad_news(entry.event)
-    if doubts.review(entry.event, is_bad_news, board.production, board.ledger) is some(reason) {
+    place = board.place_of_copy(entry.event)
+    if doubts.review(entry.event, is_bad_news, place, board.ledger) is some(reason) {
       board.report_line(log.source_of(entry), reason)
     }
 
-    if overtaking.review(entry, log_position, is_bad_news, board.production) is some(reason) {
+    if overtaking.review(entry, log_position, is_bad_news, place, board.production)
+        is some(reason) {
       board.report_line(log.source_of(entry), reason)
     }
 
@@ -273,8 +275,23 @@ fn Board.place_of(edit self, folder: Str) -> Place {
   claim fails == (@production.locate(folder) is none)
   claim if succeeds { @production.locate(folder) == result }
 
+  @locate(folder) else fail Unknown.folder(folder)
+}
+
+fn Board.place_of_copy(edit self, event: Event) -> Place? {
+  claim if event is :failed(file) { result == @production.locate(file.folder) }
+
+  match event {
+    :copied(file) | :failed(file) => @locate(file.folder)
+    :checked(file) => @locate(file.folder)
+    else => none
+  }
+}
+
+fn Board.locate(edit self, folder: Str) -> Place? {
+  claim result == @production.locate(folder)
+
   @places.get_or_insert_by(folder, () => @production.locate(folder))
-    else fail Unknown.folder(folder)
 }
 
 fn Board.drive_named(self, name: Str) -> Size {

@@ -2,7 +2,7 @@
 import ./catalog { Catalog }
 import ./events { Event }
 import ./ledger { Ledger }
-import ./production { Place, Production }
+import ./production { Place }
 
 // `strays` has, for each clip's id, the places that only bad news has named.
 pub type Doubts { pub readonly catalog: Catalog, strays: Map<Text, Set<Place>> = Map() }
@@ -11,16 +11,17 @@ pub fn Doubts.new(take catalog: Catalog) -> Doubts { Doubts { catalog } }
 
 pub fn Doubts.is_bad_news(edit self, event: Event) -> Bool { @catalog.is_bad_news(event) }
 
-// Takes each event before the ledger does, and returns why it's in doubt, if it is.
+// Takes each event before the ledger does, and returns why it's in doubt, if it is. `located` is
+// the place of the copy that it's about.
 pub fn Doubts.review(
   edit self,
   event: Event,
   is_bad_news: Bool,
-  production: Production,
+  located: Place?,
   ledger: Ledger,
 ) -> Text? {
   claim if is_bad_news and event is :failed(file) and not @catalog.lists(file.clip) {
-    result is not none or production.locate(file.folder) is none
+    result is not none or located is none
   }
 
   (id, folder) = match event {
@@ -31,11 +32,11 @@ pub fn Doubts.review(
 
   if not is_bad_news {
     edit strays = @strays.get(id) else return none
-    _ = strays.swap_remove(try production.locate(folder))
+    _ = strays.swap_remove(try located)
     return none
   }
 
-  place = try production.locate(folder)  // The board reports a folder that's on no drive.
+  place = try located  // The board reports a folder that's on no drive.
   if not @catalog.lists(id) {
     return "{id} failed in {folder}, but no inventory lists that clip"
   }

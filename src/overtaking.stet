@@ -3,7 +3,7 @@
 // The same goes for bad news from a clock that was set back.
 import ./events { Check }
 import ./logs { Entry }
-import ./production { Production }
+import ./production { Place, Production }
 
 // A line about a clip's copy in a folder, or with no folder, about a drive.
 data Mention { log: Size, time: Moment, folder: Text? }
@@ -23,6 +23,7 @@ pub fn Overtaking.review(
   entry: Entry,
   log: Size,
   is_bad_news: Bool,
+  located: Place?,
   production: Production,
 ) -> Text? {
   (name, folder): (Str, Str?) = match entry.event {
@@ -33,7 +34,7 @@ pub fn Overtaking.review(
   }
 
   if not is_bad_news and entry.event is :checked(file) {
-    if not @is_stale_check(entry, file, log, production) { return none }
+    if not @is_stale_check(entry, file, log, try located, production) { return none }
     return "is a check that may be older than another log's copy or find"
   }
 
@@ -59,10 +60,10 @@ fn Overtaking.is_stale_check(
   entry: Entry,
   check: Check,
   log: Size,
+  place: Place,
   production: Production,
 ) -> Bool {
   if entry.at == entry.order.0 { return false }
-  place = production.locate(check.folder) else return false
   drive = production.drives[place.drive].name
   time = entry.at + 1us  // It may tie with the repair that it follows.
   last_rival(@repairs, check.clip, Mention { log, time, folder: check.folder }, production)
