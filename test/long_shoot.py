@@ -4,6 +4,7 @@
 The number of cards in the long shoot can be given as an argument.
 """
 import fcntl
+import hashlib
 import json
 import os
 import pty
@@ -67,6 +68,15 @@ def rework_lines(rework, missing, order):
         yield passed(frame, "/tape")
 
 
+def sightings(history):
+    """The notes of a board that has seen each of these lines arrive by itself."""
+    digest, size = hashlib.sha256(), 0
+    for text in history:
+        digest.update(text.encode())
+        size += len(text)
+        yield line("seen", log="shoot.jsonl", edition=0, size=size, sha256=digest.hexdigest())
+
+
 def wait_for(terminal, text, seconds):
     start, output = time.monotonic(), b""
     while text.encode() not in output:
@@ -76,10 +86,12 @@ def wait_for(terminal, text, seconds):
     print(f"{text}: {time.monotonic() - start:.2f} s")
 
 
-def time_news(history, news):
+def time_news(history, news, notes=()):
     """Starts a board on these lines, and then logs each piece of news and waits for its text."""
     with open("room/shoot.jsonl", "w") as file:
         file.writelines(history)
+    with open("room/board.jsonl", "w") as file:
+        file.writelines(notes)
 
     terminal, child_end = pty.openpty()
     fcntl.ioctl(child_end, termios.TIOCSWINSZ, struct.pack("HHHH", 24, 80, 0, 0))
@@ -102,12 +114,14 @@ with open("room/production.json", "w") as file:
     json.dump({"name": "Long Shoot", "copies": 3, "drives": drives}, file)
 
 loss = line("lost", drive="raid")
+shoot = [text for number in range(CARDS) for text in card_lines(number)]
 time_news(
-    (text for number in range(CARDS) for text in card_lines(number)),
+    shoot,
     [
         (line("failed", clip="A0007C42", folder="/tape"), "clearance withdrawn: A0007"),
         (loss, "A0001, A0002"),
     ],
+    sightings(shoot),
 )
 
 # However a big card's work is done again, the time for a refresh has to follow the number of lines.
