@@ -91,14 +91,22 @@ pub fn Production.parse(source: [u8]) -> Production {
 
     // One drive may list a folder in several spellings, so that logs can use any of them.
     var spellings = Set<Text>()
-    for folder in drive.folders {
+    for at, folder in drive.folders {
+      invariant every done in 0..at { not keys.has(key_of(drive.folders[done])) }
+
       standard = standard_spelling(folder) else fail Invalid { reason: "{folder} has .. in it" }
       if not spellings.add(standard) or keys.has(key_of(folder)) {
         fail Invalid { reason: "the folder {folder} is listed twice" }
       }
     }
 
-    for folder in drive.folders { _ = keys.add(key_of(folder)) }
+    spec before = keys
+    for at, folder in drive.folders {
+      invariant every known in before { keys.has(known) }
+      invariant every done in 0..at { keys.has(key_of(drive.folders[done])) }
+
+      _ = keys.add(key_of(folder))
+    }
   }
 
   production

@@ -133,6 +133,9 @@ pub fn Room.save(edit self) {
 
 // Saves the keys and the fresh notes, and returns whether it added anything to the board's log.
 fn Room.try_saving(edit self, now: Moment) -> Bool {
+  claim @file_errors.size >= (old @file_errors).size
+  claim @unsaved.is_empty() or not @file_errors.is_empty()
+
   for note in @memory.take_fresh() { @unsaved.add("{note.to_json(now)}\n") }
   if @unsaved.is_empty() { return false }
   @save() catch e {
