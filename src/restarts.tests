@@ -101,6 +101,14 @@ test "a board doesn't keep writing about a link to its own log" {
   expect desk.look() == "A1 SAFE TO WIPE" and own_log() == written
 }
 
+test "a board doesn't keep writing to its own log if a disk that ignores case lists it in capitals" {
+  Fs.ignores_case = true
+  log("BOARD", nine, [found("S2")])
+  var desk = Desk.start()
+  written = own_log()
+  expect desk.look() == "A1 SAFE TO WIPE" and own_log() == written
+}
+
 test "whatever fails, a log is remembered once it has been shown with no problem" {
   log("b", nine + 2m, [failed("a1", "/s1/d")])
   is_shown = simulate(() => {

@@ -153,7 +153,9 @@ fn Room.refresh_logs(edit self, now: Moment) -> Bool {
   claim if Room.read_log failed _ or io.list_names failed _ { not @file_errors.is_empty() }
 
   // The notes are read first, so that no log is older than what they say of it.
-  var has_changed = @try_reading(own_log)
+  // Reading it will say what's wrong.
+  has_own_log = io.exists("{@folder}/{own_log}") catch _ { true }
+  var has_changed = has_own_log and @try_reading(own_log)
   listing = io.list_names(@folder) catch e {
     @file_errors.push(Problem { source: "the folder", reason: "can't be read: {e.reason}" })
     return has_changed
@@ -161,7 +163,9 @@ fn Room.refresh_logs(edit self, now: Moment) -> Bool {
 
   names = listing.filter(name => is_log(name))
   @memory.note_listing(names)
-  removed = @logs.map(log => copy log.name).filter(name => not names.has(name))
+  removed = @logs
+    .map(log => copy log.name)
+    .filter(name => if name == own_log { not has_own_log } else { not names.has(name) })
   for name in removed {
     if name == own_log { @memory.note_loss_of_notes(name, was_removed: true) }
     @logs.retain(log => log.name != name)
@@ -198,12 +202,11 @@ fn Room.read_log(edit self, name: Str) -> Bool {
   claim (succeeds and result) or identical(@logs, old @logs)
 
   path: Path = "{@folder}/{name}"
-  if name == own_log and not io.exists(path) { return false }
   stat = io.stat(path) else fail io.error(path, :missing)
   if stat.kind is not :file { fail io.error(path, :not_file) }
 
   // A note about the board's own log, under any name, would change it and call for another.
-  is_own = name == own_log or (@stats.get(own_log) is some(own) and own.is_same_file(stat))
+  is_own = name == own_log or @stats.get(own_log) == stat
   if @stats.get(name) == stat and (is_own or @memory.has_checked(name)) { return false }
 
   source = io.read(path)
