@@ -2,6 +2,7 @@
 import file_details
 import io
 import sim
+import tasks
 import ./morning { Desk, disk_with_safe_card, log, nine, ten }
 import ./samples { checked, copied, failed, found }
 
@@ -107,6 +108,29 @@ test "a board doesn't keep writing to its own log if a disk that ignores case li
   var desk = Desk.start()
   written = own_log()
   expect desk.look() == "A1 SAFE TO WIPE" and own_log() == written
+}
+
+// This varies only the order, since a log whose write fails is cut back, which is a real loss.
+test "logs that appear and grow while two boards read and note them are never taken for lost" {
+  simulate(only: [], () => _ = tasks.map_index(3, task => {
+    if task == 0 {
+      for name in ["b", "b", "c", "c"] { log(name, nine, [found("S2")]) }
+    } else {
+      var desk = Desk.start()
+      for _ in 0..2 { _ = desk.look() }
+    }
+  }))
+
+  expect not own_log().contains("vanished")
+}
+
+test "a folder that goes away and comes back has lost nothing" {
+  run_as_written()
+  var desk = Desk.start()
+  io.rename("room", "unplugged")
+  expect desk.look() == "A1 ON HOLD"
+  io.rename("unplugged", "room")
+  expect desk.look() == "A1 SAFE TO WIPE"
 }
 
 test "whatever fails, a log is remembered once it has been shown with no problem" {
