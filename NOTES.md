@@ -5,13 +5,13 @@
   own, which README.md gives. Each tool needs a small adapter.
 - **Does a suggestion control the jobs?** The board only follows logs, so it runs nothing. Taking a
   suggestion reorders the board's queue and records that, for whoever starts the jobs to follow.
-- **What is "later" when two machines' clocks differ?** Lines of different logs are ordered by
-  their times, so the room's clocks have to agree. A failure that's dated before a repair is taken
-  as repaired, so a clock that's always slow, or under a minute fast, can leave a card safe.
-- **Should good news that may be misaddressed hold the board?** Only bad news does. A check of a clip
-  that no inventory lists holds nothing, since its inventory may be late.
-- **Is a card with no clips safe?** "Every clip" would say yes. The board says no, since a reader
-  that failed could also list nothing. But an empty second scan leaves a safe card safe.
+- **Should a board prove that it can write when it starts?** A key or a note that's still unsaved
+  when a board stops is lost, with its hold. If the next board has nothing new to save, it can call
+  a card safe, against rule 8. A test write at each start would hold it while the fault lasts,
+  against rule 9.
+- **How should a card leave the banner once its inventory's log has been removed?** If it was called
+  safe, it stays WITHDRAWN, even if its wipe was in a removed log too. `w` doesn't work on it, so
+  that takes a new `wiped` line, or a new scan and its copies.
 
 ## Rules that must always hold
 1. A card is only called safe when every clip on it has the required number of verified copies,
@@ -27,44 +27,46 @@
 7. The board never changes footage or another program's log.
 8. Restarting the board never makes a card safe that wasn't, if the folder is unchanged.
 9. Boards write nothing while nothing changes, even when several share a folder.
-10. A card that has been called safe never shows as merely waiting. Until it's wiped, it's WITHDRAWN,
-    with the banner, whenever it falls short.
+10. A card that has been called safe never shows as merely waiting. Until it's wiped, it's
+    WITHDRAWN, with the banner, whenever it falls short.
 
 ## Other rules
 Copies and cards
 - Identities, fingerprints, labels and drive names are compared exactly, including case.
-- Extra slashes and `.` in a folder are ignored, and one with `..` in it is on no drive. Case goes by
-  Unicode's full folding, so `ß` is `ss`. One drive may list a folder in several spellings.
+- Extra slashes and `.` in a folder are ignored, and one with `..` in it is on no drive. Case goes
+  by Unicode's full folding, so `ß` is `ss`. One drive may list a folder in several spellings.
 - A check counts even if no `copied` line came before it, and even if it came before the inventory.
 - Writing a copy again makes it unchecked. A copy that has failed or mismatched has to be written
   again before a pass counts.
 - After a drive is found, its copies have to be checked again. Checks while it was lost don't count.
-- A second inventory adds clips to a card. After `wiped`, the label starts a new card.
+- A second inventory adds clips to a card, so an empty one leaves a safe card safe. After `wiped`,
+  the label starts a new card.
 - `w` only works on a safe card, and is called off if the card changes before the answer. A log's
   `wiped` line is believed of any card.
 - A change to production.json applies to the whole history. Two drives can't have the same folder,
   or names that differ only in case.
-- A card that was called safe stays so marked until its label has a `wiped` that's dated after the
-  last scan that it then had. If its inventories go from the logs, it's listed as WITHDRAWN with no
-  clips, until it's scanned and backed up again, or a log says that it was wiped.
-- Cards are listed withdrawn first, then at risk, safe, on hold, waiting, no clips and wiped, each by
-  arrival. The cursor stays with its card. The list has room for its longest label, so a screen
+- A card counts as called safe until its label has a `wiped` that comes after the last scan that it
+  then had. If its inventories go from the logs, it's listed as WITHDRAWN, with no clips.
+- Cards are listed withdrawn first, then at risk, safe, on hold, waiting, no clips and wiped, each
+  by arrival. The cursor stays with its card. The list has room for its longest label, so a screen
   that's too narrow loses the other columns, from the right.
 
 Logs and problems
 - A log's lines keep their order. Between logs, a failure or a loss wins a tie in time. It's a
   problem, which can be dismissed, if a log's own order puts its `copied` or `found` after another's
   bad news that's no earlier, or its check after another's later `copied` or `found`.
-- Files whose names begin with a dot, and subfolders, aren't read.
-- Bad news is a `failed`, a `lost`, or a check that fits no listed clip with its identity. If no clip
-  has that identity, the check is compared with any that has it as a file name, or in another case.
+- Lines of different logs go by their times. A failure that's dated before a repair is taken as
+  repaired, so a clock that's always slow, or under a minute fast, can leave a card safe.
+- Files whose names begin with a dot aren't read.
+- Bad news is a `failed`, a `lost`, or a check that fits no listed clip with its identity. If no
+  clip has that identity, the check is compared with any that has it as a file name, or in another
+  case.
 - These problems can be dismissed: a line that's unreadable or unfinished; a clock that's set back,
   so that a line is dated over a minute before one above it; an unlisted drive or folder; a wipe of
-  an unknown card; a log that's removed or rewritten; and bad news that's in
-  doubt.
+  an unknown card; a log that's removed or rewritten; and bad news that's in doubt.
 - Bad news is in doubt while no inventory lists its clip. It's also in doubt if its drive already
   has the clip in another folder, and the clip was never written or checked in this one, apart from
-  other bad news.
+  other bad news. A check of a clip that no inventory lists holds nothing, since that may be late.
 - Dismissing an unlisted folder or drive, or a clock that was set back, covers its later lines too,
   but not bad news.
 - Each wipe of an unknown card is its own problem. A dismissal that an older board saved covers only
@@ -82,10 +84,11 @@ Logs and problems
   with 1. It also exits with 1 if production.json is missing or invalid at the start.
 
 Estimates and suggestions
-- Each drive is expected to take its jobs one at a time, starting now, at its listed speed, and every
-  check to pass. A job skips clips that don't need it, going by the lines that name its own folder.
-- A job on a lost drive, or for a card with no inventory, has no estimate and holds up nothing. A job
-  that's queued again goes to the back. `started` and `ended` are ignored for an unknown job.
+- Each drive is expected to take its jobs one at a time, starting now, at its listed speed, and
+  every check to pass. A job skips clips that don't need it, going by the lines that name its own
+  folder.
+- A job on a lost drive, or for a card with no inventory, has no estimate and holds up nothing. A
+  job that's queued again goes to the back. `started` and `ended` are ignored for an unknown job.
 - A running job counts down through one clip, and then waits for its log. Estimates are worked out
   at each change and every 5 seconds, and are rounded up to a minute.
 - A card is released at the end of the job that clears it. A job is for its label's latest card, and
