@@ -1,17 +1,13 @@
 # Notes
 
 ## Open questions
-- **What do the room's tools write?** The brief names no log format, so the board reads one of its
-  own, which README.md gives. Each tool needs a small adapter.
-- **Does a suggestion control the jobs?** The board only follows logs, so it runs nothing. Taking a
-  suggestion reorders the board's queue and records that, for whoever starts the jobs to follow.
-- **Should a board prove that it can write when it starts?** A key or a note that's still unsaved
-  when a board stops is lost, with its hold. If the next board has nothing new to save, it can call
-  a card safe, against rule 8. A test write at each start would hold it while the fault lasts,
-  against rule 9.
-- **How should a card leave the banner once its inventory's log has been removed?** If it was called
-  safe, it stays WITHDRAWN, even if its wipe was in a removed log too. `w` doesn't work on it, so
-  that takes a new `wiped` line, or a new scan and its copies.
+- **Whose is a copy that names no content, once its label has come back?** A `copied` or `failed`
+  line from a job's own log doesn't say which card it was for. It's shown for the last card that
+  had listed the clip by then, so a late repair of the old card looks like the new card's until it's
+  checked. No clearance depends on this.
+- **Should a card be cleared by an `in-place` manifest in the old card's folder?** If new footage
+  replaces the old there, and no `transfer` says so, the copy has read differently in two checks. It
+  counts for neither card until it's written again.
 
 ## Rules that must always hold
 1. A card is only called safe when every clip on it has the required number of verified copies,
@@ -24,11 +20,17 @@
    that might be the bad news.
 6. Taking a suggestion gives the card the estimate that it promised, and never loses a job or
    interrupts one that's running.
-7. The board never changes footage or another program's log.
-8. Restarting the board never makes a card safe that wasn't, if the folder is unchanged.
+7. The board never changes footage or another program's log. An import adds one log, whole or not
+   at all, and changes no other file.
+8. Restarting the board never makes a card safe that wasn't, if the folder is unchanged, and the
+   board had saved all of its keys and notes.
 9. Boards write nothing while nothing changes, even when several share a folder.
 10. A card that has been called safe never shows as merely waiting. Until it's wiped, it's
     WITHDRAWN, with the banner, whenever it falls short.
+11. One manifest never counts for two folders, even when imports run at once.
+12. Whether a card is safe doesn't depend on the order in which its manifests are imported.
+13. None of a manifest that can't be understood counts, and it leaves a problem that names it.
+14. After a thousand imports, bad news still shows within a second.
 
 ## Other rules
 Copies and cards
@@ -46,7 +48,11 @@ Copies and cards
 - A change to production.json applies to the whole history. Two drives can't have the same folder,
   or names that differ only in case.
 - A card counts as called safe until its label has a `wiped` that comes after the last scan that it
-  then had. If its inventories go from the logs, it's listed as WITHDRAWN, with no clips.
+  then had. If its inventories go from the logs, it's listed as WITHDRAWN, with no clips. `w` doesn't
+  work on it, so it stays until a new `wiped` line, or a new scan and its copies.
+- When cards with one label list the same identity, each shows only its own copies of it. Since it
+  was last written, a copy is the clip's that a check first found in it, or else that its manifest
+  named, or else that was last listed. A file that's the same on both cards is both cards'.
 - Cards are listed withdrawn first, then at risk, safe, on hold, waiting, no clips and wiped, each
   by arrival. The cursor stays with its card. The list has room for its longest label, so a screen
   that's too narrow loses the other columns, from the right.
@@ -81,9 +87,23 @@ Logs and problems
 - A log is listed once for being removed or rewritten, and once for early lines, each time for the
   latest. Putting a log back doesn't lift its problem.
 - The board keeps trying to save. If it still can't when it quits, it prints the lines and exits
-  with 1. It also exits with 1 if production.json is missing or invalid at the start.
+  with 1. It also exits with 1 if production.json is missing or invalid at the start. It makes no
+  test write when it starts.
+
+Imports
+- A file's action and `hashdate` are those of the chosen hash. If that has no `hashdate`, the latest
+  of the file's others is used. A failure takes the latest of them all.
+- A manifest is also not understood if it isn't UTF-8, has a date with no time zone or a hash with no
+  action, has no `hashes`, has anything in that but `hash` and `directoryhash`, or repeats an element
+  that the board reads. Paths are compared exactly.
+- A copy's folder is found with links followed, so production.json has to list real folders. One
+  that's on no drive is imported, and is a problem as in any log.
+- A repeat has the same bytes, command, label and folder. It's still a repeat if `hash` has changed.
+- Each refusal of a manifest that isn't understood is its own problem, with its own log.
 
 Estimates and suggestions
+- The board runs no job. Taking a suggestion reorders its queue and records that, for whoever starts
+  the jobs to follow.
 - Each drive is expected to take its jobs one at a time, starting now, at its listed speed, and
   every check to pass. A job skips clips that don't need it, going by the lines that name its own
   folder.
