@@ -6,8 +6,18 @@ pub type Name = Text where not it.is_blank(), "can't be blank"
 pub type CopyCount = Int where it >= 1
 pub type Speed = Int where it >= 1
 
+// The kinds of hash in a manifest that can serve as fingerprints.
+pub type HashKind = xxh64 | xxh3 | xxh128 | md5 | sha1
+
 pub data DriveSetup { name: Name, folders: List<Name>, mb_per_second: Speed }
-pub data Production { name: Name, copies: CopyCount, drives: List<DriveSetup> }
+
+pub data Production {
+  name: Name,
+  copies: CopyCount,
+  drives: List<DriveSetup>,
+  hash: HashKind = :xxh64,
+}
+
 Production is Json
 
 // A folder's key, and the position of its drive in the production's list.

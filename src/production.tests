@@ -34,6 +34,13 @@ test "a production needs at least one copy, and a misspelled field is refused" {
   expect refusal(": 50", ": 0").contains("mb_per_second")
 }
 
+test "the kind of hash is xxh64, unless the production names another that the board knows" {
+  kind = each("xxh64", "xxh3", "xxh128", "md5", "sha1")
+  chosen = production_json.replace(`"copies"`, "\"hash\": \"{kind}\", \"copies\"")
+  expect night_ferry().hash is :xxh64 and Production.parse(chosen).hash.name == kind
+  expect refusal(`"copies"`, `"hash": "crc32", "copies"`).contains("hash")
+}
+
 // These names begin alike, and few enough that generated folders overlap.
 // Two are one name to a disk if they have the same `key`.
 table Word     | text: Str     | key: Int {
