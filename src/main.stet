@@ -1,6 +1,9 @@
 // wipeboard FOLDER
+// wipeboard FOLDER --card LABEL MANIFEST
+// wipeboard FOLDER --copy LABEL MANIFEST
 //
-// Shows which camera cards can be wiped, from the production and the logs in FOLDER.
+// Shows which camera cards can be wiped, from the production and the logs in FOLDER, or adds a copy
+// tool's manifest to those logs.
 import cli
 import io
 import screen_io { ScreenIo }
@@ -9,17 +12,32 @@ import terminal
 import zone
 import extra/term_ui as ui
 import ./app { App }
+import ./imports { Subject }
+import ./production { Name }
 import ./room { Room }
 import ./view
 
-// Shows which camera cards can be wiped. FOLDER holds production.json and the *.jsonl logs.
-data Options { folder: cli.File }
+// Shows which camera cards can be wiped, or imports an ASC MHL manifest. FOLDER holds
+// production.json and the *.jsonl logs.
+data Options {
+  folder: cli.File,
+  card: Name?,     // import MANIFEST as this card's inventory
+  copy_of: Name?,  // import MANIFEST as news of a copy of this card
+  manifest: cli.File?,
+}
+  where card is none or copy_of is none, "give --card or --copy, and not both",
+    (manifest is none) == (card is none and copy_of is none),
+    "--card or --copy goes with a MANIFEST"
 
-Options is cli.Cli { folder as "FOLDER" }
+Options is cli.Cli {
+  folder as "FOLDER"
+  card as "--card LABEL"
+  copy_of as "--copy LABEL"
+  manifest as "MANIFEST"
+}
 
-// The only way in which the board changes a file is by adding lines, and package.stet limits that
-// to its own log.
-claim never uses files except [files.read, io.append_lines]
+// A file is only ever added to or made anew, and package.stet limits that to the room's folder.
+claim never uses files except [files.read, io.append_lines, io.save_new, io.sync_parent]
 
 // How long the program has to finish after a signal such as SIGTERM.
 const time_to_stop = 5s
@@ -38,8 +56,18 @@ fn run_on_screen(edit app: App) -> ui.Ending {
 
 fn main() -> u8 {
   options = cli.read<Options>("wipeboard") catch e { return cli.report(e) }
+  manifest = options.manifest else return run_board(options.folder.path())
+  subject: Subject = if options.card is none { :copy_of_card } else { :card }
+  label = options.card else options.copy_of else panic("a manifest comes with a label")
+  imports.run(options.folder.path(), subject, label, manifest.path())
+}
+
+fn run_board(folder: Path) -> u8 {
+  // The only way in which the board changes a file is by adding lines.
+  claim never uses files except [files.read, io.append_lines]
+
   local_zone = zone.local(system.time_zone()) catch e { return io.report(1, "wipeboard: {e}") }
-  room = Room.open(options.folder.path(), Clock.now()) catch e {
+  room = Room.open(folder, Clock.now()) catch e {
     return io.report(1, "wipeboard: production.json: {system.unquoted_line(e.reason)}")
   }
 

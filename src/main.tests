@@ -2,6 +2,7 @@
 import sockets { FakeSignals }
 import system { FakeEnv, FakeLog, FakeStdin, FakeStdout }
 import unix { FakeTerminal }
+import ./offloads
 import ./samples { disk_with_production }
 
 with Env = FakeEnv { vars: Map(), arguments: ["room"] },
@@ -51,4 +52,24 @@ test "what couldn't be saved is printed at the end" {
   expect main() == 1
     and Stdout.out.contains(`{"type":"lost",`)
     and Stdout.out.ends_with(`"drive":"RAID"}` + "\n")
+}
+
+test "an import needs no terminal, and takes one label and one manifest" {
+  Terminal.attached = false
+  Fs.files["A1/ascmhl/1.mhl"] = copy offloads.card_manifest.bytes
+  (arguments, exit_code, line_type) = each(
+    ("room --card A1 A1/ascmhl/1.mhl", 0, "card"),
+    ("room --copy A1 A1/ascmhl/1.mhl", 0, "checked"),
+    ("room --card A1 --copy A1 A1/ascmhl/1.mhl", 2, ""),
+    ("room --card A1", 2, ""),
+    ("room A1/ascmhl/1.mhl", 2, ""),
+  )
+  Env.arguments = arguments.words().map(word => copy word)
+  expect main() == exit_code
+  [(_, log), _] = offloads.room_files() else {
+    expect exit_code == 2
+    return
+  }
+
+  expect log.contains("\"type\":\"{line_type}\"")
 }

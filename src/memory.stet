@@ -48,6 +48,7 @@ pub fn Memory.recall(edit self, note: Note) -> Bool {
       trail.early = line
     }
     :cleared(clearance) => return @clearances.add(clearance)
+    :imported(_) => return false
   }
 
   true

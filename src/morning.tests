@@ -20,9 +20,14 @@ pub const production_json = """
 pub const ten = samples.start
 pub const nine = ten - 1h
 
-pub fn disk_with_safe_card() -> FakeDisk {
+pub fn disk_with_empty_room() -> FakeDisk {
   var disk = FakeDisk.new()
   disk.files["room/production.json"] = copy production_json.bytes
+  disk
+}
+
+pub fn disk_with_safe_card() -> FakeDisk {
+  var disk = disk_with_empty_room()
   disk.files["room/a.jsonl"] = concat([
     dated([inventory("A1", ["a1"])], nine),
     dated([checked("a1", "/raid/d")], nine + 10s),
@@ -66,4 +71,16 @@ pub fn Desk.screen(edit self) -> Text {
   var session = ui.Session.new((80, 24))
   frame = session.render((edit provider) => with ui.View = edit provider { view.show(edit @app) })
   frame.text().lines().map(line => line.words().list().join(" ")).join("\n")
+}
+
+// Refreshes the board, and returns each card's label, status, clips done and what remains.
+pub fn Desk.progress(edit self) -> Text {
+  @app.refresh(ten)
+  rows = @app.rows.map(row => {
+    card = @app.card_in(row)
+    status = wording.status_label(row.status).0
+    "{card.label} {status} {row.progress.done}/{card.clips.size} {wording.remaining(row.progress)}"
+  })
+
+  rows.map(row => copy row.trim()).join("; ")
 }

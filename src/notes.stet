@@ -1,4 +1,4 @@
-// The lines in which a board writes down what it has seen. README.md describes them.
+// The lines in which a board or an import writes down what it has seen. README.md describes them.
 //
 // A note isn't an event. Its time is only for people to read, so a board whose clock is wrong can't
 // disturb the order of the keys that share its log.
@@ -9,7 +9,13 @@ import ./production { Name }
 data NoteLine { at: Moment, note: format.Flat<Note> }
 NoteLine is Json { is_saved = true }
 
-pub type Note = seen(Sighting) | vanished(Loss) | early(EarlyLine) | cleared(Clearance)
+pub type Note =
+  | seen(Sighting)
+  | vanished(Loss)
+  | early(EarlyLine)
+  | cleared(Clearance)
+  | imported(Receipt)
+
 pub Note is Json { tag = :member("type") }
 
 // A log's edition is the number of times that it has been found removed or rewritten. Two boards
@@ -24,6 +30,9 @@ pub data EarlyLine { log: Text, edition: Int, line: Size, dated: Moment, until: 
 
 // A card that was called safe, with the time of its last scan, and one of its clips.
 pub data Clearance { card: Name, scanned: Moment, clip: Name, fingerprint: Name }
+
+// What a manifest was imported as. It has no folder if it's the card's own.
+pub data Receipt { card: Name, folder: Name? = none, files: Size }
 
 pub fn Note.parse(source: [u8]) -> Note? {
   line = json.decode_strict<NoteLine>(source) catch _ { return none }

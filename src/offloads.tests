@@ -1,5 +1,9 @@
-// The manifests of a morning's offloads, for tests to share.
+// The manifests of a morning's offloads, and ways to import them.
+import io
+import system
+import ./imports
 import ./morning { nine }
+import ./production { Name }
 
 pub const c1_hash = "0ea03b369a463d9d"
 pub const c2_hash = "7680e5f98f4a80fd"
@@ -41,4 +45,26 @@ pub fn manifest(process: Str, minute: Int, action: Str = "verified") -> Text {
     .replace("in-place", process)
     .replace("2026-03-14T09:00:00+00:00", "{nine + 1m * minute}")
     .replace("original", action)
+}
+
+// These two return the exit code.
+pub fn import_card(source: Str = card_manifest, label: Name = "A1") -> u8 {
+  io.save("card.mhl", source)
+  imports.run("room", :card, label, "card.mhl")
+}
+
+pub fn import_copy(folder: Str, source: Str, label: Name = "A1") -> u8 {
+  io.make_folders(system.any_path("{folder}/ascmhl"))
+  path = system.any_path("{folder}/ascmhl/0001.mhl")
+  io.save(path, source)
+  imports.run("room", :copy_of_card, label, path)
+}
+
+pub fn import_r() -> u8 { import_copy("/raid/A1", manifest("transfer", 5)) }
+pub fn import_s() -> u8 { import_copy("/s1/A1", manifest("transfer", 10)) }
+
+pub fn import_safe_card() { expect [import_card(), import_r(), import_s()] == [0, 0, 0] }
+
+pub fn room_files() -> List<(Text, List<u8>)> {
+  io.list_names("room").map(name => (copy name, io.read("room/{name}")))
 }

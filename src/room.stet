@@ -54,7 +54,7 @@ pub fn Room.open(take folder: Path, now: Moment) -> Room {
   room
 }
 
-fn read_production(folder: Path) -> Production {
+pub fn read_production(folder: Path) -> Production {
   source = io.read("{folder}/{production_file}") catch e {
     fail production.Invalid { reason: "can't be read: {e.reason}" }
   }
