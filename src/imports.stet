@@ -3,8 +3,9 @@ import codec
 import io
 import sha256
 import system
+import uuid
 import ./manifests { Manifest, Unclear }
-import ./notes { Note, Receipt }
+import ./notes { Note, Receipt, Rejection }
 import ./production { Name, Production }
 import ./room { read_production }
 import ./transcripts
@@ -41,13 +42,15 @@ pub fn run(room: Path, subject: Subject, label: Name, manifest: Path) -> u8 {
 fn import_manifest(room: Path, subject: Subject, label: Name, path: Path) -> Outcome {
   production = read_production(room)
   source = io.read(path)
-  request = Request { subject, label, folder: holder_of(io.real_path(path)) }
+  real_path = io.real_path(path)
+  request = Request { subject, label, folder: holder_of(real_path) }
 
   // The name depends on the bytes alone, so however many imports run at once, only one can have it.
   log = "import-{codec.hex(sha256.sha256(source)[..16])}.jsonl"
   if io.exists("{room}/{log}") { return request.repeat(room, log, production) }
 
   (files, text) = request.transcribe(source, production) catch e {
+    leave_problem(room, Rejection { manifest: real_path, card: label, reason: e.reason })
     fail Refusal { reason: e.reason }
   }
 
@@ -56,6 +59,15 @@ fn import_manifest(room: Path, subject: Subject, label: Name, path: Path) -> Out
   }
 
   Outcome { log, files, is_repeat: false }
+}
+
+// Each rejection has a log of its own, so an old dismissal never covers a new one, and the manifest
+// stays unused.
+fn leave_problem(room: Path, rejection: Rejection) {
+  log = "refused-{uuid.v4(Random.bytes(16))}.jsonl"
+  io.save_new("{room}/{log}", "{Note.refused(rejection).to_json(Clock.now())}\n") catch e {
+    fail Refusal { reason: "{rejection.reason}, and the boards couldn't be told: {e}" }
+  }
 }
 
 fn holder_of(real_path: Str) -> Name? {

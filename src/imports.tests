@@ -146,3 +146,67 @@ test "case 7: an invalid production changes nothing" {
   expect import_card(each(card_manifest, "<hashlist")) == 1 and room_files() == before
   expect Log.lines[0].contains("production.json")
 }
+
+fn cut_short() -> Text { manifest("in-place", 20).cut_text("</hash>").0 + "</hash>" }
+
+test "case 6: a manifest that can't be understood holds the board until it's dismissed" {
+  import_safe_card()
+  var desk = Desk.start()
+  nested =
+    card_manifest.replace("</hashes>", "</hashes><references><hashlistreference/></references>")
+  name = each("0001.mhl", "card.mhl")
+  expect 1
+    == if name == "card.mhl" {
+      import_card(nested, "B1")
+    } else {
+      import_copy("/s1/A1", cut_short())
+    }
+
+  expect desk.look() == "A1 ON HOLD" and desk.problems() == [name]
+
+  desk = Desk.start()
+  expect desk.look() == "A1 ON HOLD" and desk.problems() == [name]
+  desk.dismiss_all()
+  expect desk.look() == "A1 SAFE TO WIPE" and Desk.start().cards() == "A1 SAFE TO WIPE"
+}
+
+test "the problem says where the manifest is and what's wrong, and a dismissal covers just one" {
+  import_safe_card()
+  var desk = Desk.start()
+  desk.app.page = :problems
+  for _ in 0..2 {
+    expect import_copy("/s1/A1", cut_short()) == 1 and desk.look() == "A1 ON HOLD"
+    expect desk.screen().contains("0001.mhl: wasn't imported for A1: the document ends too soon")
+    expect desk.screen().contains("/s1/A1/ascmhl/0001.mhl")
+    desk.dismiss_all()
+  }
+}
+
+test "case 7: a manifest that was refused can be imported later" {
+  choose_hash("md5")
+  var desk = Desk.start()
+  expect import_card() == 1 and desk.look() == "" and desk.problems() == ["card.mhl"]
+  io.save("room/production.json", production_json)
+  expect import_card() == 0 and desk.progress() == "A1 waiting 0/2 2 to copy"
+  expect desk.problems() == ["card.mhl"]
+  desk.dismiss_all()
+  expect desk.problems() == []
+}
+
+test "a copy's manifest has to be directly in an ascmhl folder" {
+  expect import_card() == 0 and import_r() == 0
+  folder = system.any_path(each("/s1/A1", "/s1/A1/ascmhl/old", "/s1/A1/my_ascmhl"))
+  io.make_folders(folder)
+  io.save("{folder}/S.mhl", manifest("transfer", 10))
+  expect run("room", :copy_of_card, "A1", "{folder}/S.mhl") == 1
+  var desk = Desk.start()
+  expect desk.look() == "A1 waiting" and desk.problems() == ["S.mhl"]
+  expect import_s() == 0 and desk.look() == "A1 ON HOLD"
+}
+
+test "a refusal says so if it couldn't leave its problem" {
+  io.save("card.mhl", cut_short())
+  Fs.free_bytes = 0
+  expect run("room", :card, "A1", "card.mhl") == 1
+  expect Log.lines[0].contains("ends too soon") and Log.lines[0].contains("couldn't be told")
+}

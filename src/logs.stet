@@ -1,6 +1,6 @@
 // Reads logs as they grow, and puts all of their events in one order.
 import ./events { Event, Line }
-import ./notes { Note }
+import ./notes { Note, Rejection }
 import ./problems { Problem }
 
 // How far a line's time may be out before it's a problem.
@@ -67,7 +67,14 @@ fn EventLog.read_line(edit self, bytes: [u8], is_whole: Bool = true) {
   text = bytes.trim()
   if text.is_empty() { return }
   line = Line.parse(text) catch e {
-    if Note.parse(text) is some(note) { return @notes.push(note) }
+    if Note.parse(text) is some(note) {
+      return if note is :refused(rejection) {
+        @add_rejection(text, rejection)
+      } else {
+        @notes.push(note)
+      }
+    }
+
     reason = "{e}"
     return @add_fault(text, if is_whole { reason.trim_prefix("line 1: ") } else { "is unfinished" })
   }
@@ -94,6 +101,15 @@ fn EventLog.add_fault(edit self, text: [u8], reason: Str) {
   excerpt = text.first_items(excerpt_bytes).utf8_lossy()
   problem = Problem.dismissible(source, reason, excerpt, concat(["{source}:", text]))
   @faults.push((line_number, problem))
+}
+
+// A path may be too long for a dialog's title, so the problem goes by the manifest's file name.
+fn EventLog.add_rejection(edit self, text: [u8], rejection: Rejection) {
+  line_number = @whole_lines + 1
+  name = rejection.manifest.cut_last('/').1 else rejection.manifest
+  reason = "wasn't imported for {rejection.card}: {rejection.reason}"
+  identity = concat(["{@name}:{line_number}:", text])
+  @faults.push((line_number, Problem.dismissible(name, reason, rejection.manifest, identity)))
 }
 
 pub fn EventLog.take_notes(edit self) -> List<Note> { replace(edit @notes, []) }

@@ -48,7 +48,7 @@ pub fn Memory.recall(edit self, note: Note) -> Bool {
       trail.early = line
     }
     :cleared(clearance) => return @clearances.add(clearance)
-    :imported(_) => return false
+    :imported(_) | :refused(_) => return false
   }
 
   true

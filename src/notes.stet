@@ -15,6 +15,7 @@ pub type Note =
   | early(EarlyLine)
   | cleared(Clearance)
   | imported(Receipt)
+  | refused(Rejection)
 
 pub Note is Json { tag = :member("type") }
 
@@ -33,6 +34,9 @@ pub data Clearance { card: Name, scanned: Moment, clip: Name, fingerprint: Name 
 
 // What a manifest was imported as. It has no folder if it's the card's own.
 pub data Receipt { card: Name, folder: Name? = none, files: Size }
+
+// A manifest that couldn't be understood, by its path.
+pub data Rejection { manifest: Text, card: Name, reason: Text }
 
 pub fn Note.parse(source: [u8]) -> Note? {
   line = json.decode_strict<NoteLine>(source) catch _ { return none }
