@@ -54,7 +54,7 @@ fn run_on_screen(edit app: App) -> ui.Ending {
   ending
 }
 
-fn main() -> u8 {
+pub fn main() -> u8 {
   options = cli.read<Options>("wipeboard") catch e { return cli.report(e) }
   manifest = options.manifest else return run_board(options.folder.path())
   subject: Subject = if options.card is none { :copy_of_card } else { :card }
