@@ -7,11 +7,12 @@ import ./clearances { Timeline }
 import ./doubts { Doubts }
 import ./events { Event, Inventory }
 import ./jobs { Queue }
-import ./ledger { Clip, Ledger, Report }
+import ./ledger { Clip, Ledger, Report, Stage }
 import ./logs { EventLog }
 import ./meaning
 import ./notes { Clearance }
 import ./overtaking { Overtaking }
+import ./owners { Owners }
 import ./problems { Problem }
 import ./production { Place, Production }
 
@@ -21,6 +22,7 @@ pub type Board {
   pub readonly cards: List<Card> = [],  // in order of arrival
   pub readonly queue: Queue = Queue.new(),
   pub readonly timeline: Timeline = Timeline.new(),
+  owners: Owners = Owners.new(),
   latest_cards: Map<Text, Size> = Map(),     // the position in `cards` of each label's last load
   places: Map<Text, Place?> = Map(),         // remembers what `production.locate` has said
   last_activity: Map<Size, Moment> = Map(),  // when each drive last started a job or ended a clip
@@ -131,6 +133,7 @@ pub fn Board.replay(
   }
 
   for clearance in called_safe { board.recall(clearance) }
+  board.owners = Owners.of(board.cards, all_logs, order, board.places)
 
   prove every card in board.cards {
     board.ledger.has_required_copies(card.clips)
@@ -300,6 +303,24 @@ fn Board.drive_named(self, name: Str) -> Size {
 
 // Returns the position of the last load of the card with this label.
 pub fn Board.find_card(self, label: Str) -> Size? { @latest_cards.get(label) }
+
+// As the ledger's, but a copy that belongs to an earlier or later card is missing for this one.
+pub fn Board.stage(self, clip: Clip, place: Place) -> Stage {
+  if @owners.places_of(clip) is some(own) and not own.has(place) { return :missing }
+  @ledger.stage(clip, place)
+}
+
+// Returns the stage of the best of the clip's own copies on the drive.
+pub fn Board.stage_on_drive(self, clip: Clip, drive: Size) -> Stage {
+  own = @owners.places_of(clip) else return @ledger.stage_on_drive(clip, drive)
+  stages = own.filter_map(place => if place.drive == drive {
+    some(@ledger.stage(clip, place))
+  } else {
+    none
+  })
+
+  stages.max_by(stage => Int(stage)) else :missing
+}
 
 pub fn Board.quiet_time(self, drive: Size, now: Moment) -> Duration {
   now - (@last_activity.get(drive) else now)

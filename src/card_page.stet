@@ -171,7 +171,7 @@ fn clip_cell(board: Board, clip: Clip, column: Size) {
 fn copies_of(board: Board, clip: Clip) -> List<Run> {
   var runs = List<Run>()
   for position, drive in board.production.drives {
-    stage = board.ledger.stage_on_drive(clip, position)
+    stage = board.stage_on_drive(clip, position)
     if stage is :missing { continue }
     (word, style) = if board.ledger.is_lost(position) {
       ("LOST", wording.alarm)

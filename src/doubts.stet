@@ -24,12 +24,7 @@ pub fn Doubts.review(
     result is not none or located is none
   }
 
-  (id, folder) = match event {
-    :copied(file) | :failed(file) => (file.clip[..], file.folder[..])
-    :checked(file) => (file.clip[..], file.folder[..])
-    else => return none
-  }
-
+  (id, folder) = try event.copy_named()
   if not is_bad_news {
     edit strays = @strays.get(id) else return none
     _ = strays.swap_remove(try located)

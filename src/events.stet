@@ -28,7 +28,7 @@ pub Event is Json { tag = :member("type") }
 pub data Inventory { card: Name, clips: List<ListedClip> }
 pub data ListedClip { clip: Name, name: Name, size: Size, fingerprint: Name }
 pub data CardLabel { card: Name }
-pub data Copy { clip: Name, folder: Name }
+pub data Copy { clip: Name, folder: Name, claimed: Content? = none }  // a claim proves nothing
 pub data Check { clip: Name, folder: Name, size: Size, fingerprint: Name }
 pub data DriveName { drive: Name }
 pub data NewJob { job: Name, kind: jobs.Kind, card: Name, folder: Name }
@@ -46,6 +46,15 @@ pub fn ListedClip.to_clip(self) -> Clip {
 }
 
 pub fn Check.content(self) -> Content { Content { size: @size, fingerprint: @fingerprint } }
+
+// Returns the identity and the folder of the copy that this is about.
+pub fn Event.copy_named(self) -> (Str, Str)? {
+  match self {
+    :copied(file) | :failed(file) => (file.clip[..], file.folder[..])
+    :checked(file) => (file.clip[..], file.folder[..])
+    else => none
+  }
+}
 
 // Orders lines of different logs that have the same time. A step comes before the one that follows
 // from it, and bad news has the last word.

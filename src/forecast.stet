@@ -38,7 +38,7 @@ pub fn predict(
 
     clips = board.cards[card].clips
     edit in_folder = stages.get_or_insert_by((card, job.place), () => {
-      clips.map(clip => board.ledger.stage(clip, job.place))
+      clips.map(clip => board.stage(clip, job.place))
     })
 
     handled = perform(job.kind, edit in_folder)
@@ -100,7 +100,7 @@ fn release_time(board: Board, clips: [Clip], passes: [Pass]) -> Duration? {
   var counted = Set<(Size, Size)>()
   for pass in passes.sorted_by(pass => pass.end) {
     for position in pass.clips {
-      had_copy = board.ledger.stage_on_drive(clips[position], pass.drive) is :verified
+      had_copy = board.stage_on_drive(clips[position], pass.drive) is :verified
       if not had_copy and counted.add((position, pass.drive)) { copies[position] += 1 }
     }
 

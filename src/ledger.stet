@@ -140,18 +140,6 @@ pub fn Ledger.verified_copies(self, clip: Clip) -> Int {
   @drives.count(drive => drive.has_verified(clip))
 }
 
-// Counts the drives that have a copy which is verified, or only needs a check.
-pub fn Ledger.sound_copies(self, clip: Clip) -> Int {
-  var count = 0
-  for position, drive in @drives {
-    if not drive.is_lost and @stage_on_drive(clip, position) is :unchecked | :verified {
-      count += 1
-    }
-  }
-
-  count
-}
-
 fn Drive.has_verified(self, clip: Clip) -> Bool {
   claim result == holds(self, clip)
 

@@ -1,7 +1,7 @@
 // The list of cards, as the board shows it.
 import ./board { Board }
 import ./cards { Card, Status }
-import ./ledger { Ledger }
+import ./ledger { Clip }
 
 // Each of a card's clips is counted once, under the next thing that it needs.
 pub data Progress { done: Size = 0, to_check: Size = 0, to_copy: Size = 0 }
@@ -46,8 +46,8 @@ pub fn list_cards(board: Board, has_problems: Bool) -> List<Row> {
     rows.push(Row {
       position,
       status: card.status(board.ledger, has_problems),
-      progress: progress_of(board.ledger, card),
-      tallies: tallies_of(board.ledger, card),
+      progress: progress_of(board, card),
+      tallies: tallies_of(board, card),
       clip_order: List.filled_by(copies.size, at => Size(at)).sorted_by(at => copies[at]),
     })
   }
@@ -56,12 +56,13 @@ pub fn list_cards(board: Board, has_problems: Bool) -> List<Row> {
   rows
 }
 
-fn progress_of(ledger: Ledger, card: Card) -> Progress {
+fn progress_of(board: Board, card: Card) -> Progress {
+  ledger = board.ledger
   var progress = Progress {}
   for clip in card.clips {
     if ledger.verified_copies(clip) >= ledger.required {
       progress.done += 1
-    } else if ledger.sound_copies(clip) >= ledger.required {
+    } else if sound_copies(board, clip) >= ledger.required {
       progress.to_check += 1
     } else {
       progress.to_copy += 1
@@ -71,10 +72,23 @@ fn progress_of(ledger: Ledger, card: Card) -> Progress {
   progress
 }
 
-fn tallies_of(ledger: Ledger, card: Card) -> List<Tally> {
+// Counts the drives that have a copy which is verified, or only needs a check.
+fn sound_copies(board: Board, clip: Clip) -> Int {
+  var count = 0
+  for drive in 0..board.ledger.drive_count() {
+    if not board.ledger.is_lost(drive)
+        and board.stage_on_drive(clip, drive) is :unchecked | :verified {
+      count += 1
+    }
+  }
+
+  count
+}
+
+fn tallies_of(board: Board, card: Card) -> List<Tally> {
   var tallies = List<Tally>()
-  for drive in 0..ledger.drive_count() {
-    stages = card.clips.map(clip => ledger.stage_on_drive(clip, drive))
+  for drive in 0..board.ledger.drive_count() {
+    stages = card.clips.map(clip => board.stage_on_drive(clip, drive))
     if stages.all(stage => stage is :missing) { continue }
     tallies.push(Tally {
       drive,

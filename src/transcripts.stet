@@ -30,10 +30,11 @@ pub fn of_copy(manifest: Manifest, label: Name, folder: Name) -> List<Line> {
 
 fn of_file(file: File, process: Process, label: Name, folder: Name) -> List<Line> {
   clip = identity(label, file)
+  named = Copy { clip, folder, claimed: file.content }
   var lines = List<Line>()
-  if process is :transfer { lines.push(line(file.at, :copied(Copy { clip, folder }))) }
+  if process is :transfer { lines.push(line(file.at, :copied(named))) }
   if file.action is :failed {
-    lines.push(line(file.at, :failed(Copy { clip, folder })))
+    lines.push(line(file.at, :failed(named)))
   } else if file.action is :verified or process is :in_place {
     // A transfer's `original` hash may be the source's, so that one is no check.
     found = file.content

@@ -1,0 +1,96 @@
+import system { FakeLog, FakeStdout }
+import ./morning { Desk, disk_with_empty_room, log, nine }
+import ./offloads { c1_hash, c2_hash, import_card, import_copy, import_safe_card, manifest }
+import ./samples { board_of, checked, copied, failed, inventory, queued, wiped }
+import ./wording
+
+with Fs, Disk, FileInfo, FileControl = disk_with_empty_room(),
+  Log = FakeLog.new(),
+  Stdout, Console = FakeStdout.new()
+
+// The label's second card has the same paths, and other hashes.
+fn second(process: Str, minute: Int, action: Str = "verified") -> Text {
+  manifest(process, minute, action).replace(c1_hash, "1111").replace(c2_hash, "2222")
+}
+
+fn label_comes_back() -> Desk {
+  import_safe_card()
+  log("crew", nine + 20m, [wiped("A1")])
+  expect import_card(second("in-place", 30, "original")) == 0
+  Desk.start()
+}
+
+// Returns what each drive is shown to have of the old card, and of the new one.
+fn Desk.drives(edit self) -> List<Text> {
+  _ = @look()
+  names = @app.room.board.production.drives.map(drive => copy drive.name)
+  @app.rows.sorted_by(row => row.position).map(row => {
+    row.tallies.map(tally => "{names[tally.drive]} {wording.tally(tally)}").join(", ")
+  })
+}
+
+const both = "RAID 2 verified, S1 2 verified"
+
+test "case 8: a new card doesn't show the old one's copies, and writing over them spoils them" {
+  var desk = label_comes_back()
+  expect desk.progress() == "A1 waiting 0/2 2 to copy; A1 wiped 2/2" and desk.drives() == [both, ""]
+  expect desk.screen().contains("Nothing has been copied yet.")
+  desk.app.selected_clip = 0
+  expect desk.screen().contains("Clips/C1.mov") and not desk.screen().contains("BAD")
+
+  expect import_copy("/raid/day2/A1", second("transfer", 35)) == 0
+  expect desk.drives() == [both, "RAID 2 verified"]
+  expect import_copy("/s1/A1", second("transfer", 40)) == 0
+  expect desk.progress() == "A1 AT RISK 0/2 2 to copy; A1 SAFE TO WIPE 2/2"
+  expect desk.drives() == ["RAID 2 verified", both] and desk.problems() == []
+}
+
+test "an unchecked or failed copy is shown for the card that its manifest names, whenever it's made" {
+  var desk = label_comes_back()
+  (action, shown) = each(("original", "S2 2 unchecked"), ("failed", "S2 2 BAD"))
+  minute = each(15, 25, 35)
+  if each(true, false) {
+    expect import_copy("/s2/A1", manifest("transfer", minute, action)) == 0
+    expect desk.drives() == ["{both}, {shown}", ""]
+  } else {
+    expect import_copy("/s2/A1", second("transfer", minute, action)) == 0
+    expect desk.drives() == [both, shown]
+  }
+}
+
+test "a line that names neither card's content is about the last one listed" {
+  var desk = label_comes_back()
+  clip = "A1/Clips/C1.mov"
+  (news, shown) = each(
+    (copied(clip, "/s2"), "S2 1 unchecked, 1 missing"),
+    (failed(clip, "/s2"), "S2 1 BAD, 1 missing"),
+    (checked(clip, "/s2"), "S2 1 BAD, 1 missing"),
+  )
+  minute = each(-5, 25, 35)
+  log("jobs", nine + 1m * minute, [news])
+  expect desk.drives() == if minute < 30 { ["{both}, {shown}", ""] } else { [both, shown] }
+}
+
+test "the old card's copy is still its own when it fails, or is found to have changed" {
+  var desk = label_comes_back()
+  check = each(manifest("in-place", 40, "failed"), second("in-place", 40))
+  expect import_copy("/s1/A1", check) == 0 and desk.look() == "A1 AT RISK, A1 waiting"
+  expect desk.drives() == ["RAID 2 verified, S1 2 BAD", ""]
+}
+
+test "the old card's unchecked copies don't shorten what remains of the new one, or its jobs" {
+  var desk = label_comes_back()
+  for minute, folder in ["/raid/old", "/s2/A1"] {
+    expect import_copy(folder, manifest("transfer", 11 + minute, "original")) == 0
+  }
+
+  log("jobs", nine + 40m, [queued("j", "copy", "A1", "/s2/A1")])
+  expect desk.progress().starts_with("A1 waiting 0/2 2 to copy;")
+  expect desk.app.forecast.slots[0]?.end == 30us
+}
+
+test "a check that fits a clip of the same card, or of another label, is still BAD for this one" {
+  twin = inventory(each("A1", "B1"), ["c"]).replace("hash", "other")
+  board = board_of([inventory("A1", ["c"]), twin, checked("c", "/raid").replace("hash", "other")])
+  expect board.stage_on_drive(board.cards[0].clips[0], 0) is :bad
+}
