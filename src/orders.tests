@@ -1,0 +1,122 @@
+// Imports generated manifests in any order, with a board running, and compares the result with a
+// search of those manifests. The model is written from the ticket, and calls none of the board's
+// code.
+import system { FakeLog, FakeStdout }
+import ./morning { Desk, disk_with_empty_room, log, nine }
+import ./offloads { import_card, import_copy }
+import ./samples { found, lost, wiped }
+
+with Fs, Disk, FileInfo, FileControl = disk_with_empty_room(),
+  Log = FakeLog.new(),
+  Stdout, Console = FakeStdout.new()
+
+// The hash of a file of the label's first card, of its second, or of neither.
+type Hash = first | second | damaged
+type Action = original | verified | failed
+
+// Few enough that many are ties. S1 is lost at 2 and found at 3.
+type Minute = Int where 0 <= it <= 5
+
+table Folder | path: Str       | drive: Int {
+  raid       | "/raid/A1"      | 0
+  raid_again | "/raid/day2/A1" | 0
+  s1         | "/s1/A1"        | 1
+  s2         | "/s2/A1"        | 2
+}
+
+data Entry { hash: Hash, action: Action, minute: Minute?, has_failed_md5: Bool }
+
+// There's a place in `entries` for each of the cards' two files.
+data Offload { folder: Folder, is_transfer: Bool, minute: Minute, entries: [Entry?; 2] }
+
+fn time_of(minute: Minute) -> Moment { nine + 5m * minute }
+
+fn Offload.to_xml(self, serial: Int) -> Text {
+  var hashes = ""
+  for file, listed in @entries {
+    entry = listed else continue
+    date = entry.minute.map(minute => "hashdate='{time_of(minute)}'") else ""
+    md5 = if entry.has_failed_md5 { "<md5 action='failed'>0</md5>" } else { "" }
+    hashes.add("<hash><path size='1'>C{file}</path>{md5}")
+    hashes.add("<xxh64 action='{entry.action.name}' {date}>{entry.hash.name}</xxh64></hash>")
+  }
+
+  process = if @is_transfer { "transfer" } else { "in-place" }
+  """
+    <hashlist version="2.0" xmlns="urn:ASC:MHL:v2.0"><!-- {serial} -->
+    <creatorinfo><creationdate>{time_of(@minute)}</creationdate></creatorinfo>
+    <processinfo><process>{process}</process></processinfo><hashes>{hashes}</hashes></hashlist>
+    """
+}
+
+fn sound(folder: Folder, minute: Minute, hash: Hash) -> Offload {
+  entry = Entry { hash, action: :verified, minute: none, has_failed_md5: false }
+  Offload { folder, is_transfer: true, minute, entries: [entry, entry] }
+}
+
+fn counts(offloads: [Offload], file: Size, hash: Hash, folder: Folder) -> Bool {
+  news = offloads.filter(offload => offload.folder == folder).filter_map(offload => {
+    entry = try offload.entries[file]
+    (entry.minute else offload.minute, offload.is_transfer, entry)
+  })
+
+  written = news.filter(((_, is_transfer, _)) => is_transfer).map(item => item.0).max() else 0
+  var has_passed = false
+  for (minute, is_transfer, entry) in news {
+    if minute < written { continue }
+    if entry.action is :failed or entry.has_failed_md5 { return false }
+    if is_transfer and entry.action is :original { continue }
+    if entry.hash != hash { return false }
+    if folder != :s1 or minute >= 3 { has_passed = true }
+  }
+
+  has_passed
+}
+
+fn is_backed_up(offloads: [Offload], hash: Hash) -> Bool {
+  [0, 1].all(file => {
+    good = Folder.all.filter(folder => counts(offloads, file, hash, folder))
+    Set.of(good.map(folder => folder.drive)).size >= 2
+  })
+}
+
+type Offloads = List<Offload> where it.size <= 5
+
+test "in any order of import, each card is backed up exactly if its manifests say so" (
+  drawn: Offloads,
+  turns: [u8; 11],
+) {
+  run_as_written()
+  log("crew", time_of(2), [wiped("A1"), lost("S1")])
+  log("crew", time_of(3), [found("S1")])
+
+  // Both cards begin with their copies, so that most runs have a clearance to lose.
+  offloads = drawn + [
+    sound(:raid, 0, :first),
+    sound(:s2, 1, :first),
+    sound(:raid_again, 3, :second),
+    sound(:s1, 4, :second),
+  ]
+  cards = [sound(:raid, 0, :first), sound(:raid, 3, :second)]
+
+  var desk = Desk.start()
+  for serial in List.filled_by(offloads.size + 2, at => at).sorted_by(at => turns[at]) {
+    expect 0
+      == if serial < 2 {
+        import_card(cards[serial].to_xml(serial))
+      } else {
+        import_copy(offloads[serial - 2].folder.path, offloads[serial - 2].to_xml(serial))
+      }
+
+    _ = desk.look()
+  }
+
+  // Bad news for a folder that had no copy is in doubt, as in any log.
+  expect desk.app.problems.all(problem => problem.reason.ends_with("logged in another folder"))
+  expect desk.app.problems == Desk.start().app.problems
+  desk.dismiss_all()
+
+  [older, newer] = desk.app.rows.sorted_by(row => row.position) else panic("there are two cards")
+  expect older.status == if is_backed_up(offloads, :first) { :wiped } else { :at_risk }
+  expect (newer.status is :safe) == is_backed_up(offloads, :second)
+}
