@@ -8,9 +8,11 @@ pub type Card {
   pub readonly arrived: Moment,
   pub readonly clips: List<Clip> = [],
   pub readonly is_wiped: Bool = false,
+  known: Set<Clip> = Set(),  // the same as `clips`, so that a long card is quick to add to
   was_cleared: Bool = false,
   short_clip: Size = 0,  // the position of the clip that was last found to be short of copies
 }
+  claim every clip: Clip { @known.has(clip) == @clips.has(clip) }
 
 // The most urgent comes first.
 pub type Status =
@@ -37,9 +39,8 @@ pub fn Card.add_clips(edit self, clips: [Clip]) {
     @clips.has(clip) == ((old @clips).has(clip) or clips.has(clip))
   }
 
-  var known = Set.of(@clips)
   for clip in clips {
-    if known.add(clip) { @clips.push(clip) }
+    if @known.add(clip) { @clips.push(clip) }
   }
 }
 

@@ -119,4 +119,11 @@ test "in any order of import, each card is backed up exactly if its manifests sa
   [older, newer] = desk.app.rows.sorted_by(row => row.position) else panic("there are two cards")
   expect older.status == if is_backed_up(offloads, :first) { :wiped } else { :at_risk }
   expect (newer.status is :safe) == is_backed_up(offloads, :second)
+
+  // Hiding the other card's copies never hides one that counts.
+  for row in [older, newer] {
+    (clips, ledger) = (desk.app.card_in(row).clips[..], desk.app.room.board.ledger)
+    expect row.tallies.sum(tally => Int(tally.verified))
+      == clips.sum(clip => ledger.verified_copies(clip))
+  }
 }

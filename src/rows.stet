@@ -1,7 +1,7 @@
 // The list of cards, as the board shows it.
 import ./board { Board }
 import ./cards { Card, Status }
-import ./ledger { Clip }
+import ./ledger { Ledger, Stage }
 
 // Each of a card's clips is counted once, under the next thing that it needs.
 pub data Progress { done: Size = 0, to_check: Size = 0, to_copy: Size = 0 }
@@ -42,12 +42,13 @@ pub fn list_cards(board: Board, has_problems: Bool) -> List<Row> {
   for position, card in board.cards {
     invariant rows.size == position
 
-    copies = card.clips.map(clip => board.ledger.verified_copies(clip))
+    stages = stages_of(board, card)
+    copies = List.filled_by(card.clips.size, at => stages.count(each => each[at] is :verified))
     rows.push(Row {
       position,
       status: card.status(board.ledger, has_problems),
-      progress: progress_of(board, card),
-      tallies: tallies_of(board, card),
+      progress: progress_of(board.ledger, stages, copies),
+      tallies: tallies_of(stages),
       clip_order: List.filled_by(copies.size, at => Size(at)).sorted_by(at => copies[at]),
     })
   }
@@ -56,13 +57,22 @@ pub fn list_cards(board: Board, has_problems: Bool) -> List<Row> {
   rows
 }
 
-fn progress_of(board: Board, card: Card) -> Progress {
-  ledger = board.ledger
+// For each drive, the stage of each of a card's clips.
+type Stages = List<List<Stage>>
+
+fn stages_of(board: Board, card: Card) -> Stages {
+  List.filled_by(board.ledger.drive_count(), drive => {
+    card.clips.map(clip => board.stage_on_drive(clip, drive))
+  })
+}
+
+// `copies` has the number of verified copies of each clip.
+fn progress_of(ledger: Ledger, stages: Stages, copies: [Int]) -> Progress {
   var progress = Progress {}
-  for clip in card.clips {
-    if ledger.verified_copies(clip) >= ledger.required {
+  for clip, verified in copies {
+    if verified >= ledger.required {
       progress.done += 1
-    } else if sound_copies(board, clip) >= ledger.required {
+    } else if sound_copies(ledger, stages, clip) >= ledger.required {
       progress.to_check += 1
     } else {
       progress.to_copy += 1
@@ -73,22 +83,18 @@ fn progress_of(board: Board, card: Card) -> Progress {
 }
 
 // Counts the drives that have a copy which is verified, or only needs a check.
-fn sound_copies(board: Board, clip: Clip) -> Int {
+fn sound_copies(ledger: Ledger, stages: Stages, clip: Size) -> Int {
   var count = 0
-  for drive in 0..board.ledger.drive_count() {
-    if not board.ledger.is_lost(drive)
-        and board.stage_on_drive(clip, drive) is :unchecked | :verified {
-      count += 1
-    }
+  for drive, on_drive in stages {
+    if not ledger.is_lost(drive) and on_drive[clip] is :unchecked | :verified { count += 1 }
   }
 
   count
 }
 
-fn tallies_of(board: Board, card: Card) -> List<Tally> {
+fn tallies_of(by_drive: Stages) -> List<Tally> {
   var tallies = List<Tally>()
-  for drive in 0..board.ledger.drive_count() {
-    stages = card.clips.map(clip => board.stage_on_drive(clip, drive))
+  for drive, stages in by_drive {
     if stages.all(stage => stage is :missing) { continue }
     tallies.push(Tally {
       drive,

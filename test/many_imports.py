@@ -1,0 +1,110 @@
+#!/usr/bin/env python3
+"""Makes a thousand imports with the built program, and times how soon bad news reaches the screen.
+
+The number of labels that the cards share can be given as an argument.
+"""
+import fcntl
+import json
+import os
+import pty
+import select
+import struct
+import subprocess
+import sys
+import termios
+import time
+from concurrent.futures import ThreadPoolExecutor
+from datetime import datetime, timedelta, timezone
+
+LABELS = int(sys.argv[1]) if len(sys.argv) > 1 else 12
+CARDS = 334
+CLIPS_PER_CARD = 100
+FRAMES = 20_000
+DRIVES = [os.path.realpath(name) for name in ["raid", "shuttle"]]
+PROGRAM = os.environ["PROGRAM"]
+
+
+def date(number, second):
+    start = datetime(2026, 3, 14, tzinfo=timezone.utc)
+    return (start + timedelta(minutes=number, seconds=second)).isoformat()
+
+
+def label(number):
+    return f"A{number % LABELS:03}"
+
+
+def write_manifest(folder, number, second, process, action, clips=CLIPS_PER_CARD):
+    """Each card has the same file names and sizes."""
+    hashes = "".join(
+        f'<hash><path size="1000">Clips/C{n:04}.mov</path>'
+        f'<xxh64 action="{action}">{number:08x}{n:08x}</xxh64></hash>\n'
+        for n in range(clips)
+    )
+    path = f"{folder}/{number}/ascmhl/{second}.mhl"
+    os.makedirs(os.path.dirname(path), exist_ok=True)
+    with open(path, "w") as file:
+        file.write(
+            '<hashlist version="2.0" xmlns="urn:ASC:MHL:v2.0">'
+            f"<creatorinfo><creationdate>{date(number, second)}</creationdate></creatorinfo>"
+            f"<processinfo><process>{process}</process></processinfo>"
+            f"<hashes>{hashes}</hashes></hashlist>"
+        )
+    return path
+
+
+def run_import(option, name, path):
+    subprocess.run([PROGRAM, "room", option, name, path], check=True, stdout=subprocess.DEVNULL)
+
+
+def import_card(number, name, clips=CLIPS_PER_CARD):
+    run_import("--card", name, write_manifest("cards", number, 1, "in-place", "original", clips))
+    for second, drive in enumerate(DRIVES, 2):
+        run_import("--copy", name, write_manifest(drive, number, second, "transfer", "verified", clips))
+
+
+def wait_for(terminal, text, seconds):
+    start, output = time.monotonic(), b""
+    while text.encode() not in output:
+        left = start + seconds - time.monotonic()
+        assert left > 0 and select.select([terminal], [], [], left)[0], f"no {text!r} in {output!r}"
+        output += os.read(terminal, 65536)
+    print(f"{text}: {time.monotonic() - start:.2f} s")
+
+
+def time_failure(number, name):
+    """Starts a board, and imports a failed check of this card."""
+    terminal, child_end = pty.openpty()
+    fcntl.ioctl(child_end, termios.TIOCSWINSZ, struct.pack("HHHH", 24, 80, 0, 0))
+    board = subprocess.Popen([PROGRAM, "room"], stdin=child_end, stdout=child_end)
+    try:
+        # The board is still reading its own notes when the news comes, which is the slowest case.
+        wait_for(terminal, "SAFE TO WIPE", 30)
+        run_import("--copy", name, write_manifest(DRIVES[1], number, 9, "in-place", "failed", 1))
+        wait_for(terminal, f"clearance withdrawn: {name}", 5)
+        os.write(terminal, b"q")
+        assert board.wait(10) == 0
+    finally:
+        board.kill()
+
+
+def make_room():
+    os.mkdir("room")
+    with open("room/production.json", "w") as file:
+        drives = [{"name": folder, "folders": [folder], "mb_per_second": 200} for folder in DRIVES]
+        json.dump({"name": "Many Imports", "copies": 2, "drives": drives}, file)
+
+
+make_room()
+with open("room/crew.jsonl", "w") as file:
+    for number in range(LABELS, CARDS):
+        print(json.dumps({"at": date(number, 0), "type": "wiped", "card": label(number)}), file=file)
+with ThreadPoolExecutor(4) as pool:
+    list(pool.map(lambda number: import_card(number, label(number)), range(CARDS)))
+assert len(os.listdir("room")) == 3 * CARDS + 2
+time_failure(CARDS - 1, label(CARDS - 1))
+
+# A card with a clip for each frame.
+os.rename("room", "first_room")
+make_room()
+import_card(CARDS, "F001", FRAMES)
+time_failure(CARDS, "F001")
