@@ -40,6 +40,10 @@ pub fn run(room: Path, subject: Subject, label: Name, manifest: Path) -> u8 {
 }
 
 fn import_manifest(room: Path, subject: Subject, label: Name, path: Path) -> Outcome {
+  claim io.save_new.calls.size <= 1
+  claim if Request.transcribe failed _ { fails }
+  claim after Request.transcribe(_, _, _) failed _ { leave_problem called }
+
   production = read_production(room)
   source = io.read(path)
   real_path = io.real_path(path)

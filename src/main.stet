@@ -39,6 +39,9 @@ Options is cli.Cli {
 // A file is only ever added to or made anew, and package.stet limits that to the room's folder.
 claim never uses files except [files.read, io.append_lines, io.save_new, io.sync_parent]
 
+// The only file that's added to is the board's own log.
+claim before io.append_lines(path, _, _) { room.is_own_log(path) }
+
 // How long the program has to finish after a signal such as SIGTERM.
 const time_to_stop = 5s
 

@@ -125,9 +125,15 @@ pub fn Room.record(edit self, event: Event, now: Moment) {
   @unsaved.add("{Line { at, event: format.Flat(event) }.to_json()}\n")
 }
 
+fn own_log_in(folder: Path) -> Path { "{folder}/{own_log}" }
+
+pub spec fn is_own_log(path: Path) -> Bool {
+  any folder: Path { identical(path, own_log_in(folder)) }
+}
+
 pub fn Room.save(edit self) {
   if @unsaved.is_empty() { return }
-  io.append_lines("{@folder}/{own_log}", @unsaved, wait: lock_wait)
+  io.append_lines(own_log_in(@folder), @unsaved, wait: lock_wait)
   @unsaved.clear()
 }
 

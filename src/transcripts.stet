@@ -5,6 +5,21 @@ import ./manifests { File, Manifest, Process, Unclear }
 import ./production { Name }
 
 pub fn of_card(manifest: Manifest, label: Name) -> Line {
+  claim fails == any file in manifest.files { file.action is :failed }
+
+  // The inventory has each of the manifest's files, and nothing else.
+  claim if succeeds {
+    result.at == manifest.created
+      and result.event.value is :card(inventory)
+      and inventory.card == label
+      and inventory.clips.size == manifest.files.size
+      and every at, file in manifest.files {
+        inventory.clips[at].clip == "{label}/{file.path}"
+          and inventory.clips[at].size == file.content.size
+          and inventory.clips[at].fingerprint == file.content.fingerprint
+      }
+  }
+
   if manifest.files.first_where(file => file.action is :failed) is some(file) {
     fail Unclear { reason: "it's a card's, and {file.path} failed" }
   }
@@ -19,7 +34,29 @@ pub fn of_card(manifest: Manifest, label: Name) -> Line {
   line(manifest.created, :card(Inventory { card: label, clips }))
 }
 
+// Whether the manifest's entry for this file says what the line does.
+spec fn says(file: File, process: Process, label: Name, folder: Name, told: Line) -> Bool {
+  clip = "{label}/{file.path}"
+  told.at == file.at and match told.event.value {
+    :copied(named) => process is :transfer and named == Copy { clip, folder, claimed: file.content }
+    :failed(named) => file.action is :failed
+      and named == Copy { clip, folder, claimed: file.content }
+    :checked(check) => (process, file.action) is (_, :verified) | (:in_place, :original)
+      and check.clip == clip
+      and check.folder == folder
+      and check.size == file.content.size
+      and check.fingerprint == file.content.fingerprint
+    else => false
+  }
+}
+
 pub fn of_copy(manifest: Manifest, label: Name, folder: Name) -> List<Line> {
+  // No news is made up, and none is left out.
+  claim every told: Line {
+    result.has(told)
+      == any file in manifest.files { says(file, manifest.process, label, folder, told) }
+  }
+
   var lines = manifest.files.flat_map(file => of_file(file, manifest.process, label, folder))
 
   // A log keeps its own order, so a line that came too soon would carry those below it past other
@@ -29,6 +66,8 @@ pub fn of_copy(manifest: Manifest, label: Name, folder: Name) -> List<Line> {
 }
 
 fn of_file(file: File, process: Process, label: Name, folder: Name) -> List<Line> {
+  claim every told: Line { result.has(told) == says(file, process, label, folder, told) }
+
   clip = identity(label, file)
   named = Copy { clip, folder, claimed: file.content }
   var lines = List<Line>()
