@@ -48,8 +48,8 @@ Copies and cards
 - A change to production.json applies to the whole history. Two drives can't have the same folder,
   or names that differ only in case.
 - A card counts as called safe until its label has a `wiped` that comes after the last scan that it
-  then had. If its inventories go from the logs, it's listed as WITHDRAWN, with no clips. `w` doesn't
-  work on it, so it stays until a new `wiped` line, or a new scan and its copies.
+  then had. If its inventories go from the logs, it's listed as WITHDRAWN, with no clips. `w`
+  doesn't work on it, so it stays until a new `wiped` line, or a new scan and its copies.
 - When cards with one label list the same identity, each shows only its own copies of it. Since it
   was last written, a copy is the clip's that a check first found in it, or else that its manifest
   named, or else that was last listed. A file that's the same on both cards is both cards'.
@@ -93,11 +93,12 @@ Logs and problems
 Imports
 - A file's action and `hashdate` are those of the chosen hash. If that has no `hashdate`, the latest
   of the file's others is used. A failure takes the latest of them all.
-- A manifest is also not understood if it isn't UTF-8, has a date with no time zone or a hash with no
-  action, has no `hashes`, has anything in that but `hash` and `directoryhash`, or repeats an element
-  that the board reads. Paths are compared exactly.
+- A manifest is also not understood if it isn't UTF-8, has a date with no time zone or a hash with
+  no action, has no `hashes`, has anything in that but `hash` and `directoryhash`, or repeats an
+  element that the board reads. Paths are compared exactly.
 - A copy's folder is found with links followed, so production.json has to list real folders. One
-  that's on no drive is imported, and is a problem as in any log.
+  that's on no drive is imported, and is a problem as in any log. A manifest won't open through a
+  link that leads out of the room's own folder.
 - A repeat has the same bytes, command, label and folder. It's still a repeat if `hash` has changed.
 - Each refusal of a manifest that isn't understood is its own problem, with its own log.
 
