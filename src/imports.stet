@@ -23,6 +23,7 @@ data Refusal { reason: Text }
 // Says what happened, and returns the exit code.
 pub fn run(room: Path, subject: Subject, label: Name, manifest: Path) -> u8 {
   claim never uses files except [files.read, io.save_new, io.sync_parent]
+  claim io.save_new.calls.size <= 1
 
   outcome = import_manifest(room, subject, label, manifest) catch e {
     reason = match e {
@@ -40,7 +41,6 @@ pub fn run(room: Path, subject: Subject, label: Name, manifest: Path) -> u8 {
 }
 
 fn import_manifest(room: Path, subject: Subject, label: Name, path: Path) -> Outcome {
-  claim io.save_new.calls.size <= 1
   claim if Request.transcribe failed _ { fails }
   claim after Request.transcribe(_, _, _) failed _ { leave_problem called }
 
