@@ -93,9 +93,9 @@ Logs and problems
 Imports
 - A file's action and `hashdate` are those of the chosen hash. If that has no `hashdate`, the latest
   of the file's others is used. A failure takes the latest of them all.
-- A manifest is also not understood if it isn't UTF-8, has a date with no time zone or a hash with
-  no action, has no `hashes`, has anything in that but `hash` and `directoryhash`, or repeats an
-  element that the board reads. Paths are compared exactly.
+- A manifest is also not understood if it isn't UTF-8, has a DOCTYPE, has a date with no time zone
+  or a hash with no action, has no `hashes`, has anything in that but `hash` and `directoryhash`, or
+  repeats an element that the board reads. Paths are compared exactly.
 - A copy's folder is found with links followed, so production.json has to list real folders. One
   that's on no drive is imported, and is a problem as in any log. A manifest won't open through a
   link that leads out of the room's own folder.

@@ -176,7 +176,7 @@ test "the problem says where the manifest is and what's wrong, and a dismissal c
   desk.app.page = :problems
   for _ in 0..2 {
     expect import_copy("/s1/A1", cut_short()) == 1 and desk.look() == "A1 ON HOLD"
-    expect desk.screen().contains("0001.mhl: wasn't imported for A1: the document ends too soon")
+    expect desk.screen().contains("0001.mhl: wasn't imported for A1: it's cut short")
     expect desk.screen().contains("/s1/A1/ascmhl/0001.mhl")
     desk.dismiss_all()
   }
@@ -208,5 +208,5 @@ test "a refusal says so if it couldn't leave its problem" {
   io.save("card.mhl", cut_short())
   Fs.free_bytes = 0
   expect run("room", :card, "A1", "card.mhl") == 1
-  expect Log.lines[0].contains("ends too soon") and Log.lines[0].contains("couldn't be told")
+  expect Log.lines[0].contains("cut short") and Log.lines[0].contains("couldn't be told")
 }

@@ -102,8 +102,8 @@ test "a manifest that can't be understood is refused, with the reason" {
     ("2000", "99999999999999999999", "for Clips/C2.mov, it has no size"),
     (c2_hash[..], "", "for Clips/C2.mov, its xxh64 is blank"),
     ("md5", "xxh64", "for Clips/C2.mov, it has more than one xxh64"),
-    ("</hashlist>", "</hashlist><hashlist/>", "more than one root element"),
-    ("<hashes>", "<hashes>\x00\x00", "a character that XML doesn't allow"),
+    ("</hashlist>", "</hashlist><hashlist/>", "its XML has more after its end"),
+    ("<hashes>", "<hashes>\x00\x00", "it has a control character"),
   )
   expect refusal(before, after).starts_with(reason)
 }
