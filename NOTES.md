@@ -1,13 +1,9 @@
 # Notes
 
 ## Open questions
-- **Whose is a copy that names no content, once its label has come back?** A `copied` or `failed`
-  line from a job's own log doesn't say which card it was for. It's shown for the last card that
-  had listed the clip by then, so a late repair of the old card looks like the new card's until it's
-  checked. No clearance depends on this.
-- **Should a card be cleared by an `in-place` manifest in the old card's folder?** If new footage
-  replaces the old there, and no `transfer` says so, the copy has read differently in two checks. It
-  counts for neither card until it's written again.
+- **Should `--status` still exit with 0 if its record can't be written,** as on a full disk? It does,
+  since the code has to be 0 exactly when the card is safe, and it says on standard error that the
+  record was lost. So a script could wipe a safe card without having its record.
 
 ## Rules that must always hold
 1. A card is only called safe when every clip on it has the required number of verified copies,
@@ -31,6 +27,9 @@
 12. Whether a card is safe doesn't depend on the order in which its manifests are imported.
 13. None of a manifest that can't be understood counts, and it leaves a problem that names it.
 14. After a thousand imports, bad news still shows within a second.
+15. `--status` exits with 0 exactly when a board started at that moment would show the card as SAFE
+    TO WIPE. It counts as a board in all of these rules.
+16. `--status` names a drive for a clip only if the clip's copy there counts.
 
 ## Other rules
 Copies and cards
@@ -53,6 +52,9 @@ Copies and cards
 - When cards with one label list the same identity, each shows only its own copies of it. Since it
   was last written, a copy is the clip's that a check first found in it, or else that its manifest
   named, or else that was last listed. A file that's the same on both cards is both cards'.
+- So a job's own `copied` or `failed` line, which names no content, is shown for the last card that
+  had listed the clip by then. A late repair of the old card looks like the new card's until it's
+  checked. No clearance depends on this.
 - Cards are listed withdrawn first, then at risk, safe, on hold, waiting, no clips and wiped, each
   by arrival. The cursor stays with its card. The list has room for its longest label, so a screen
   that's too narrow loses the other columns, from the right.
@@ -101,6 +103,13 @@ Imports
   link that leads out of the room's own folder.
 - A repeat has the same bytes, command, label and folder. It's still a repeat if `hash` has changed.
 - Each refusal of a manifest that isn't understood is its own problem, with its own log.
+
+Asking about a card
+- `--status` saves the notes that a board would, for every card, even if the label is unknown. If it
+  can't, that's a problem, so a card with enough copies is ON HOLD. The notes aren't printed.
+- Drives' names have their control characters printed as spaces too. Those include Unicode's line
+  and paragraph separators and its direction marks. CR LF is two characters, and so two spaces.
+- A blank label is one that no card has. The number of problems is the whole room's.
 
 Estimates and suggestions
 - The board runs no job. Taking a suggestion reorders its queue and records that, for whoever starts
