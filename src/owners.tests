@@ -78,6 +78,15 @@ test "the old card's copy is still its own when it fails, or is found to have ch
   expect desk.drives() == ["RAID 2 verified, S1 2 BAD", ""]
 }
 
+test "new footage in the old card's folder only counts with a transfer manifest" {
+  var desk = label_comes_back()
+  expect import_copy("/raid/day2/A1", second("transfer", 35)) == 0
+  expect import_copy("/s1/A1", second("in-place", 40)) == 0
+  expect desk.look() == "A1 AT RISK, A1 waiting"
+  expect import_copy("/s1/A1", second("transfer", 45)) == 0
+  expect desk.look() == "A1 AT RISK, A1 SAFE TO WIPE"
+}
+
 test "the old card's unchecked copies don't shorten what remains of the new one, or its jobs" {
   var desk = label_comes_back()
   for minute, folder in ["/raid/old", "/s2/A1"] {
