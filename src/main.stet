@@ -1,9 +1,10 @@
 // wipeboard FOLDER
 // wipeboard FOLDER --card LABEL MANIFEST
 // wipeboard FOLDER --copy LABEL MANIFEST
+// wipeboard FOLDER --status LABEL
 //
 // Shows which camera cards can be wiped, from the production and the logs in FOLDER, or adds a copy
-// tool's manifest to those logs.
+// tool's manifest to those logs, or answers for one card.
 import cli
 import io
 import screen_io { ScreenIo }
@@ -13,19 +14,23 @@ import zone
 import extra/term_ui as ui
 import ./app { App }
 import ./imports { Subject }
+import ./inquiries
 import ./production { Name }
 import ./room { Room }
 import ./view
 
-// Shows which camera cards can be wiped, or imports an ASC MHL manifest. FOLDER holds
-// production.json and the *.jsonl logs.
+// Shows which camera cards can be wiped, imports an ASC MHL manifest, or answers for one card.
+// FOLDER holds production.json and the *.jsonl logs.
 data Options {
   folder: cli.File,
   card: Name?,     // import MANIFEST as this card's inventory
   copy_of: Name?,  // import MANIFEST as news of a copy of this card
+  status: Text?,   // print this card's record, and exit with 0 if it's safe to wipe
   manifest: cli.File?,
 }
-  where card is none or copy_of is none, "give --card or --copy, and not both",
+  where status is none or (card is none and copy_of is none and manifest is none),
+    "--status doesn't go with --card, --copy or a MANIFEST",
+    card is none or copy_of is none, "give --card or --copy, and not both",
     (manifest is none) == (card is none and copy_of is none),
     "--card or --copy goes with a MANIFEST"
 
@@ -33,6 +38,7 @@ Options is cli.Cli {
   folder as "FOLDER"
   card as "--card LABEL"
   copy_of as "--copy LABEL"
+  status as "--status LABEL"
   manifest as "MANIFEST"
 }
 
@@ -59,6 +65,10 @@ fn run_on_screen(edit app: App) -> ui.Ending {
 
 pub fn main() -> u8 {
   options = cli.read<Options>("wipeboard") catch e { return cli.report(e) }
+  if options.status is some(asked) {
+    return inquiries.run(options.folder.path(), asked, Clock.now())
+  }
+
   manifest = options.manifest else return run_board(options.folder.path())
   subject: Subject = if options.card is none { :copy_of_card } else { :card }
   label = options.card else options.copy_of else panic("a manifest comes with a label")

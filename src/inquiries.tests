@@ -1,0 +1,108 @@
+// These tests run the real main, with no terminal.
+import server/scenarios { CommandResult, read_file, remove_file, run_command, write_file }
+import ./main
+import ./morning { production_json }
+import ./samples { dated, inventory, line, lost, wiped }
+
+// The names are as JSON spells them.
+data SampleClip { id: Str, name: Str, size: Int, fingerprint: Str }
+
+const c1 = SampleClip { id: "c1", name: "C1.mov", size: 1000, fingerprint: "aa11" }
+const c2 = SampleClip { id: "c2", name: "C2.mov", size: 2000, fingerprint: "bb22" }
+
+fn SampleClip.content(self) -> Text { "\"size\":{@size},\"fingerprint\":\"{@fingerprint}\"" }
+
+fn SampleClip.passed(self, folder: Str) -> Text {
+  "{line("checked", [("clip", @id), ("folder", folder)])},{@content()}"
+}
+
+fn scanned(label: Str, clips: [SampleClip]) -> Text {
+  listed = clips.map(clip => "\{\"clip\":\"{clip.id}\",\"name\":\"{clip.name}\",{clip.content()}}")
+  line("card", [("card", label)]) + `,"clips":[` + listed.join(",") + "]"
+}
+
+fn backed_up() -> List<Text> {
+  [scanned("A1", [c2, c1])]
+    + ["/s1/A1", "/raid/A1", "/raid/spare"].flat_map(at => [c2.passed(at), c1.passed(at)])
+}
+
+fn in_room(lines: [Text], scene: fn()) {
+  day = dated(lines, Moment.epoch())
+  files: [(Str, [u8])] = [("room/production.json", production_json), ("room/day.jsonl", day)]
+  scenarios.run(main.main, autostart: false, files: files, scene)
+}
+
+fn ask(label: Str = "A1") -> CommandResult { run_command("room --status {label}") }
+
+fn answer(exit_code: Int, lines: [Str]) -> CommandResult {
+  CommandResult { exit_code, stdout: lines.join("\n").replace("→", "\t") + "\n" }
+}
+
+test "case 1: a card that's backed up is safe" with scenarios {
+  in_room(backed_up(), () => { expect ask() == answer(0, ["A1: SAFE TO WIPE, 2/2"]) })
+}
+
+test "case 2: a copy that hasn't been checked doesn't count" with scenarios {
+  in_room([scanned("A1", [c2, c1]), c1.passed("/raid/A1"), samples.copied("c2", "/s1/A1")], () => {
+    expect ask() == answer(3, ["A1: waiting, 0/2"])
+  })
+}
+
+test "case 3: a lost drive withdraws the card" with scenarios {
+  in_room(backed_up() + [lost("S1")], () => { expect ask() == answer(3, ["A1: WITHDRAWN, 0/2"]) })
+}
+
+test "case 4: a problem holds the card, and is counted" with scenarios {
+  in_room(backed_up(), () => {
+    write_file("room/other.jsonl", "oops\n")
+    expect ask() == answer(3, ["A1: ON HOLD, 2/2", "Problems: 1"])
+  })
+}
+
+test "case 5: a card that has been wiped isn't safe to wipe again" with scenarios {
+  in_room(backed_up() + [wiped("A1")], () => { expect ask() == answer(3, ["A1: wiped, 2/2"]) })
+}
+
+test "case 6: the answer is for the label's latest card" with scenarios {
+  c3 = SampleClip { id: "c3", name: `C3\ttake\n2.mov`, size: 5, fingerprint: "cc33" }
+  in_room(backed_up() + [wiped("A1"), scanned("A1", [c3])], () => {
+    expect ask() == answer(3, ["A1: waiting, 0/1"])
+  })
+}
+
+test "case 7: an empty card isn't safe" with scenarios {
+  in_room([inventory("B1", [])], () => { expect ask("B1") == answer(3, ["B1: no clips, 0/0"]) })
+}
+
+test "case 8: the label has to be exactly a card's" with scenarios {
+  (label, shown) = each(("a1", "a1"), ("A", "A"), ("'A1 '", `"A1 "`), ("''", `""`))
+  in_room(backed_up(), () => {
+    stderr = "wipeboard: no card has the label {shown}\n"
+    expect ask(label) == CommandResult { exit_code: 1, stderr }
+  })
+}
+
+test "case 8: there's no answer without a valid production" with scenarios {
+  is_removed = each(true, false)
+  in_room(backed_up(), () => {
+    if is_removed {
+      remove_file("room/production.json")
+    } else {
+      write_file("room/production.json", "[")
+    }
+
+    refusal = ask()
+    expect refusal.exit_code == 1 and refusal.stdout == ""
+    expect refusal.stderr.starts_with("wipeboard: production.json: ")
+  })
+}
+
+test "case 8: --status doesn't go with an import" with scenarios {
+  others = each("--card A1 card.mhl", "--copy A1 card.mhl", "--card A1", "--copy A1", "card.mhl")
+  in_room(backed_up(), () => {
+    refusal = run_command("room --status A1 {others}")
+    expect refusal.exit_code == 2 and refusal.stdout == ""
+    expect refusal.stderr.contains("--status doesn't go with")
+    expect read_file("room/board.jsonl") is none
+  })
+}
