@@ -1,6 +1,8 @@
 // Answers one question about a card, as a board that had just started would.
 import io
 import system
+import ./board { Board }
+import ./ledger { Clip }
 import ./room { Room }
 import ./rows { Row }
 import ./wording
@@ -35,8 +37,16 @@ fn record(room: Room, row: Row, problem_count: Size) -> Text {
   card = room.board.cards[row.position]
   status = wording.status_label(row.status).0
   var text = "{printable(card.label)}: {status}, {row.progress.done}/{card.clips.size}\n"
+  for clip in card.clips { text.add(clip_line(room.board, clip)) }
   if problem_count > 0 { text.add("Problems: {problem_count}\n") }
   text
+}
+
+fn clip_line(board: Board, clip: Clip) -> Text {
+  names =
+    board.ledger.drives_holding(clip).map(drive => printable(board.production.drives[drive].name))
+  drives = if names.is_empty() { "none" } else { names.join(", ") }
+  "{printable(clip.name)}\t{clip.content.size}\t{printable(clip.content.fingerprint)}\t{drives}\n"
 }
 
 // Otherwise a name could pass for another field or line, or send the terminal a command.

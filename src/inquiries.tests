@@ -1,4 +1,5 @@
 // These tests run the real main, with no terminal.
+import json
 import server/scenarios { CommandResult, read_file, remove_file, run_command, write_file }
 import ./main
 import ./morning { production_json }
@@ -38,35 +39,46 @@ fn answer(exit_code: Int, lines: [Str]) -> CommandResult {
   CommandResult { exit_code, stdout: lines.join("\n").replace("→", "\t") + "\n" }
 }
 
+const c2_backed_up = "C2.mov→2000→bb22→RAID, S1"
+const c1_backed_up = "C1.mov→1000→aa11→RAID, S1"
+
 test "case 1: a card that's backed up is safe" with scenarios {
-  in_room(backed_up(), () => { expect ask() == answer(0, ["A1: SAFE TO WIPE, 2/2"]) })
+  in_room(backed_up(), () => {
+    expect ask() == answer(0, ["A1: SAFE TO WIPE, 2/2", c2_backed_up, c1_backed_up])
+  })
 }
 
 test "case 2: a copy that hasn't been checked doesn't count" with scenarios {
   in_room([scanned("A1", [c2, c1]), c1.passed("/raid/A1"), samples.copied("c2", "/s1/A1")], () => {
-    expect ask() == answer(3, ["A1: waiting, 0/2"])
+    expect ask()
+      == answer(3, ["A1: waiting, 0/2", "C2.mov→2000→bb22→none", "C1.mov→1000→aa11→RAID"])
   })
 }
 
 test "case 3: a lost drive withdraws the card" with scenarios {
-  in_room(backed_up() + [lost("S1")], () => { expect ask() == answer(3, ["A1: WITHDRAWN, 0/2"]) })
+  in_room(backed_up() + [lost("S1")], () => {
+    expect ask()
+      == answer(3, ["A1: WITHDRAWN, 0/2", "C2.mov→2000→bb22→RAID", "C1.mov→1000→aa11→RAID"])
+  })
 }
 
 test "case 4: a problem holds the card, and is counted" with scenarios {
   in_room(backed_up(), () => {
     write_file("room/other.jsonl", "oops\n")
-    expect ask() == answer(3, ["A1: ON HOLD, 2/2", "Problems: 1"])
+    expect ask() == answer(3, ["A1: ON HOLD, 2/2", c2_backed_up, c1_backed_up, "Problems: 1"])
   })
 }
 
 test "case 5: a card that has been wiped isn't safe to wipe again" with scenarios {
-  in_room(backed_up() + [wiped("A1")], () => { expect ask() == answer(3, ["A1: wiped, 2/2"]) })
+  in_room(backed_up() + [wiped("A1")], () => {
+    expect ask() == answer(3, ["A1: wiped, 2/2", c2_backed_up, c1_backed_up])
+  })
 }
 
 test "case 6: the answer is for the label's latest card" with scenarios {
   c3 = SampleClip { id: "c3", name: `C3\ttake\n2.mov`, size: 5, fingerprint: "cc33" }
   in_room(backed_up() + [wiped("A1"), scanned("A1", [c3])], () => {
-    expect ask() == answer(3, ["A1: waiting, 0/1"])
+    expect ask() == answer(3, ["A1: waiting, 0/1", "C3 take 2.mov→5→cc33→none"])
   })
 }
 
@@ -104,5 +116,32 @@ test "case 8: --status doesn't go with an import" with scenarios {
     expect refusal.exit_code == 2 and refusal.stdout == ""
     expect refusal.stderr.contains("--status doesn't go with")
     expect read_file("room/board.jsonl") is none
+  })
+}
+
+test "a control character in a label, a name or a fingerprint is one space" with scenarios {
+  code = each("0001", "0009", "000a", "000d", "001b", "007f", "0085", "009b", "2028", "202e")
+  odd = `\u` + code
+  clip = SampleClip { id: "c", name: "{odd}é{odd}{odd}映", size: 0, fingerprint: "f{odd}" }
+  in_room([scanned("A{odd}1", [clip]), clip.passed("/s1")], () => {
+    write_file("room/production.json", production_json.replace("S1", "S{odd}1"))
+    label = json.decode<Text>("\"A{odd}1\"")
+    expect ask("'{label}'") == answer(3, ["A 1: waiting, 0/1", " é  映→0→f →S 1"])
+  })
+}
+
+test "a second inventory adds its new clips at the end, each with its own drives" with scenarios {
+  c0 = SampleClip { id: "c0", name: "C0.mov", size: 7, fingerprint: "dd44" }
+  news = [scanned("A1", [c0, c1, c2]), c0.passed("/s2"), SampleClip { ..c0, size: 8 }.passed("/s1")]
+  in_room(backed_up() + news, () => {
+    expect ask()
+      == answer(3, ["A1: WITHDRAWN, 2/3", c2_backed_up, c1_backed_up, "C0.mov→7→dd44→S2"])
+  })
+}
+
+test "a new card isn't given the drives of the old one's clip with its identity" with scenarios {
+  retake = SampleClip { ..c1, fingerprint: "ee55" }
+  in_room(backed_up() + [wiped("A1"), scanned("A1", [retake, c2]), retake.passed("/s2")], () => {
+    expect ask() == answer(3, ["A1: waiting, 1/2", "C1.mov→1000→ee55→S2", c2_backed_up])
   })
 }

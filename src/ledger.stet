@@ -140,6 +140,16 @@ pub fn Ledger.verified_copies(self, clip: Clip) -> Int {
   @drives.count(drive => drive.has_verified(clip))
 }
 
+// Lists the drives on which the clip has a copy that counts, in the production's order.
+pub fn Ledger.drives_holding(self, clip: Clip) -> List<Size> {
+  var holders = List<Size>()
+  for position, drive in @drives {
+    if drive.has_verified(clip) { holders.push(position) }
+  }
+
+  holders
+}
+
 fn Drive.has_verified(self, clip: Clip) -> Bool {
   claim result == holds(self, clip)
 
