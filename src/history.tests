@@ -1,13 +1,17 @@
 // Plays generated days on a whole board, and compares it after each step with a search of the
 // history. The model is written from NOTES.md, and calls none of the board's code.
 import io
+import system { FakeLog, FakeStdout }
 import zone { Zone }
 import ./app { App }
 import ./cards { Status }
+import ./inquiries
 import ./room { Room }
 import ./samples { copied, dated, disk_with_production, failed, line, production_json, start }
 
-with Fs, Disk, FileInfo, FileControl = disk_with_production()
+with Fs, Disk, FileInfo, FileControl = disk_with_production(),
+  Log = FakeLog.new(),
+  Stdout, Console = FakeStdout.new()
 
 type Label = first | second
 type Take = original | other  // stands for a size and a fingerprint
@@ -159,6 +163,46 @@ fn Day.expected_rows(self, is_held: Bool) -> List<Row> {
   order.flat_map(status => rows.filter(row => row.status == status))
 }
 
+table status_word(status: Status) -> Str {
+  :withdrawn => "WITHDRAWN"
+  :at_risk   => "AT RISK"
+  :safe      => "SAFE TO WIPE"
+  :on_hold   => "ON HOLD"
+  :waiting   => "waiting"
+  :no_clips  => "no clips"
+  :wiped     => "wiped"
+}
+
+// The exit code of --status, and what it prints.
+fn Day.expected_answer(self, label: Label, problems: Size) -> (u8, Text) {
+  history = @history()
+  var latest: Size? = none
+  for position, fact in history {
+    if fact is :scan(scanned, _) and scanned == label {
+      if latest is none or (latest is some(at) and history[at..position].has(:wipe(label))) {
+        latest = position
+      }
+    }
+  }
+
+  arrival = latest else return (1, "")
+  status = @status_of(arrival, label, problems > 0)
+  clips = load_at(history, arrival, label).0.keys()
+  done = clips.count(clip => is_backed_up(history, Set.of([clip]), @required))
+  var text = "{label.name}: {status_word(status)}, {done}/{clips.size}\n"
+  for clip in clips {
+    holders = [Drive.raid, :shuttle, :tape].filter(drive => {
+      Folder.all.any(folder => folder.drive == drive and counts(history, clip, folder))
+    })
+
+    names = holders.map(drive => drive.text).join(", ")
+    text.add("C1.mov\t1\t{clip.content.name}\t{if holders.is_empty() { "none" } else { names }}\n")
+  }
+
+  if problems > 0 { text.add("Problems: {problems}\n") }
+  (if status is :safe { 0 } else { 3 }, text)
+}
+
 fn listed_as(history: [Fact], id: Id) -> List<Clip> {
   Clip.all.filter(clip => {
     clip.id == id and history.any(fact => fact is :scan(_, clips) and clips.has(clip))
@@ -291,10 +335,8 @@ fn Day.take_step(edit self, step: Step, edit app: App) {
   }
 }
 
-test "a whole board agrees with a search of the day's history" (required: Required, steps: Steps) {
-  run_as_written()
-
-  // The day begins with a safe card, so that most runs have a clearance to lose.
+// The day begins with a safe card, so that most runs have a clearance to lose.
+fn Day.begin(required: Required) -> Day {
   var day = Day {}
   day.ask_for(required)
   day.log(:scan(:first, Set.of([Clip.a])), :copier)
@@ -302,6 +344,12 @@ test "a whole board agrees with a search of the day's history" (required: Requir
     day.log(:check(:a, folder, :original), :verifier)
   }
 
+  day
+}
+
+test "a whole board agrees with a search of the day's history" (required: Required, steps: Steps) {
+  run_as_written()
+  var day = Day.begin(required)
   var app = App.new(Room.open("room", evening), Zone.new_utc(), evening)
   for step in [Step.deliver] + steps {
     day.take_step(step, edit app)
@@ -315,5 +363,26 @@ test "a whole board agrees with a search of the day's history" (required: Requir
 
     expect rows == day.expected_rows(not problems.is_empty())
     day.note_safe_cards(rows)
+  }
+}
+
+test "--status agrees with a search of the day's history, even while no board is looking" (
+  required: Required,
+  steps: Steps,
+) {
+  run_as_written()
+  var day = Day.begin(required)
+  var app = App.new(Room.open("room", evening), Zone.new_utc(), evening)
+  for step in [Step.deliver] + steps {
+    if step is :dismiss { app.refresh(evening) }
+    day.take_step(step, edit app)
+    problems = day.open_problems().size
+    for label in Label.all {
+      Stdout.out.clear()
+      exit_code = inquiries.run("room", label.name, evening)
+      expect (exit_code, copy Stdout.out.utf8_lossy()) == day.expected_answer(label, problems)
+    }
+
+    day.note_safe_cards(day.expected_rows(problems > 0))
   }
 }

@@ -1,6 +1,8 @@
 // These tests run the real main, with no terminal.
 import json
-import server/scenarios { CommandResult, read_file, remove_file, run_command, write_file }
+import server/scenarios {
+  CommandResult, main_host, read_file, remove_file, run_command, start_command, write_file,
+}
 import ./main
 import ./morning { production_json }
 import ./samples { dated, inventory, line, lost, wiped }
@@ -143,5 +145,55 @@ test "a new card isn't given the drives of the old one's clip with its identity"
   retake = SampleClip { ..c1, fingerprint: "ee55" }
   in_room(backed_up() + [wiped("A1"), scanned("A1", [retake, c2]), retake.passed("/s2")], () => {
     expect ask() == answer(3, ["A1: waiting, 1/2", "C1.mov→1000→ee55→S2", c2_backed_up])
+  })
+}
+
+const safe_answer = ["A1: SAFE TO WIPE, 2/2", c2_backed_up, c1_backed_up]
+const held_answer = ["A1: ON HOLD, 2/2", c2_backed_up, c1_backed_up, "Problems: 1"]
+
+test "a card that was called safe is withdrawn when it falls short, even after a power cut"
+    with scenarios {
+  in_room(backed_up(), () => {
+    expect ask() == answer(0, safe_answer)
+    scenarios.power_loss()
+    write_file("room/production.json", production_json.replace(`"copies": 2`, `"copies": 3`))
+    expect ask() == answer(3, ["A1: WITHDRAWN, 0/2", c2_backed_up, c1_backed_up])
+  })
+}
+
+test "a card isn't called safe until that has been saved" with scenarios {
+  in_room(backed_up(), () => {
+    main_host().edit_disk(disk => { disk.free_bytes = 0 })
+    expect ask() == answer(3, held_answer)
+    main_host().edit_disk(disk => { disk.free_bytes = 1_000_000 })
+    expect ask() == answer(0, safe_answer)
+  })
+}
+
+test "removing the log of a failure that was reported doesn't make the card safe" with scenarios {
+  in_room(backed_up(), () => {
+    write_file("room/checks.jsonl", dated([samples.failed("c1", "/s1/A1")], Moment.epoch()))
+    expect ask().stdout.starts_with("A1: WITHDRAWN, 1/2\n")
+    remove_file("room/checks.jsonl")
+    expect ask() == answer(3, held_answer)
+  })
+}
+
+test "a safe card whose inventory has gone is withdrawn, and not unknown" with scenarios {
+  in_room(backed_up(), () => {
+    expect ask().exit_code == 0
+    remove_file("room/day.jsonl")
+    expect ask() == answer(3, ["A1: WITHDRAWN, 0/0", "Problems: 1"])
+  })
+}
+
+test "several can ask at once, and asking again writes nothing" with scenarios {
+  in_room(backed_up(), () => {
+    for asker in List.filled_by(3, _ => start_command("room --status A1")) {
+      expect asker.wait_for_exit(5s) == 0 and asker.stdout() == answer(0, safe_answer).stdout
+    }
+
+    notes = read_file("room/board.jsonl")
+    expect ask() == answer(0, safe_answer) and read_file("room/board.jsonl") == notes
   })
 }

@@ -73,3 +73,11 @@ test "an import needs no terminal, and takes one label and one manifest" {
 
   expect log.contains("\"type\":\"{line_type}\"")
 }
+
+test "--status exits with its answer even if the record is lost, and says so" {
+  Fs.files["room/day.jsonl"] = samples.dated(samples.safe_card(), Moment.epoch()).into_bytes()
+  Env.arguments = ["room", "--status", "A001"]
+  run_as_written()
+  Stdout.write_unbuffered.answer_next(:failed(:full))
+  expect main() == 0 and Log.lines.any(line => line.contains("record was lost"))
+}
