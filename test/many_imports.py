@@ -1,5 +1,6 @@
 #!/usr/bin/env python3
 """Makes a thousand imports with the built program, and times how soon bad news reaches the screen.
+It also asks about the last card with --status, before and after.
 
 The number of labels that the cards share can be given as an argument.
 """
@@ -87,6 +88,26 @@ def time_failure(number, name):
         board.kill()
 
 
+def check_status(number, name, clips, has_failed):
+    """The failure is of the first clip's second copy."""
+    start = time.monotonic()
+    answer = subprocess.run([PROGRAM, "room", "--status", name], capture_output=True, text=True)
+    print(f"--status {name}: {time.monotonic() - start:.2f} s")
+    status, done, exit_code = ("WITHDRAWN", clips - 1, 3) if has_failed else ("SAFE TO WIPE", clips, 0)
+    lines = [f"{name}: {status}, {done}/{clips}"]
+    for n in range(clips):
+        drives = DRIVES[:1] if has_failed and n == 0 else DRIVES
+        lines.append(f"Clips/C{n:04}.mov\t1000\t{number:08x}{n:08x}\t{', '.join(drives)}")
+    assert (answer.returncode, answer.stdout.splitlines(), answer.stderr) == (exit_code, lines, "")
+
+
+def check_card(number, name, clips=CLIPS_PER_CARD):
+    check_status(number, name, clips, has_failed=False)
+    os.remove("room/board.jsonl")  # So the board has all of its notes still to write.
+    time_failure(number, name)
+    check_status(number, name, clips, has_failed=True)
+
+
 def make_room():
     os.mkdir("room")
     with open("room/production.json", "w") as file:
@@ -101,10 +122,10 @@ with open("room/crew.jsonl", "w") as file:
 with ThreadPoolExecutor(4) as pool:
     list(pool.map(lambda number: import_card(number, label(number)), range(CARDS)))
 assert len(os.listdir("room")) == 3 * CARDS + 2
-time_failure(CARDS - 1, label(CARDS - 1))
+check_card(CARDS - 1, label(CARDS - 1))
 
 # A card with a clip for each frame.
 os.rename("room", "first_room")
 make_room()
 import_card(CARDS, "F001", FRAMES)
-time_failure(CARDS, "F001")
+check_card(CARDS, "F001", FRAMES)

@@ -1,5 +1,5 @@
 #!/usr/bin/env python3
-"""Runs the import that README.md shows, and checks what it prints and what the board then says."""
+"""Runs the commands that README.md shows, and checks what they print and what the board then says."""
 import fcntl
 import os
 import pathlib
@@ -13,12 +13,13 @@ import termios
 
 project = pathlib.Path(__file__).resolve().parent.parent
 readme = (project / "README.md").read_text(encoding="utf-8")
-commands, printed = re.search(r"```sh\n(.*?)```\n```\n(.*?)```", readme, re.DOTALL).groups()
+importing, asking = re.findall(r"```sh\n(.*?)```\n```\n(.*?)```", readme, re.DOTALL)
 
 shutil.copytree(project / "example", "example")
 os.mkdir("tmp")
 os.symlink(os.environ["PROGRAM"], "tmp/main")
-assert subprocess.check_output(["sh", "-ec", commands], text=True) == printed
+for commands, printed in [importing, asking]:
+    assert subprocess.check_output(["sh", "-ec", commands], text=True) == printed
 
 terminal, child_end = pty.openpty()
 fcntl.ioctl(child_end, termios.TIOCSWINSZ, struct.pack("HHHH", 24, 80, 0, 0))
