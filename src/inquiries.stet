@@ -18,7 +18,7 @@ pub fn run(folder: Path, label: Str, now: Moment) -> u8 {
 
   problems = room.problems(now)
   row = latest_row(room, label, has_problems: not problems.is_empty())
-    else return io.report(1, "wipeboard: no card has the label {label}")
+    else return io.report(1, "wipeboard: no card has the label {printable(label)}")
 
   // The exit code is the answer, even if nobody gets the record.
   io.write_stdout(record(room, row, problems.size)) catch e {

@@ -89,7 +89,8 @@ test "case 7: an empty card isn't safe" with scenarios {
 }
 
 test "case 8: the label has to be exactly a card's" with scenarios {
-  (label, shown) = each(("a1", "a1"), ("A", "A"), ("'A1 '", `"A1 "`), ("''", `""`))
+  (label, shown) =
+    each(("a1", "a1"), ("A", "A"), ("'A1 '", `"A1 "`), ("'A\t1'", `"A 1"`), ("''", `""`))
   in_room(backed_up(), () => {
     stderr = "wipeboard: no card has the label {shown}\n"
     expect ask(label) == CommandResult { exit_code: 1, stderr }
