@@ -1,13 +1,14 @@
 // The terms that the board's claims use to compare it with its logs.
 part of board
 
-// Whether every line of these logs was played or is a problem, and the ledger clears just the cards
-// that those lines back up.
+// Whether every line of these logs was played or is a problem, and the ledger has just the copies,
+// and clears just the cards, that those lines back up.
 pub spec fn Board.is_built_from(self, all_logs: [EventLog]) -> Bool {
   opaque
 
   logs.is_history_of(all_logs, @history)
     and @reports_faults(all_logs)
+    and meaning.is_recorded_in(@ledger, @production, @history)
     and @clears_what_is_backed_up()
 }
 

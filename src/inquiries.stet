@@ -1,16 +1,28 @@
 // Answers one question about a card, as a board that had just started would.
 import io
 import system
-import ./board { Board }
 import ./ledger { Clip }
+import ./meaning
 import ./room { Room }
 import ./rows { Row }
 import ./wording
 
 const not_safe: u8 = 3
 
+spec fn has_safe_card(room: Room, label: Str, now: Moment) -> Bool {
+  any card in room.board.cards { card.label == label and room.is_safe(card, now) }
+}
+
 // Prints the record of the label's latest card, and returns the exit code.
 pub fn run(folder: Path, label: Str, now: Moment) -> u8 {
+  claim never uses files except [files.read, io.append_lines]
+
+  // Rule 15, by the same test as the Cards page's.
+  claim (result == 0)
+    == any Room.open(opened, at) returned room {
+      opened == folder and at == now and has_safe_card(room, label, now)
+    }
+
   // This saves a board's notes, so that a card that's called safe here can be withdrawn later.
   room = Room.open(folder, now) catch e {
     return io.report(1, "wipeboard: production.json: {system.unquoted_line(e.reason)}")
@@ -34,19 +46,33 @@ fn latest_row(room: Room, label: Str, has_problems: Bool) -> Row? {
 }
 
 fn record(room: Room, row: Row, problem_count: Size) -> Text {
+  proved require room.is_current()
+
   card = room.board.cards[row.position]
   status = wording.status_label(row.status).0
   var text = "{printable(card.label)}: {status}, {row.progress.done}/{card.clips.size}\n"
-  for clip in card.clips { text.add(clip_line(room.board, clip)) }
+  for clip in card.clips { text.add(clip_line(room, clip)) }
   if problem_count > 0 { text.add("Problems: {problem_count}\n") }
   text
 }
 
-fn clip_line(board: Board, clip: Clip) -> Text {
-  names =
-    board.ledger.drives_holding(clip).map(drive => printable(board.production.drives[drive].name))
+fn clip_line(room: Room, clip: Clip) -> Text {
+  proved require room.is_current()
+
+  names = holders(room, clip).map(drive => printable(room.board.production.drives[drive].name))
   drives = if names.is_empty() { "none" } else { names.join(", ") }
   "{printable(clip.name)}\t{clip.content.size}\t{printable(clip.content.fingerprint)}\t{drives}\n"
+}
+
+fn holders(room: Room, clip: Clip) -> List<Size> {
+  proved require room.is_current()
+
+  // Rule 16, in terms of the logs' own lines.
+  claim every drive: Size {
+    result.has(drive) == meaning.is_on_drive(room.board.production, clip, drive, room.board.history)
+  }
+
+  room.board.ledger.drives_holding(clip)
 }
 
 // Otherwise a name could pass for another field or line, or send the terminal a command.

@@ -142,8 +142,21 @@ pub fn Ledger.verified_copies(self, clip: Clip) -> Int {
 
 // Lists the drives on which the clip has a copy that counts, in the production's order.
 pub fn Ledger.drives_holding(self, clip: Clip) -> List<Size> {
+  claim every drive: Size { result.has(drive) == @has_copy(clip, drive) }
+  claim every later in 1..result.size { result[later - 1] < result[later] }
+
   var holders = List<Size>()
   for position, drive in @drives {
+    invariant every earlier: Size {
+      holders.has(earlier) == (earlier < position and @has_copy(clip, earlier))
+    }
+
+    invariant every later in 1..holders.size { holders[later - 1] < holders[later] }
+
+    prove every folder: Text {
+      is_verified(drive, clip, folder) == @counts(clip, Place { drive: position, folder })
+    }
+
     if drive.has_verified(clip) { holders.push(position) }
   }
 

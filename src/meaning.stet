@@ -121,7 +121,7 @@ pub spec fn is_backed_up(production: Production, clips: [Clip], history: [Event]
   }
 }
 
-spec fn is_on_drive(production: Production, clip: Clip, drive: Int, history: [Event]) -> Bool {
+pub spec fn is_on_drive(production: Production, clip: Clip, drive: Int, history: [Event]) -> Bool {
   any place: Place {
     place.drive == drive and Subject { production, clip, place }.counts(history)
   }
