@@ -107,6 +107,8 @@ Imports
 Asking about a card
 - `--status` saves the notes that a board would, for every card, even if the label is unknown. If it
   can't, that's a problem, so a card with enough copies is ON HOLD. The notes aren't printed.
+- It reports a problem that a board would only show for a moment, such as a line that's still being
+  written, or a wait of over 0.2 s for another's turn at `board.jsonl`. It doesn't try again.
 - Drives' names have their control characters printed as spaces too. Those include Unicode's line
   and paragraph separators and its direction marks. CR LF is two characters, and so two spaces.
 - A blank label is one that no card has. The number of problems is the whole room's.
