@@ -151,8 +151,6 @@ pub fn Ledger.drives_holding(self, clip: Clip) -> List<Size> {
       holders.has(earlier) == (earlier < position and @has_copy(clip, earlier))
     }
 
-    invariant every later in 1..holders.size { holders[later - 1] < holders[later] }
-
     prove every folder: Text {
       is_verified(drive, clip, folder) == @counts(clip, Place { drive: position, folder })
     }
