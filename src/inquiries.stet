@@ -72,6 +72,8 @@ fn holders(room: Room, clip: Clip) -> List<Size> {
     result.has(drive) == meaning.is_on_drive(room.board.production, clip, drive, room.board.history)
   }
 
+  claim every later in 1..result.size { result[later - 1] < result[later] }
+
   room.board.ledger.drives_holding(clip)
 }
 
