@@ -1,8 +1,8 @@
 # Notes
 
 ## Open questions
-- **Should `--status` still exit with 0 if its record can't be written,** as on a full disk? It does,
-  since the code has to be 0 exactly when the card is safe, and it says on standard error that the
+- **Should `--status` still exit with 0 if its record can't be written,** as on a full disk? It
+  does, since the code has to be 0 exactly when the card is safe. It says on standard error that the
   record was lost. So a script could wipe a safe card without having its record.
 
 ## Rules that must always hold
