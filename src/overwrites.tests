@@ -1,0 +1,90 @@
+// What a manifest says of a file holds for every clip whose copy is that file.
+import system { FakeLog, FakeStdout }
+import ./morning { Desk, disk_with_empty_room, log, nine }
+import ./samples { wiped }
+import ./singles { Single, a1, b1, back_up_a1, dead, scan }
+
+with Fs, Disk, FileInfo, FileControl = disk_with_empty_room(),
+  Log = FakeLog.new(),
+  Stdout, Console = FakeStdout.new()
+
+// The exit code of --status and its record, without the clip's name, size and fingerprint.
+fn status(label: Str) -> Text {
+  Stdout.out.clear()
+  exit_code = singles.ask(label)
+  lines = Stdout.out.utf8_lossy().lines().map(line => copy (line.cut_last('\t').1 else line))
+  "{exit_code} {lines.join(" | ")}"
+}
+
+const a1_safe = "0 A1: SAFE TO WIPE, 1/1 | RAID, S1"
+const b1_safe = "0 B1: SAFE TO WIPE, 1/1 | RAID, S1"
+
+fn write_b1_over_a1() {
+  Single { minute: 25, content: b1 }.import_from("/raid/day1", "B1")
+  Single { minute: 30, content: b1 }.import_from("/s1/day1", "B1")
+}
+
+test "case 1: another card's transfers into a card's folders withdraw it" {
+  back_up_a1()
+  scan("B1", 20, b1)
+  var desk = Desk.start()
+  expect status("A1") == a1_safe and desk.cards() == "A1 SAFE TO WIPE, B1 waiting"
+  expect desk.app.rows[1].tallies == []
+
+  write_b1_over_a1()
+  expect status("B1") == b1_safe and status("A1") == "3 A1: WITHDRAWN, 0/1 | none"
+  expect desk.progress() == "A1 WITHDRAWN 0/1 1 to copy; B1 SAFE TO WIPE 1/1"
+
+  for folder in ["/raid/A1", "/s1/A1"] { Single { minute: 40 }.import_from(folder) }
+  expect status("A1") == a1_safe and status("B1") == b1_safe
+}
+
+test "case 1: the order of the imports doesn't matter, and nor does the other card's inventory" (
+  turns: [u8; 6],
+  has_b1: Bool,
+) {
+  run_as_written()
+  for step in List.filled_by(6, at => at).sorted_by(at => turns[at]) {
+    match step {
+      0 => scan("A1", 0, a1)
+      1 => Single { minute: 5 }.import_from("/raid/day1")
+      2 => Single { minute: 10 }.import_from("/s1/day1")
+      3 => if has_b1 { scan("B1", 20, b1) }
+      4 => Single { minute: 25, content: b1 }.import_from("/raid/day1", "B1")
+      else => Single { minute: 30, content: b1 }.import_from("/s1/day1", "B1")
+    }
+  }
+
+  expect status("A1") == "3 A1: WITHDRAWN, 0/1 | none"
+}
+
+test "case 1: a wiped card whose files are written over is at risk" {
+  back_up_a1()
+  log("crew", nine + 15m, [wiped("A1")])
+  scan("B1", 20, b1)
+  write_b1_over_a1()
+  expect status("A1") == "3 A1: AT RISK, 0/1 | none"
+}
+
+test "case 2: a file is the same under any split, label or case" {
+  back_up_a1()
+  (label, folder, process, path) = each(
+    ("A1", "/raid", "in-place", "day1/Clips/C0001.mov"),
+    ("A1", "/raid/day1/Clips", "in-place", "C0001.mov"),
+    ("A01", "/raid/day1", "in-place", "Clips/C0001.mov"),
+    ("A1", "/raid/day1", "transfer", "CLIPS/C0001.MOV"),
+  )
+  Single { minute: 25, process, action: "original", path, content: dead }.import_from(folder, label)
+  expect status("A1") == "3 A1: WITHDRAWN, 0/1 | S1"
+}
+
+test "case 3: good news under another name, and files nearby, change nothing" {
+  back_up_a1()
+  path = "day1/Clips/C0001.mov"
+  Single { minute: 25, process: "in-place", path }.import_from("/raid")
+  Single { minute: 35, path }.import_from("/s2")
+  scan("B1", 20, b1)
+  Single { minute: 25, content: b1 }.import_from("/raid/day1/B1", "B1")
+  Single { minute: 30, content: b1 }.import_from("/s1/day10", "B1")
+  expect status("A1") == a1_safe and status("B1") == b1_safe
+}
