@@ -7,7 +7,7 @@ import ./clearances { Timeline }
 import ./doubts { Doubts }
 import ./events { Event, Inventory }
 import ./jobs { Queue }
-import ./ledger { Clip, Ledger, Report, Stage }
+import ./ledger { Clip, Content, Ledger, Report, Stage }
 import ./logs { EventLog }
 import ./meaning
 import ./notes { Clearance }
@@ -23,8 +23,10 @@ pub type Board {
   pub readonly queue: Queue = Queue.new(),
   pub readonly timeline: Timeline = Timeline.new(),
   owners: Owners = Owners.new(),
-  latest_cards: Map<Text, Size> = Map(),     // the position in `cards` of each label's last load
-  places: Map<Text, Place?> = Map(),         // remembers what `production.locate` has said
+  latest_cards: Map<Text, Size> = Map(),  // the position in `cards` of each label's last load
+  // the positions of the cards that list each content
+  waiting_for: Map<Content, Set<Size>> = Map(),  // by a clip that each lacks, the uncleared cards
+  places: Map<Text, Place?> = Map(),  // remembers what `production.locate` has said
   last_activity: Map<Size, Moment> = Map(),  // when each drive last started a job or ended a clip
   dismissed: Set<Text> = Set(),
   problems: List<Problem> = [],
@@ -231,11 +233,7 @@ fn Board.apply(edit self, event: Event, at: Moment) {
     :copied(file) => @record(file.clip, file.folder, :copied, at)
     :checked(file) => @record(file.clip, file.folder, :checked(file.content()), at)
     :failed(file) => @record(file.clip, file.folder, :failed, at)
-    :lost(named) => {
-      drive = @drive_named(named.drive)
-      @remember_clearances()
-      @ledger.lose(drive)
-    }
+    :lost(named) => @ledger.lose(@drive_named(named.drive))
     :found(named) => @ledger.find(@drive_named(named.drive))
     :queued(job) => @queue.add(job.job, job.kind, job.card, job.folder, @place_of(job.folder))
 
@@ -255,23 +253,27 @@ fn Board.add_inventory(edit self, inventory: Inventory, at: Moment) {
     @cards.push(Card.new(inventory.card, at))
   }
 
-  edit card = @cards[@latest_cards[inventory.card]]
-  card.remember_clearance(@ledger)
-  card.add_clips(inventory.clips.map(listed => listed.to_clip()))
+  position = @latest_cards[inventory.card]
+  @cards[position].add_clips(inventory.clips.map(listed => listed.to_clip()))
+  @remember_clearance(position)
 }
 
 fn Board.record(edit self, clip_id: Str, folder: Str, report: Report, at: Moment) {
   place = @place_of(folder)
   @last_activity[place.drive] = at
-  if @ledger.would_undo_check(clip_id, place, report) { @remember_clearances() }
   @ledger.record(clip_id, place, report)
+  if report is :checked(found) and @waiting_for.swap_remove(found) is some(positions) {
+    for position in positions { @remember_clearance(position) }
+  }
 }
 
-fn Board.remember_clearances(edit self) {
+// A card that's short of a clip can't be cleared until a check finds that clip's content.
+fn Board.remember_clearance(edit self, position: Size) {
   claim @cards.size == (old @cards).size
-  claim every position, card in @cards { card.is_same_load((old @cards)[position]) }
+  claim every at, card in @cards { card.is_same_load((old @cards)[at]) }
 
-  for edit card in @cards { card.remember_clearance(@ledger) }
+  lacking = @cards[position].remember_clearance(@ledger) else return
+  _ = @waiting_for.get_or_insert(lacking, Set()).add(position)
 }
 
 fn Board.place_of(edit self, folder: Str) -> Place {

@@ -1,5 +1,5 @@
 // A camera card, and what the board says about it.
-import ./ledger { Clip, Ledger }
+import ./ledger { Clip, Content, Ledger }
 import ./production { Name }
 
 // One load of a card, from its first inventory until it's wiped. The label is then used again.
@@ -48,17 +48,20 @@ pub fn Card.mark_wiped(edit self) { @is_wiped = true }
 
 pub fn Card.mark_cleared(edit self) { @was_cleared = true }
 
-// Call this before anything that could take a clearance away, so that it shows as withdrawn.
-pub fn Card.remember_clearance(edit self, ledger: Ledger) {
-  if @was_cleared or @is_wiped or @clips.is_empty() { return }
+// Call this after anything that could clear the card, so that it shows as withdrawn if it falls
+// short. If it has yet to be cleared, this returns the content of a clip that it's waiting for.
+pub fn Card.remember_clearance(edit self, ledger: Ledger) -> Content? {
+  if @was_cleared or @is_wiped or @clips.is_empty() { return none }
 
-  // This may run at every line. The same clip is usually still short, so the search begins there.
+  // Clips are usually checked in order, so the search goes backward, from where it last ended.
   for _ in 0..@clips.size {
-    if ledger.verified_copies(@clips[@short_clip]) < ledger.required { return }
-    @short_clip = (@short_clip + 1) % @clips.size
+    clip = @clips[@short_clip]
+    if ledger.verified_copies(clip) < ledger.required { return clip.content }
+    @short_clip = (@short_clip + @clips.size - 1) % @clips.size
   }
 
   @was_cleared = true
+  none
 }
 
 pub fn Card.status(self, ledger: Ledger, has_problems: Bool) -> Status {

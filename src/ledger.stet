@@ -200,12 +200,6 @@ pub fn Ledger.folders_on_drive(self, id: Str, drive: Size) -> List<Text> {
   folders.keys()
 }
 
-// Whether recording this report could stop a copy from counting.
-pub fn Ledger.would_undo_check(self, id: Str, place: Place, report: Report) -> Bool {
-  @drives[place.drive].evidence(id, place.folder) is some(:checked(found, true))
-    and report != :checked(found)
-}
-
 pub fn Ledger.record(edit self, id: Str, place: Place, report: Report) {
   require place.drive < @drives.size
   claim @required == old @required and @drives.size == (old @drives).size
