@@ -1,9 +1,9 @@
 # Notes
 
 ## Open questions
-- **Should `--status` still exit with 0 if its record can't be written,** as on a full disk? It
-  does, since the code has to be 0 exactly when the card is safe. It says on standard error that the
-  record was lost. So a script could wipe a safe card without having its record.
+- **Should a file's earlier bad news under another name stop a new card's first check?** It does,
+  as it would under the card's own name. So B1 in A1's old folder needs a `transfer` manifest, and
+  an `in-place` one counts for neither card.
 
 ## Rules that must always hold
 1. A card is only called safe when every clip on it has the required number of verified copies,
@@ -30,6 +30,8 @@
 15. `--status` exits with 0 exactly when a board started at that moment would show the card as SAFE
     TO WIPE. It counts as a board in all of these rules.
 16. `--status` names a drive for a clip only if the clip's copy there counts.
+17. Once a manifest says that a file was written over or has changed, no earlier check of it counts,
+    whatever the order of the imports.
 
 ## Other rules
 Copies and cards
@@ -97,7 +99,14 @@ Imports
   of the file's others is used. A failure takes the latest of them all.
 - A manifest is also not understood if it isn't UTF-8, has a DOCTYPE, has a date with no time zone
   or a hash with no action, has no `hashes`, has anything in that but `hash` and `directoryhash`, or
-  repeats an element that the board reads. Paths are compared exactly.
+  repeats an element that the board reads. Two paths are only a repeat if they're exactly the same.
+- A clip is an imported one if any import names its identity. Its copy in a folder is then the file
+  at its path there, even if only a job's log has checked it. If a label with a slash gives one
+  identity two paths, a card's manifest decides.
+- In a path, extra slashes and `.` are ignored, and `..` leads to the folder above. A manifest from
+  a folder on no drive still spoils the files that it reaches.
+- A write under another name lets a failed copy be checked again. A copy in which another label's
+  check finds other content is shown as BAD.
 - A copy's folder is found with links followed, so production.json has to list real folders. One
   that's on no drive is imported, and is a problem as in any log. A manifest won't open through a
   link that leads out of the room's own folder.
@@ -111,6 +120,7 @@ Asking about a card
   written, or a wait of over 0.2 s for another's turn at `board.jsonl`. It doesn't try again.
 - Drives' names have their control characters printed as spaces too. Those include Unicode's line
   and paragraph separators and its direction marks. CR LF is two characters, and so two spaces.
+- A safe card gives 0 even if its record can't be written. Standard error then says so.
 - A blank label is one that no card has. The number of problems is the whole room's.
 
 Estimates and suggestions

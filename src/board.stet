@@ -6,9 +6,10 @@ import ./catalog { Catalog }
 import ./clearances { Timeline }
 import ./doubts { Doubts }
 import ./events { Event, Inventory }
+import ./file_keys { Paths }
 import ./jobs { Queue }
 import ./ledger { Clip, Content, Ledger, Report, Stage }
-import ./logs { EventLog }
+import ./logs { Entry, EventLog }
 import ./meaning
 import ./notes { Clearance }
 import ./overtaking { Overtaking }
@@ -31,7 +32,7 @@ pub type Board {
   dismissed: Set<Text> = Set(),
   problems: List<Problem> = [],
   reported: Set<Text> = Set(),  // the reasons that have been given for unknown names
-  pub readonly history: ProofOnly<List<Event>> = proof_only([]),  // the events that were played
+  pub readonly history: ProofOnly<List<Entry>> = proof_only([]),  // the lines that were played
 }
   claim @ledger.required == @production.copies and @ledger.drive_count() == @production.drives.size
   claim every folder, place in @places { place == @production.locate(folder) }
@@ -57,7 +58,7 @@ pub fn Board.replay(
   claim result.is_built_from(all_logs)
 
   // The copies that count are exactly those that the logs vouch for.
-  claim meaning.is_recorded_in(result.ledger, production, result.history)
+  claim meaning.is_recorded_in(result.ledger, result.site(), result.history)
 
   // A card has exactly the clips that were listed since its last wipe, and no clip is forgotten.
   claim result.has_cards_of(result.history)
@@ -72,10 +73,14 @@ pub fn Board.replay(
 
   // Only a line can dismiss a problem.
   claim every id in result.dismissed {
-    any event in result.history { event is :dismissed(named) and named.problem == id }
+    any told in result.history { told.event is :dismissed(named) and named.problem == id }
   }
 
-  var board = Board { ledger: Ledger.new(production.copies, production.drives.size), production }
+  paths = Paths.of(all_logs)
+  var board = Board {
+    ledger: Ledger.new(production.copies, production.drives.size, paths),
+    production,
+  }
 
   for done, log in all_logs {
     invariant board.reports_faults(all_logs[..done])
@@ -90,11 +95,11 @@ pub fn Board.replay(
     invariant logs.is_played(all_logs, order[..played], board.history)
 
     // After each line, the ledger and the cards are what the history so far means.
-    invariant meaning.is_recorded_in(board.ledger, board.production, board.history)
+    invariant meaning.is_recorded_in(board.ledger, board.site(), board.history)
     invariant board.has_cards_of(board.history)
     invariant every at in order[..played] { board.reports_if_stray(all_logs, at) }
     invariant every id in board.dismissed {
-      any event in board.history { event is :dismissed(named) and named.problem == id }
+      any told in board.history { told.event is :dismissed(named) and named.problem == id }
     }
 
     spec was = board
@@ -113,7 +118,7 @@ pub fn Board.replay(
     }
 
     // Bad news is reported every time, so that an earlier dismissal can't hide it.
-    board.apply(entry.event, entry.at) catch unknown {
+    board.apply(entry) catch unknown {
       if is_bad_news {
         board.report_line(log.source_of(entry), unknown.reason())
       } else if unknown is :card(_) {
@@ -123,27 +128,23 @@ pub fn Board.replay(
       }
     }
 
-    proof meaning.step_is_recorded(
-      was.ledger, board.ledger, board.production, board.history, entry.event,
-    )
-    prove board.has_cards_of(board.history + [entry.event])
+    proof meaning.step_is_recorded(was.ledger, board.ledger, board.site(), board.history, entry)
+    prove board.has_cards_of(board.history + [entry])
     prove every id in board.dismissed {
       was.dismissed.has(id) or (entry.event is :dismissed(named) and named.problem == id)
     }
 
-    board.history = proof_only(board.history + [entry.event])
+    board.history = proof_only(board.history + [entry])
   }
 
   for clearance in called_safe { board.recall(clearance) }
-  board.owners = Owners.of(board.cards, all_logs, order, board.places)
+  board.owners = Owners.of(board.cards, all_logs, order, board.places, board.ledger)
 
   prove every card in board.cards {
     board.ledger.has_required_copies(card.clips)
-      == meaning.is_backed_up(board.production, card.clips, board.history)
+      == meaning.is_backed_up(board.site(), card.clips, board.history)
   } by {
-    meaning.ledger_clears_what_is_backed_up(
-      board.ledger, board.production, card.clips, board.history,
-    )
+    meaning.ledger_clears_what_is_backed_up(board.ledger, board.site(), card.clips, board.history)
   }
 
   board
@@ -152,7 +153,7 @@ pub fn Board.replay(
 // A card whose inventories have gone from the logs still needs its banner, so it's listed with no
 // clips.
 fn Board.recall(edit self, clearance: Clearance) {
-  claim every history: List<Event> {
+  claim every history: List<Entry> {
     if (old self).has_cards_of(history) { @has_cards_of(history) }
   }
 
@@ -216,15 +217,22 @@ fn Unknown.reason(self) -> Text {
   }
 }
 
-fn Board.apply(edit self, event: Event, at: Moment) {
-  claim meaning.is_step(old @ledger, @ledger, @production, event)
-  claim @has_cards_after(old self, event)
-  claim if meaning.is_misplaced(@production, event) { fails }
+fn Board.apply(edit self, entry: Entry) {
+  claim identical(@site(), (old self).site())
+  claim meaning.is_step(old @ledger, @ledger, @site(), entry)
+  claim @has_cards_after(old self, entry.event)
+  claim if meaning.is_misplaced(@production, entry.event) { fails }
   claim every id in @dismissed {
-    (old @dismissed).has(id) or (event is :dismissed(named) and named.problem == id)
+    (old @dismissed).has(id) or (entry.event is :dismissed(named) and named.problem == id)
   }
 
-  match event {
+  // This comes first, since the file may be on a drive even if the manifest's folder isn't.
+  if entry.file is some(file) and entry.event.report() is some(report) {
+    @ledger.record_for_file(file, report)
+  }
+
+  at = entry.at
+  match entry.event {
     :card(inventory) => @add_inventory(inventory, at)
     :wiped(named) => {
       position = @find_card(named.card) else fail Unknown.card(named.card)

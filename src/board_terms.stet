@@ -1,6 +1,10 @@
 // The terms that the board's claims use to compare it with its logs.
 part of board
 
+pub spec fn Board.site(self) -> meaning.Site {
+  meaning.Site { production: @production, paths: @ledger.paths() }
+}
+
 // Whether every line of these logs was played or is a problem, and the ledger has just the copies,
 // and clears just the cards, that those lines back up.
 pub spec fn Board.is_built_from(self, all_logs: [EventLog]) -> Bool {
@@ -8,14 +12,13 @@ pub spec fn Board.is_built_from(self, all_logs: [EventLog]) -> Bool {
 
   logs.is_history_of(all_logs, @history)
     and @reports_faults(all_logs)
-    and meaning.is_recorded_in(@ledger, @production, @history)
+    and meaning.is_recorded_in(@ledger, @site(), @history)
     and @clears_what_is_backed_up()
 }
 
 pub spec fn Board.clears_what_is_backed_up(self) -> Bool {
   every card in @cards {
-    @ledger.has_required_copies(card.clips)
-      == meaning.is_backed_up(@production, card.clips, @history)
+    @ledger.has_required_copies(card.clips) == meaning.is_backed_up(@site(), card.clips, @history)
   }
 }
 
@@ -32,7 +35,7 @@ spec fn Board.watches(self, label: Text, clip: Clip) -> Bool {
   any card in @cards { card.label == label and card.clips.has(clip) }
 }
 
-spec fn Board.has_cards_of(self, history: [Event]) -> Bool {
+spec fn Board.has_cards_of(self, history: [Entry]) -> Bool {
   opaque
 
   every label: Text {

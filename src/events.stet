@@ -2,7 +2,7 @@
 import format
 import json { Json }
 import ./jobs
-import ./ledger { Clip, Content }
+import ./ledger { Clip, Content, Report }
 import ./production { Name }
 
 pub data Line { at: Moment, event: format.Flat<Event> }
@@ -52,6 +52,15 @@ pub fn Event.copy_named(self) -> (Str, Str)? {
   match self {
     :copied(file) | :failed(file) => (file.clip[..], file.folder[..])
     :checked(file) => (file.clip[..], file.folder[..])
+    else => none
+  }
+}
+
+pub fn Event.report(self) -> Report? {
+  match self {
+    :copied(_) => some(:copied)
+    :checked(file) => some(:checked(file.content()))
+    :failed(_) => some(:failed)
     else => none
   }
 }

@@ -69,7 +69,7 @@ fn holders(room: Room, clip: Clip) -> List<Size> {
 
   // Rule 16, in terms of the logs' own lines.
   claim every drive: Size {
-    result.has(drive) == meaning.is_on_drive(room.board.production, clip, drive, room.board.history)
+    result.has(drive) == meaning.is_on_drive(room.board.site(), clip, drive, room.board.history)
   }
 
   claim every later in 1..result.size { result[later - 1] < result[later] }

@@ -1,4 +1,7 @@
 // What is known about each copy on each drive, and the rule that clears a card.
+part ledger_files
+
+import ./file_keys { Paths }
 import ./production { CopyCount, Name, Place }
 
 pub data Content { size: Size, fingerprint: Name }
@@ -17,54 +20,63 @@ type Evidence = unchecked | checked(Content, is_current: Bool) | failed
 pub type Stage = missing | bad | unchecked | verified
 
 // `copies` is keyed by a clip's id, and then by folder.
-type Drive { is_lost: Bool = false, copies: Map<Text, Map<Text, Evidence>> = Map() }
+type Drive { is_lost: Bool = false, copies: Map<Text, Map<Text, Record>> = Map() }
   // A lost drive has no current checks, so finding it again can't bring any back.
   claim if @is_lost {
     every _, folders in @copies {
-      every _, evidence in folders { evidence is not :checked(_, true) }
+      every _, record in folders { record.evidence is not :checked(_, true) }
     }
   }
 
 // There's one entry in `drives` for each physical drive, in the production's order.
-pub type Ledger { pub readonly required: CopyCount, drives: List<Drive> }
+pub type Ledger { pub readonly required: CopyCount, drives: List<Drive>, files: Files }
+  claim every drive in @drives {
+    every id: Text {
+      every folder: Text { drive.record_of(id, folder).heard <= @files.reports }
+    }
+  }
+
+spec fn Drive.record_of(self, id: Str, folder: Str) -> Record {
+  folders = @copies.get(id) else return Record {}
+  folders.get(folder) else Record {}
+}
 
 // Whether the copy in this folder counts: a check that's still current found the clip's own
 // identity, size and fingerprint there, and the drive isn't lost.
-spec fn is_verified(drive: Drive, clip: Clip, folder: Text) -> Bool {
+spec fn is_verified(news: Files, drive: Drive, clip: Clip, folder: Text) -> Bool {
   not drive.is_lost
-    and drive.copies.get(clip.id) is some(folders)
-    and folders.get(folder) is some(:checked(found, true))
+    and news.evidence(clip.id, folder, drive.record_of(clip.id, folder)) is :checked(found, true)
     and found.size == clip.content.size
     and found.fingerprint == clip.content.fingerprint
 }
 
-spec fn holds(drive: Drive, clip: Clip) -> Bool {
+spec fn holds(news: Files, drive: Drive, clip: Clip) -> Bool {
   drive.copies.get(clip.id) is some(folders)
-    and any folder, _ in folders { is_verified(drive, clip, folder) }
+    and any folder, _ in folders { is_verified(news, drive, clip, folder) }
 }
 
 // Whether nothing has been said about this copy since it was last written.
-spec fn is_new(drive: Drive, id: Str, folder: Str) -> Bool {
-  folders = drive.copies.get(id) else return true
-  folders.get(folder) is none | some(:unchecked)
+spec fn is_new(news: Files, drive: Drive, id: Str, folder: Str) -> Bool {
+  news.evidence(id, folder, drive.record_of(id, folder)) is :unchecked
 }
 
 // Whether this copy has failed a check, or was found to be something else, since it was written.
-spec fn has_failed(drive: Drive, clip: Clip, folder: Text) -> Bool {
-  folders = drive.copies.get(clip.id) else return false
-  match folders.get(folder) {
-    some(:failed) => true
-    some(:checked(found, _)) => found != clip.content
-    some(:unchecked) | none => false
+spec fn has_failed(news: Files, drive: Drive, clip: Clip, folder: Text) -> Bool {
+  match news.evidence(clip.id, folder, drive.record_of(clip.id, folder)) {
+    :failed => true
+    :checked(found, _) => found != clip.content
+    :unchecked => false
   }
 }
 
+pub spec fn Ledger.paths(self) -> Paths { @files.paths }
+
 pub spec fn Ledger.counts(self, clip: Clip, place: Place) -> Bool {
-  place.drive < @drives.size and is_verified(@drives[place.drive], clip, place.folder)
+  place.drive < @drives.size and is_verified(@files, @drives[place.drive], clip, place.folder)
 }
 
 pub spec fn Ledger.has_failed(self, clip: Clip, place: Place) -> Bool {
-  place.drive < @drives.size and has_failed(@drives[place.drive], clip, place.folder)
+  place.drive < @drives.size and has_failed(@files, @drives[place.drive], clip, place.folder)
 }
 
 pub spec fn Ledger.has_lost(self, drive: Size) -> Bool {
@@ -76,30 +88,37 @@ pub spec fn Ledger.has_copy(self, clip: Clip, drive: Int) -> Bool {
 }
 
 pub spec fn Ledger.copy_count(self, clip: Clip) -> Int {
-  @drives.count(drive => holds(drive, clip))
+  @drives.count(drive => holds(@files, drive, clip))
 }
 
 pub proof fn Ledger.counts_drives(self, clip: Clip) {
   claim @copy_count(clip) == range_list(0, @drives.size).count(drive => @has_copy(clip, drive))
 
   prove every drive in 0..@drives.size {
-    holds(@drives[drive], clip) == @has_copy(clip, drive)
+    holds(@files, @drives[drive], clip) == @has_copy(clip, drive)
   } by {
     prove every folder: Text {
-      is_verified(@drives[drive], clip, folder) == @counts(clip, Place { drive, folder })
+      is_verified(@files, @drives[drive], clip, folder) == @counts(clip, Place { drive, folder })
     }
   }
 }
 
 pub spec fn Ledger.has_required_copies(self, clips: [Clip]) -> Bool {
-  every clip in clips { @drives.count(drive => holds(drive, clip)) >= @required }
+  every clip in clips {
+    @drives.count(drive => holds(@files, drive, clip)) >= @required
+  }
 }
 
-pub fn Ledger.new(required: CopyCount, drive_count: Size) -> Ledger {
+pub fn Ledger.new(
+  required: CopyCount,
+  drive_count: Size,
+  take paths: Paths = Paths.new(),
+) -> Ledger {
+  claim identical(result.paths(), paths)
   claim result.required == required and result.drives.size == drive_count
   claim every drive in result.drives {
     every clip: Clip {
-      every folder: Text { not is_verified(drive, clip, folder) }
+      every folder: Text { not is_verified(result.files, drive, clip, folder) }
     }
   }
 
@@ -111,7 +130,7 @@ pub fn Ledger.new(required: CopyCount, drive_count: Size) -> Ledger {
 
   claim every drive: Size { not result.has_lost(drive) }
 
-  Ledger { required, drives: List.filled(drive_count, Drive {}) }
+  Ledger { required, drives: List.filled(drive_count, Drive {}), files: Files { paths } }
 }
 
 pub fn Ledger.drive_count(self) -> Size { @drives.size }
@@ -125,7 +144,7 @@ pub fn Ledger.is_cleared(self, clips: [Clip]) -> Bool {
   claim if result and @required >= 2 {
     every clip in clips {
       every dead in 0..@drives.size {
-        any other in 0..@drives.size { other != dead and holds(@drives[other], clip) }
+        any other in 0..@drives.size { other != dead and holds(@files, @drives[other], clip) }
       }
     }
   }
@@ -135,9 +154,9 @@ pub fn Ledger.is_cleared(self, clips: [Clip]) -> Bool {
 
 // Copies that share a drive count as one.
 pub fn Ledger.verified_copies(self, clip: Clip) -> Int {
-  claim result == @drives.count(drive => holds(drive, clip))
+  claim result == @drives.count(drive => holds(@files, drive, clip))
 
-  @drives.count(drive => drive.has_verified(clip))
+  @drives.count(drive => drive.has_verified(@files, clip))
 }
 
 // Lists the drives on which the clip has a copy that counts, in the production's order.
@@ -152,37 +171,51 @@ pub fn Ledger.drives_holding(self, clip: Clip) -> List<Size> {
     }
 
     prove every folder: Text {
-      is_verified(drive, clip, folder) == @counts(clip, Place { drive: position, folder })
+      is_verified(@files, drive, clip, folder) == @counts(clip, Place { drive: position, folder })
     }
 
-    if drive.has_verified(clip) { holders.push(position) }
+    if drive.has_verified(@files, clip) { holders.push(position) }
   }
 
   holders
 }
 
-fn Drive.has_verified(self, clip: Clip) -> Bool {
-  claim result == holds(self, clip)
+fn Drive.has_verified(self, news: Files, clip: Clip) -> Bool {
+  claim result == holds(news, self, clip)
 
   folders = @copies.get(clip.id) else return false
-  folders.any((_, evidence) => evidence.stage(clip.content) is :verified)
+
+  // The first test is much quicker, and later news of a file never makes a copy count.
+  folders.any((folder, record) => {
+    record.evidence.stage(clip.content) is :verified
+      and news.evidence(clip.id, folder, record).stage(clip.content) is :verified
+  })
 }
 
 pub fn Ledger.stage(self, clip: Clip, place: Place) -> Stage {
-  evidence = @drives[place.drive].evidence(clip.id, place.folder) else return :missing
+  evidence = @evidence(clip.id, place) else return :missing
   evidence.stage(clip.content)
 }
 
 // Returns the stage of the clip's best copy on the drive.
 pub fn Ledger.stage_on_drive(self, clip: Clip, drive: Size) -> Stage {
   folders = @drives[drive].copies.get(clip.id) else return :missing
-  stages = folders.map((_, evidence) => evidence.stage(clip.content))
+  stages = folders.map((folder, record) => {
+    @files.evidence(clip.id, folder, record).stage(clip.content)
+  })
+
   stages.max_by(stage => Int(stage)) else :missing
 }
 
-fn Drive.evidence(self, id: Str, folder: Str) -> Evidence? {
-  folders = try @copies.get(id)
-  folders.get(folder)
+// Returns what the checks have found in this copy since it was written, if they agree.
+pub fn Ledger.content_found(self, id: Str, place: Place) -> Content? {
+  if @evidence(id, place) is some(:checked(found, _)) { found } else { none }
+}
+
+// Returns none if no line has named this copy.
+fn Ledger.evidence(self, id: Str, place: Place) -> Evidence? {
+  folders = try @drives[place.drive].copies.get(id)
+  @files.evidence(id, place.folder, try folders.get(place.folder))
 }
 
 fn Evidence.stage(self, expected: Content) -> Stage {
@@ -203,11 +236,12 @@ pub fn Ledger.folders_on_drive(self, id: Str, drive: Size) -> List<Text> {
 pub fn Ledger.record(edit self, id: Str, place: Place, report: Report) {
   require place.drive < @drives.size
   claim @required == old @required and @drives.size == (old @drives).size
+  claim identical(@files, old @files)
 
   // This copy counts afterward only if the report is a check that found exactly this clip. So it
   // doesn't after a failure, a mismatch or a write.
   claim every clip: Clip {
-    if clip.id == id and is_verified(@drives[place.drive], clip, place.folder) {
+    if clip.id == id and is_verified(@files, @drives[place.drive], clip, place.folder) {
       report is :checked(found) and found == clip.content
     }
   }
@@ -218,8 +252,8 @@ pub fn Ledger.record(edit self, id: Str, place: Place, report: Report) {
         and report is :checked(found)
         and found == clip.content
         and not (old @drives)[place.drive].is_lost
-        and is_new((old @drives)[place.drive], id, place.folder) {
-      is_verified(@drives[place.drive], clip, place.folder)
+        and is_new(old @files, (old @drives)[place.drive], id, place.folder) {
+      is_verified(@files, @drives[place.drive], clip, place.folder)
     }
   }
 
@@ -227,8 +261,8 @@ pub fn Ledger.record(edit self, id: Str, place: Place, report: Report) {
   claim every clip: Clip {
     every folder: Text {
       if clip.id != id or folder != place.folder {
-        is_verified(@drives[place.drive], clip, folder)
-          == is_verified((old @drives)[place.drive], clip, folder)
+        is_verified(@files, @drives[place.drive], clip, folder)
+          == is_verified(old @files, (old @drives)[place.drive], clip, folder)
       }
     }
   }
@@ -269,20 +303,47 @@ pub fn Ledger.record(edit self, id: Str, place: Place, report: Report) {
   }
 
   edit drive = @drives[place.drive]
-  next = evidence_after(drive.evidence(id, place.folder) else :unchecked, report, drive.is_lost)
-  drive.copies.get_or_insert(id, Map())[place.folder] = next
+  is_present = not drive.is_lost
+  edit record = drive.copies.get_or_insert(id, Map()).get_or_insert(place.folder, Record {})
+  known = @files.evidence(id, place.folder, record)
+  record = Record { evidence: evidence_after(known, report, is_present), heard: @files.reports }
+}
+
+// Records what a manifest says of a file, for every clip whose copy that is.
+pub fn Ledger.record_for_file(edit self, file: Str, report: Report) {
+  claim @required == old @required and identical(@drives, old @drives)
+  claim identical(@paths(), (old self).paths())
+
+  // It makes no copy count, and otherwise does just what it would under each clip's own name.
+  claim every clip: Clip {
+    every at: Place {
+      had_failed = (old self).has_failed(clip, at)
+      if at.drive < @drives.size and @paths().file_of(clip.id, at.folder) == file {
+        @counts(clip, at) == ((old self).counts(clip, at) and report == :checked(clip.content))
+          and @has_failed(clip, at) == match report {
+            :copied => false
+            :failed => true
+            :checked(found) => found != clip.content or had_failed
+          }
+      } else {
+        @counts(clip, at) == (old self).counts(clip, at) and @has_failed(clip, at) == had_failed
+      }
+    }
+  }
+
+  @files.add(file, report)
 }
 
 // A copy that has failed, or has read differently in two checks, has to be written again. So the
 // order of the checks doesn't matter, and a lucky pass can't hide a failure.
-fn evidence_after(known: Evidence, report: Report, is_drive_lost: Bool) -> Evidence {
+fn evidence_after(known: Evidence, report: Report, can_count: Bool) -> Evidence {
   match report {
     :copied => :unchecked
     :failed => :failed
     :checked(found) => match known {
       :failed => :failed
       :checked(earlier, _) if earlier != found => :failed
-      :checked(_, _) | :unchecked => :checked(found, not is_drive_lost)
+      :checked(_, _) | :unchecked => :checked(found, can_count)
     }
   }
 }
@@ -291,7 +352,8 @@ fn evidence_after(known: Evidence, report: Report, is_drive_lost: Bool) -> Evide
 pub fn Ledger.lose(edit self, drive: Size) {
   require drive < @drives.size
   claim @required == old @required and @drives.size == (old @drives).size
-  claim every clip: Clip { not holds(@drives[drive], clip) }
+  claim identical(@files, old @files)
+  claim every clip: Clip { not holds(@files, @drives[drive], clip) }
   claim every other in 0..@drives.size {
     other == drive or identical(@drives[other], (old @drives)[other])
   }
@@ -313,29 +375,35 @@ pub fn Ledger.lose(edit self, drive: Size) {
   lost = Drive { is_lost: true, copies }
 }
 
-spec fn expired(evidence: Evidence?) -> Evidence? {
-  if evidence is some(:checked(found, _)) { some(:checked(found, false)) } else { evidence }
+spec fn expired(record: Record?) -> Record? {
+  if record is some(Record { evidence: :checked(found, _), heard }) {
+    some(Record { evidence: :checked(found, false), heard })
+  } else {
+    record
+  }
 }
 
-fn expire_checks(edit folders: Map<Text, Evidence>) {
-  claim every _, evidence in folders { evidence is not :checked(_, true) }
+fn expire_checks(edit folders: Map<Text, Record>) {
+  claim every _, record in folders { record.evidence is not :checked(_, true) }
 
   claim every folder: Text { folders.get(folder) == expired((old folders).get(folder)) }
 
-  for _, edit evidence in folders {
-    if evidence is :checked(found, _) { evidence = :checked(found, false) }
+  for _, edit record in folders {
+    if record.evidence is :checked(found, _) { record.evidence = :checked(found, false) }
   }
 }
 
 pub fn Ledger.find(edit self, drive: Size) {
   require drive < @drives.size
   claim @required == old @required and @drives.size == (old @drives).size
+  claim identical(@files, old @files)
 
   // Finding a drive makes no copy count, on it or on any other.
   claim every each in 0..@drives.size {
     every clip: Clip {
       every folder: Text {
-        is_verified(@drives[each], clip, folder) == is_verified((old @drives)[each], clip, folder)
+        is_verified(@files, @drives[each], clip, folder)
+          == is_verified(old @files, (old @drives)[each], clip, folder)
       }
     }
   }

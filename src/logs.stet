@@ -1,5 +1,6 @@
 // Reads logs as they grow, and puts all of their events in one order.
 import ./events { Event, Line }
+import ./file_keys
 import ./notes { Note, Rejection }
 import ./problems { Problem }
 
@@ -9,14 +10,16 @@ pub const clock_tolerance = 1m
 const excerpt_bytes = 400
 
 // `order` is the greatest time and rank so far in the log, so sorting by it keeps the log's own
-// order even if its writer's clock was set back.
-pub data Entry { line_number: Size, at: Moment, order: (Moment, Int), event: Event }
+// order even if its writer's clock was set back. `file` is the key of the file that a manifest's
+// line is about.
+pub data Entry { line_number: Size, at: Moment, order: (Moment, Int), event: Event, file: Text? }
 
 pub type EventLog {
   pub readonly name: Text,
   pub readonly entries: List<Entry> = [],
   pub readonly faults: List<(Size, Problem)> = [],  // by line number
-  notes: List<Note> = [],                           // those that haven't been taken
+  notes: List<Note> = [],  // those that haven't been taken
+  id_prefix: Text? = none,  // in an import's log, what comes before a path in an identity
   source: List<u8> = [],
   // These leave out a last line that has no line break yet.
   whole_size: Size = 0,
@@ -68,6 +71,7 @@ fn EventLog.read_line(edit self, bytes: [u8], is_whole: Bool = true) {
   if text.is_empty() { return }
   line = Line.parse(text) catch e {
     if Note.parse(text) is some(note) {
+      if note is :imported(receipt) and @whole_lines == 0 { @id_prefix = "{receipt.card}/" }
       return if note is :refused(rejection) {
         @add_rejection(text, rejection)
       } else {
@@ -91,8 +95,19 @@ fn EventLog.read_line(edit self, bytes: [u8], is_whole: Bool = true) {
     line_number: @whole_lines + 1,
     at: line.at,
     order,
+    file: @file_named(line.event.value),
     event: line.event.value,
   })
+}
+
+pub fn EventLog.is_import(self) -> Bool { @id_prefix is not none }
+
+// Returns the path that this log's manifest gave for the clip, or none if it isn't an import's.
+pub fn EventLog.path_of(self, id: Str) -> Text? { try id.strip_prefix(try @id_prefix) }
+
+fn EventLog.file_named(self, event: Event) -> Text? {
+  (id, folder) = try event.copy_named()
+  file_keys.file_at(folder, try @path_of(id))
 }
 
 fn EventLog.add_fault(edit self, text: [u8], reason: Str) {
@@ -137,10 +152,10 @@ pub spec fn is_entry(logs: [EventLog], at: (Size, Size)) -> Bool {
   at.0 < logs.size and at.1 < logs[at.0].entries.size
 }
 
-// Whether `history` is the events of these entries.
-pub spec fn is_played(logs: [EventLog], order: [(Size, Size)], history: [Event]) -> Bool {
+// Whether `history` is these entries.
+pub spec fn is_played(logs: [EventLog], order: [(Size, Size)], history: [Entry]) -> Bool {
   history.size == order.size and every step, at in order {
-    is_entry(logs, at) and identical(history[step], logs[at.0].entries[at.1].event)
+    is_entry(logs, at) and identical(history[step], logs[at.0].entries[at.1])
   }
 }
 
@@ -163,7 +178,7 @@ pub spec fn is_order_of(logs: [EventLog], order: [(Size, Size)]) -> Bool {
     }
 }
 
-pub spec fn is_history_of(logs: [EventLog], history: [Event]) -> Bool {
+pub spec fn is_history_of(logs: [EventLog], history: [Entry]) -> Bool {
   any order: List<(Size, Size)> { is_order_of(logs, order) and is_played(logs, order, history) }
 }
 

@@ -88,3 +88,11 @@ test "case 3: good news under another name, and files nearby, change nothing" {
   Single { minute: 30, content: b1 }.import_from("/s1/day10", "B1")
   expect status("A1") == a1_safe and status("B1") == b1_safe
 }
+
+test "a label with a slash doesn't change which file a card's clip is" {
+  back_up_a1()
+  Single { minute: each(1..5), path: "C0001.mov" }.import_from("/s2", "A1/Clips")
+  scan("B1", 20, b1)
+  write_b1_over_a1()
+  expect not status("A1").contains("RAID") and status("B1") == b1_safe
+}

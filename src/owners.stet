@@ -2,7 +2,7 @@
 // showing copies and estimating jobs. Whether one counts goes by the ledger alone.
 import ./cards { Card }
 import ./events { Event }
-import ./ledger { Clip, Content }
+import ./ledger { Clip, Content, Ledger }
 import ./logs { EventLog }
 import ./production { Place }
 
@@ -23,6 +23,7 @@ pub fn Owners.of(
   all_logs: [EventLog],
   order: [(Size, Size)],
   located: Map<Text, Place?>,
+  ledger: Ledger,
 ) -> Owners {
   var reused = find_namesakes(cards)
   if reused.is_empty() { return Owners {} }
@@ -40,7 +41,9 @@ pub fn Owners.of(
     }
   }
 
-  Owners { places: Map.of_pairs(reused.map((id, namesakes) => (copy id, namesakes.places()))) }
+  Owners {
+    places: Map.of_pairs(reused.map((id, namesakes) => (copy id, namesakes.places(id, ledger)))),
+  }
 }
 
 fn find_namesakes(cards: [Card]) -> Map<Text, Namesakes> {
@@ -83,9 +86,17 @@ fn Namesakes.follow(edit self, event: Event, place: Place) {
   }
 }
 
-fn Namesakes.places(self) -> Map<Content, List<Place>> {
+// A manifest may have written or checked the file under another name, which only the ledger knows.
+fn Namesakes.places(self, id: Str, ledger: Ledger) -> Map<Content, List<Place>> {
   var places = Map.of(@listed.keys(), content => (copy content, List<Place>()))
-  for place, owner in @owners { places[owner.content].push(place) }
+  for place, owner in @owners {
+    if ledger.content_found(id, place) is some(found) and @listed.has(found) {
+      places[found].push(place)
+    } else {
+      places[owner.content].push(place)
+    }
+  }
+
   places
 }
 

@@ -103,3 +103,12 @@ test "a check that fits a clip of the same card, or of another label, is still B
   board = board_of([inventory("A1", ["c"]), twin, checked("c", "/raid").replace("hash", "other")])
   expect board.stage_on_drive(board.cards[0].clips[0], 0) is :bad
 }
+
+test "a copy that's written under another label is then the card's that a check finds in it" {
+  var desk = label_comes_back()
+  expect import_copy("/raid/day2/A1", second("transfer", 35)) == 0
+  expect import_copy("/s1/A1", second("transfer", 40), "A01") == 0
+  expect import_copy("/s1/A1", second("in-place", 45)) == 0
+  expect desk.drives() == ["RAID 2 verified", both]
+    and desk.cards() == "A1 AT RISK, A1 SAFE TO WIPE"
+}

@@ -42,7 +42,7 @@ pub spec fn Room.is_clear(self, now: Moment) -> Bool {
 pub spec fn Room.is_safe(self, card: Card, now: Moment) -> Bool {
   card.clips.size > 0
     and not card.is_wiped
-    and meaning.is_backed_up(@board.production, card.clips, @board.history)
+    and meaning.is_backed_up(@board.site(), card.clips, @board.history)
     and @is_clear(now)
 }
 
