@@ -64,7 +64,8 @@ Copies and cards
 Logs and problems
 - A log's lines keep their order. Between logs, a failure or a loss wins a tie in time. It's a
   problem, which can be dismissed, if a log's own order puts its `copied` or `found` after another's
-  bad news that's no earlier, or its check after another's later `copied` or `found`.
+  bad news that's no earlier, or its check after another's later `copied` or `found`. That goes for
+  a manifest's line about the same file under any name.
 - Lines of different logs go by their times. A failure that's dated before a repair is taken as
   repaired, so a clock that's always slow, or under a minute fast, can leave a card safe.
 - Files whose names begin with a dot aren't read.

@@ -77,6 +77,7 @@ pub fn Board.replay(
   }
 
   paths = Paths.of(all_logs)
+  var overtaking = Overtaking.new(all_logs, paths)
   var board = Board {
     ledger: Ledger.new(production.copies, production.drives.size, paths),
     production,
@@ -88,7 +89,7 @@ pub fn Board.replay(
     board.problems.append(log.problems())
   }
 
-  var doubts = Doubts.new(Catalog.of(all_logs)), overtaking = Overtaking.new()
+  var doubts = Doubts.new(Catalog.of(all_logs))
   dismissals = dismissal_times(all_logs)
   order = logs.in_order(all_logs)
   for played, (log_position, position) in order {
@@ -112,6 +113,7 @@ pub fn Board.replay(
       board.report_line(log.source_of(entry), reason)
     }
 
+    overtaking.overhear(entry, log_position, doubts.catalog)
     if overtaking.review(entry, log_position, is_bad_news, place, board.production)
         is some(reason) {
       board.report_line(log.source_of(entry), reason)

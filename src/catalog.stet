@@ -37,13 +37,18 @@ pub fn Catalog.of(all_logs: [EventLog]) -> Catalog {
 
 pub fn Catalog.lists(self, id: Str) -> Bool { @by_id.has(id) }
 
+// Whether this identity is listed, and only ever with other content.
+pub fn Catalog.rules_out(self, id: Str, found: Content) -> Bool {
+  @by_id.get(id) is some(clips) and not clips.any(clip => clip.content == found)
+}
+
 // Bad news is a failure, a loss, or a check that fits none of the clips that it could mean.
 pub fn Catalog.is_bad_news(edit self, event: Event) -> Bool {
   claim if event is :failed(_) | :lost(_) { result }
 
   :checked(check) = event else return event is :failed(_) | :lost(_)
   found = check.content()
-  if @by_id.get(check.clip) is some(clips) { return not clips.any(clip => clip.content == found) }
+  if @lists(check.clip) { return @rules_out(check.clip, found) }
 
   if @by_nickname is none { @by_nickname = nicknames(@by_id) }
   @by_nickname is some(known)

@@ -28,6 +28,9 @@ pub fn Paths.of(all_logs: [EventLog]) -> Paths {
 // Returns the key of the file that's this clip's copy in the folder with this key.
 pub fn Paths.file_of(self, id: Str, folder: Str) -> Text? { "{folder}{try @by_id.get(id)}" }
 
+// The same, for a folder as a log spells it.
+pub fn Paths.file_in(self, id: Str, folder: Str) -> Text? { file_at(folder, try @by_id.get(id)) }
+
 // Returns the key of the file that has this path in a manifest from this folder.
 pub fn file_at(folder: Str, path: Str) -> Text { "/{key_of("{folder}/{path}")}" }
 

@@ -1,8 +1,10 @@
 // Each log keeps its own order, so the lines above a repair or a pass can carry it past a line of
 // another log that should have had the last word. Nobody can tell which of the two came last.
 // The same goes for bad news from a clock that was set back.
+import ./catalog { Catalog }
 import ./events { Check }
-import ./logs { Entry }
+import ./file_keys { Paths }
+import ./logs { Entry, EventLog }
 import ./production { Place, Production }
 
 // A line about a clip's copy in a folder, or with no folder, about a drive.
@@ -12,9 +14,39 @@ data Mention { log: Size, time: Moment, folder: Text? }
 type Mentions = Map<Text, List<Mention>>
 
 // A repair is a `copied` or a `found`. It undoes bad news, and calls for a new check.
-pub type Overtaking { bad_news: Mentions = Map(), repairs: Mentions = Map() }
+pub type Overtaking {
+  bad_news: Mentions = Map(),
+  repairs: Mentions = Map(),
+  carried: Map<Text, Set<(Text, Text)>>,  // by file, the identity and folder of each carried line
+}
 
-pub fn Overtaking.new() -> Overtaking { Overtaking {} }
+pub fn Overtaking.new(all_logs: [EventLog], paths: Paths) -> Overtaking {
+  var carried = Map<Text, Set<(Text, Text)>>()
+  for log in all_logs {
+    for entry in log.entries {
+      if entry.order == (entry.at, entry.event.rank()) { continue }
+      (id, folder) = entry.event.copy_named() else continue
+      file = paths.file_in(id, folder) else continue
+      _ = carried.get_or_insert(file, Set()).add((id, folder))
+    }
+  }
+
+  Overtaking { carried }
+}
+
+// Takes a manifest's line as if it had the name by which each carried line knows its file.
+pub fn Overtaking.overhear(edit self, entry: Entry, log: Size, listed: Catalog) {
+  names = @carried.get(entry.file else return) else return
+  for (id, folder) in names {
+    mention = Mention { log, time: entry.order.0, folder }
+    if entry.event is :copied(_) {
+      @repairs.get_or_insert(id, []).push(mention)
+    } else if entry.event is :failed(_)
+        or (entry.event is :checked(check) and listed.rules_out(id, check.content())) {
+      @bad_news.get_or_insert(id, []).push(mention)
+    }
+  }
+}
 
 // Takes each entry in order, and returns why it's in doubt, if its place could be hiding
 // bad news.

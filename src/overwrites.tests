@@ -1,7 +1,8 @@
 // What a manifest says of a file holds for every clip whose copy is that file.
 import system { FakeLog, FakeStdout }
 import ./morning { Desk, disk_with_empty_room, log, nine }
-import ./samples { wiped }
+import ./production { Name }
+import ./samples { copied, found, line, wiped }
 import ./singles { Single, a1, b1, back_up_a1, dead, scan }
 
 with Fs, Disk, FileInfo, FileControl = disk_with_empty_room(),
@@ -95,4 +96,24 @@ test "a label with a slash doesn't change which file a card's clip is" {
   scan("B1", 20, b1)
   write_b1_over_a1()
   expect not status("A1").contains("RAID") and status("B1") == b1_safe
+}
+
+test "a job's repair that's out of order doesn't quietly overtake a manifest, under any label" {
+  back_up_a1()
+  (process, action, content, is_held) = each(
+    ("transfer", "original", b1, true),
+    ("in-place", "verified", b1, true),
+    ("in-place", "failed", a1, true),
+    ("in-place", "verified", a1, false),
+  )
+  label = each("A1", "B1")
+  scan("B1", 20, content)
+  Single { minute: 25, process, action, content }.import_from("/s1/day1", Name(label))
+
+  (clip, folder) = ("A1/{singles.clip_path}", "/s1/day1")
+  check = line("checked", [("clip", clip), ("folder", folder), ("fingerprint", a1.fingerprint)])
+  log("jobs", nine + 25m + 10s, [found("S2")])
+  log("jobs", nine + 25m - 10s, [copied(clip, folder), "{check},\"size\":{a1.size}"])
+  expect status("A1")
+    == if is_held { "3 A1: ON HOLD, 1/1 | RAID, S1 | Problems: 1" } else { a1_safe }
 }
