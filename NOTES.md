@@ -103,7 +103,7 @@ Imports
   repeats an element that the board reads. Two paths are only a repeat if they're exactly the same.
 - A clip is an imported one if any import names its identity. Its copy in a folder is then the file
   at its path there, even if only a job's log has checked it. If a label with a slash gives one
-  identity two paths, a card's manifest decides.
+  identity two paths in one folder, only one of those files is followed.
 - In a path, extra slashes and `.` are ignored, and `..` leads to the folder above. A manifest from
   a folder on no drive still spoils the files that it reaches.
 - A write under another name lets a failed copy be checked again. A copy in which another label's

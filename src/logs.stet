@@ -103,7 +103,7 @@ fn EventLog.read_line(edit self, bytes: [u8], is_whole: Bool = true) {
 pub fn EventLog.is_import(self) -> Bool { @id_prefix is not none }
 
 // Returns the path that this log's manifest gave for the clip, or none if it isn't an import's.
-pub fn EventLog.path_of(self, id: Str) -> Text? { try id.strip_prefix(try @id_prefix) }
+pub fn EventLog.path_of(self, id: Str) -> Str? { id.strip_prefix(try @id_prefix) }
 
 fn EventLog.file_named(self, event: Event) -> Text? {
   (id, folder) = try event.copy_named()

@@ -90,9 +90,9 @@ test "case 3: good news under another name, and files nearby, change nothing" {
   expect status("A1") == a1_safe and status("B1") == b1_safe
 }
 
-test "a label with a slash doesn't change which file a card's clip is" {
+test "a label with a slash, which gives a clip's identity another path, hides no overwrite" {
   back_up_a1()
-  Single { minute: each(1..5), path: "C0001.mov" }.import_from("/s2", "A1/Clips")
+  Single { minute: 15, path: "C0001.mov" }.import_from(each("/raid/day1/Clips", "/s2"), "A1/Clips")
   scan("B1", 20, b1)
   write_b1_over_a1()
   expect not status("A1").contains("RAID") and status("B1") == b1_safe
