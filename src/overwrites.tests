@@ -9,12 +9,9 @@ with Fs, Disk, FileInfo, FileControl = disk_with_empty_room(),
   Log = FakeLog.new(),
   Stdout, Console = FakeStdout.new()
 
-// The exit code of --status and its record, without the clip's name, size and fingerprint.
 fn status(label: Str) -> Text {
   Stdout.out.clear()
-  exit_code = singles.ask(label)
-  lines = Stdout.out.utf8_lossy().lines().map(line => copy (line.cut_last('\t').1 else line))
-  "{exit_code} {lines.join(" | ")}"
+  singles.summary(singles.ask(label), Stdout.out)
 }
 
 const a1_safe = "0 A1: SAFE TO WIPE, 1/1 | RAID, S1"

@@ -48,3 +48,9 @@ pub fn back_up_a1() {
 
 // The exit code of --status.
 pub fn ask(label: Str) -> u8 { inquiries.run("room", label, ten) }
+
+// The exit code and the record on one line, without the clip's name, size and fingerprint.
+pub fn summary(exit_code: u8, record: [u8]) -> Text {
+  lines = record.utf8_lossy().lines().map(line => copy (line.cut_last('\t').1 else line))
+  "{exit_code} {lines.join(" | ")}"
+}

@@ -1,0 +1,62 @@
+// A drive that takes over a lost one's folder doesn't inherit its copies.
+import io
+import system { FakeLog, FakeStdout }
+import ./morning { Desk, disk_with_empty_room, log, nine, production_json }
+import ./samples { lost }
+import ./singles { Single, back_up_a1 }
+
+with Fs, Disk, FileInfo, FileControl = disk_with_empty_room(),
+  Log = FakeLog.new(),
+  Stdout, Console = FakeStdout.new()
+
+fn status() -> Text {
+  Stdout.out.clear()
+  singles.summary(singles.ask("A1"), Stdout.out)
+}
+
+const withdrawn = "3 A1: WITHDRAWN, 0/1 | RAID"
+const safe_on_s3 = "0 A1: SAFE TO WIPE, 1/1 | RAID, S3"
+
+fn call_a1_safe() {
+  back_up_a1()
+  expect status() == "0 A1: SAFE TO WIPE, 1/1 | RAID, S1"
+}
+
+fn rename_s1() {
+  io.save("room/production.json", production_json.replace("S1", "S3"))
+}
+
+fn replace_s1() {
+  emptied = `"S1", "folders": [], "mb_per_second": 100}, {"name": "S3"`
+  io.save("room/production.json", production_json.replace(`"S1"`, emptied))
+}
+
+fn lose_s1() { log("drives", nine + 20m, [lost("S1")]) }
+
+test "case 4: a new drive in a lost one's place has no copies until they're checked" {
+  call_a1_safe()
+  var desk = Desk.start()
+  for step in each("le", "el").chars {
+    if step == 'l' { lose_s1() } else { replace_s1() }
+    _ = desk.look()
+  }
+
+  expect desk.cards() == "A1 WITHDRAWN" and status() == withdrawn
+  Single { minute: 40 }.import_from("/s1/day1")
+  expect desk.look() == "A1 SAFE TO WIPE" and status() == safe_on_s3
+}
+
+test "case 4: taking the lost drive out of production.json doesn't bring its copies back" {
+  call_a1_safe()
+  lose_s1()
+  rename_s1()
+  var desk = Desk.start()
+  desk.dismiss_all()
+  expect desk.cards() == "A1 WITHDRAWN" and status() == withdrawn
+}
+
+test "case 4: with no loss, a drive that's renamed keeps its copies" {
+  call_a1_safe()
+  if each(true, false) { rename_s1() } else { replace_s1() }
+  expect status() == safe_on_s3
+}
