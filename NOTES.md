@@ -4,6 +4,9 @@
 - **Should a file's earlier bad news under another name stop a new card's first check?** It does,
   as it would under the card's own name. So B1 in A1's old folder needs a `transfer` manifest, and
   an `in-place` one counts for neither card.
+- **Should a check that's made while a drive is lost count once its folder is given to another?** It
+  does, since it's dated after the loss, and the new drive may be filled before production.json is
+  edited. So a check of the dead drive itself, made after its `lost` line, would count for the new.
 
 ## Rules that must always hold
 1. A card is only called safe when every clip on it has the required number of verified copies,
@@ -32,6 +35,7 @@
 16. `--status` names a drive for a clip only if the clip's copy there counts.
 17. Once a manifest says that a file was written over or has changed, no earlier check of it counts,
     whatever the order of the imports.
+18. No edit to production.json brings back a copy that a board has seen lost.
 
 ## Other rules
 Copies and cards
@@ -46,8 +50,12 @@ Copies and cards
   the label starts a new card.
 - `w` only works on a safe card, and is called off if the card changes before the answer. A log's
   `wiped` line is believed of any card.
-- A change to production.json applies to the whole history. Two drives can't have the same folder,
-  or names that differ only in case.
+- A change to production.json applies to the whole history, except that a loss also reaches the
+  folders that its drive used to have. Two drives can't have the same folder, or names that differ
+  only in case.
+- A folder that was below another drive's listed folder wasn't on the outer drive. Copies that a
+  loss ends on a drive's successor are shown as missing, and finding the lost drive does nothing
+  there. Each further `lost` line for it ends them again.
 - A card counts as called safe until its label has a `wiped` that comes after the last scan that it
   then had. If its inventories go from the logs, it's listed as WITHDRAWN, with no clips. `w`
   doesn't work on it, so it stays until a new `wiped` line, or a new scan and its copies.
@@ -92,8 +100,8 @@ Logs and problems
 - A log is listed once for being removed or rewritten, and once for early lines, each time for the
   latest. Putting a log back doesn't lift its problem.
 - The board keeps trying to save. If it still can't when it quits, it prints the lines and exits
-  with 1. It also exits with 1 if production.json is missing or invalid at the start. It makes no
-  test write when it starts.
+  with 1. It also exits with 1 if production.json is missing or invalid at the start. It only
+  writes at the start if it has something new to note.
 
 Imports
 - A file's action and `hashdate` are those of the chosen hash. If that has no `hashdate`, the latest

@@ -8,17 +8,18 @@ import ./doubts { Doubts }
 import ./events { Event, Inventory }
 import ./file_keys { Paths }
 import ./jobs { Queue }
-import ./ledger { Clip, Content, Ledger, Report, Stage }
+import ./ledger { Clip, Content, Ending, Ledger, Report, Stage }
 import ./logs { Entry, EventLog }
 import ./meaning
 import ./notes { Clearance }
 import ./overtaking { Overtaking }
 import ./owners { Owners }
 import ./problems { Problem }
-import ./production { Place, Production }
+import ./production { Holding, Place, Production }
 
 pub type Board {
   pub readonly production: Production,
+  former: List<Holding>,  // what boards have seen on each drive, and the production no longer lists
   pub readonly ledger: Ledger,
   pub readonly cards: List<Card> = [],  // in order of arrival
   pub readonly queue: Queue = Queue.new(),
@@ -53,8 +54,9 @@ pub fn Board.replay(
   take production: Production,
   all_logs: [EventLog],
   called_safe: [Clearance] = [],
+  take former: List<Holding> = [],
 ) -> Board {
-  claim result.production == production
+  claim result.production == production and result.former == former
   claim result.is_built_from(all_logs)
 
   // The copies that count are exactly those that the logs vouch for.
@@ -81,6 +83,7 @@ pub fn Board.replay(
   var board = Board {
     ledger: Ledger.new(production.copies, production.drives.size, paths),
     production,
+    former,
   }
 
   for done, log in all_logs {
@@ -243,7 +246,10 @@ fn Board.apply(edit self, entry: Entry) {
     :copied(file) => @record(file.clip, file.folder, :copied, at)
     :checked(file) => @record(file.clip, file.folder, :checked(file.content()), at)
     :failed(file) => @record(file.clip, file.folder, :failed, at)
-    :lost(named) => @ledger.lose(@drive_named(named.drive))
+    :lost(named) => {
+      @end_former_copies(named.drive, at)  // This holds even if the drive is no longer listed.
+      @ledger.lose(@drive_named(named.drive))
+    }
     :found(named) => @ledger.find(@drive_named(named.drive))
     :queued(job) => @queue.add(job.job, job.kind, job.card, job.folder, @place_of(job.folder))
 
@@ -271,10 +277,16 @@ fn Board.add_inventory(edit self, inventory: Inventory, at: Moment) {
 fn Board.record(edit self, clip_id: Str, folder: Str, report: Report, at: Moment) {
   place = @place_of(folder)
   @last_activity[place.drive] = at
-  @ledger.record(clip_id, place, report)
+  @ledger.record(clip_id, place, report, @ledger.is_outdated(place, at))
   if report is :checked(found) and @waiting_for.swap_remove(found) is some(positions) {
     for position in positions { @remember_clearance(position) }
   }
+}
+
+fn Board.end_former_copies(edit self, name: Str, at: Moment) {
+  holdings = @former.filter(holding => holding.drive == name)
+  if holdings.is_empty() { return }
+  @ledger.end_copies(Ending { drive: @production.find_drive(name), holdings, at })
 }
 
 // A card that's short of a clip can't be cleared until a check finds that clip's content.

@@ -2,7 +2,7 @@
 part of board
 
 pub spec fn Board.site(self) -> meaning.Site {
-  meaning.Site { production: @production, paths: @ledger.paths() }
+  meaning.Site { production: @production, former: @former, paths: @ledger.paths() }
 }
 
 // Whether every line of these logs was played or is a problem, and the ledger has just the copies,

@@ -1,8 +1,8 @@
 // What is known about each copy on each drive, and the rule that clears a card.
-part ledger_files
+part ledger_endings, ledger_files
 
 import ./file_keys { Paths }
-import ./production { CopyCount, Name, Place }
+import ./production { CopyCount, Holding, Name, Place }
 
 pub data Content { size: Size, fingerprint: Name }
 
@@ -15,6 +15,12 @@ pub type Report = copied | checked(Content) | failed
 // What has been learned about a copy since it was last written. A check isn't current if its drive
 // was missing then, or has been since.
 type Evidence = unchecked | checked(Content, is_current: Bool) | failed
+
+data Record {
+  evidence: Evidence = :unchecked,
+  heard: Size = 0,  // the number of the last report of a file that `evidence` takes into account
+  is_gone: Bool = false,  // whether a drive that used to have this folder has been lost since
+}
 
 // How far a clip's copy has come, from worst to best.
 pub type Stage = missing | bad | unchecked | verified
@@ -29,7 +35,12 @@ type Drive { is_lost: Bool = false, copies: Map<Text, Map<Text, Record>> = Map()
   }
 
 // There's one entry in `drives` for each physical drive, in the production's order.
-pub type Ledger { pub readonly required: CopyCount, drives: List<Drive>, files: Files }
+pub type Ledger {
+  pub readonly required: CopyCount,
+  drives: List<Drive>,
+  files: Files,
+  endings: List<Ending> = [],
+}
   claim every drive in @drives {
     every id: Text {
       every folder: Text { drive.record_of(id, folder).heard <= @files.reports }
@@ -114,7 +125,7 @@ pub fn Ledger.new(
   drive_count: Size,
   take paths: Paths = Paths.new(),
 ) -> Ledger {
-  claim identical(result.paths(), paths)
+  claim identical(result.paths(), paths) and result.endings.is_empty()
   claim result.required == required and result.drives.size == drive_count
   claim every drive in result.drives {
     every clip: Clip {
@@ -201,6 +212,7 @@ pub fn Ledger.stage(self, clip: Clip, place: Place) -> Stage {
 pub fn Ledger.stage_on_drive(self, clip: Clip, drive: Size) -> Stage {
   folders = @drives[drive].copies.get(clip.id) else return :missing
   stages = folders.map((folder, record) => {
+    if record.is_gone { return Stage.missing }
     @files.evidence(clip.id, folder, record).stage(clip.content)
   })
 
@@ -212,10 +224,11 @@ pub fn Ledger.content_found(self, id: Str, place: Place) -> Content? {
   if @evidence(id, place) is some(:checked(found, _)) { found } else { none }
 }
 
-// Returns none if no line has named this copy.
+// Returns none if no line has named this copy, or it went with a lost drive.
 fn Ledger.evidence(self, id: Str, place: Place) -> Evidence? {
   folders = try @drives[place.drive].copies.get(id)
-  @files.evidence(id, place.folder, try folders.get(place.folder))
+  record = try folders.get(place.folder)
+  if record.is_gone { none } else { @files.evidence(id, place.folder, record) }
 }
 
 fn Evidence.stage(self, expected: Content) -> Stage {
@@ -233,10 +246,10 @@ pub fn Ledger.folders_on_drive(self, id: Str, drive: Size) -> List<Text> {
   folders.keys()
 }
 
-pub fn Ledger.record(edit self, id: Str, place: Place, report: Report) {
+pub fn Ledger.record(edit self, id: Str, place: Place, report: Report, is_outdated: Bool = false) {
   require place.drive < @drives.size
   claim @required == old @required and @drives.size == (old @drives).size
-  claim identical(@files, old @files)
+  claim identical(@files, old @files) and identical(@endings, old @endings)
 
   // This copy counts afterward only if the report is a check that found exactly this clip. So it
   // doesn't after a failure, a mismatch or a write.
@@ -251,6 +264,7 @@ pub fn Ledger.record(edit self, id: Str, place: Place, report: Report) {
     if clip.id == id
         and report is :checked(found)
         and found == clip.content
+        and not is_outdated
         and not (old @drives)[place.drive].is_lost
         and is_new(old @files, (old @drives)[place.drive], id, place.folder) {
       is_verified(@files, @drives[place.drive], clip, place.folder)
@@ -294,6 +308,8 @@ pub fn Ledger.record(edit self, id: Str, place: Place, report: Report) {
       @counts(clip, at)
         == if clip.id != id or at != place {
           (old self).counts(clip, at)
+        } else if is_outdated {
+          report == :checked(clip.content) and (old self).counts(clip, at)
         } else {
           report == :checked(clip.content)
             and not (old self).has_failed(clip, at)
@@ -306,13 +322,19 @@ pub fn Ledger.record(edit self, id: Str, place: Place, report: Report) {
   is_present = not drive.is_lost
   edit record = drive.copies.get_or_insert(id, Map()).get_or_insert(place.folder, Record {})
   known = @files.evidence(id, place.folder, record)
-  record = Record { evidence: evidence_after(known, report, is_present), heard: @files.reports }
+  next = if is_outdated {
+    overheard(known, report)
+  } else {
+    evidence_after(known, report, is_present)
+  }
+
+  record = Record { evidence: next, heard: @files.reports }
 }
 
 // Records what a manifest says of a file, for every clip whose copy that is.
 pub fn Ledger.record_for_file(edit self, file: Str, report: Report) {
   claim @required == old @required and identical(@drives, old @drives)
-  claim identical(@paths(), (old self).paths())
+  claim identical(@paths(), (old self).paths()) and identical(@endings, old @endings)
 
   // It makes no copy count, and otherwise does just what it would under each clip's own name.
   claim every clip: Clip {
@@ -352,7 +374,7 @@ fn evidence_after(known: Evidence, report: Report, can_count: Bool) -> Evidence 
 pub fn Ledger.lose(edit self, drive: Size) {
   require drive < @drives.size
   claim @required == old @required and @drives.size == (old @drives).size
-  claim identical(@files, old @files)
+  claim identical(@files, old @files) and identical(@endings, old @endings)
   claim every clip: Clip { not holds(@files, @drives[drive], clip) }
   claim every other in 0..@drives.size {
     other == drive or identical(@drives[other], (old @drives)[other])
@@ -376,8 +398,8 @@ pub fn Ledger.lose(edit self, drive: Size) {
 }
 
 spec fn expired(record: Record?) -> Record? {
-  if record is some(Record { evidence: :checked(found, _), heard }) {
-    some(Record { evidence: :checked(found, false), heard })
+  if record is some(was) and was.evidence is :checked(found, _) {
+    some(Record { ..was, evidence: :checked(found, false) })
   } else {
     record
   }
@@ -396,7 +418,7 @@ fn expire_checks(edit folders: Map<Text, Record>) {
 pub fn Ledger.find(edit self, drive: Size) {
   require drive < @drives.size
   claim @required == old @required and @drives.size == (old @drives).size
-  claim identical(@files, old @files)
+  claim identical(@files, old @files) and identical(@endings, old @endings)
 
   // Finding a drive makes no copy count, on it or on any other.
   claim every each in 0..@drives.size {

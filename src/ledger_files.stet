@@ -4,9 +4,6 @@
 // copies. Reports are numbered, and a copy catches up on the later ones whenever it's looked at.
 part of ledger
 
-// `heard` is the number of the last report that `evidence` takes into account.
-data Record { evidence: Evidence = :unchecked, heard: Size = 0 }
-
 // The numbers of the reports that still matter, or 0.
 data Trail {
   written: Size = 0,
@@ -60,7 +57,7 @@ fn Files.evidence(self, id: Str, folder: Str, record: Record) -> Evidence {
   known
 }
 
-// A check that doesn't name the clip can spoil its copy, and can't make it count.
+// A check that doesn't name the clip, or is outdated, can spoil its copy, and can't make it count.
 fn overheard(known: Evidence, report: Report) -> Evidence {
   evidence_after(known, report, can_count: known is :checked(_, true))
 }

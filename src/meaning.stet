@@ -5,10 +5,27 @@ import ./events { Check, Event }
 import ./file_keys { Paths }
 import ./ledger { Clip, Ledger }
 import ./logs { Entry }
-import ./production { Place, Production }
+import ./production { Holding, Place, Production }
 
-// What the lines are read against: the list of drives, and the imported clips' paths.
-pub spec data Site { production: Production, paths: Paths }
+// What the lines are read against: the list of drives, the other folders that boards have seen on
+// each, and the imported clips' paths.
+pub spec data Site { production: Production, former: List<Holding>, paths: Paths }
+
+// Whether this is the loss of a drive that used to have the folder.
+spec fn Site.is_former_loss(self, entry: Entry, place: Place) -> Bool {
+  entry.event is :lost(named)
+    and @production.find_drive(named.drive) != place.drive
+    and any holding in @former {
+      holding.drive == named.drive and holding.covers(place.folder)
+    }
+}
+
+// Whether a check with this date isn't after every such loss.
+spec fn Site.is_outdated(self, place: Place, at: Moment, history: [Entry]) -> Bool {
+  last = history.last() else return false
+  (@is_former_loss(last, place) and at <= last.at)
+    or @is_outdated(place, at, history[..history.size - 1])
+}
 
 // One clip in one folder.
 pub spec data Subject { site: Site, clip: Clip, place: Place }
@@ -50,6 +67,7 @@ pub spec fn Subject.is_undone_by(self, entry: Entry) -> Bool {
   @is_written_by(entry)
     or @is_failed_by(entry)
     or (entry.event is :lost(named) and @site.production.find_drive(named.drive) == @place.drive)
+    or @site.is_former_loss(entry, @place)
 }
 
 // Whether the drive has been lost, and not found since.
@@ -69,7 +87,7 @@ pub spec fn Subject.has_failed(self, history: [Entry]) -> Bool {
 pub spec fn Subject.counts(self, history: [Entry]) -> Bool {
   last = history.last() else return false
   before = history[..history.size - 1]
-  if @is_passed_by(last) {
+  if @is_passed_by(last) and not @site.is_outdated(@place, last.at, before) {
     return not @has_failed(before) and not is_lost(@site.production, @place.drive, before)
   }
 
@@ -85,6 +103,12 @@ pub spec fn is_step(was: Ledger, now: Ledger, site: Site, entry: Entry) -> Bool 
       else => was.has_lost(drive)
     }
   })
+    and (every place: Place {
+      every at: Moment {
+        now.is_outdated(place, at)
+          == (was.is_outdated(place, at) or (site.is_former_loss(entry, place) and at <= entry.at))
+      }
+    })
     and every clip: Clip {
       every place: Place {
         subject = Subject { site, clip, place }
@@ -92,7 +116,7 @@ pub spec fn is_step(was: Ledger, now: Ledger, site: Site, entry: Entry) -> Bool 
             == (subject.is_failed_by(entry)
               or (was.has_failed(clip, place) and not subject.is_written_by(entry)))
           and now.counts(clip, place)
-            == if subject.is_passed_by(entry) {
+            == if subject.is_passed_by(entry) and not was.is_outdated(place, entry.at) {
               not was.has_failed(clip, place) and not was.has_lost(place.drive)
             } else {
               was.counts(clip, place) and not subject.is_undone_by(entry)
@@ -118,6 +142,11 @@ pub spec fn is_recorded_in(ledger: Ledger, site: Site, history: [Entry]) -> Bool
   (every drive: Size {
     ledger.has_lost(drive) == is_lost(site.production, drive, history)
   })
+    and (every place: Place {
+      every at: Moment {
+        ledger.is_outdated(place, at) == site.is_outdated(place, at, history)
+      }
+    })
     and every clip: Clip {
       every place: Place {
         subject = Subject { site, clip, place }
@@ -165,8 +194,8 @@ pub proof fn ledger_clears_what_is_backed_up(
   }
 }
 
-// A copy only counts if it has passed a check, and no failure, mismatch, overwrite or loss of its
-// drive has come since.
+// A copy only counts if it has passed a check, and no failure, mismatch, overwrite or loss of a
+// drive that has had its folder has come since.
 pub proof fn only_a_pass_that_stands_counts(subject: Subject, history: [Entry]) {
   claim if subject.counts(history) {
     any pass in 0..history.size {

@@ -5,6 +5,7 @@ import sha256 { Sha256 }
 import ./logs { EventLog }
 import ./notes { Clearance, EarlyLine, Loss, Note, Sighting }
 import ./problems { Problem }
+import ./production { Holding, Production }
 
 // What's known about the log with one name.
 type Trail {
@@ -18,6 +19,7 @@ type Trail {
 pub type Memory {
   trails: Map<Text, Trail> = Map(),
   pub readonly clearances: Set<Clearance> = Set(),
+  holdings: Set<Holding> = Set(),
   fresh: List<Note> = [],  // what this board has noted, and not yet handed over to be saved
 }
 
@@ -48,6 +50,7 @@ pub fn Memory.recall(edit self, note: Note) -> Bool {
       trail.early = line
     }
     :cleared(clearance) => return @clearances.add(clearance)
+    :listed(holding) => return @holdings.add(holding)
     :imported(_) | :refused(_) => return false
   }
 
@@ -81,6 +84,16 @@ pub fn Memory.note_loss_of_notes(edit self, own_log: Str, was_removed: Bool) {
   }
 
   for clearance in @clearances { @fresh.push(:cleared(clearance)) }
+  for holding in @holdings { @fresh.push(:listed(holding)) }
+}
+
+pub fn Memory.note_drives(edit self, production: Production) {
+  for holding in production.holdings() { @note(:listed(holding)) }
+}
+
+// Returns what boards have seen on each drive, apart from what this production lists there.
+pub fn Memory.former_holdings(self, production: Production) -> List<Holding> {
+  @holdings.difference(Set.of(production.holdings())).keys()
 }
 
 pub fn Memory.note_clearance(edit self, take clearance: Clearance) { @note(:cleared(clearance)) }

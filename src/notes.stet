@@ -4,7 +4,7 @@
 // disturb the order of the keys that share its log.
 import format
 import json { Json }
-import ./production { Name }
+import ./production { Holding, Name }
 
 data NoteLine { at: Moment, note: format.Flat<Note> }
 NoteLine is Json { is_saved = true }
@@ -16,6 +16,7 @@ pub type Note =
   | cleared(Clearance)
   | imported(Receipt)
   | refused(Rejection)
+  | listed(Holding)
 
 pub Note is Json { tag = :member("type") }
 

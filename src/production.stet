@@ -23,6 +23,10 @@ Production is Json
 // A folder's key, and the position of its drive in the production's list.
 pub data Place { drive: Size, folder: Text }
 
+// The folders that a listing puts on a drive: those at or below `folder`, and not at or below any
+// in `except`, which other drives list. These are keys.
+pub data Holding { drive: Name, folder: Text, except: List<Text> }
+
 pub data Invalid { reason: Text }
 
 // A folder's names, without "." or extra slashes, and each followed by one slash. So one folder is
@@ -127,6 +131,18 @@ pub fn Production.find_drive(self, name: Str) -> Size? {
   claim (result is none) == every drive in @drives { drive.name != name }
 
   @drives.find_where(drive => drive.name == name)
+}
+
+pub fn Production.holdings(self) -> List<Holding> {
+  listed = @drives.flat_map(drive => drive.folders.map(folder => (copy drive.name, key_of(folder))))
+  listed.map(((drive, top)) => {
+    below = listed.filter(((other, key)) => key.starts_with(top) and other != drive)
+    Holding { drive, folder: top, except: below.map(((_, key)) => copy key) }
+  })
+}
+
+pub fn Holding.covers(self, key: Str) -> Bool {
+  key.starts_with(@folder) and not @except.any(other => key.starts_with(other))
 }
 
 // A folder is on the drive of the nearest listed folder at or above it, which it has to spell

@@ -2,7 +2,7 @@
 import io
 import system { FakeLog, FakeStdout }
 import ./morning { Desk, disk_with_empty_room, log, nine, production_json }
-import ./samples { lost }
+import ./samples { found, line, lost }
 import ./singles { Single, back_up_a1 }
 
 with Fs, Disk, FileInfo, FileControl = disk_with_empty_room(),
@@ -59,4 +59,32 @@ test "case 4: with no loss, a drive that's renamed keeps its copies" {
   call_a1_safe()
   if each(true, false) { rename_s1() } else { replace_s1() }
   expect status() == safe_on_s3
+}
+
+test "the new drive is shown to need a copy, and not just a check" {
+  call_a1_safe()
+  lose_s1()
+  replace_s1()
+  expect Desk.start().progress() == "A1 WITHDRAWN 0/1 1 to copy"
+}
+
+test "a check that isn't dated after the loss doesn't count, wherever its log puts it" {
+  call_a1_safe()
+  lose_s1()
+  replace_s1()
+  delay = each(-10s, 0s, 1us)
+  clip = "A1/{singles.clip_path}"
+  check = line("checked", [("clip", clip), ("folder", "/s1/day1"), ("fingerprint", "aa11")])
+  log("jobs", nine + 20m + 10s, [found("S2")])
+  log("jobs", nine + 20m + delay, [check + `,"size":1000`])
+  expect status() == if delay > 0s { safe_on_s3 } else { withdrawn }
+}
+
+test "a listing is remembered once a board has shown it, even if it then had no logs" {
+  _ = Desk.start()
+  Disk.restart(0)
+  back_up_a1()
+  lose_s1()
+  replace_s1()
+  expect status() == withdrawn
 }

@@ -85,10 +85,12 @@ pub fn Room.refresh(edit self, now: Moment) -> Bool {
 
   // What has been seen is saved before it's shown, so that a kill can't lose it.
   var has_changed = @refresh_logs(now)
+  @memory.note_drives(current)
   if @try_saving(now) and @try_reading(own_log) { has_changed = true }
   if current != @board.production { has_changed = true }
   if has_changed {
-    @board = Board.replay(current, @logs, @memory.clearances.keys())
+    @board =
+      Board.replay(current, @logs, @memory.clearances.keys(), @memory.former_holdings(current))
   }
 
   if @problems(now).is_empty() { @note_safe_cards() }
