@@ -57,7 +57,9 @@ fn sound(folder: Folder, minute: Minute, hash: Hash) -> Offload {
 fn counts(offloads: [Offload], file: Size, hash: Hash, folder: Folder) -> Bool {
   news = offloads.filter(offload => offload.folder == folder).filter_map(offload => {
     entry = try offload.entries[file]
-    (entry.minute else offload.minute, offload.is_transfer, entry)
+    hashed = entry.minute else offload.minute
+    may_be_later = entry.has_failed_md5 or (offload.is_transfer and entry.action is :original)
+    (if may_be_later { max(hashed, offload.minute) } else { hashed }, offload.is_transfer, entry)
   })
 
   written = news.filter(((_, is_transfer, _)) => is_transfer).map(item => item.0).max() else 0
