@@ -105,7 +105,8 @@ Logs and problems
 
 Imports
 - A file's action and `hashdate` are those of the chosen hash. If that has no `hashdate`, the latest
-  of the file's others is used. A failure takes the latest of them all.
+  of the file's others is used. A failure takes the latest of them all. An import's log keeps the
+  dates that it was written with.
 - A manifest is also not understood if it isn't UTF-8, has a DOCTYPE, has a date with no time zone
   or a hash with no action, has no `hashes`, has anything in that but `hash` and `directoryhash`, or
   repeats an element that the board reads. Two paths are only a repeat if they're exactly the same.

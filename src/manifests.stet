@@ -46,7 +46,7 @@ pub fn Manifest.parse(source: [u8], kind: HashKind) -> Manifest {
 
     path = Name.of(only(entry, "path").text) else fail Unclear { reason: "it has a blank path" }
     if not paths.add(path) { fail Unclear { reason: "it lists {path} twice" } }
-    files.push(read_file(entry, path, kind, created) catch e {
+    files.push(read_file(entry, path, kind, process, created) catch e {
       fail Unclear { reason: "for {path}, {e.reason}" }
     })
   }
@@ -54,7 +54,13 @@ pub fn Manifest.parse(source: [u8], kind: HashKind) -> Manifest {
   Manifest { created, process, files }
 }
 
-fn read_file(entry: Element, path: Name, kind: HashKind, created: Moment) -> File {
+fn read_file(
+  entry: Element,
+  path: Name,
+  kind: HashKind,
+  process: Process,
+  created: Moment,
+) -> File {
   size = size_of(only(entry, "path")) else fail Unclear { reason: "it has no size" }
   chosen = only(entry, kind.name)
   fingerprint = Name.of(chosen.text.trim().lower_ascii())
@@ -64,12 +70,20 @@ fn read_file(entry: Element, path: Name, kind: HashKind, created: Moment) -> Fil
   for hash in entry.children {
     if not is_hash(hash) { continue }
     if action_of(hash) is :failed { action = :failed }
-    if date_of(hash) is some(date) { dates.push(date) }
+    if date_of(hash) is some(date) {
+      dates.push(date)
+    } else if action_of(hash) is :failed {
+      dates.push(created)
+    }
   }
 
   // A failure takes the latest date, so that it's never mistaken for one that has been repaired.
   date = if action is :failed { dates.max() } else { date_of(chosen) else dates.max() }
-  File { path, content: Content { size, fingerprint }, action, at: date else created }
+  var at = date else created
+
+  // A transfer's `original` hash may be the source's, and so may be older than the write.
+  if process is :transfer and action is :original { at = max(at, created) }
+  File { path, content: Content { size, fingerprint }, action, at }
 }
 
 fn parse_date(text: Str) -> Moment {
