@@ -66,7 +66,8 @@ Copies and cards
   had listed the clip by then. A late repair of the old card looks like the new card's until it's
   checked. No clearance depends on this.
 - Cards are listed withdrawn first, then at risk, safe, on hold, waiting, no clips and wiped, each
-  by arrival. The cursor stays with its card. The list has room for its longest label, so a screen
+  by arrival. The cursor stays with its card. If the label's last card goes from the logs, the cursor
+  goes to the top, and an open list of clips closes. The list has room for its longest label, so a screen
   that's too narrow loses the other columns, from the right.
 
 Logs and problems

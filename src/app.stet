@@ -82,7 +82,7 @@ pub fn App.new(take room: Room, take local_zone: Zone, now: Moment) -> App {
 pub fn App.refresh(edit self, now: Moment) {
   claim @now == now
 
-  selected = @selected_row().map(row => @card_in(row).key())
+  selected = @selected_row().map(row => @card_in(row).bookmark())
   had_problems = not @problems.is_empty()
   has_changed = @room.refresh(now)
   (@now, @problems) = (now, @room.problems(now))
@@ -95,7 +95,9 @@ pub fn App.refresh(edit self, now: Moment) {
     }
 
     // The cursor stays with its card as the list is sorted again.
-    @selected_card = @rows.find_where(row => @card_in(row).key() == selected) else 0
+    position = if selected is some(bookmark) { bookmark.find_in(@room.board.cards) } else { none }
+    @selected_card = @rows.find_where(row => row.position == position) else 0
+    if position is none { @selected_clip = none }
   }
 
   if has_changed or (now - @forecast_time).abs() >= forecast_interval { @estimate() }

@@ -241,7 +241,7 @@ fn Board.apply(edit self, entry: Entry) {
     :card(inventory) => @add_inventory(inventory, at)
     :wiped(named) => {
       position = @find_card(named.card) else fail Unknown.card(named.card)
-      @cards[position].mark_wiped()
+      @cards[position].mark_wiped(at)
     }
     :copied(file) => @record(file.clip, file.folder, :copied, at)
     :checked(file) => @record(file.clip, file.folder, :checked(file.content()), at)

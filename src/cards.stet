@@ -8,6 +8,7 @@ pub type Card {
   pub readonly arrived: Moment,
   pub readonly clips: List<Clip> = [],
   pub readonly is_wiped: Bool = false,
+  wiped_at: Moment? = none,
   known: Set<Clip> = Set(),  // the same as `clips`, so that a long card is quick to add to
   was_cleared: Bool = false,
   short_clip: Size = 0,  // the position of the clip that was last found to be short of copies
@@ -29,6 +30,30 @@ pub fn Card.new(label: Name, arrived: Moment) -> Card { Card { label, arrived } 
 // Tells this load from the others, even after a late line has changed their positions.
 pub fn Card.key(self) -> (Text, Moment) { (@label, @arrived) }
 
+// What it takes to find a load again after late lines, which can change even when it arrived.
+pub data Bookmark { label: Text, arrived: Moment, is_wiped: Bool, clip: Clip? }
+
+pub fn Card.bookmark(self) -> Bookmark {
+  Bookmark { label: @label, arrived: @arrived, is_wiped: @is_wiped, clip: @clips.first() }
+}
+
+// Returns the position of the label's first load that hadn't been wiped when this one arrived.
+// Several loads can have one time, and then the clip and the wipe tell them apart.
+pub fn Bookmark.find_in(self, cards: [Card]) -> Size? {
+  positions = List.filled_by(cards.size, at => Size(at)).filter(at => cards[at].label == @label)
+  positions.max_by(at => {
+    card = cards[at]
+    is_same_time = card.arrived == @arrived
+    (
+      is_same_time and @clip is some(clip) and card.known.has(clip),
+      is_same_time and card.is_wiped == @is_wiped,
+      is_same_time,
+      (card.wiped_at else @arrived) >= @arrived,
+      -at,
+    )
+  })
+}
+
 pub spec fn Card.is_same_load(self, other: Card) -> Bool {
   @label == other.label and @is_wiped == other.is_wiped and identical(@clips, other.clips)
 }
@@ -44,7 +69,7 @@ pub fn Card.add_clips(edit self, clips: [Clip]) {
   }
 }
 
-pub fn Card.mark_wiped(edit self) { @is_wiped = true }
+pub fn Card.mark_wiped(edit self, at: Moment) { (@is_wiped, @wiped_at) = (true, @wiped_at else at) }
 
 pub fn Card.mark_cleared(edit self) { @was_cleared = true }
 

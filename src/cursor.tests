@@ -98,3 +98,12 @@ test "an open list of clips closes if its card has gone, and doesn't become anot
   io.remove("room/second.jsonl")
   expect desk.look() == "first waiting" and desk.app.selected_clip is none
 }
+
+test "the cursor tells a label's loads apart even if all of their lines have one time" {
+  log("a", nine, [inventory("A1", ["a"]), wiped("A1"), inventory("A1", [each("a", "b")])])
+  var desk = Desk.start()
+  row = each(0, 1)
+  desk.app.selected_card = row
+  log("b", nine, [inventory("B1", [])])
+  expect desk.look() == "A1 AT RISK, A1 waiting, B1 no clips" and desk.app.selected_card == row
+}
