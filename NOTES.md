@@ -142,6 +142,9 @@ Estimates and suggestions
   folder.
 - A job on a lost drive, or for a card with no inventory, has no estimate and holds up nothing. A
   job that's queued again goes to the back. `started` and `ended` are ignored for an unknown job.
+- When logs queue jobs at the same time, a check waits for the copies for its card and folder, and
+  the rest of its log's jobs wait with it, behind the other logs'. If the logs' own orders
+  contradict each other, one of the checks goes first.
 - A running job counts down through one clip, and then waits for its log. Estimates are worked out
   at each change and every 5 seconds, and are rounded up to a minute.
 - A card is released at the end of the job that clears it. A job is for its label's latest card, and

@@ -7,7 +7,7 @@ import ./clearances { Timeline }
 import ./doubts { Doubts }
 import ./events { Event, Inventory }
 import ./file_keys { Paths }
-import ./jobs { Queue }
+import ./jobs { Job, Queue }
 import ./ledger { Clip, Content, Ending, Ledger, Report, Stage }
 import ./logs { Entry, EventLog }
 import ./meaning
@@ -16,6 +16,7 @@ import ./overtaking { Overtaking }
 import ./owners { Owners }
 import ./problems { Problem }
 import ./production { Holding, Place, Production }
+import ./turns
 
 pub type Board {
   pub readonly production: Production,
@@ -95,6 +96,7 @@ pub fn Board.replay(
   var doubts = Doubts.new(Catalog.of(all_logs))
   dismissals = dismissal_times(all_logs)
   order = logs.in_order(all_logs)
+  job_turns = turns.of(all_logs, order)
   for played, (log_position, position) in order {
     invariant logs.is_played(all_logs, order[..played], board.history)
 
@@ -123,7 +125,7 @@ pub fn Board.replay(
     }
 
     // Bad news is reported every time, so that an earlier dismissal can't hide it.
-    board.apply(entry) catch unknown {
+    board.apply(entry, job_turns.get((log_position, position))) catch unknown {
       if is_bad_news {
         board.report_line(log.source_of(entry), unknown.reason())
       } else if unknown is :card(_) {
@@ -222,7 +224,8 @@ fn Unknown.reason(self) -> Text {
   }
 }
 
-fn Board.apply(edit self, entry: Entry) {
+// `turn` is that of the job that the line queues.
+fn Board.apply(edit self, entry: Entry, turn: Size?) {
   claim identical(@site(), (old self).site())
   claim meaning.is_step(old @ledger, @ledger, @site(), entry)
   claim @has_cards_after(old self, entry.event)
@@ -251,7 +254,14 @@ fn Board.apply(edit self, entry: Entry) {
       @ledger.lose(@drive_named(named.drive))
     }
     :found(named) => @ledger.find(@drive_named(named.drive))
-    :queued(job) => @queue.add(job.job, job.kind, job.card, job.folder, @place_of(job.folder))
+    :queued(job) => @queue.add(Job {
+      id: job.job,
+      kind: job.kind,
+      card: job.card,
+      folder: job.folder,
+      place: @place_of(job.folder),
+      turn: turn else panic("each queued job has a turn"),
+    })
 
     // Jobs only affect estimates, so one that was never queued is no reason to hold the board.
     :started(named) => if @queue.start(named.job) is some(drive) { @last_activity[drive] = at }

@@ -12,6 +12,7 @@ pub data Job {
   card: Text,
   folder: Text,
   place: Place,
+  turn: Size,  // its place among all of the jobs that were ever queued
   is_running: Bool = false,
 }
 
@@ -26,13 +27,17 @@ pub type Queue { pub readonly jobs: List<Job> = [] }
 
 pub fn Queue.new() -> Queue { Queue {} }
 
-// A job that's queued again, as for a retry, goes to the back.
-pub fn Queue.add(edit self, id: Str, kind: Kind, card: Str, folder: Str, take place: Place) {
-  claim every job in old @jobs { job.id == id or @jobs.has(job) }
-  claim @jobs.last() == Job { id, kind, card, folder, place }
+// A job goes to the back, even if it's queued again, but ahead of any there that have a later turn.
+pub fn Queue.add(edit self, take job: Job) {
+  require not job.is_running
+  claim every other in old @jobs { other.id == job.id or @jobs.has(other) }
+  claim any position, added in @jobs {
+    added == job and every behind in @jobs[position + 1..] { behind.turn > job.turn }
+  }
 
-  @end(id)
-  @jobs.push(Job { id, kind, card, folder, place })
+  @end(job.id)
+  ahead = @jobs.find_last_where(other => other.is_running or other.turn <= job.turn)
+  @jobs.insert(if ahead is some(position) { position + 1 } else { 0 }, job)
 }
 
 // Returns the job's drive, or none if no such job is waiting.

@@ -1,7 +1,8 @@
 fn queue_of(ids: [Str]) -> Queue {
   var queue = Queue.new()
-  for id in ids {
-    queue.add(id, :verify, "A001", "/raid", Place { drive: 0, folder: "/raid/" })
+  place = Place { drive: 0, folder: "/raid/" }
+  for turn, id in ids {
+    queue.add(Job { id, kind: :verify, card: "A001", folder: "/raid", place, turn })
   }
 
   queue

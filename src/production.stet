@@ -210,7 +210,7 @@ fn DriveSetup.closest_parent(self, standard: Str) -> Size {
 
 // Two folders are one if they have the same key. The disks ignore case, and how an accent is
 // encoded.
-fn key_of(folder: Str) -> Text { unicode.name_key(standard_spelling(folder) else folder) }
+pub fn key_of(folder: Str) -> Text { unicode.name_key(standard_spelling(folder) else folder) }
 
 // Ends each name with one slash, so that /raid isn't a prefix of /raid2. A path with .. has no
 // standard spelling, since a link could make it lead to any drive.
