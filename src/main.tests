@@ -81,3 +81,17 @@ test "--status exits with its answer even if the record is lost, and says so" {
   Stdout.write_unbuffered.answer_next(:failed(:full))
   expect main() == 0 and Log.lines.any(line => line.contains("record was lost"))
 }
+
+test "case 8: an option that's given twice is a usage error, and changes nothing" {
+  Fs.files["room/day.jsonl"] = samples.dated(samples.safe_card(), Moment.epoch()).into_bytes()
+  Fs.files["A1/ascmhl/1.mhl"] = copy offloads.card_manifest.bytes
+  arguments = each(
+    "room --status B1 --status A001",
+    "room --status=A001 --status A001",
+    "room --card B1 --card A1 A1/ascmhl/1.mhl",
+    "room --copy B1 --copy A1 A1/ascmhl/1.mhl",
+  )
+  Env.arguments = arguments.words().map(word => copy word)
+  before = offloads.room_files()
+  expect main() == 2 and Stdout.out.is_empty() and offloads.room_files() == before
+}
