@@ -64,7 +64,7 @@ fn run_on_screen(edit app: App) -> ui.Ending {
 }
 
 pub fn main() -> u8 {
-  options = cli.read<Options>("wipeboard") catch e { return cli.report(e) }
+  options = cli.read<Options>("wipeboard", reject_repeats: true) catch e { return cli.report(e) }
   if options.status is some(asked) {
     return inquiries.run(options.folder.path(), asked, Clock.now())
   }
