@@ -300,3 +300,8 @@ test "any keys can be pressed on any size of screen, and none makes a waiting ca
     expect desk.app.room.board.cards.all(card => card.label == "A001" or not card.is_wiped)
   }
 }
+
+test "case 8: a short screen lists the cards" {
+  var desk = Desk.new(safe_card() + waiting_card(), (80, each(12, 8)))
+  expect desk.row("A001").starts_with("A001 SAFE TO WIPE") and desk.row("B001") != ""
+}
