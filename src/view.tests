@@ -305,3 +305,24 @@ test "case 8: a short screen lists the cards" {
   var desk = Desk.new(safe_card() + waiting_card(), (80, each(12, 8)))
   expect desk.row("A001").starts_with("A001 SAFE TO WIPE") and desk.row("B001") != ""
 }
+
+type CardCount = Int where 1 <= it <= 12
+type Height = Int where 1 <= it <= 30
+
+test "on a screen of any height, the list has its first six cards before the box has a row" (
+  count: CardCount,
+  height: Height,
+  has_banner: Bool,
+) {
+  cards = List.filled_by(count, number => inventory("C{number}", ["c"]))
+  var desk = Desk.new(if has_banner { cards + ["garbage"] } else { cards }, (80, height))
+  listed = desk.screen().lines().count(line => line.contains(" waiting "))
+
+  // The others are the heading, the tabs, a rule, the columns' titles and the keys.
+  free = max(height - 5 - (if has_banner { 1 } else { 0 }), 0)
+  box = desk.screen()
+    .lines()
+    .count(line => line.starts_with("╭") or line.starts_with("│") or line.starts_with("╰"))
+  expect listed >= min(min(count, 6), free) and listed == min(count, free - box)
+  if free >= min(count, 6) + 7 { expect box == 7 }
+}
