@@ -68,7 +68,8 @@ Copies and cards
 - Cards are listed withdrawn first, then at risk, safe, on hold, waiting, no clips and wiped, each
   by arrival. The cursor stays with its card. If the label's last card goes from the logs, the cursor
   goes to the top, and an open list of clips closes. The list has room for its longest label, so a screen
-  that's too narrow loses the other columns, from the right.
+  that's too narrow loses the other columns, from the right. On a short screen, the box of details
+  shrinks and then goes, to leave room for six cards.
 
 Logs and problems
 - A log's lines keep their order. Between logs, a failure or a loss wins a tie in time. It's a

@@ -8,6 +8,13 @@ import ./ledger { Clip }
 import ./rows { Row }
 import ./wording
 
+// On a short screen, the box of details gives way until the list has room for this many cards.
+const cards_before_details = 6
+
+// These include the box's border.
+const least_details_height = 3
+const full_details_height = 7
+
 fn card_columns(board: Board) -> List<ui.TableColumn> {
   label_width = wording.column_width("Card", board.cards.map(card => card.label[..]))
   [
@@ -34,14 +41,21 @@ pub fn show(edit app: App) {
 
   if app.selected_clip is some(selected) { return clip_list(edit app, selected) }
 
-  app.selected_card = ui.table_list(
-    "cards",
-    card_columns(app.room.board),
-    app.rows.size,
-    app.selected_card,
-    (position, column) => card_cell(app, position, column),
-  )
-  details(app, app.rows[app.selected_card])
+  ui.with_size((_, height) => {
+    app.selected_card = ui.table_list(
+      "cards",
+      card_columns(app.room.board),
+      app.rows.size,
+      app.selected_card,
+      (position, column) => card_cell(app, position, column),
+    )
+
+    spare = height - 1 - min(app.rows.size, cards_before_details)  // The titles take a row too.
+    if spare >= least_details_height {
+      details(app, app.rows[app.selected_card], min(spare, full_details_height))
+    }
+  })
+
   if ui.is_pressed(:enter, help: "clips") { app.selected_clip = 0 }
   if ui.is_pressed(:char('w'), help: "mark wiped") { app.ask_if_wiped() }
   if app.selected_shortcut() is some(shortcut)
@@ -115,11 +129,11 @@ fn release(app: App, row: Row) -> Text {
   }
 }
 
-fn details(app: App, row: Row) {
+fn details(app: App, row: Row, height: Size) {
   board = app.room.board
   card = app.card_in(row)
   arrived = app.local_zone.format("%a %H:%M", card.arrived)
-  ui.panel("{card.label}, arrived {arrived}", height: :fixed(7), () => {
+  ui.panel("{card.label}, arrived {arrived}", height: :fixed(height), () => {
     if card.clips.is_empty() {
       ui.label("Its inventory is empty, which may be a failed read. Scan it again.")
     } else if row.tallies.is_empty() {
