@@ -58,6 +58,7 @@ pub fn Board.replay(
   take former: List<Holding> = [],
 ) -> Board {
   claim result.production == production and result.former == former
+  claim if Paths.of(all_logs) returns imported { identical(result.ledger.paths(), imported) }
   claim result.is_built_from(all_logs)
 
   // The copies that count are exactly those that the logs vouch for.
@@ -103,6 +104,7 @@ pub fn Board.replay(
     // After each line, the ledger and the cards are what the history so far means.
     invariant meaning.is_recorded_in(board.ledger, board.site(), board.history)
     invariant board.has_cards_of(board.history)
+    invariant board.reports_faults(all_logs)
     invariant every at in order[..played] { board.reports_if_stray(all_logs, at) }
     invariant every id in board.dismissed {
       any told in board.history { told.event is :dismissed(named) and named.problem == id }
@@ -234,11 +236,6 @@ fn Board.apply(edit self, entry: Entry, turn: Size?) {
     (old @dismissed).has(id) or (entry.event is :dismissed(named) and named.problem == id)
   }
 
-  // This comes first, since the file may be on a drive even if the manifest's folder isn't.
-  if entry.file is some(file) and entry.event.report() is some(report) {
-    @ledger.record_for_file(file, report)
-  }
-
   at = entry.at
   match entry.event {
     :card(inventory) => @add_inventory(inventory, at)
@@ -246,13 +243,8 @@ fn Board.apply(edit self, entry: Entry, turn: Size?) {
       position = @find_card(named.card) else fail Unknown.card(named.card)
       @cards[position].mark_wiped(at)
     }
-    :copied(file) => @record(file.clip, file.folder, :copied, at)
-    :checked(file) => @record(file.clip, file.folder, :checked(file.content()), at)
-    :failed(file) => @record(file.clip, file.folder, :failed, at)
-    :lost(named) => {
-      @end_former_copies(named.drive, at)  // This holds even if the drive is no longer listed.
-      @ledger.lose(@drive_named(named.drive))
-    }
+    :copied(_) | :checked(_) | :failed(_) => @record(entry)
+    :lost(_) => @record_loss(entry)
     :found(named) => @ledger.find(@drive_named(named.drive))
     :queued(job) => @queue.add(Job {
       id: job.job,
@@ -284,19 +276,39 @@ fn Board.add_inventory(edit self, inventory: Inventory, at: Moment) {
   @remember_clearance(position)
 }
 
-fn Board.record(edit self, clip_id: Str, folder: Str, report: Report, at: Moment) {
+fn Board.record(edit self, entry: Entry) {
+  proved require entry.event is :copied(_) | :checked(_) | :failed(_)
+  claim identical(@site(), (old self).site())
+  claim meaning.is_step(old @ledger, @ledger, @site(), entry)
+  claim if meaning.is_misplaced(@production, entry.event) { fails }
+  claim @cards.size == (old @cards).size
+  claim every at, card in @cards { card.is_same_load((old @cards)[at]) }
+
+  (some((id, folder)), some(report)) =
+    (entry.event.copy_named(), entry.event.report()) else panic("it's about a copy")
+
+  // This comes first, since the file may be on a drive even if the manifest's folder isn't.
+  if entry.file is some(file) { @ledger.record_for_file(file, report) }
+
   place = @place_of(folder)
-  @last_activity[place.drive] = at
-  @ledger.record(clip_id, place, report, @ledger.is_outdated(place, at))
+  @last_activity[place.drive] = entry.at
+  @ledger.record(id, place, report, @ledger.is_outdated(place, entry.at))
   if report is :checked(found) and @waiting_for.swap_remove(found) is some(positions) {
     for position in positions { @remember_clearance(position) }
   }
 }
 
-fn Board.end_former_copies(edit self, name: Str, at: Moment) {
-  holdings = @former.filter(holding => holding.drive == name)
-  if holdings.is_empty() { return }
-  @ledger.end_copies(Ending { drive: @production.find_drive(name), holdings, at })
+fn Board.record_loss(edit self, entry: Entry) {
+  proved require entry.event is :lost(_)
+  claim identical(@site(), (old self).site())
+  claim meaning.is_step(old @ledger, @ledger, @site(), entry)
+  claim if meaning.is_misplaced(@production, entry.event) { fails }
+
+  :lost(named) = entry.event else panic("it's a loss")
+  drive = @production.find_drive(named.drive)
+  holdings = @former.filter(holding => holding.drive == named.drive)
+  if not holdings.is_empty() { @ledger.end_copies(Ending { drive, holdings, at: entry.at }) }
+  @ledger.lose(drive else fail Unknown.drive(named.drive))
 }
 
 // A card that's short of a clip can't be cleared until a check finds that clip's content.

@@ -49,6 +49,12 @@ pub fn Paths.file_in(self, id: Str, folder: Str) -> Text? {
   if @by_id.has(id) { @file_of(id, "/{key_of(folder)}") } else { none }
 }
 
+pub spec fn Paths.is_copy_in(self, file: Str, id: Str, folder: Str) -> Bool {
+  opaque
+
+  @file_of(id, folder) == file
+}
+
 // Returns the key of the file that has this path in a manifest from this folder.
 pub fn file_at(folder: Str, path: Str) -> Text { "/{key_of("{folder}/{path}")}" }
 

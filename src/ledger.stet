@@ -47,33 +47,36 @@ pub type Ledger {
     }
   }
 
-spec fn Drive.record_of(self, id: Str, folder: Str) -> Record {
-  folders = @copies.get(id) else return Record {}
-  folders.get(folder) else Record {}
-}
+spec fn Drive.find(self, id: Str, folder: Str) -> Record? { (try @copies.get(id)).get(folder) }
+
+spec fn Drive.record_of(self, id: Str, folder: Str) -> Record { @find(id, folder) else Record {} }
 
 // Whether the copy in this folder counts: a check that's still current found the clip's own
 // identity, size and fingerprint there, and the drive isn't lost.
 spec fn is_verified(news: Files, drive: Drive, clip: Clip, folder: Text) -> Bool {
   not drive.is_lost
-    and news.evidence(clip.id, folder, drive.record_of(clip.id, folder)) is :checked(found, true)
+    and drive.copies.get(clip.id) is some(folders)
+    and folders.get(folder) is some(record)
+    and news.catch_up(news.paths.file_of(clip.id, folder), record) is :checked(found, true)
     and found.size == clip.content.size
     and found.fingerprint == clip.content.fingerprint
 }
 
 spec fn holds(news: Files, drive: Drive, clip: Clip) -> Bool {
+  opaque
+
   drive.copies.get(clip.id) is some(folders)
     and any folder, _ in folders { is_verified(news, drive, clip, folder) }
 }
 
 // Whether nothing has been said about this copy since it was last written.
 spec fn is_new(news: Files, drive: Drive, id: Str, folder: Str) -> Bool {
-  news.evidence(id, folder, drive.record_of(id, folder)) is :unchecked
+  news.catch_up(news.paths.file_of(id, folder), drive.record_of(id, folder)) is :unchecked
 }
 
 // Whether this copy has failed a check, or was found to be something else, since it was written.
 spec fn has_failed(news: Files, drive: Drive, clip: Clip, folder: Text) -> Bool {
-  match news.evidence(clip.id, folder, drive.record_of(clip.id, folder)) {
+  match news.catch_up(news.paths.file_of(clip.id, folder), drive.record_of(clip.id, folder)) {
     :failed => true
     :checked(found, _) => found != clip.content
     :unchecked => false
@@ -83,10 +86,14 @@ spec fn has_failed(news: Files, drive: Drive, clip: Clip, folder: Text) -> Bool 
 pub spec fn Ledger.paths(self) -> Paths { @files.paths }
 
 pub spec fn Ledger.counts(self, clip: Clip, place: Place) -> Bool {
+  opaque
+
   place.drive < @drives.size and is_verified(@files, @drives[place.drive], clip, place.folder)
 }
 
 pub spec fn Ledger.has_failed(self, clip: Clip, place: Place) -> Bool {
+  opaque
+
   place.drive < @drives.size and has_failed(@files, @drives[place.drive], clip, place.folder)
 }
 
@@ -95,6 +102,8 @@ pub spec fn Ledger.has_lost(self, drive: Size) -> Bool {
 }
 
 pub spec fn Ledger.has_copy(self, clip: Clip, drive: Int) -> Bool {
+  opaque
+
   any place: Place { place.drive == drive and @counts(clip, place) }
 }
 
@@ -340,7 +349,7 @@ pub fn Ledger.record_for_file(edit self, file: Str, report: Report) {
   claim every clip: Clip {
     every at: Place {
       had_failed = (old self).has_failed(clip, at)
-      if at.drive < @drives.size and @paths().file_of(clip.id, at.folder) == file {
+      if at.drive < @drives.size and @paths().is_copy_in(file, clip.id, at.folder) {
         @counts(clip, at) == ((old self).counts(clip, at) and report == :checked(clip.content))
           and @has_failed(clip, at) == match report {
             :copied => false

@@ -29,12 +29,35 @@ pub fn Ledger.end_copies(edit self, take ending: Ending) {
   @endings.push(ending)
 }
 
+spec fn ended(record: Record?, is_covered: Bool) -> Record? {
+  if is_covered and expired(record) is some(was) {
+    some(Record { ..was, is_gone: true })
+  } else {
+    record
+  }
+}
+
 fn Drive.end_copies(edit self, position: Size, ending: Ending) {
-  for _, edit folders in @copies {
-    for folder, edit record in folders {
-      if not ending.covers(position, folder) { continue }
-      record.is_gone = true
-      if record.evidence is :checked(found, _) { record.evidence = :checked(found, false) }
+  claim @is_lost == old @is_lost
+  claim every id: Text {
+    every folder: Text {
+      @find(id, folder) == ended((old self).find(id, folder), ending.covers(position, folder))
     }
+  }
+
+  var copies = replace(edit @copies, Map())
+  for _, edit folders in copies { end_in_folders(edit folders, position, ending) }
+  @copies = copies
+}
+
+fn end_in_folders(edit folders: Map<Text, Record>, position: Size, ending: Ending) {
+  claim every folder: Text {
+    folders.get(folder) == ended((old folders).get(folder), ending.covers(position, folder))
+  }
+
+  for folder, edit record in folders {
+    if not ending.covers(position, folder) { continue }
+    record.is_gone = true
+    if record.evidence is :checked(found, _) { record.evidence = :checked(found, false) }
   }
 }

@@ -12,19 +12,21 @@ data Trail {
 }
 
 type Files { paths: Paths, trails: Map<Text, Trail> = Map(), reports: Size = 0 }
+  claim every _, trail in @trails {
+    trail.written <= @reports
+      and trail.spoiled <= @reports
+      and (trail.checked?.0 else 0) <= @reports
+  }
 
 fn Files.add(edit self, file: Str, report: Report) {
   claim identical(@paths, old @paths) and @reports == old @reports + 1
 
   // It's just as if each copy had been told at once.
-  claim every id: Text {
-    every folder: Text {
-      every record: Record {
-        known = (old self).evidence(id, folder, record)
-        record.heard > old @reports
-          or @evidence(id, folder, record)
-            == if @paths.file_of(id, folder) == file { overheard(known, report) } else { known }
-      }
+  claim every own: Text? {
+    every record: Record {
+      known = (old self).catch_up(own, record)
+      record.heard > old @reports
+        or @catch_up(own, record) == if own == file { overheard(known, report) } else { known }
     }
   }
 
@@ -43,11 +45,16 @@ fn Files.add(edit self, file: Str, report: Report) {
   }
 }
 
-// Returns all that's known of the copy that has this record.
 fn Files.evidence(self, id: Str, folder: Str, record: Record) -> Evidence {
-  if record.heard == @reports { return record.evidence }
-  file = @paths.file_of(id, folder) else return record.evidence
-  trail = @trails.get(file) else return record.evidence
+  @catch_up(@paths.file_of(id, folder), record)
+}
+
+// Returns all that's known of the copy that has this record. It has a file if its clip was
+// imported.
+fn Files.catch_up(self, file: Text?, record: Record) -> Evidence {
+  claim if result is :checked(_, true) { result == record.evidence }
+
+  trail = @trails.get(file else return record.evidence) else return record.evidence
   if trail.spoiled > record.heard { return :failed }
   known: Evidence = if trail.written > record.heard { :unchecked } else { record.evidence }
   if trail.checked is some((number, found)) and number > record.heard {

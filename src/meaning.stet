@@ -38,7 +38,7 @@ spec fn Subject.is_named(self, id: Str, folder: Str) -> Bool {
 spec fn Subject.is_file_of(self, entry: Entry) -> Bool {
   @place.drive < @site.production.drives.size
     and entry.file is some(file)
-    and @site.paths.file_of(@clip.id, @place.folder) == file
+    and @site.paths.is_copy_in(file, @clip.id, @place.folder)
 }
 
 pub spec fn Subject.is_written_by(self, entry: Entry) -> Bool {
@@ -96,6 +96,8 @@ pub spec fn Subject.counts(self, history: [Entry]) -> Bool {
 
 // Whether `now` is the ledger `was`, with this one event recorded in it.
 pub spec fn is_step(was: Ledger, now: Ledger, site: Site, entry: Entry) -> Bool {
+  opaque
+
   (every drive: Size {
     now.has_lost(drive) == match entry.event {
       :lost(named) => was.has_lost(drive) or site.production.find_drive(named.drive) == drive
