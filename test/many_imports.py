@@ -21,6 +21,7 @@ LABELS = int(sys.argv[1]) if len(sys.argv) > 1 else 12
 CARDS = 334
 CLIPS_PER_CARD = 100
 FRAMES = 20_000
+OVERWRITTEN = 500
 DRIVES = [os.path.realpath(name) for name in ["raid", "shuttle"]]
 PROGRAM = os.environ["PROGRAM"]
 
@@ -34,14 +35,14 @@ def label(number):
     return f"A{number % LABELS:03}"
 
 
-def write_manifest(folder, number, second, process, action, clips=CLIPS_PER_CARD):
-    """Each card has the same file names and sizes."""
+def write_manifest(folder, number, second, process, action, clips=CLIPS_PER_CARD, into=None):
+    """Each card has the same file names and sizes. It goes in its own folder, or `into` another's."""
     hashes = "".join(
         f'<hash><path size="1000">Clips/C{n:04}.mov</path>'
         f'<xxh64 action="{action}">{number:08x}{n:08x}</xxh64></hash>\n'
         for n in range(clips)
     )
-    path = f"{folder}/{number}/ascmhl/{second}.mhl"
+    path = f"{folder}/{into or number}/ascmhl/{number}-{second}.mhl"
     os.makedirs(os.path.dirname(path), exist_ok=True)
     with open(path, "w") as file:
         file.write(
@@ -129,3 +130,19 @@ os.rename("room", "first_room")
 make_room()
 import_card(CARDS, "F001", FRAMES)
 check_card(CARDS, "F001", FRAMES)
+
+
+def import_over(number):
+    run_import("--card", f"B{number}", write_manifest("cards", number, 1, "in-place", "original"))
+    process = "in-place" if number < OVERWRITTEN // 2 else "transfer"
+    manifest = write_manifest(DRIVES[0], number, 2, process, "verified", into=OVERWRITTEN)
+    run_import("--copy", f"B{number}", manifest)
+
+
+# Every card has its own label, and its copy in the last card's folder.
+os.rename("room", "second_room")
+make_room()
+with ThreadPoolExecutor(4) as pool:
+    list(pool.map(import_over, range(OVERWRITTEN)))
+import_card(OVERWRITTEN, "C001")
+check_card(OVERWRITTEN, "C001")
