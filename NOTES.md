@@ -69,7 +69,7 @@ Copies and cards
   by arrival. The cursor stays with its card. If the label's last card goes from the logs, the cursor
   goes to the top, and an open list of clips closes. The list has room for its longest label, so a screen
   that's too narrow loses the other columns, from the right. On a short screen, the box of details
-  shrinks and then goes, to leave room for six cards.
+  shrinks and then goes, to leave room for six cards. A suggestion is cut short to leave room for one.
 
 Logs and problems
 - A log's lines keep their order. Between logs, a failure or a loss wins a tie in time. It's a

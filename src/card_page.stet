@@ -42,6 +42,30 @@ pub fn show(edit app: App) {
   if app.selected_clip is some(selected) { return clip_list(edit app, selected) }
 
   ui.with_size((_, height) => {
+    card_list(edit app)
+    if app.advice.suggestion is some(suggestion) {
+      spare = max(height - 2, 0)  // This leaves room for the titles and the selected card.
+      ui.column(height: :at_most(spare), () => {
+        ui.text(describe(app, suggestion), style: Style { color: :cyan })
+      })
+    }
+  })
+
+  if ui.is_pressed(:enter, help: "clips") { app.selected_clip = 0 }
+  if ui.is_pressed(:char('w'), help: "mark wiped") { app.ask_if_wiped() }
+  if app.selected_shortcut() is some(shortcut)
+      and ui.is_pressed(:char('r'), help: "rush this card") {
+    app.move_up(shortcut.jobs.map(job => copy job.id), Clock.now())
+  }
+
+  if app.advice.suggestion is some(suggestion)
+      and ui.is_pressed(:char('s'), help: "take suggestion") {
+    app.move_up(suggestion.order, Clock.now())
+  }
+}
+
+fn card_list(edit app: App) {
+  ui.with_size((_, height) => {
     app.selected_card = ui.table_list(
       "cards",
       card_columns(app.room.board),
@@ -55,20 +79,6 @@ pub fn show(edit app: App) {
       details(app, app.rows[app.selected_card], min(spare, full_details_height))
     }
   })
-
-  if ui.is_pressed(:enter, help: "clips") { app.selected_clip = 0 }
-  if ui.is_pressed(:char('w'), help: "mark wiped") { app.ask_if_wiped() }
-  if app.selected_shortcut() is some(shortcut)
-      and ui.is_pressed(:char('r'), help: "rush this card") {
-    app.move_up(shortcut.jobs.map(job => copy job.id), Clock.now())
-  }
-
-  if app.advice.suggestion is some(suggestion) {
-    ui.text(describe(app, suggestion), style: Style { color: :cyan })
-    if ui.is_pressed(:char('s'), help: "take suggestion") {
-      app.move_up(suggestion.order, Clock.now())
-    }
-  }
 }
 
 fn describe(app: App, suggestion: Suggestion) -> Text {

@@ -326,3 +326,14 @@ test "on a screen of any height, the list has its first six cards before the box
   expect listed >= min(min(count, 6), free) and listed == min(count, free - box)
   if free >= min(count, 6) + 7 { expect box == 7 }
 }
+
+test "a suggestion leaves room for the selected card" {
+  var desk = Desk.new(
+    [inventory("BIG", ["b1", "b2", "b3"]), inventory("SMALL", ["s1"])]
+      + backup_jobs("BIG", ["/raid", "/shuttle"])
+      + backup_jobs("SMALL", ["/raid", "/shuttle"]),
+    (80, each(6..=16)),
+  )
+  expect desk.app.advice.suggestion is not none and desk.row("BIG waiting") != ""
+  expect desk.press("\x1b[B").contains("SMALL waiting")
+}
