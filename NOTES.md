@@ -55,7 +55,8 @@ Copies and cards
   only in case.
 - A folder that was below another drive's listed folder wasn't on the outer drive. Copies that a
   loss ends on a drive's successor are shown as missing, and finding the lost drive does nothing
-  there. Each further `lost` line for it ends them again.
+  there. Each further `lost` line for it ends them again, and a listing that was a mistake isn't
+  forgotten.
 - A card counts as called safe until its label has a `wiped` that comes after the last scan that it
   then had. If its inventories go from the logs, it's listed as WITHDRAWN, with no clips. `w`
   doesn't work on it, so it stays until a new `wiped` line, or a new scan and its copies.
@@ -66,10 +67,11 @@ Copies and cards
   had listed the clip by then. A late repair of the old card looks like the new card's until it's
   checked. No clearance depends on this.
 - Cards are listed withdrawn first, then at risk, safe, on hold, waiting, no clips and wiped, each
-  by arrival. The cursor stays with its card. If the label's last card goes from the logs, the cursor
-  goes to the top, and an open list of clips closes. The list has room for its longest label, so a screen
-  that's too narrow loses the other columns, from the right. On a short screen, the box of details
-  shrinks and then goes, to leave room for six cards. A suggestion is cut short to leave room for one.
+  by arrival. The cursor stays with its card. If the label's last card goes from the logs, the
+  cursor goes to the top, and an open list of clips closes. The list has room for its longest label,
+  so a screen that's too narrow loses the other columns, from the right. On a short screen, the box
+  of details shrinks and then goes, to leave room for six cards. A suggestion is cut short to leave
+  room for one.
 
 Logs and problems
 - A log's lines keep their order. Between logs, a failure or a loss wins a tie in time. It's a

@@ -8,7 +8,7 @@ import ./doubts { Doubts }
 import ./events { Event, Inventory }
 import ./file_keys { Paths }
 import ./jobs { Job, Queue }
-import ./ledger { Clip, Content, Ending, Ledger, Report, Stage }
+import ./ledger { Clip, Content, Ending, Ledger, Stage }
 import ./logs { Entry, EventLog }
 import ./meaning
 import ./notes { Clearance }
@@ -27,8 +27,7 @@ pub type Board {
   pub readonly timeline: Timeline = Timeline.new(),
   owners: Owners = Owners.new(),
   latest_cards: Map<Text, Size> = Map(),  // the position in `cards` of each label's last load
-  // the positions of the cards that list each content
-  waiting_for: Map<Content, Set<Size>> = Map(),  // by a clip that each lacks, the uncleared cards
+  waiting_for: Map<Content, Set<Size>> = Map(),  // uncleared cards, by a clip that each lacks
   places: Map<Text, Place?> = Map(),  // remembers what `production.locate` has said
   last_activity: Map<Size, Moment> = Map(),  // when each drive last started a job or ended a clip
   dismissed: Set<Text> = Set(),
