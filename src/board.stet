@@ -287,11 +287,14 @@ fn Board.record(edit self, entry: Entry) {
     (entry.event.copy_named(), entry.event.report()) else panic("it's about a copy")
 
   // This comes first, since the file may be on a drive even if the manifest's folder isn't.
-  if entry.file is some(file) { @ledger.record_for_file(file, report) }
+  if entry.file is some(file) { @ledger.record_for_file(file, report, entry.at) }
 
   place = @place_of(folder)
   @last_activity[place.drive] = entry.at
-  @ledger.record(id, place, report, @ledger.is_outdated(place, entry.at))
+
+  // An import's log is in order of time, and a job's may not be.
+  is_superseded = entry.file is none and @ledger.is_superseded(id, place, report, entry.at)
+  @ledger.record(id, place, report, is_superseded or @ledger.is_outdated(place, entry.at))
   if report is :checked(found) and @waiting_for.swap_remove(found) is some(positions) {
     for position in positions { @remember_clearance(position) }
   }

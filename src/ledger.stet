@@ -144,7 +144,9 @@ pub fn Ledger.new(
 
   claim every clip: Clip {
     every place: Place {
-      not result.counts(clip, place) and not result.has_failed(clip, place)
+      not result.counts(clip, place)
+        and not result.has_failed(clip, place)
+        and every at: Moment { not result.supersedes(clip, place, at) }
     }
   }
 
@@ -341,7 +343,7 @@ pub fn Ledger.record(edit self, id: Str, place: Place, report: Report, is_outdat
 }
 
 // Records what a manifest says of a file, for every clip whose copy that is.
-pub fn Ledger.record_for_file(edit self, file: Str, report: Report) {
+pub fn Ledger.record_for_file(edit self, file: Str, report: Report, date: Moment) {
   claim @required == old @required and identical(@drives, old @drives)
   claim identical(@paths(), (old self).paths()) and identical(@endings, old @endings)
 
@@ -362,7 +364,37 @@ pub fn Ledger.record_for_file(edit self, file: Str, report: Report) {
     }
   }
 
-  @files.add(file, report)
+  claim every clip: Clip {
+    every at: Place {
+      every checked: Moment {
+        @supersedes(clip, at, checked)
+          == ((old self).supersedes(clip, at, checked)
+            or (at.drive < @drives.size
+              and @paths().is_copy_in(file, clip.id, at.folder)
+              and report != :checked(clip.content)
+              and checked < date))
+      }
+    }
+  }
+
+  @files.add(file, report, date)
+}
+
+// Whether a manifest says that this copy's file was written, or wasn't this clip, after that date.
+pub spec fn Ledger.supersedes(self, clip: Clip, place: Place, at: Moment) -> Bool {
+  opaque
+
+  place.drive < @drives.size
+    and @files.contradicts(@files.paths.file_of(clip.id, place.folder), :checked(clip.content), at)
+}
+
+pub fn Ledger.is_superseded(self, id: Str, place: Place, report: Report, at: Moment) -> Bool {
+  require place.drive < @drives.size
+  claim every clip: Clip {
+    if clip.id == id and report == :checked(clip.content) { result == @supersedes(clip, place, at) }
+  }
+
+  @files.contradicts(@files.paths.file_of(id, place.folder), report, at)
 }
 
 // A copy that has failed, or has read differently in two checks, has to be written again. So the

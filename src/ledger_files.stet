@@ -4,11 +4,25 @@
 // copies. Reports are numbered, and a copy catches up on the later ones whenever it's looked at.
 part of ledger
 
-// The numbers of the reports that still matter, or 0.
+// `written` and `spoiled` are the numbers of reports, or 0.
 data Trail {
   written: Size = 0,
   spoiled: Size = 0,  // since that write, the last failure, or check that a later one contradicts
   checked: (Size, Content)? = none,  // since that write, the last check
+  newest: Newest,
+}
+
+// The report with the latest date, and the latest date of any other report.
+data Newest { report: Report, at: Moment, other_at: Moment? = none }
+
+fn Newest.add(edit self, report: Report, at: Moment) {
+  if report == @report {
+    @at = max(@at, at)
+  } else if at >= @at {
+    self = Newest { report, at, other_at: @at }
+  } else {
+    @other_at = max(@other_at else at, at)
+  }
 }
 
 type Files { paths: Paths, trails: Map<Text, Trail> = Map(), reports: Size = 0 }
@@ -16,9 +30,17 @@ type Files { paths: Paths, trails: Map<Text, Trail> = Map(), reports: Size = 0 }
     trail.written <= @reports
       and trail.spoiled <= @reports
       and (trail.checked?.0 else 0) <= @reports
+      and (trail.newest.other_at else trail.newest.at) <= trail.newest.at
   }
 
-fn Files.add(edit self, file: Str, report: Report) {
+// Whether a report that's dated after this one says something else of the file.
+fn Files.contradicts(self, file: Text?, report: Report, at: Moment) -> Bool {
+  trail = @trails.get(file else return false) else return false
+  newest = trail.newest
+  (report != newest.report and at < newest.at) or at < (newest.other_at else at)
+}
+
+fn Files.add(edit self, file: Str, report: Report, at: Moment) {
   claim identical(@paths, old @paths) and @reports == old @reports + 1
 
   // It's just as if each copy had been told at once.
@@ -30,10 +52,21 @@ fn Files.add(edit self, file: Str, report: Report) {
     }
   }
 
+  claim every own: Text? {
+    every other: Report {
+      every date: Moment {
+        @contradicts(own, other, date)
+          == ((old self).contradicts(own, other, date)
+            or (own == file and other != report and date < at))
+      }
+    }
+  }
+
   @reports += 1
-  edit trail = @trails.get_or_insert(file, Trail {})
+  edit trail = @trails.get_or_insert_by(file, () => Trail { newest: Newest { report, at } })
+  trail.newest.add(report, at)
   match report {
-    :copied => trail = Trail { written: @reports }
+    :copied => (trail.written, trail.spoiled, trail.checked) = (@reports, 0, none)
     :failed => trail.spoiled = @reports
     :checked(found) => {
       if trail.checked is some((number, earlier)) and earlier != found {

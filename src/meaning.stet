@@ -84,10 +84,23 @@ pub spec fn Subject.has_failed(self, history: [Entry]) -> Bool {
   @is_failed_by(last) or (not @is_written_by(last) and @has_failed(history[..history.size - 1]))
 }
 
+spec fn Subject.is_changed_by_manifest(self, entry: Entry) -> Bool {
+  @is_file_of(entry) and (@is_written_by(entry) or @is_failed_by(entry))
+}
+
+// Whether a manifest wrote the copy's file, or found it bad, after this date.
+spec fn Subject.is_superseded(self, at: Moment, history: [Entry]) -> Bool {
+  last = history.last() else return false
+  (@is_changed_by_manifest(last) and at < last.at)
+    or @is_superseded(at, history[..history.size - 1])
+}
+
 pub spec fn Subject.counts(self, history: [Entry]) -> Bool {
   last = history.last() else return false
   before = history[..history.size - 1]
-  if @is_passed_by(last) and not @site.is_outdated(@place, last.at, before) {
+  if @is_passed_by(last)
+      and not @site.is_outdated(@place, last.at, before)
+      and not (last.file is none and @is_superseded(last.at, before)) {
     return not @has_failed(before) and not is_lost(@site.production, @place.drive, before)
   }
 
@@ -117,12 +130,19 @@ pub spec fn is_step(was: Ledger, now: Ledger, site: Site, entry: Entry) -> Bool 
         now.has_failed(clip, place)
             == (subject.is_failed_by(entry)
               or (was.has_failed(clip, place) and not subject.is_written_by(entry)))
+          and (every at: Moment {
+            now.supersedes(clip, place, at)
+              == (was.supersedes(clip, place, at)
+                or (subject.is_changed_by_manifest(entry) and at < entry.at))
+          })
           and now.counts(clip, place)
-            == if subject.is_passed_by(entry) and not was.is_outdated(place, entry.at) {
-              not was.has_failed(clip, place) and not was.has_lost(place.drive)
-            } else {
-              was.counts(clip, place) and not subject.is_undone_by(entry)
-            }
+            == if subject.is_passed_by(entry)
+                and not was.is_outdated(place, entry.at)
+                and not (entry.file is none and was.supersedes(clip, place, entry.at)) {
+                  not was.has_failed(clip, place) and not was.has_lost(place.drive)
+                } else {
+                  was.counts(clip, place) and not subject.is_undone_by(entry)
+                }
       }
     }
 }
@@ -154,6 +174,9 @@ pub spec fn is_recorded_in(ledger: Ledger, site: Site, history: [Entry]) -> Bool
         subject = Subject { site, clip, place }
         ledger.counts(clip, place) == subject.counts(history)
           and ledger.has_failed(clip, place) == subject.has_failed(history)
+          and every at: Moment {
+            ledger.supersedes(clip, place, at) == subject.is_superseded(at, history)
+          }
       }
     }
 }

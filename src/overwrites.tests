@@ -95,7 +95,7 @@ test "a label with a slash, which gives a clip's identity another path, hides no
   expect not status("A1").contains("RAID") and status("B1") == b1_safe
 }
 
-test "a job's repair that's out of order doesn't quietly overtake a manifest, under any label" {
+test "a job's repair that's out of order doesn't overtake a manifest, under any label" {
   back_up_a1()
   (process, action, content, is_held) = each(
     ("transfer", "original", b1, true),
@@ -111,6 +111,5 @@ test "a job's repair that's out of order doesn't quietly overtake a manifest, un
   check = line("checked", [("clip", clip), ("folder", folder), ("fingerprint", a1.fingerprint)])
   log("jobs", nine + 25m + 10s, [found("S2")])
   log("jobs", nine + 25m - 10s, [copied(clip, folder), "{check},\"size\":{a1.size}"])
-  expect status("A1")
-    == if is_held { "3 A1: ON HOLD, 1/1 | RAID, S1 | Problems: 1" } else { a1_safe }
+  expect status("A1") == if is_held { "3 A1: WITHDRAWN, 0/1 | RAID | Problems: 1" } else { a1_safe }
 }
