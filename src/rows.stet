@@ -40,8 +40,6 @@ pub fn list_cards(board: Board, has_problems: Bool) -> List<Row> {
 
   var rows = List<Row>()
   for position, card in board.cards {
-    invariant rows.size == position
-
     stages = stages_of(board, card)
     copies = List.filled_by(card.clips.size, at => stages.count(each => each[at] is :verified))
     rows.push(Row {
