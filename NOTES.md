@@ -1,22 +1,18 @@
 # Notes
 
-## Open questions
-- **Should a file's earlier bad news under another name stop a new card's first check?** It does,
-  as it would under the card's own name. So B1 in A1's old folder needs a `transfer` manifest, and
-  an `in-place` one counts for neither card.
-- **Should a check that's made while a drive is lost count once its folder is given to another?** It
-  does, since it's dated after the loss, and the new drive may be filled before production.json is
-  edited. So a check of the dead drive itself, made after its `lost` line, would count for the new.
-
 ## Rules that must always hold
 1. A card is only called safe when every clip on it has the required number of verified copies,
    each on a different physical drive. Once it has them, and rule 5 allows, it is called safe.
 2. A copy only counts after a check has found the clip's own identity, size and fingerprint in it.
    A file name, or a job's word that it has finished, proves nothing.
-3. A failed check or a lost drive takes back at once every clearance that depended on it.
+3. A failed check or a lost drive takes back at once every clearance that depended on it. That shows
+   within a second, even after a thousand imports. Once a manifest says that a file was written over
+   or has changed, no earlier check of it counts. No edit to production.json brings back a copy that
+   a board has seen lost.
 4. No clip drops off a card's list until that card has been wiped.
 5. While there's a log or a line that the board can't make sense of, no card is called safe, since
-   that might be the bad news.
+   that might be the bad news. So none of a manifest that can't be understood counts, and it leaves
+   a problem that names it.
 6. Taking a suggestion gives the card the estimate that it promised, and never loses a job or
    interrupts one that's running.
 7. The board never changes footage or another program's log. An import adds one log, whole or not
@@ -27,117 +23,107 @@
 10. A card that has been called safe never shows as merely waiting. Until it's wiped, it's
     WITHDRAWN, with the banner, whenever it falls short.
 11. One manifest never counts for two folders, even when imports run at once.
-12. Whether a card is safe doesn't depend on the order in which its manifests are imported.
-13. None of a manifest that can't be understood counts, and it leaves a problem that names it.
-14. After a thousand imports, bad news still shows within a second.
-15. `--status` exits with 0 exactly when a board started at that moment would show the card as SAFE
-    TO WIPE. It counts as a board in all of these rules.
-16. `--status` names a drive for a clip only if the clip's copy there counts.
-17. Once a manifest says that a file was written over or has changed, no earlier check of it counts,
-    whatever the order of the imports.
-18. No edit to production.json brings back a copy that a board has seen lost.
+12. Which copies count, and so whether a card is safe, doesn't depend on the order in which the
+    manifests are imported.
+13. `--status` exits with 0 exactly when a board started at that moment would show the card as SAFE
+    TO WIPE, and it names a drive for a clip only if the clip's copy there counts. It counts as a
+    board in all of these rules.
 
 ## Other rules
-Copies and cards
-- Identities, fingerprints, labels and drive names are compared exactly, including case.
-- Extra slashes and `.` in a folder are ignored, and one with `..` in it is on no drive. Case goes
-  by Unicode's full folding, so `ß` is `ss`. One drive may list a folder in several spellings.
+These are the rules that neither SPEC.md nor README.md gives.
+
+### Copies and drives
+- Identities, fingerprints, labels and drive names are compared exactly, including case. But two
+  drives can't have names that differ only in case.
+- Extra slashes and `.` are ignored in a folder and in a manifest's path. In a path, `..` leads to
+  the folder above. Case goes by Unicode's full folding, so `ß` is `ss`. One drive may list a folder
+  in several spellings.
 - A check counts even if no `copied` line came before it, and even if it came before the inventory.
-- Writing a copy again makes it unchecked. A copy that has failed or mismatched has to be written
-  again before a pass counts.
-- After a drive is found, its copies have to be checked again. Checks while it was lost don't count.
+- Writing a copy again makes it unchecked, even if a manifest writes it under another name. A copy
+  in which another label's check finds other content is shown as BAD.
+- After a drive is found, its copies have to be checked again.
+- A change to production.json applies to the whole history, apart from what a loss does to the
+  folders that its drive used to have. Those leave out any that were below another drive's listed
+  folder. The copies that the loss ends there are shown as missing, and finding the lost drive does
+  nothing for them. Each further `lost` line for it ends them again, and a listing that was a
+  mistake isn't forgotten.
+
+### Cards
 - A second inventory adds clips to a card, so an empty one leaves a safe card safe. After `wiped`,
   the label starts a new card.
 - `w` only works on a safe card, and is called off if the card changes before the answer. A log's
   `wiped` line is believed of any card.
-- A change to production.json applies to the whole history, except that a loss also reaches the
-  folders that its drive used to have. Two drives can't have the same folder, or names that differ
-  only in case.
-- A folder that was below another drive's listed folder wasn't on the outer drive. Copies that a
-  loss ends on a drive's successor are shown as missing, and finding the lost drive does nothing
-  there. Each further `lost` line for it ends them again, and a listing that was a mistake isn't
-  forgotten.
 - A card counts as called safe until its label has a `wiped` that comes after the last scan that it
-  then had. If its inventories go from the logs, it's listed as WITHDRAWN, with no clips. `w`
-  doesn't work on it, so it stays until a new `wiped` line, or a new scan and its copies.
-- When cards with one label list the same identity, each shows only its own copies of it. Since it
-  was last written, a copy is the clip's that a check first found in it, or else that its manifest
-  named, or else that was last listed. A file that's the same on both cards is both cards'.
-- So a job's own `copied` or `failed` line, which names no content, is shown for the last card that
-  had listed the clip by then. A late repair of the old card looks like the new card's until it's
-  checked. No clearance depends on this.
+  then had. If its inventories go from the logs, it's listed as WITHDRAWN, with no clips, until a
+  new `wiped` line, or a new scan and its copies.
+- When cards with one label list the same identity, a copy is shown for the clip that a check first
+  found in it since it was last written. Failing that, it's shown for the one that its manifest
+  named, or else for the one that was last listed by then. So a job's late repair of the old card
+  looks like the new card's until it's checked. A file that's the same on both cards is both cards'.
 - Cards are listed withdrawn first, then at risk, safe, on hold, waiting, no clips and wiped, each
   by arrival. The cursor stays with its card. If the label's last card goes from the logs, the
-  cursor goes to the top, and an open list of clips closes. The list has room for its longest label,
-  so a screen that's too narrow loses the other columns, from the right. On a short screen, the box
-  of details shrinks and then goes, to leave room for six cards. A suggestion is cut short to leave
-  room for one.
+  cursor goes to the top, and an open list of clips closes.
+- The list has room for its longest label, so a screen that's too narrow loses the other columns,
+  from the right. On a short screen, the box of details shrinks and then goes, to leave room for six
+  cards. A suggestion is cut short to leave room for one.
 
-Logs and problems
-- A log's lines keep their order. Between logs, a failure or a loss wins a tie in time. It's a
-  problem, which can be dismissed, if a log's own order puts its `copied` or `found` after another's
-  bad news that's no earlier, or its check after another's later `copied` or `found`. That goes for
-  a manifest's line about the same file under any name.
-- Lines of different logs go by their times. A failure that's dated before a repair is taken as
-  repaired, so a clock that's always slow, or under a minute fast, can leave a card safe.
+### Logs and problems
+- Between logs, a failure or a loss wins a tie in time. It's a problem if a log's own order puts its
+  `copied` or `found` after another's bad news that's no earlier, or its check after another's later
+  `copied` or `found`. That goes for a manifest's line about the same file under any name.
+- A failure that's dated before a repair is taken as repaired, so a clock that's always slow, or
+  under a minute fast, can leave a card safe.
 - Files whose names begin with a dot aren't read.
 - Bad news is a `failed`, a `lost`, or a check that fits no listed clip with its identity. If no
   clip has that identity, the check is compared with any that has it as a file name, or in another
-  case.
-- These problems can be dismissed: a line that's unreadable or unfinished; a clock that's set back,
-  so that a line is dated over a minute before one above it; an unlisted drive or folder; a wipe of
-  an unknown card; a log that's removed or rewritten; and bad news that's in doubt.
-- Bad news is in doubt while no inventory lists its clip. It's also in doubt if its drive already
-  has the clip in another folder, and the clip was never written or checked in this one, apart from
-  other bad news. A check of a clip that no inventory lists holds nothing, since that may be late.
-- Dismissing an unlisted folder or drive, or a clock that was set back, covers its later lines too,
-  but not bad news.
-- Each wipe of an unknown card is its own problem. A dismissal that an older board saved covers only
-  the first wipe of that name, which is the one that it listed.
+  case. Any other check of a clip that no inventory lists holds nothing, since that may be late.
+- Bad news is a problem while no inventory lists its clip. It's also one if its drive already has
+  the clip in another folder, and the clip was never written or checked in this one, apart from
+  other bad news.
+- These are problems too: a line that's unfinished; a clock that's set back, so that a line is dated
+  over a minute before one above it; a line that names an unlisted drive or folder; and each wipe of
+  an unknown card.
+- A problem lasts until it's mended if it's a file that can't be read, an invalid production.json,
+  or a key or a note that can't be saved. A line that's read over a minute ahead of its time can
+  only be dismissed once all of that log's early lines are in the past, or the log has been removed
+  or rewritten. Any other problem can be dismissed at once.
 - A dismissal names a line by its log and number. In a log that has been replaced, it still covers
   the same problem at that number, if the line is dated before the dismissal, or is unreadable in
   the same words. A wipe has to have the same date.
-- These last until they're mended: a file that can't be read, an invalid production.json, and a
-  key or a note that can't be saved.
-- A line that's read over a minute ahead of its time is a problem, which can only be dismissed once
-  all of that log's early lines are in the past, or the log has been removed or rewritten.
+- Dismissing an unlisted folder or drive, or a clock that was set back, covers its later lines too,
+  but not bad news. An older board's dismissal of an unknown card covers only the first wipe of that
+  name, which is the one that it listed.
 - A log is listed once for being removed or rewritten, and once for early lines, each time for the
   latest. Putting a log back doesn't lift its problem.
 - The board keeps trying to save. If it still can't when it quits, it prints the lines and exits
-  with 1. It also exits with 1 if production.json is missing or invalid at the start. It only
-  writes at the start if it has something new to note.
+  with 1. It also exits with 1 if production.json is missing or invalid at the start.
 
-Imports
+### Imports
 - A file's action and `hashdate` are those of the chosen hash. If that has no `hashdate`, the latest
-  of the file's others is used. A failure takes the latest of them all. An import's log keeps the
-  dates that it was written with.
+  of the file's others is used. A failure takes the latest of them all.
 - A manifest is also not understood if it isn't UTF-8, has a DOCTYPE, has a date with no time zone
   or a hash with no action, has no `hashes`, has anything in that but `hash` and `directoryhash`, or
   repeats an element that the board reads. Two paths are only a repeat if they're exactly the same.
+  Each such refusal is its own problem, with its own log.
 - A clip is an imported one if any import names its identity. Its copy in a folder is then the file
   at its path there, even if only a job's log has checked it. If a label with a slash gives one
   identity two paths in one folder, only one of those files is followed.
-- In a path, extra slashes and `.` are ignored, and `..` leads to the folder above. A manifest from
-  a folder on no drive still spoils the files that it reaches.
-- A write under another name lets a failed copy be checked again. A copy in which another label's
-  check finds other content is shown as BAD.
-- A copy's folder is found with links followed, so production.json has to list real folders. One
-  that's on no drive is imported, and is a problem as in any log. A manifest won't open through a
-  link that leads out of the room's own folder.
-- A repeat has the same bytes, command, label and folder. It's still a repeat if `hash` has changed.
-- Each refusal of a manifest that isn't understood is its own problem, with its own log.
+- A copy's folder is found with links followed, so production.json has to list real folders. A
+  manifest from a folder on no drive is imported, and still spoils the files that it reaches. A
+  manifest won't open through a link that leads out of the room's own folder.
+- A repeat has the same bytes, command, label and folder, whatever `hash` now is. It's refused if
+  its log no longer begins with the `imported` line.
 
-Asking about a card
-- `--status` saves the notes that a board would, for every card, even if the label is unknown. If it
-  can't, that's a problem, so a card with enough copies is ON HOLD. The notes aren't printed.
-- It reports a problem that a board would only show for a moment, such as a line that's still being
-  written, or a wait of over 0.2 s for another's turn at `board.jsonl`. It doesn't try again.
+### Asking about a card
+- `--status` saves its notes for every card, even if the label is unknown. If it can't, that's a
+  problem, so a card with enough copies is ON HOLD. The notes aren't printed.
+- It waits 0.2 s for another's turn at `board.jsonl`, and doesn't try again.
 - Drives' names have their control characters printed as spaces too. Those include Unicode's line
   and paragraph separators and its direction marks. CR LF is two characters, and so two spaces.
 - A safe card gives 0 even if its record can't be written. Standard error then says so.
 - A blank label is one that no card has. The number of problems is the whole room's.
 
-Estimates and suggestions
+### Estimates and suggestions
 - The board runs no job. Taking a suggestion reorders its queue and records that, for whoever starts
   the jobs to follow.
 - Each drive is expected to take its jobs one at a time, starting now, at its listed speed, and
@@ -145,7 +131,7 @@ Estimates and suggestions
   folder.
 - A job on a lost drive, or for a card with no inventory, has no estimate and holds up nothing. A
   job that's queued again goes to the back. `started` and `ended` are ignored for an unknown job.
-- When logs queue jobs at the same time, a check waits for the copies for its card and folder, and
+- When a check waits for a copy that another log queued at the same time, for its card and folder,
   the rest of its log's jobs wait with it, behind the other logs'. If the logs' own orders
   contradict each other, one of the checks goes first.
 - A running job counts down through one clip, and then waits for its log. Estimates are worked out

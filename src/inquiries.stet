@@ -17,7 +17,7 @@ spec fn has_safe_card(room: Room, label: Str, now: Moment) -> Bool {
 pub fn run(folder: Path, label: Str, now: Moment) -> u8 {
   claim never uses files except [files.read, io.append_lines]
 
-  // Rule 15, by the same test as the Cards page's.
+  // Rule 13, by the same test as the Cards page's.
   claim (result == 0)
     == any Room.open(opened, at) returned room {
       opened == folder and at == now and has_safe_card(room, label, now)
@@ -67,7 +67,7 @@ fn clip_line(room: Room, clip: Clip) -> Text {
 fn holders(room: Room, clip: Clip) -> List<Size> {
   proved require room.is_current()
 
-  // Rule 16, in terms of the logs' own lines.
+  // Rule 13, in terms of the logs' own lines.
   claim every drive: Size {
     result.has(drive) == meaning.is_on_drive(room.board.site(), clip, drive, room.board.history)
   }
