@@ -1,11 +1,11 @@
 import json
-import ./samples { backup_jobs, board_of, checked, inventory, line, queued, start, started, wiped }
+import ./samples { backup_jobs, board_of, checked, inventory, line, queued, started, ten, wiped }
 
-fn forecast_of(board: Board) -> Forecast { forecast.predict(board, board.queue.jobs, start) }
+fn forecast_of(board: Board) -> Forecast { forecast.predict(board, board.queue.jobs, ten) }
 
 fn advice_for(lines: [Text]) -> Advice {
   board = board_of(lines)
-  advise(board, forecast_of(board), start)
+  advise(board, forecast_of(board), ten)
 }
 
 fn moved_up(ids: [Text]) -> Text { line("moved_up", []) + `,"jobs":` + json.encode(copy ids) }
@@ -13,8 +13,8 @@ fn moved_up(ids: [Text]) -> Text { line("moved_up", []) + `,"jobs":` + json.enco
 // BIG takes 6 minutes by itself, and SMALL, which is queued behind it, takes 2.
 fn big_then_small() -> List<Text> {
   [inventory("BIG", ["b1", "b2", "b3"]), inventory("SMALL", ["s1"])]
-    + backup_jobs("BIG", ["/raid", "/shuttle"])
-    + backup_jobs("SMALL", ["/tape", "/raid", "/shuttle"])
+    + backup_jobs("BIG", ["/raid", "/s1"])
+    + backup_jobs("SMALL", ["/tape", "/raid", "/s1"])
 }
 
 fn without_tape() -> List<Text> { big_then_small().filter(text => not text.contains("/tape")) }
@@ -24,7 +24,7 @@ test "a small card overtakes a big one, with only the jobs that it needs" {
   expect suggestion.card == 1 and suggestion.release == 2m and suggestion.gain == 6m
   expect suggestion.delays == [2m]
   expect suggestion.order
-    == ["copy SMALL /raid", "verify SMALL /raid", "copy SMALL /shuttle", "verify SMALL /shuttle"]
+    == ["copy SMALL /raid", "verify SMALL /raid", "copy SMALL /s1", "verify SMALL /s1"]
 
   // The big card could take its place back, but that isn't suggested.
   after = advice_for(big_then_small() + [moved_up(suggestion.order)])
@@ -43,7 +43,7 @@ test "nothing is suggested ahead of the repair of a wiped card's backups" {
 test "nor is anything suggested ahead of a repair that would only make one copy" {
   lines = [inventory("GONE", ["g1", "g2"]), wiped("GONE"), inventory("SMALL", ["s1"])]
     + backup_jobs("GONE", ["/raid"])
-    + backup_jobs("SMALL", ["/raid", "/shuttle"])
+    + backup_jobs("SMALL", ["/raid", "/s1"])
   expect advice_for(lines).suggestion is none
   expect advice_for(lines.filter(text => text != wiped("GONE"))).suggestion?.gain == 4m
 }
@@ -62,7 +62,7 @@ type Label = a | b | c
 table Folder | path: Str {
   raid       | "/raid"
   edit_room  | "/edit"
-  shuttle    | "/shuttle"
+  s1         | "/s1"
   tape       | "/tape"
 }
 

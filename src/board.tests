@@ -1,7 +1,7 @@
 import ./cards { Status }
 import ./samples {
   board_of, checked, copied, dated, failed, found, inventory, line, log_of, lost, mismatched,
-  night_ferry, safe_card, start, wiped,
+  night_ferry, safe_card, ten, wiped,
 }
 
 fn Board.statuses(self) -> List<Status> {
@@ -11,15 +11,14 @@ fn Board.statuses(self) -> List<Status> {
 fn after_safe_card(lines: List<Text>) -> List<Status> { board_of(safe_card() + lines).statuses() }
 
 test "a card waits until its copies are checked" {
-  lines: List<Text> = [inventory("A001", ["a1"]), copied("a1", "/raid"), copied("a1", "/shuttle")]
+  lines: List<Text> = [inventory("A001", ["a1"]), copied("a1", "/raid"), copied("a1", "/s1")]
   expect board_of(lines).statuses() == [:waiting]
   expect after_safe_card([]) == [:safe]
   expect board_of([inventory("A001", [])]).statuses() == [:no_clips]
 }
 
 test "bad news withdraws a clearance, and a new verified copy restores it" {
-  news =
-    each(failed("a1", "/raid/"), mismatched("a1", "/raid"), copied("a1", "/raid"), lost("Shuttle"))
+  news = each(failed("a1", "/raid/"), mismatched("a1", "/raid"), copied("a1", "/raid"), lost("S1"))
   expect after_safe_card([news]) == [:withdrawn]
   expect after_safe_card([news, checked("a1", "/tape")]) == [:safe]
 }
@@ -35,8 +34,8 @@ test "a wiped card's backups are still watched, and its label starts afresh" {
 }
 
 test "a failure in another log counts by its time, and not by the log's name" {
-  passes = log_of("m.jsonl", dated(safe_card(), start))
-  failure = log_of(each("a.jsonl", "z.jsonl"), dated([failed("a1", "/raid")], start + each(0s, 1h)))
+  passes = log_of("m.jsonl", dated(safe_card(), ten))
+  failure = log_of(each("a.jsonl", "z.jsonl"), dated([failed("a1", "/raid")], ten + each(0s, 1h)))
   all_logs = [passes, failure].sorted_by(log => log.name[..])
   expect Board.replay(night_ferry(), all_logs).statuses() == [:withdrawn]
 }
@@ -49,9 +48,9 @@ test "another log's repair at the same time doesn't quietly undo bad news" {
     (lost("RAID"), found("RAID")),
   )
   repaired: List<Text> = [lost("Tape"), repair, checked("a1", "/raid")]
-  earlier = [log_of("0.jsonl", dated(safe_card())), log_of("a.jsonl", dated([news], start + 1s))]
+  earlier = [log_of("0.jsonl", dated(safe_card())), log_of("a.jsonl", dated([news], ten + 1s))]
   statuses = [1s, 2s].map(delay => {
-    Board.replay(night_ferry(), earlier + [log_of("z.jsonl", dated(repaired, start + delay))])
+    Board.replay(night_ferry(), earlier + [log_of("z.jsonl", dated(repaired, ten + delay))])
       .statuses()
   })
 
@@ -66,8 +65,8 @@ test "a line above a repair doesn't quietly carry it past another log's later fa
   repair: List<Text> = [copied("a1", "/raid"), checked("a1", "/raid")]
   all_logs = [
     log_of("0.jsonl", dated(safe_card())),
-    log_of("a.jsonl", dated([copied("b1", "/tape")], start + 50s) + dated(repair, start + 10s)),
-    log_of("z.jsonl", dated([failed("a1", "/raid")], start + 30s)),
+    log_of("a.jsonl", dated([copied("b1", "/tape")], ten + 50s) + dated(repair, ten + 10s)),
+    log_of("z.jsonl", dated([failed("a1", "/raid")], ten + 30s)),
   ]
   expect Board.replay(night_ferry(), all_logs).statuses() == [:on_hold]
 }
@@ -105,8 +104,8 @@ test "a dismissal doesn't cover a later loss that has the same line number in a 
   old_log = log_of("drives.jsonl", dated([lost("raid")]))
   [problem] = Board.replay(night_ferry(), [old_log]).open_problems() else panic("it's one problem")
   dismissal = line("dismissed", [("problem", problem.id else panic("it has an id"))])
-  day = log_of("day.jsonl", dated(safe_card() + [dismissal], start + 1m))
-  new_log = log_of("drives.jsonl", dated([lost("raid")], start + 1h))
+  day = log_of("day.jsonl", dated(safe_card() + [dismissal], ten + 1m))
+  new_log = log_of("drives.jsonl", dated([lost("raid")], ten + 1h))
   expect Board.replay(night_ferry(), [day, old_log]).statuses() == [:safe]
   expect Board.replay(night_ferry(), [day, new_log]).statuses() == [:on_hold]
 }
@@ -147,11 +146,11 @@ test "a copy that fails is the verified one, if their folders differ only in cas
 }
 
 test "dismissing a clock that was set back doesn't hide a failure that it dates too early" {
-  set_back = dated([copied("b1", "/tape")], start) + dated([copied("b2", "/tape")], start - 1h)
+  set_back = dated([copied("b1", "/tape")], ten) + dated([copied("b2", "/tape")], ten - 1h)
   [problem] = log_of("slow.jsonl", set_back).problems() else panic("it's one problem")
   dismissal = line("dismissed", [("problem", problem.id else panic("it has an id"))])
-  day = log_of("day.jsonl", dated([dismissal, copied("a1", "/raid")] + safe_card(), start + 5m))
-  slow = log_of("slow.jsonl", set_back + dated([failed("a1", "/raid")], start - 50m))
+  day = log_of("day.jsonl", dated([dismissal, copied("a1", "/raid")] + safe_card(), ten + 5m))
+  slow = log_of("slow.jsonl", set_back + dated([failed("a1", "/raid")], ten - 50m))
   expect Board.replay(night_ferry(), [day, slow]).statuses() == [:on_hold]
 }
 
@@ -190,11 +189,11 @@ test "an unlisted folder is one problem, however many copies are in it" {
 
 type ClipId = a1 | a2 | b1
 
-table Folder | path: Str  | drive: Str {
-  raid       | "/raid"    | "RAID"
-  edit_room  | "/edit"    | "RAID"
-  shuttle    | "/shuttle" | "Shuttle"
-  tape       | "/tape"    | "Tape"
+table Folder | path: Str | drive: Str {
+  raid       | "/raid"   | "RAID"
+  edit_room  | "/edit"   | "RAID"
+  s1         | "/s1"     | "S1"
+  tape       | "/tape"   | "Tape"
 }
 
 type Step =

@@ -1,11 +1,14 @@
 // The room's disks ignore case, and how an accent is encoded.
 import io
 import ./board { Board }
+import ./desk { Desk }
 import ./forecast
-import ./morning { Desk, disk_with_safe_card, log, nine, production_json }
 import ./production
 import ./rows
-import ./samples { board_of, checked, copied, failed, inventory, mismatched, queued, start }
+import ./samples {
+  board_of, checked, copied, disk_with_safe_card, failed, inventory, log, mismatched, nine,
+  production_json, queued, ten,
+}
 
 with Fs, Disk, FileInfo, FileControl = disk_with_safe_card()
 
@@ -45,7 +48,7 @@ table Spelling | text: Str {
   split_accent | "Cafe\u{301}"
 }
 
-type Drive = raid | shuttle
+type Drive = raid | s1
 type Fact = write | pass | failure | mismatch | copy_job | verify_job
 data Written { fact: Fact, drive: Drive, spelling: Spelling }
 
@@ -71,8 +74,8 @@ test "how a folder is spelled changes no row, problem or estimate" (lines: List<
   plain = board_after(lines.map(line => Written { ..line, spelling: :plain }))
   expect rows.list_cards(mixed, false) == rows.list_cards(plain, false)
   expect mixed.open_problems() == []
-  expect forecast.predict(mixed, mixed.queue.jobs, start)
-    == forecast.predict(plain, plain.queue.jobs, start)
+  expect forecast.predict(mixed, mixed.queue.jobs, ten)
+    == forecast.predict(plain, plain.queue.jobs, ten)
 }
 
 test "folders that differ in an accent or a space are still different" {

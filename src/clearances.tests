@@ -1,7 +1,9 @@
 // Somebody may be carrying a card to a camera from the moment that any board has called it safe.
 import io
-import ./morning { Desk, disk_with_safe_card, log, nine, production_json, ten }
-import ./samples { checked, copied, failed, inventory, wiped }
+import ./desk { Desk }
+import ./samples {
+  checked, copied, disk_with_safe_card, failed, inventory, log, nine, production_json, ten, wiped,
+}
 
 with Fs, Disk, FileInfo, FileControl = disk_with_safe_card()
 

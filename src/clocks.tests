@@ -6,11 +6,11 @@ import ./app { App }
 import ./board { Board }
 import ./room { Room }
 import ./samples {
-  checked, copied, dated, disk_with_production, failed, found, log_of, lost, mismatched,
-  night_ferry, safe_card, start,
+  checked, copied, dated, disk_with_empty_room, failed, found, log_of, lost, mismatched,
+  night_ferry, safe_card, ten,
 }
 
-with Fs, Disk, FileInfo, FileControl = disk_with_production()
+with Fs, Disk, FileInfo, FileControl = disk_with_empty_room()
 
 // All but the last are about the copy of a1 on RAID, without which A001 isn't safe.
 type Fact = write | pass | failure | mismatch | loss | find | unrelated
@@ -37,7 +37,7 @@ type Lines = List<Written> where it.size <= 8
 fn board_after(lines: [Written]) -> Board {
   others = Writer.all.map(writer => {
     own = lines.filter(line => line.writer == writer)
-    texts = own.map(line => dated([line.fact.to_line()], start + 15s * line.tick))
+    texts = own.map(line => dated([line.fact.to_line()], ten + 15s * line.tick))
     log_of("{writer.name}.jsonl", texts.join(""))
   })
 
@@ -125,7 +125,7 @@ type Step = report(News, Writer, Dating) | repair(Writer, Dating) | wait | dismi
 type Steps = List<Step> where it.size <= 8
 
 // `is_unanswered` says that bad news has been written, and no repair or dismissal since.
-type Day { app: App, now: Moment = start, is_unanswered: Bool = false }
+type Day { app: App, now: Moment = ten, is_unanswered: Bool = false }
 
 // The first line has the right time, since nobody could tell that a clock is always slow.
 fn begin_logs(now: Moment) {
@@ -136,8 +136,8 @@ fn begin_logs(now: Moment) {
 
 fn Day.new() -> Day {
   io.save("room/day.jsonl", dated(safe_card()))
-  begin_logs(start)
-  Day { app: App.new(Room.open("room", start), Zone.new_utc(), start) }
+  begin_logs(ten)
+  Day { app: App.new(Room.open("room", ten), Zone.new_utc(), ten) }
 }
 
 fn Day.log(self, text: Text, writer: Writer, dating: Dating) {

@@ -4,7 +4,7 @@ import json
 import ./advice { Advice }
 import ./board { Board }
 import ./forecast
-import ./samples { copied, dated, failed, line, log_of, night_ferry, queued, start }
+import ./samples { copied, dated, failed, line, log_of, night_ferry, queued, ten }
 
 const tick = 10s
 
@@ -22,15 +22,15 @@ table Clip | card: Label | ticks: Int {
 
 table Drive | text: Str | slowness: Int {
   raid      | "RAID"    | 1
-  shuttle   | "Shuttle" | 1
+  s1        | "S1"      | 1
   tape      | "Tape"    | 2
 }
 
-table Folder | path: Str  | drive: Drive {
-  raid       | "/raid"    | :raid
-  edit_room  | "/edit"    | :raid
-  shuttle    | "/shuttle" | :shuttle
-  tape       | "/tape"    | :tape
+table Folder | path: Str | drive: Drive {
+  raid       | "/raid"   | :raid
+  edit_room  | "/edit"   | :raid
+  s1         | "/s1"     | :s1
+  tape       | "/tape"   | :tape
 }
 
 data Task { card: Label, folder: Folder, is_check: Bool }
@@ -85,7 +85,7 @@ fn Crew.new() -> Crew {
   crew
 }
 
-fn Crew.now(self) -> Moment { start + tick * @clock }
+fn Crew.now(self) -> Moment { ten + tick * @clock }
 fn Crew.say(edit self, text: Text) { @log.add(dated([text], @now())) }
 
 fn Crew.take_step(edit self, step: Step) {
@@ -229,7 +229,7 @@ type Steps = List<Step> where it.size <= 24
 fn crew_after(order: List<(Label, Folder)>, steps: Steps) -> Crew {
   var crew = Crew.new()
   for card in Label.all {
-    for folder in [Folder.raid, :shuttle] { crew.take_step(:back_up(card, folder)) }
+    for folder in [Folder.raid, :s1] { crew.take_step(:back_up(card, folder)) }
   }
 
   for (card, folder) in order { crew.take_step(:back_up(card, folder)) }

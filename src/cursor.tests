@@ -1,8 +1,8 @@
 // The keys act on the card under the cursor, so late lines mustn't move it to another.
 import io
 import system { FakeLog, FakeStdout }
-import ./morning { Desk, disk_with_empty_room, log, nine }
-import ./samples { inventory, wiped }
+import ./desk { Desk }
+import ./samples { disk_with_empty_room, inventory, log, nine, wiped }
 import ./singles { Single, b1, back_up_a1, scan }
 
 with Fs, Disk, FileInfo, FileControl = disk_with_empty_room(),

@@ -1,8 +1,9 @@
 // A hash's date may have been carried over from the source, so it mustn't make bad news look old.
 import system { FakeLog, FakeStdout }
+import ./desk { Desk }
 import ./manifests { Action, Manifest }
-import ./morning { Desk, disk_with_empty_room, nine }
 import ./offloads { import_copy }
+import ./samples { disk_with_empty_room, nine }
 import ./singles { Single, back_up_a1 }
 
 with Fs, Disk, FileInfo, FileControl = disk_with_empty_room(),

@@ -2,11 +2,11 @@
 // board with a search of that news. The model is written from the ticket, and calls none of the
 // board's code.
 import system { FakeLog, FakeStdout }
+import ./desk { Desk }
 import ./ledger { Content }
-import ./morning { Desk, disk_with_empty_room, log, nine }
 import ./offloads
 import ./production { Name }
-import ./samples { copied, failed, line }
+import ./samples { copied, disk_with_empty_room, failed, line, log, nine }
 import ./singles { Single, a1, b1, dead }
 
 with Fs, Disk, FileInfo, FileControl = disk_with_empty_room(),

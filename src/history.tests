@@ -7,9 +7,9 @@ import ./app { App }
 import ./cards { Status }
 import ./inquiries
 import ./room { Room }
-import ./samples { copied, dated, disk_with_production, failed, line, production_json, start }
+import ./samples { copied, dated, disk_with_empty_room, failed, line, production_json, ten }
 
-with Fs, Disk, FileInfo, FileControl = disk_with_production(),
+with Fs, Disk, FileInfo, FileControl = disk_with_empty_room(),
   Log = FakeLog.new(),
   Stdout, Console = FakeStdout.new()
 
@@ -30,18 +30,18 @@ table Clip | id: Id | content: Take {
 
 table Drive | text: Str {
   raid      | "RAID"
-  shuttle   | "Shuttle"
+  s1        | "S1"
   tape      | "Tape"
   unlisted  | "USB"
 }
 
-table Folder | path: Str  | drive: Drive {
-  raid       | "/raid/d"  | :raid
-  capital    | "/raid/D"  | :raid
-  edit_room  | "/edit"    | :raid
-  shuttle    | "/shuttle" | :shuttle
-  tape       | "/tape"    | :tape
-  unlisted   | "/usb"     | :unlisted
+table Folder | path: Str | drive: Drive {
+  raid       | "/raid/d" | :raid
+  capital    | "/raid/D" | :raid
+  edit_room  | "/edit"   | :raid
+  s1         | "/s1"     | :s1
+  tape       | "/tape"   | :tape
+  unlisted   | "/usb"    | :unlisted
 }
 
 type Fact =
@@ -191,7 +191,7 @@ fn Day.expected_answer(self, label: Label, problems: Size) -> (u8, Text) {
   done = clips.count(clip => is_backed_up(history, Set.of([clip]), @required))
   var text = "{label.name}: {status_word(status)}, {done}/{clips.size}\n"
   for clip in clips {
-    holders = [Drive.raid, :shuttle, :tape].filter(drive => {
+    holders = [Drive.raid, :s1, :tape].filter(drive => {
       Folder.all.any(folder => folder.drive == drive and counts(history, clip, folder))
     })
 
@@ -292,7 +292,7 @@ fn Day.log(edit self, fact: Fact, writer: Writer) {
 }
 
 fn Day.write(self, serial: Size, writer: Writer) {
-  text = dated([@facts[serial].to_line()], start + 1s * serial)
+  text = dated([@facts[serial].to_line()], ten + 1s * serial)
   io.append_lines("room/{writer.name}.jsonl", text)
 }
 
@@ -312,7 +312,7 @@ fn Day.open_problems(self) -> Set<Text> {
   names.difference(@dismissed)
 }
 
-const evening = start + 8h
+const evening = ten + 8h
 
 fn Day.take_step(edit self, step: Step, edit app: App) {
   match step {
@@ -340,7 +340,7 @@ fn Day.begin(required: Required) -> Day {
   var day = Day {}
   day.ask_for(required)
   day.log(:scan(:first, Set.of([Clip.a])), :copier)
-  for folder in [Folder.raid, :shuttle, :tape].first_items(required) {
+  for folder in [Folder.raid, :s1, :tape].first_items(required) {
     day.log(:check(:a, folder, :original), :verifier)
   }
 

@@ -1,11 +1,11 @@
 import file_details
 import system { FakeLog, FakeStdout }
-import ./morning { Desk, disk_with_empty_room, log, nine, production_json }
+import ./desk { Desk }
 import ./offloads {
   c1_hash, c2_hash, card_manifest, import_card, import_copy, import_r, import_s, import_safe_card,
   manifest, room_files,
 }
-import ./samples { failed, found, lost }
+import ./samples { disk_with_empty_room, failed, found, log, lost, nine, production_json }
 
 with Fs, Disk, FileInfo, FileControl = disk_with_empty_room(),
   Log = FakeLog.new(),

@@ -4,8 +4,7 @@ import server/scenarios {
   CommandResult, main_host, read_file, remove_file, run_command, start_command, write_file,
 }
 import ./main
-import ./morning { production_json }
-import ./samples { dated, inventory, line, lost, wiped }
+import ./samples { dated, inventory, line, lost, production_json, wiped }
 
 // The names are as JSON spells them.
 data SampleClip { id: Str, name: Str, size: Int, fingerprint: Str }

@@ -2,7 +2,7 @@ const content = Content { size: 100, fingerprint: "aa" }
 const clip = Clip { id: "c1", name: "C0001.mov", content }
 const raid = Place { drive: 0, folder: "/raid/" }
 const edit_room = Place { drive: 0, folder: "/edit/" }
-const shuttle = Place { drive: 1, folder: "/shuttle/" }
+const s1 = Place { drive: 1, folder: "/s1/" }
 const tape = Place { drive: 2, folder: "/tape/" }
 
 fn verified_in(places: [Place]) -> Ledger {
@@ -13,12 +13,12 @@ fn verified_in(places: [Place]) -> Ledger {
 
 test "two folders on one drive are one copy" {
   expect not verified_in([raid, edit_room]).is_cleared([clip])
-  expect verified_in([raid, shuttle]).is_cleared([clip])
+  expect verified_in([raid, s1]).is_cleared([clip])
 }
 
 test "a card needs clips, and needs every one of them" {
-  expect not verified_in([raid, shuttle]).is_cleared([])
-  expect not verified_in([raid, shuttle]).is_cleared([clip, Clip { ..clip, id: "c2" }])
+  expect not verified_in([raid, s1]).is_cleared([])
+  expect not verified_in([raid, s1]).is_cleared([clip, Clip { ..clip, id: "c2" }])
 }
 
 test "a clip with the same name, but another identity, size or fingerprint, has no copies" {
@@ -27,37 +27,37 @@ test "a clip with the same name, but another identity, size or fingerprint, has 
     Clip { ..clip, content: Content { ..content, size: 101 } },
     Clip { ..clip, content: Content { ..content, fingerprint: "ab" } },
   )
-  expect verified_in([raid, shuttle]).verified_copies(namesake) == 0
+  expect verified_in([raid, s1]).verified_copies(namesake) == 0
 }
 
 test "a failure, a mismatch or an overwrite withdraws only a clearance that depended on it" {
   report = each(Report.failed, Report.checked(Content { ..content, size: 99 }), Report.copied)
-  var ledger = verified_in([raid, shuttle, tape])
+  var ledger = verified_in([raid, s1, tape])
   ledger.record("c1", tape, report)
   expect ledger.is_cleared([clip])
-  ledger.record("c1", shuttle, report)
+  ledger.record("c1", s1, report)
   expect not ledger.is_cleared([clip])
 }
 
 test "a bad copy has to be written again before a check counts" {
   var ledger = verified_in([raid])
-  ledger.record("c1", shuttle, each(Report.failed, Report.checked(Content { ..content, size: 1 })))
-  ledger.record("c1", shuttle, :checked(content))
-  expect ledger.stage(clip, shuttle) is :bad
-  ledger.record("c1", shuttle, :copied)
-  expect ledger.stage(clip, shuttle) is :unchecked
-  ledger.record("c1", shuttle, :checked(content))
+  ledger.record("c1", s1, each(Report.failed, Report.checked(Content { ..content, size: 1 })))
+  ledger.record("c1", s1, :checked(content))
+  expect ledger.stage(clip, s1) is :bad
+  ledger.record("c1", s1, :copied)
+  expect ledger.stage(clip, s1) is :unchecked
+  ledger.record("c1", s1, :checked(content))
   expect ledger.is_cleared([clip])
 }
 
 test "a drive that was lost only counts when it's been found and then checked" {
-  var ledger = verified_in([raid, shuttle])
+  var ledger = verified_in([raid, s1])
   ledger.lose(1)
   expect not ledger.is_cleared([clip])
-  ledger.record("c1", shuttle, :checked(content))
+  ledger.record("c1", s1, :checked(content))
   ledger.find(1)
-  expect ledger.stage(clip, shuttle) is :unchecked
-  ledger.record("c1", shuttle, :checked(content))
+  expect ledger.stage(clip, s1) is :unchecked
+  ledger.record("c1", s1, :checked(content))
   expect ledger.is_cleared([clip])
 }
 

@@ -2,8 +2,8 @@
 // search of what happened. The model is written from the ticket, and calls none of the board's
 // code.
 import io
-import ./morning { Desk, disk_with_empty_room, log, nine }
-import ./samples { checked, found, inventory, lost }
+import ./desk { Desk }
+import ./samples { checked, disk_with_empty_room, found, inventory, log, lost, nine }
 
 with Fs, Disk, FileInfo, FileControl = disk_with_empty_room()
 

@@ -3,10 +3,10 @@ import sockets { FakeSignals }
 import system { FakeEnv, FakeLog, FakeStdin, FakeStdout }
 import unix { FakeTerminal }
 import ./offloads
-import ./samples { disk_with_production }
+import ./samples { disk_with_empty_room }
 
 with Env = FakeEnv { vars: Map(), arguments: ["room"] },
-  Fs, Disk, FileInfo, FileControl = disk_with_production(),
+  Fs, Disk, FileInfo, FileControl = disk_with_empty_room(),
   Log = FakeLog.new(),
   Signals = FakeSignals.new(),
   Stdin = FakeStdin { input: [], stays_open: true },

@@ -1,5 +1,5 @@
-import ./morning { nine }
 import ./offloads { c1_hash, c2_hash, card_manifest }
+import ./samples { nine }
 
 const md5 = `<md5 action="original">`
 const xxh64 = `<xxh64 action="original">`

@@ -1,4 +1,4 @@
-import ./samples { dated, log_of, lost, start }
+import ./samples { dated, log_of, lost, ten }
 
 fn memory_after_reading(now: Moment) -> Memory {
   var memory = Memory.new()
@@ -7,13 +7,13 @@ fn memory_after_reading(now: Moment) -> Memory {
 }
 
 test "a line from the future is a problem that can't be dismissed" {
-  expect memory_after_reading(start - 1m).problems(start - 1m) == []
-  expect memory_after_reading(start - 61s).problems(start - 61s) is [problem] and problem.id is none
+  expect memory_after_reading(ten - 1m).problems(ten - 1m) == []
+  expect memory_after_reading(ten - 61s).problems(ten - 61s) is [problem] and problem.id is none
 }
 
 test "a line that was read early can be dismissed once its time has come, and not before" {
-  expect memory_after_reading(start - 1m).problems(start) == []
-  memory = memory_after_reading(start - 61s)
-  expect memory.problems(start - 1s) is [early] and early.id is none
-  expect memory.problems(start) is [due] and due.id is not none
+  expect memory_after_reading(ten - 1m).problems(ten) == []
+  memory = memory_after_reading(ten - 61s)
+  expect memory.problems(ten - 1s) is [early] and early.id is none
+  expect memory.problems(ten) is [due] and due.id is not none
 }

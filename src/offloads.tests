@@ -2,8 +2,8 @@
 import io
 import system
 import ./imports
-import ./morning { nine }
 import ./production { Name }
+import ./samples { nine }
 
 pub const c1_hash = "0ea03b369a463d9d"
 pub const c2_hash = "7680e5f98f4a80fd"

@@ -2,9 +2,9 @@
 // search of those manifests. The model is written from the ticket, and calls none of the board's
 // code.
 import system { FakeLog, FakeStdout }
-import ./morning { Desk, disk_with_empty_room, log, nine }
+import ./desk { Desk }
 import ./offloads { import_card, import_copy }
-import ./samples { found, lost, wiped }
+import ./samples { disk_with_empty_room, found, log, lost, nine, wiped }
 
 with Fs, Disk, FileInfo, FileControl = disk_with_empty_room(),
   Log = FakeLog.new(),

@@ -1,8 +1,8 @@
 // What a manifest says of a file holds for every clip whose copy is that file.
 import system { FakeLog, FakeStdout }
-import ./morning { Desk, disk_with_empty_room, log, nine }
+import ./desk { Desk }
 import ./production { Name }
-import ./samples { copied, found, line, wiped }
+import ./samples { copied, disk_with_empty_room, found, line, log, nine, wiped }
 import ./singles { Single, a1, b1, back_up_a1, dead, scan }
 
 with Fs, Disk, FileInfo, FileControl = disk_with_empty_room(),

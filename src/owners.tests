@@ -1,7 +1,9 @@
 import system { FakeLog, FakeStdout }
-import ./morning { Desk, disk_with_empty_room, log, nine }
+import ./desk { Desk }
 import ./offloads { c1_hash, c2_hash, import_card, import_copy, import_safe_card, manifest }
-import ./samples { board_of, checked, copied, failed, inventory, queued, wiped }
+import ./samples {
+  board_of, checked, copied, disk_with_empty_room, failed, inventory, log, nine, queued, wiped,
+}
 import ./wording
 
 with Fs, Disk, FileInfo, FileControl = disk_with_empty_room(),

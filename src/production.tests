@@ -9,16 +9,16 @@ test "folders that share a drive are found on it, however they're spelled" {
   folder = each("/raid/day1", "/raid//day1/", "/raid/./day1")
   expect night_ferry().locate(folder) == Place { drive: 0, folder: "/raid/day1/" }
   expect night_ferry().locate("/edit")?.drive == 0
-  expect night_ferry().locate("/shuttle/day1")?.drive == 1
+  expect night_ferry().locate("/s1/day1")?.drive == 1
 }
 
 test "a folder that only looks like a listed one is on no drive" {
-  expect night_ferry().locate(each("/raid2", "raid", "/", "", "/raid/../shuttle")) is none
+  expect night_ferry().locate(each("/raid2", "raid", "/", "", "/raid/../s1")) is none
 }
 
 test "a drive that's mounted inside another's folder keeps its own folders" {
   nested = Production.parse(production_json.replace("/tape", "/raid/tape"))
-  expect nested.locate("/raid/tape/day1")?.drive == 2
+  expect nested.locate("/raid/tape/day1")?.drive == 3
   expect nested.locate("/raid/tapes")?.drive == 0
 }
 

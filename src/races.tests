@@ -1,14 +1,14 @@
 // Runs imports as processes that share a disk, and pauses or stops them at each file operation.
 import server/scenarios { check_all_or_nothing, check_concurrent }
 import ./main
-import ./morning
 import ./offloads
+import ./samples
 
 // Runs commands on a machine where one manifest has been copied along with the footage.
 fn with_copied_manifest(scene: fn()) {
   transfer = offloads.manifest("transfer", 5)
   files: [(Str, [u8])] = [
-    ("room/production.json", morning.production_json),
+    ("room/production.json", samples.production_json),
     ("card.mhl", offloads.card_manifest),
     ("/raid/A1/ascmhl/R.mhl", transfer),
     ("/s1/A1/ascmhl/R.mhl", transfer),

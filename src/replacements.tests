@@ -1,8 +1,8 @@
 // A drive that takes over a lost one's folder doesn't inherit its copies.
 import io
 import system { FakeLog, FakeStdout }
-import ./morning { Desk, disk_with_empty_room, log, nine, production_json }
-import ./samples { found, line, lost }
+import ./desk { Desk }
+import ./samples { disk_with_empty_room, found, line, log, lost, nine, production_json }
 import ./singles { Single, back_up_a1 }
 
 with Fs, Disk, FileInfo, FileControl = disk_with_empty_room(),

@@ -3,8 +3,8 @@ import file_details
 import io
 import sim
 import tasks
-import ./morning { Desk, disk_with_safe_card, log, nine, ten }
-import ./samples { checked, copied, failed, found }
+import ./desk { Desk }
+import ./samples { checked, copied, disk_with_safe_card, failed, found, log, nine, ten }
 
 with Fs, Disk, FileInfo, FileControl = disk_with_safe_card()
 

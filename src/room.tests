@@ -1,30 +1,30 @@
 import ./cards { Status }
 import ./samples {
-  checked, copied, dated, disk_with_production, failed, found, production_json, safe_card, start,
+  checked, copied, dated, disk_with_empty_room, failed, found, production_json, safe_card, ten,
 }
 
-with Fs, Disk, FileInfo, FileControl = disk_with_production()
+with Fs, Disk, FileInfo, FileControl = disk_with_empty_room()
 
 fn write(name: Str, text: Str) { io.save("room/{name}", text) }
 
 fn room_with_safe_card() -> Room {
   write("day.jsonl", dated(safe_card()))
-  Room.open("room", start)
+  Room.open("room", ten)
 }
 
-fn Room.refreshed_status(edit self, now: Moment = start) -> Status {
+fn Room.refreshed_status(edit self, now: Moment = ten) -> Status {
   _ = @refresh(now)
   @board.cards[0].status(@board.ledger, not @problems(now).is_empty())
 }
 
-fn Room.complaints(self) -> List<Text> { @problems(start).map(p => "{p.source} {p.reason}") }
+fn Room.complaints(self) -> List<Text> { @problems(ten).map(p => "{p.source} {p.reason}") }
 
 test "a new log and a longer log are both noticed, and other files aren't" {
   var room = room_with_safe_card()
-  _ = room.refresh(start)  // This reads the board's own note that the card is safe.
+  _ = room.refresh(ten)  // This reads the board's own note that the card is safe.
   write("notes.txt", "lunch")
   write("._day.jsonl", "\x00")
-  expect not room.refresh(start) and room.refreshed_status() is :safe
+  expect not room.refresh(ten) and room.refreshed_status() is :safe
   io.append_lines("room/{each("day.jsonl", "a.jsonl")}", dated([failed("a1", "/raid")]))
   expect room.refreshed_status() is :withdrawn and room.complaints() == []
 }
@@ -35,7 +35,7 @@ test "a change to the production applies to cards that were already safe" {
   expect room.refreshed_status() is :withdrawn
 
   // The two folders turn out to be on one drive.
-  write("production.json", production_json.replace("/shuttle", "/x").replace("/edit", "/shuttle"))
+  write("production.json", production_json.replace("/s1", "/x").replace("/edit", "/s1"))
   expect room.refreshed_status() is :withdrawn
 }
 
@@ -57,24 +57,24 @@ test "a log that can't be read holds the board" {
 
 test "a line from the future holds the board" {
   var room = room_with_safe_card()
-  write("fast.jsonl", dated(safe_card(), start + 1h))
+  write("fast.jsonl", dated(safe_card(), ten + 1h))
   expect room.refreshed_status() is :on_hold
 }
 
 test "a repair from the future doesn't hide the next failure once its time has come" {
   var room = room_with_safe_card()
-  write("fast.jsonl", dated([copied("a1", "/raid"), checked("a1", "/raid")], start + 5m))
-  _ = room.refresh(start)
-  write("checks.jsonl", dated([failed("a1", "/raid")], start + 2m))
-  expect room.refreshed_status(start + each(2m, 4m, 5m, 1h)) is :on_hold
+  write("fast.jsonl", dated([copied("a1", "/raid"), checked("a1", "/raid")], ten + 5m))
+  _ = room.refresh(ten)
+  write("checks.jsonl", dated([failed("a1", "/raid")], ten + 2m))
+  expect room.refreshed_status(ten + each(2m, 4m, 5m, 1h)) is :on_hold
 }
 
 test "a key's line comes after every line that isn't too far ahead to be believed" {
   var room = room_with_safe_card()
-  ahead = start + each(0s, 59s, logs.clock_tolerance)
+  ahead = ten + each(0s, 59s, logs.clock_tolerance)
   write("fast.jsonl", dated([found("RAID"), checked("a1", "/raid")], ahead))
   expect room.refreshed_status() is :safe
-  room.record(:lost(events.DriveName { drive: "RAID" }), start)
+  room.record(:lost(events.DriveName { drive: "RAID" }), ten)
   expect room.refreshed_status() is :withdrawn
 }
 
@@ -90,8 +90,8 @@ test "whatever reads fail, a card isn't safe once its failure is in the folder" 
   io.append_lines("room/day.jsonl", dated([failed("a1", "/raid")]))
   simulate(
     () => for _ in 0..3 {
-      _ = room.refresh(start)
-      has_problems = not room.problems(start).is_empty()
+      _ = room.refresh(ten)
+      has_problems = not room.problems(ten).is_empty()
       expect room.board.cards.all(card => card.status(room.board.ledger, has_problems) is not :safe)
     }
   )

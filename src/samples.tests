@@ -1,4 +1,5 @@
-// A small production that the tests share, and lines for its logs.
+// The room that the tests share, and lines for its logs.
+import io
 import system { FakeDisk }
 import ./board { Board }
 import ./logs { EventLog }
@@ -8,14 +9,29 @@ import ./production { Production }
 pub const production_json = """
   \{"name": "Night Ferry", "copies": 2, "drives": [
     \{"name": "RAID", "folders": ["/raid", "/edit"], "mb_per_second": 100},
-    \{"name": "Shuttle", "folders": ["/shuttle"], "mb_per_second": 100},
+    \{"name": "S1", "folders": ["/s1"], "mb_per_second": 100},
+    \{"name": "S2", "folders": ["/s2"], "mb_per_second": 100},
     \{"name": "Tape", "folders": ["/tape"], "mb_per_second": 50}
   ]}
   """
 
-pub fn disk_with_production() -> FakeDisk {
+pub const ten = Moment.from_seconds(1_773_482_400)  // 2026-03-14T10:00:00Z
+pub const nine = ten - 1h
+
+pub fn disk_with_empty_room() -> FakeDisk {
   var disk = FakeDisk.new()
   disk.files["room/production.json"] = copy production_json.bytes
+  disk
+}
+
+// The room's one card, A1, was backed up at 09:00.
+pub fn disk_with_safe_card() -> FakeDisk {
+  var disk = disk_with_empty_room()
+  disk.files["room/a.jsonl"] = concat([
+    dated([inventory("A1", ["a1"])], nine),
+    dated([checked("a1", "/raid/d")], nine + 10s),
+    dated([checked("a1", "/s1/d")], nine + 50s),
+  ])
   disk
 }
 
@@ -77,24 +93,27 @@ pub fn line(type_name: Str, fields: [(Str, Str)]) -> Text {
   text
 }
 
-// The card A001 has one clip, a1, which is verified on RAID and Shuttle.
+// The card A001 has one clip, a1, which is verified on RAID and S1.
 pub fn safe_card() -> List<Text> {
-  [inventory("A001", ["a1"]), checked("a1", "/raid"), checked("a1", "/shuttle")]
+  [inventory("A001", ["a1"]), checked("a1", "/raid"), checked("a1", "/s1")]
 }
 
-pub const start = Moment.from_seconds(1_773_482_400)  // 2026-03-14T10:00:00Z
-
-pub fn dated(lines: [Text], at: Moment = start) -> Text {
+pub fn dated(lines: [Text], at: Moment = ten) -> Text {
   lines.map(fields => "\{\"at\":\"{at}\",{fields}}\n").join("")
+}
+
+// Adds the lines to the room's log with this name.
+pub fn log(name: Str, at: Moment, lines: [Text]) {
+  io.append_lines("room/{name}.jsonl", dated(lines, at))
 }
 
 // Counts the lines of board.jsonl that aren't notes.
 pub fn count_keys(text: Str) -> Int { text.lines().count(each => Note.parse(each) is none) }
 
 pub fn log_of(name: Str, text: Str) -> EventLog {
-  var log = EventLog.new(name)
-  _ = log.update(copy text.bytes)
-  log
+  var parsed = EventLog.new(name)
+  _ = parsed.update(copy text.bytes)
+  parsed
 }
 
 pub fn board_of(lines: [Text]) -> Board {

@@ -1,9 +1,9 @@
 // Cards with one file each, whose names are the same, and ways to import and ask about them.
 import ./inquiries
 import ./ledger { Content }
-import ./morning { nine, ten }
 import ./offloads { import_card, import_copy }
 import ./production { Name }
+import ./samples { nine, ten }
 
 pub const a1 = Content { size: 1000, fingerprint: "aa11" }
 pub const b1 = Content { size: 2000, fingerprint: "bb22" }

@@ -1,7 +1,6 @@
 import ./ledger
-import ./morning { nine }
 import ./offloads { c1_hash, card_manifest, manifest }
-import ./samples { log_of }
+import ./samples { log_of, nine }
 
 fn kinds(source: Str) -> List<Text> {
   of_copy(Manifest.parse(source, :xxh64), "A1", "/s1/A1").map(each => copy each.event.value.name)

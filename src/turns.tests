@@ -1,7 +1,9 @@
 // Jobs that different logs queue at the same time.
 import ./board { Board }
-import ./morning { Desk, disk_with_empty_room, log, nine }
-import ./samples { clip_size, dated, ended, inventory, log_of, night_ferry, queued }
+import ./desk { Desk }
+import ./samples {
+  clip_size, dated, disk_with_empty_room, ended, inventory, log, log_of, night_ferry, nine, queued,
+}
 
 with Fs, Disk, FileInfo, FileControl = disk_with_empty_room()
 
@@ -25,10 +27,10 @@ test "case 7: each copy goes ahead of its check, whatever their logs are called"
 type Writer = a | b | c
 type Label = first | second
 
-table Folder | path: Str    | is_raid: Bool {
-  raid       | "/raid/d"    | true
-  respelled  | "/raid//D/"  | true
-  shuttle    | "/shuttle/d" | false
+table Folder | path: Str   | is_raid: Bool {
+  raid       | "/raid/d"   | true
+  respelled  | "/raid//D/" | true
+  s1         | "/s1/d"     | false
 }
 
 // A job's id is its position. Its log may have just ended another job, or be out of order.
@@ -105,7 +107,7 @@ test "a copy doesn't pass a check of another card or folder, or one that was que
   own = Queued { ..check, writer: :b, is_copy: true }
   other = each(
     Queued { ..own, card: :second },
-    Queued { ..own, folder: :shuttle },
+    Queued { ..own, folder: :s1 },
     Queued { ..own, is_later: true },
   )
   expect queue_after([check, other]) == [0, 1]

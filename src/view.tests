@@ -1,37 +1,23 @@
 // A Session runs the view with no terminal, on a folder of a fake disk.
 import io
 import tasks
-import zone { Zone }
-import ./room { Room }
+import ./desk { Desk }
 import ./samples {
-  backup_jobs, checked, copied, dated, disk_with_production, ended, failed, found, inventory, lost,
+  backup_jobs, checked, copied, dated, disk_with_empty_room, ended, failed, found, inventory, lost,
   queued, safe_card, started, wiped,
 }
 
-with Fs, Disk, FileInfo, FileControl = disk_with_production()
+with Fs, Disk, FileInfo, FileControl = disk_with_empty_room()
 
-type Desk { app: App, session: ui.Session }
+fn log_now(lines: [Text]) { samples.log("day", Clock.now(), lines) }
 
-fn log(lines: [Text]) { io.append_lines("room/day.jsonl", dated(lines, Clock.now())) }
-
-fn Desk.new(lines: [Text], size: (Int, Int) = (80, 24)) -> Desk {
+// The keys and the timers go by the test's clock, so this board does too.
+fn desk_after(lines: [Text], size: (Int, Int) = (80, 24)) -> Desk {
   run_as_written()
-  log(lines)
-  app = App.new(Room.open("room", Clock.now()), Zone.new_utc(), Clock.now())
-  var desk = Desk { app, session: ui.Session.new(size) }
+  log_now(lines)
+  var desk = Desk.start(Clock.now(), size)
   _ = desk.screen()
   desk
-}
-
-// Returns the text on the screen, with each run of spaces as one.
-fn Desk.screen(edit self) -> Text {
-  frame = @session.render((edit provider) => with ui.View = edit provider { show(edit @app) })
-  frame.text().lines().map(line => line.words().list().join(" ")).join("\n")
-}
-
-fn Desk.press(edit self, keys: Str) -> Text {
-  @session.send_keys(keys)
-  @screen()
 }
 
 fn Desk.wait(edit self, time: Duration = refresh_interval) -> Text {
@@ -40,15 +26,11 @@ fn Desk.wait(edit self, time: Duration = refresh_interval) -> Text {
   @screen()
 }
 
-fn Desk.row(edit self, start: Str) -> Text {
-  @screen().lines().first_where(line => line.starts_with(start)) else ""
-}
-
 fn waiting_card() -> List<Text> {
   [
     inventory("B001", ["b1", "b2", "b3"]),
     checked("b1", "/raid"),
-    checked("b1", "/shuttle"),
+    checked("b1", "/s1"),
     copied("b2", "/raid"),
     copied("b2", "/tape"),
     checked("b3", "/raid"),
@@ -57,7 +39,7 @@ fn waiting_card() -> List<Text> {
 }
 
 test "each card shows its status and what remains" {
-  var desk = Desk.new(waiting_card() + safe_card())
+  var desk = desk_after(waiting_card() + safe_card())
   expect desk.screen().contains("Night Ferry · 2 verified copies on separate drives")
   expect desk.row("A001").starts_with("A001 SAFE TO WIPE")
   expect desk.row("B001").starts_with("B001 waiting")
@@ -68,7 +50,7 @@ test "each status is beside its own card, in the list and above that card's clip
   (extra, third) =
     each((List<Text>(), "A001 SAFE TO WIPE"), (List<Text>() + ["garbage"], "A001 ON HOLD"))
   backed_up: List<Text> = [checked("w1", "/raid"), checked("w1", "/tape")]
-  var desk = Desk.new(
+  var desk = desk_after(
     [inventory("DONE", ["a1"]), wiped("DONE"), inventory("EMPTY", []), inventory("WAIT", ["b1"])]
       + safe_card()
       + [inventory("RISK", ["r1"]), wiped("RISK"), inventory("BACK", ["w1"])]
@@ -100,7 +82,7 @@ test "each status is beside its own card, in the list and above that card's clip
 }
 
 test "two long labels that end differently can be told apart" {
-  var desk = Desk.new(
+  var desk = desk_after(
     safe_card().map(text => text.replace("A001", "NightFerry_Day03_A001"))
       + [inventory("NightFerry_Day03_A002", ["b1"])]
   )
@@ -117,7 +99,7 @@ test "on any screen, a card is only called safe beside its whole label" (
   columns: u8,
 ) {
   label = (if is_wide { "夜" } else { "N" }).repeat(size) + "A001"
-  var desk = Desk.new(safe_card().map(text => text.replace("A001", label)), (columns / 2, 24))
+  var desk = desk_after(safe_card().map(text => text.replace("A001", label)), (columns / 2, 24))
   rows = desk.screen().lines().filter(line => line.contains("SAFE")).map(line => copy line)
   expect rows.all(row => row.starts_with("{label} SAFE"))
   if columns / 2 >= 2 * size + 20 { expect desk.row(label).contains("SAFE TO WIPE") }
@@ -127,7 +109,7 @@ test "no page cuts a name short while it has room" (size: NameSize) {
   stem = "N".repeat(size)
   (card, clip, drive, job) = ("{stem}card", "{stem}clip", "{stem}drive", "{stem}job")
   io.save("room/production.json", samples.production_json.replace("RAID", drive))
-  var desk = Desk.new(
+  var desk = desk_after(
     [inventory(card, [clip]), copied(clip, "/raid"), queued(job, "verify", card, "/raid")],
     (200, 24),
   )
@@ -135,21 +117,21 @@ test "no page cuts a name short while it has room" (size: NameSize) {
 }
 
 test "the selected card shows what each drive has, and Enter lists its clips, the worst first" {
-  var desk = Desk.new(waiting_card() + [failed("b3", "/shuttle"), lost("Tape")])
+  var desk = desk_after(waiting_card() + [failed("b3", "/s1"), lost("Tape")])
   expect desk.screen().contains("RAID 2 verified, 1 unchecked")
-  expect desk.screen().contains("Shuttle 1 BAD, 1 verified, 1 missing")
+  expect desk.screen().contains("S1 1 BAD, 1 verified, 1 missing")
   expect desk.screen().contains("Tape LOST")
   expect desk.press("\r").contains("""
     b2.mov 6.0 GB 0 of 2 RAID unchecked, Tape LOST
-    b3.mov 6.0 GB 1 of 2 RAID verified, Shuttle BAD
-    b1.mov 6.0 GB 2 of 2 RAID verified, Shuttle verified
+    b3.mov 6.0 GB 1 of 2 RAID verified, S1 BAD
+    b1.mov 6.0 GB 2 of 2 RAID verified, S1 verified
     """)
   expect desk.press("\x1b").contains("Clips done")
 }
 
 test "bad news withdraws a clearance at the next refresh, and is on every page" {
-  var desk = Desk.new(safe_card())
-  log([each(failed("a1", "/raid"), lost("RAID"))])
+  var desk = desk_after(safe_card())
+  log_now([each(failed("a1", "/raid"), lost("RAID"))])
   expect not desk.wait().contains("SAFE") and desk.row("A001").starts_with("A001 WITHDRAWN")
   for page in Page.all {
     expect desk.press("{Int(page) + 1}").contains("DO NOT WIPE, clearance withdrawn: A001")
@@ -158,70 +140,70 @@ test "bad news withdraws a clearance at the next refresh, and is on every page" 
 }
 
 test "a problem holds a safe card, and is listed with its line" {
-  var desk = Desk.new(safe_card())
+  var desk = desk_after(safe_card())
   io.append_lines("room/day.jsonl", "disk on fire\n")
   expect not desk.wait().contains("SAFE") and desk.row("A001").starts_with("A001 ON HOLD")
   expect desk.press("4").contains("day.jsonl:4:") and desk.screen().contains("disk on fire")
 }
 
 test "the cursor stays with its card when the order changes" {
-  var desk = Desk.new(waiting_card())
-  log(safe_card())
+  var desk = desk_after(waiting_card())
+  log_now(safe_card())
   _ = desk.wait()
   expect desk.app.selected_card == 1
 }
 
 test "the drives are shown with their folders" {
-  var desk = Desk.new([lost("Tape")])
+  var desk = desk_after([lost("Tape")])
   expect desk.screen().contains("No cards yet")
   expect desk.press("3").contains("RAID here /raid, /edit")
     and desk.row("Tape") == "Tape LOST /tape"
 }
 
 test "a label can't send commands to the terminal" {
-  expect not Desk.new([inventory(`A\u001b[2J`, ["a1"])]).screen().contains("\x1b")
+  expect not desk_after([inventory(`A\u001b[2J`, ["a1"])]).screen().contains("\x1b")
 }
 
 fn saved_keys() -> Int { samples.count_keys(io.read_text("room/board.jsonl")) }
 
 test "a safe card is marked as wiped after a yes, and another board sees that" {
-  var desk = Desk.new(safe_card())
+  var desk = desk_after(safe_card())
   expect desk.press("w").contains("Mark A001 as wiped?")
   expect desk.press("n").contains("A001 SAFE TO WIPE") and saved_keys() == 0
   expect desk.press("wy").contains("A001 wiped")
-  expect Desk.new([]).screen().contains("A001 wiped")
+  expect desk_after([]).screen().contains("A001 wiped")
 }
 
 test "a card that isn't safe can't be marked as wiped" {
-  var desk = Desk.new(waiting_card())
+  var desk = desk_after(waiting_card())
   expect desk.press("wy").contains("B001 must not be wiped yet.") and saved_keys() == 0
   expect not desk.wait(notice_time).contains("must not")
 }
 
 test "news that arrives while the question is open stops the wipe, even between refreshes" {
-  var desk = Desk.new(safe_card() + [checked("a2", "/raid"), checked("a2", "/tape")])
+  var desk = desk_after(safe_card() + [checked("a2", "/raid"), checked("a2", "/tape")])
   _ = desk.press("w")
-  log([each(failed("a1", "/raid"), "garbage", inventory("A001", ["a2"]))])
+  log_now([each(failed("a1", "/raid"), "garbage", inventory("A001", ["a2"]))])
   expect desk.press("y").contains("Stop: A001 has just changed") and saved_keys() == 0
 }
 
 test "a drive that's marked as lost withdraws its cards, and finding it doesn't restore them" {
-  var desk = Desk.new(safe_card())
+  var desk = desk_after(safe_card())
   expect desk.press("3ly").contains("clearance withdrawn: A001")
   expect desk.press("f").contains("RAID here") and desk.screen().contains("withdrawn: A001")
   _ = desk.wait()
-  log([checked("a1", "/raid")])
+  log_now([checked("a1", "/raid")])
   expect not desk.wait().contains("withdrawn")
 }
 
 test "a loss comes after the lines of a clock that's a little fast" {
-  var desk = Desk.new(safe_card())
+  var desk = desk_after(safe_card())
   io.save("room/fast.jsonl", dated([found("RAID"), checked("a1", "/raid")], Clock.now() + 30s))
   expect desk.press("3ly").contains("clearance withdrawn: A001")
 }
 
 test "a loss that can't be saved holds the board until it can be" {
-  var desk = Desk.new(safe_card())
+  var desk = desk_after(safe_card())
   Fs.free_bytes = 0
   expect desk.press("3ly1").contains("A001 ON HOLD")
   expect desk.press("4d").contains("can't be dismissed")
@@ -231,9 +213,9 @@ test "a loss that can't be saved holds the board until it can be" {
 }
 
 test "dismissing a damaged line or a rewritten log lifts the hold" {
-  var desk = Desk.new(safe_card())
+  var desk = desk_after(safe_card())
   if each(true, false) {
-    log(["garbage"])
+    log_now(["garbage"])
   } else {
     io.save("room/day.jsonl", "\n" + dated(safe_card()))
   }
@@ -243,33 +225,33 @@ test "dismissing a damaged line or a rewritten log lifts the hold" {
 }
 
 test "the jobs page follows the queue, and a job's end proves nothing" {
-  var desk = Desk.new([
+  var desk = desk_after([
     inventory("A001", ["a1"]),
     queued("j1", "copy", "A001", "/raid"),
-    queued("j2", "verify", "A001", "/shuttle/day1"),
+    queued("j2", "verify", "A001", "/s1/day1"),
     started("j2"),
   ])
   expect desk.press("2").contains("""
-    j2 verify A001 Shuttle /shuttle/day1/ running 09:00, in 0 min
+    j2 verify A001 S1 /s1/day1/ running 09:00, in 0 min
     j1 copy A001 RAID /raid/ queued 09:01, in 1 min
     """)
-  log([ended("j1"), ended("j2")])
+  log_now([ended("j1"), ended("j2")])
   expect desk.wait().contains("No jobs") and desk.press("1").contains("A001 waiting")
 }
 
 test "a card's release is estimated once it has enough jobs, and slips while they don't start" {
-  var desk = Desk.new([inventory("A001", ["a1"])] + backup_jobs("A001", ["/raid"]))
+  var desk = desk_after([inventory("A001", ["a1"])] + backup_jobs("A001", ["/raid"]))
   expect desk.row("A001").ends_with("needs a job")
-  log(backup_jobs("A001", ["/tape"]))
+  log_now(backup_jobs("A001", ["/tape"]))
   expect desk.wait().contains("09:04, in 4 min")
   expect desk.wait(10m).contains("09:14, in 4 min")
 }
 
 test "a suggestion is taken with s, and the card that it delayed can be rushed with r" {
-  var desk = Desk.new(
+  var desk = desk_after(
     [inventory("BIG", ["b1", "b2", "b3"]), inventory("SMALL", ["s1"])]
-      + backup_jobs("BIG", ["/raid", "/shuttle"])
-      + backup_jobs("SMALL", ["/raid", "/shuttle"])
+      + backup_jobs("BIG", ["/raid", "/s1"])
+      + backup_jobs("SMALL", ["/raid", "/s1"])
   )
   expect desk.screen()
     .replace("\n", " ")
@@ -278,7 +260,7 @@ test "a suggestion is taken with s, and the card that it delayed can be rushed w
     )
   expect not desk.press("s").contains("Suggestion")
   expect desk.row("SMALL").ends_with("in 2 min") and desk.row("BIG").ends_with("in 8 min")
-  expect Desk.new([]).press("2").contains("Ends\ncopy SMALL")
+  expect desk_after([]).press("2").contains("Ends\ncopy SMALL")
 
   expect desk.screen().contains("If rushed, it would be done at 09:06, in 6 min.")
   expect desk.press("r").contains("Suggestion") and desk.row("BIG").ends_with("in 6 min")
@@ -291,7 +273,7 @@ test "any keys can be pressed on any size of screen, and none makes a waiting ca
 ) {
   jobs = backup_jobs("B001", ["/raid", "/tape"]) + backup_jobs("C001", ["/raid", "/tape"])
   day = safe_card() + waiting_card() + [inventory("C001", ["c1"]), inventory("D001", []), "garbage"]
-  var desk = Desk.new(day + jobs, (columns / 2, lines / 8))
+  var desk = desk_after(day + jobs, (columns / 2, lines / 8))
   for choice in choices.first_items(40) {
     events = desk.session.active_events()
     desk.session.send_event(events[choice % events.size])
@@ -302,7 +284,7 @@ test "any keys can be pressed on any size of screen, and none makes a waiting ca
 }
 
 test "case 8: a short screen lists the cards" {
-  var desk = Desk.new(safe_card() + waiting_card(), (80, each(12, 8)))
+  var desk = desk_after(safe_card() + waiting_card(), (80, each(12, 8)))
   expect desk.row("A001").starts_with("A001 SAFE TO WIPE") and desk.row("B001") != ""
 }
 
@@ -315,7 +297,7 @@ test "on a screen of any height, the list has its first six cards before the box
   has_banner: Bool,
 ) {
   cards = List.filled_by(count, number => inventory("C{number}", ["c"]))
-  var desk = Desk.new(if has_banner { cards + ["garbage"] } else { cards }, (80, height))
+  var desk = desk_after(if has_banner { cards + ["garbage"] } else { cards }, (80, height))
   listed = desk.screen().lines().count(line => line.contains(" waiting "))
 
   // The others are the heading, the tabs, a rule, the columns' titles and the keys.
@@ -328,10 +310,10 @@ test "on a screen of any height, the list has its first six cards before the box
 }
 
 test "a suggestion leaves room for the selected card" {
-  var desk = Desk.new(
+  var desk = desk_after(
     [inventory("BIG", ["b1", "b2", "b3"]), inventory("SMALL", ["s1"])]
-      + backup_jobs("BIG", ["/raid", "/shuttle"])
-      + backup_jobs("SMALL", ["/raid", "/shuttle"]),
+      + backup_jobs("BIG", ["/raid", "/s1"])
+      + backup_jobs("SMALL", ["/raid", "/s1"]),
     (80, each(6..=16)),
   )
   expect desk.app.advice.suggestion is not none and desk.row("BIG waiting") != ""

@@ -1,7 +1,7 @@
 // A wipe of an unknown card may be of a safe one, which could be back on set with new footage.
 import io
-import ./morning { Desk, disk_with_safe_card, log, nine }
-import ./samples { dated, line, wiped }
+import ./desk { Desk }
+import ./samples { dated, disk_with_safe_card, line, log, nine, wiped }
 
 with Fs, Disk, FileInfo, FileControl = disk_with_safe_card()
 
