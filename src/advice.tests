@@ -1,5 +1,6 @@
-import json
-import ./samples { backup_jobs, board_of, checked, inventory, line, queued, started, ten, wiped }
+import ./samples {
+  backup_jobs, board_of, checked, inventory, moved_up, queued, started, ten, wiped,
+}
 
 fn forecast_of(board: Board) -> Forecast { forecast.predict(board, board.queue.jobs, ten) }
 
@@ -7,8 +8,6 @@ fn advice_for(lines: [Text]) -> Advice {
   board = board_of(lines)
   advise(board, forecast_of(board), ten)
 }
-
-fn moved_up(ids: [Text]) -> Text { line("moved_up", []) + `,"jobs":` + json.encode(copy ids) }
 
 // BIG takes 6 minutes by itself, and SMALL, which is queued behind it, takes 2.
 fn big_then_small() -> List<Text> {

@@ -1,7 +1,7 @@
 import ./cards { Status }
 import ./samples {
-  board_of, checked, copied, dated, failed, found, inventory, line, log_of, lost, mismatched,
-  night_ferry, safe_card, ten, wiped,
+  board_of, checked, copied, dated, dismissed, failed, found, inventory, line, log_of, lost,
+  mismatched, night_ferry, safe_card, ten, wiped,
 }
 
 fn Board.statuses(self) -> List<Status> {
@@ -88,14 +88,14 @@ test "a line that makes no sense holds the clearance until it's dismissed" {
   expect after_safe_card([odd]) == [:on_hold]
   [problem] = board_of(safe_card() + [odd]).open_problems() else panic("it's one problem")
   expect problem.source == "day.jsonl:4"
-  dismissal = line("dismissed", [("problem", problem.id else panic("it has an id"))])
+  dismissal = dismissed(problem.id else panic("it has an id"))
   expect after_safe_card([odd, dismissal]) == [:safe]
   expect after_safe_card([odd, dismissal, line("exploded", [])]) == [:on_hold]
 }
 
 test "dismissing one misspelled loss doesn't hide the next" {
   [problem] = board_of([lost("raid")]).open_problems() else panic("it's one problem")
-  dismissal = line("dismissed", [("problem", problem.id else panic("it has an id"))])
+  dismissal = dismissed(problem.id else panic("it has an id"))
   expect board_of([lost("raid"), dismissal]).open_problems() == []
   expect board_of([lost("raid"), dismissal, lost("raid")]).open_problems().size == 1
 }
@@ -103,7 +103,7 @@ test "dismissing one misspelled loss doesn't hide the next" {
 test "a dismissal doesn't cover a later loss that has the same line number in a new log" {
   old_log = log_of("drives.jsonl", dated([lost("raid")]))
   [problem] = Board.replay(night_ferry(), [old_log]).open_problems() else panic("it's one problem")
-  dismissal = line("dismissed", [("problem", problem.id else panic("it has an id"))])
+  dismissal = dismissed(problem.id else panic("it has an id"))
   day = log_of("day.jsonl", dated(safe_card() + [dismissal], ten + 1m))
   new_log = log_of("drives.jsonl", dated([lost("raid")], ten + 1h))
   expect Board.replay(night_ferry(), [day, old_log]).statuses() == [:safe]
@@ -113,7 +113,7 @@ test "a dismissal doesn't cover a later loss that has the same line number in a 
 // Dismisses each problem that these lines have.
 fn with_dismissals(lines: List<Text>) -> List<Text> {
   ids = board_of(lines).open_problems().filter_map(problem => problem.id)
-  lines + ids.map(id => line("dismissed", [("problem", id)]))
+  lines + ids.map(id => dismissed(id))
 }
 
 test "dismissing an unlisted folder doesn't hide a mismatch in it, before or after" {
@@ -148,7 +148,7 @@ test "a copy that fails is the verified one, if their folders differ only in cas
 test "dismissing a clock that was set back doesn't hide a failure that it dates too early" {
   set_back = dated([copied("b1", "/tape")], ten) + dated([copied("b2", "/tape")], ten - 1h)
   [problem] = log_of("slow.jsonl", set_back).problems() else panic("it's one problem")
-  dismissal = line("dismissed", [("problem", problem.id else panic("it has an id"))])
+  dismissal = dismissed(problem.id else panic("it has an id"))
   day = log_of("day.jsonl", dated([dismissal, copied("a1", "/raid")] + safe_card(), ten + 5m))
   slow = log_of("slow.jsonl", set_back + dated([failed("a1", "/raid")], ten - 50m))
   expect Board.replay(night_ferry(), [day, slow]).statuses() == [:on_hold]

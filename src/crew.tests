@@ -1,10 +1,12 @@
 // Checks estimates and suggestions against a crew that works through the queue, tick by tick. The
 // crew keeps its own queue and its own copies, and calls none of the board's code.
-import json
 import ./advice { Advice }
 import ./board { Board }
 import ./forecast
-import ./samples { copied, dated, failed, line, log_of, night_ferry, queued, ten }
+import ./ledger { Content }
+import ./samples {
+  checked_as, copied, dated, failed, inventory_of, log_of, night_ferry, queued, ten,
+}
 
 const tick = 10s
 
@@ -41,9 +43,7 @@ fn Task.kind(self) -> Str {
   if @is_check { "verify" } else { "copy" }
 }
 
-fn Clip.contents(self) -> Text {
-  "\"size\":{@ticks * 1_000_000_000},\"fingerprint\":\"{@name}\""
-}
+fn Clip.content(self) -> Content { Content { size: @ticks * 1_000_000_000, fingerprint: @name } }
 
 // `written` has the copies that are sound, and says whether each has been checked.
 type Crew {
@@ -75,11 +75,11 @@ type Step =
 fn Crew.new() -> Crew {
   var crew = Crew {}
   for card in Label.all {
-    listed = Clip.all.filter(clip => clip.card == card).map(clip => {
-      "\{\"clip\":\"{clip.name}\",\"name\":\"C1.mov\",{clip.contents()}}"
+    clips = Clip.all.filter(clip => clip.card == card).map(clip => {
+      ledger.Clip { id: clip.name, name: "C1.mov", content: clip.content() }
     })
 
-    crew.say(line("card", [("card", card.name)]) + `,"clips":[` + listed.join(",") + "]")
+    crew.say(inventory_of(card.name, clips))
   }
 
   crew
@@ -116,8 +116,7 @@ fn Crew.take_step(edit self, step: Step) {
     }
     :pass(clip, folder) => {
       if not @broken.has((clip, folder)) { @written[(clip, folder)] = not @lost.has(folder.drive) }
-      named = line("checked", [("clip", clip.name), ("folder", folder.path)])
-      @report(folder, "{named},{clip.contents()}")
+      @report(folder, checked_as(clip.name, folder.path, clip.content()))
     }
     :failure(clip, folder) => {
       _ = @broken.add((clip, folder))
@@ -165,7 +164,7 @@ fn Crew.move_up(edit self, ids: [Text]) {
   }
 
   @waiting = front + @waiting.filter(task => not front.has(task))
-  @say(line("moved_up", []) + `,"jobs":` + json.encode(copy ids))
+  @say(samples.moved_up(ids))
 }
 
 fn Crew.is_backed_up(self, card: Label) -> Bool {

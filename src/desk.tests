@@ -1,7 +1,9 @@
-// A way to work whole boards in the tests' room, with no terminal.
+// Ways to work whole boards in the tests' room, with no terminal, and to ask about a card.
+import system { FakeStdout }
 import zone { Zone }
 import extra/term_ui as ui
 import ./app { App }
+import ./inquiries
 import ./room { Room }
 import ./samples { ten }
 import ./view
@@ -60,4 +62,13 @@ pub fn Desk.progress(edit self) -> Text {
   })
 
   rows.map(row => copy row.trim()).join("; ")
+}
+
+// Runs --status, and returns its exit code and its record on one line, without each clip's name,
+// size and fingerprint.
+pub fn status(label: Str) -> Text {
+  var output = FakeStdout.new()
+  exit_code = with Stdout = edit output { inquiries.run("room", label, ten) }
+  lines = output.out.utf8_lossy().lines().map(line => copy (line.cut_last('\t').1 else line))
+  "{exit_code} {lines.join(" | ")}"
 }

@@ -6,7 +6,7 @@ import ./desk { Desk }
 import ./ledger { Content }
 import ./offloads
 import ./production { Name }
-import ./samples { copied, disk_with_empty_room, failed, line, log, nine }
+import ./samples { checked_as, copied, disk_with_empty_room, failed, log, nine }
 import ./singles { Single, a1, b1, dead }
 
 with Fs, Disk, FileInfo, FileControl = disk_with_empty_room(),
@@ -77,12 +77,10 @@ fn News.deliver(self, minute: Int) {
   }
 
   (clip, folder) = ("{@label.name}/{@address.path}", @address.folder)
-  check =
-    line("checked", [("clip", clip), ("folder", folder), ("fingerprint", content.fingerprint)])
   var lines = List<Text>()
   if @fact is :write | :transfer { lines.push(copied(clip, folder)) }
   if @fact is :failure { lines.push(failed(clip, folder)) }
-  if @found() is not none { lines.push("{check},\"size\":{content.size}") }
+  if @found() is not none { lines.push(checked_as(clip, folder, content)) }
   log("job{minute}", nine + 1m * minute, lines)
 }
 

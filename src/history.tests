@@ -6,8 +6,11 @@ import zone { Zone }
 import ./app { App }
 import ./cards { Status }
 import ./inquiries
+import ./ledger { Content }
 import ./room { Room }
-import ./samples { copied, dated, disk_with_empty_room, failed, line, production_json, ten }
+import ./samples {
+  checked_as, copied, dated, disk_with_empty_room, failed, inventory_of, line, production_json, ten,
+}
 
 with Fs, Disk, FileInfo, FileControl = disk_with_empty_room(),
   Log = FakeLog.new(),
@@ -54,21 +57,16 @@ type Fact =
   | find(Drive)
   | nonsense
 
-fn Take.to_json(self) -> Text { "\"size\":1,\"fingerprint\":\"{@name}\"" }
+fn Take.to_content(self) -> Content { Content { size: 1, fingerprint: @name } }
 
 fn Fact.to_line(self) -> Text {
   match self {
-    :scan(label, clips) => {
-      listed = clips.keys().map(clip => {
-        "\{\"clip\":\"{clip.id.text}\",\"name\":\"C1.mov\",{clip.content.to_json()}}"
-      })
-
-      line("card", [("card", label.name)]) + `,"clips":[` + listed.join(",") + "]"
-    }
+    :scan(label, clips) => inventory_of(label.name, clips.keys().map(clip => {
+      ledger.Clip { id: clip.id.text, name: "C1.mov", content: clip.content.to_content() }
+    }))
     :wipe(label) => samples.wiped(label.name)
     :write(id, folder) => copied(id.text, folder.path)
-    :check(id, folder, found) =>
-      "{line("checked", [("clip", id.text), ("folder", folder.path)])},{found.to_json()}"
+    :check(id, folder, found) => checked_as(id.text, folder.path, found.to_content())
     :failure(id, folder) => failed(id.text, folder.path)
     :lose(drive) => samples.lost(drive.text)
     :find(drive) => samples.found(drive.text)

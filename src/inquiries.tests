@@ -3,28 +3,23 @@ import json
 import server/scenarios {
   CommandResult, main_host, read_file, remove_file, run_command, start_command, write_file,
 }
+import ./ledger { Clip, Content }
 import ./main
-import ./samples { dated, inventory, line, lost, production_json, wiped }
+import ./production { Name }
+import ./samples { checked_as, dated, inventory, inventory_of, lost, production_json, wiped }
 
 // The names are as JSON spells them.
-data SampleClip { id: Str, name: Str, size: Int, fingerprint: Str }
-
-const c1 = SampleClip { id: "c1", name: "C1.mov", size: 1000, fingerprint: "aa11" }
-const c2 = SampleClip { id: "c2", name: "C2.mov", size: 2000, fingerprint: "bb22" }
-
-fn SampleClip.content(self) -> Text { "\"size\":{@size},\"fingerprint\":\"{@fingerprint}\"" }
-
-fn SampleClip.passed(self, folder: Str) -> Text {
-  "{line("checked", [("clip", @id), ("folder", folder)])},{@content()}"
+fn clip_of(id: Name, name: Name, size: Size, fingerprint: Name) -> Clip {
+  Clip { id, name, content: Content { size, fingerprint } }
 }
 
-fn scanned(label: Str, clips: [SampleClip]) -> Text {
-  listed = clips.map(clip => "\{\"clip\":\"{clip.id}\",\"name\":\"{clip.name}\",{clip.content()}}")
-  line("card", [("card", label)]) + `,"clips":[` + listed.join(",") + "]"
-}
+const c1 = clip_of("c1", "C1.mov", 1000, "aa11")
+const c2 = clip_of("c2", "C2.mov", 2000, "bb22")
+
+fn Clip.passed(self, folder: Str) -> Text { checked_as(@id, folder, @content) }
 
 fn backed_up() -> List<Text> {
-  [scanned("A1", [c2, c1])]
+  [inventory_of("A1", [c2, c1])]
     + ["/s1/A1", "/raid/A1", "/raid/spare"].flat_map(at => [c2.passed(at), c1.passed(at)])
 }
 
@@ -50,10 +45,13 @@ test "case 1: a card that's backed up is safe" with scenarios {
 }
 
 test "case 2: a copy that hasn't been checked doesn't count" with scenarios {
-  in_room([scanned("A1", [c2, c1]), c1.passed("/raid/A1"), samples.copied("c2", "/s1/A1")], () => {
-    expect ask()
-      == answer(3, ["A1: waiting, 0/2", "C2.mov→2000→bb22→none", "C1.mov→1000→aa11→RAID"])
-  })
+  in_room(
+    [inventory_of("A1", [c2, c1]), c1.passed("/raid/A1"), samples.copied("c2", "/s1/A1")],
+    () => {
+      expect ask()
+        == answer(3, ["A1: waiting, 0/2", "C2.mov→2000→bb22→none", "C1.mov→1000→aa11→RAID"])
+    },
+  )
 }
 
 test "case 3: a lost drive withdraws the card" with scenarios {
@@ -77,8 +75,8 @@ test "case 5: a card that has been wiped isn't safe to wipe again" with scenario
 }
 
 test "case 6: the answer is for the label's latest card" with scenarios {
-  c3 = SampleClip { id: "c3", name: `C3\ttake\n2.mov`, size: 5, fingerprint: "cc33" }
-  in_room(backed_up() + [wiped("A1"), scanned("A1", [c3])], () => {
+  c3 = clip_of("c3", `C3\ttake\n2.mov`, 5, "cc33")
+  in_room(backed_up() + [wiped("A1"), inventory_of("A1", [c3])], () => {
     expect ask() == answer(3, ["A1: waiting, 0/1", "C3 take 2.mov→5→cc33→none"])
   })
 }
@@ -124,8 +122,8 @@ test "case 8: --status doesn't go with an import" with scenarios {
 test "a control character in a label, a name or a fingerprint is one space" with scenarios {
   code = each("0001", "0009", "000a", "000d", "001b", "007f", "0085", "009b", "2028", "202e")
   odd = `\u` + code
-  clip = SampleClip { id: "c", name: "{odd}é{odd}{odd}映", size: 0, fingerprint: "f{odd}" }
-  in_room([scanned("A{odd}1", [clip]), clip.passed("/s1")], () => {
+  clip = clip_of("c", "{odd}é{odd}{odd}映", 0, "f{odd}")
+  in_room([inventory_of("A{odd}1", [clip]), clip.passed("/s1")], () => {
     write_file("room/production.json", production_json.replace("S1", "S{odd}1"))
     label = json.decode<Text>("\"A{odd}1\"")
     expect ask("'{label}'") == answer(3, ["A 1: waiting, 0/1", " é  映→0→f →S 1"])
@@ -133,8 +131,9 @@ test "a control character in a label, a name or a fingerprint is one space" with
 }
 
 test "a second inventory adds its new clips at the end, each with its own drives" with scenarios {
-  c0 = SampleClip { id: "c0", name: "C0.mov", size: 7, fingerprint: "dd44" }
-  news = [scanned("A1", [c0, c1, c2]), c0.passed("/s2"), SampleClip { ..c0, size: 8 }.passed("/s1")]
+  c0 = clip_of("c0", "C0.mov", 7, "dd44")
+  longer = clip_of("c0", "C0.mov", 8, "dd44")
+  news = [inventory_of("A1", [c0, c1, c2]), c0.passed("/s2"), longer.passed("/s1")]
   in_room(backed_up() + news, () => {
     expect ask()
       == answer(3, ["A1: WITHDRAWN, 2/3", c2_backed_up, c1_backed_up, "C0.mov→7→dd44→S2"])
@@ -142,10 +141,13 @@ test "a second inventory adds its new clips at the end, each with its own drives
 }
 
 test "a new card isn't given the drives of the old one's clip with its identity" with scenarios {
-  retake = SampleClip { ..c1, fingerprint: "ee55" }
-  in_room(backed_up() + [wiped("A1"), scanned("A1", [retake, c2]), retake.passed("/s2")], () => {
-    expect ask() == answer(3, ["A1: waiting, 1/2", "C1.mov→1000→ee55→S2", c2_backed_up])
-  })
+  retake = clip_of("c1", "C1.mov", 1000, "ee55")
+  in_room(
+    backed_up() + [wiped("A1"), inventory_of("A1", [retake, c2]), retake.passed("/s2")],
+    () => {
+      expect ask() == answer(3, ["A1: waiting, 1/2", "C1.mov→1000→ee55→S2", c2_backed_up])
+    },
+  )
 }
 
 const safe_answer = ["A1: SAFE TO WIPE, 2/2", c2_backed_up, c1_backed_up]

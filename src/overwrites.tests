@@ -1,18 +1,13 @@
 // What a manifest says of a file holds for every clip whose copy is that file.
 import system { FakeLog, FakeStdout }
-import ./desk { Desk }
+import ./desk { Desk, status }
 import ./production { Name }
-import ./samples { copied, disk_with_empty_room, found, line, log, nine, wiped }
+import ./samples { checked_as, copied, disk_with_empty_room, found, log, nine, wiped }
 import ./singles { Single, a1, b1, back_up_a1, dead, scan }
 
 with Fs, Disk, FileInfo, FileControl = disk_with_empty_room(),
   Log = FakeLog.new(),
   Stdout, Console = FakeStdout.new()
-
-fn status(label: Str) -> Text {
-  Stdout.out.clear()
-  singles.summary(singles.ask(label), Stdout.out)
-}
 
 const a1_safe = "0 A1: SAFE TO WIPE, 1/1 | RAID, S1"
 const b1_safe = "0 B1: SAFE TO WIPE, 1/1 | RAID, S1"
@@ -108,8 +103,7 @@ test "a job's repair that's out of order doesn't overtake a manifest, under any 
   Single { minute: 25, process, action, content }.import_from("/s1/day1", Name(label))
 
   (clip, folder) = ("A1/{singles.clip_path}", "/s1/day1")
-  check = line("checked", [("clip", clip), ("folder", folder), ("fingerprint", a1.fingerprint)])
   log("jobs", nine + 25m + 10s, [found("S2")])
-  log("jobs", nine + 25m - 10s, [copied(clip, folder), "{check},\"size\":{a1.size}"])
+  log("jobs", nine + 25m - 10s, [copied(clip, folder), checked_as(clip, folder, a1)])
   expect status("A1") == if is_held { "3 A1: WITHDRAWN, 0/1 | RAID | Problems: 1" } else { a1_safe }
 }

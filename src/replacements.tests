@@ -1,25 +1,20 @@
 // A drive that takes over a lost one's folder doesn't inherit its copies.
 import io
 import system { FakeLog, FakeStdout }
-import ./desk { Desk }
-import ./samples { disk_with_empty_room, found, line, log, lost, nine, production_json }
-import ./singles { Single, back_up_a1 }
+import ./desk { Desk, status }
+import ./samples { checked_as, disk_with_empty_room, found, log, lost, nine, production_json }
+import ./singles { Single, a1, back_up_a1 }
 
 with Fs, Disk, FileInfo, FileControl = disk_with_empty_room(),
   Log = FakeLog.new(),
   Stdout, Console = FakeStdout.new()
-
-fn status() -> Text {
-  Stdout.out.clear()
-  singles.summary(singles.ask("A1"), Stdout.out)
-}
 
 const withdrawn = "3 A1: WITHDRAWN, 0/1 | RAID"
 const safe_on_s3 = "0 A1: SAFE TO WIPE, 1/1 | RAID, S3"
 
 fn call_a1_safe() {
   back_up_a1()
-  expect status() == "0 A1: SAFE TO WIPE, 1/1 | RAID, S1"
+  expect status("A1") == "0 A1: SAFE TO WIPE, 1/1 | RAID, S1"
 }
 
 fn rename_s1() {
@@ -41,9 +36,9 @@ test "case 4: a new drive in a lost one's place has no copies until they're chec
     _ = desk.look()
   }
 
-  expect desk.cards() == "A1 WITHDRAWN" and status() == withdrawn
+  expect desk.cards() == "A1 WITHDRAWN" and status("A1") == withdrawn
   Single { minute: 40 }.import_from("/s1/day1")
-  expect desk.look() == "A1 SAFE TO WIPE" and status() == safe_on_s3
+  expect desk.look() == "A1 SAFE TO WIPE" and status("A1") == safe_on_s3
 }
 
 test "case 4: taking the lost drive out of production.json doesn't bring its copies back" {
@@ -52,13 +47,13 @@ test "case 4: taking the lost drive out of production.json doesn't bring its cop
   rename_s1()
   var desk = Desk.start()
   desk.dismiss_all()
-  expect desk.cards() == "A1 WITHDRAWN" and status() == withdrawn
+  expect desk.cards() == "A1 WITHDRAWN" and status("A1") == withdrawn
 }
 
 test "case 4: with no loss, a drive that's renamed keeps its copies" {
   call_a1_safe()
   if each(true, false) { rename_s1() } else { replace_s1() }
-  expect status() == safe_on_s3
+  expect status("A1") == safe_on_s3
 }
 
 test "the new drive is shown to need a copy, and not just a check" {
@@ -73,11 +68,9 @@ test "a check that isn't dated after the loss doesn't count, wherever its log pu
   lose_s1()
   replace_s1()
   delay = each(-10s, 0s, 1us)
-  clip = "A1/{singles.clip_path}"
-  check = line("checked", [("clip", clip), ("folder", "/s1/day1"), ("fingerprint", "aa11")])
   log("jobs", nine + 20m + 10s, [found("S2")])
-  log("jobs", nine + 20m + delay, [check + `,"size":1000`])
-  expect status() == if delay > 0s { safe_on_s3 } else { withdrawn }
+  log("jobs", nine + 20m + delay, [checked_as("A1/{singles.clip_path}", "/s1/day1", a1)])
+  expect status("A1") == if delay > 0s { safe_on_s3 } else { withdrawn }
 }
 
 test "a listing is remembered once a board has shown it, even if it then had no logs" {
@@ -86,5 +79,5 @@ test "a listing is remembered once a board has shown it, even if it then had no 
   back_up_a1()
   lose_s1()
   replace_s1()
-  expect status() == withdrawn
+  expect status("A1") == withdrawn
 }

@@ -1,7 +1,9 @@
 // The room that the tests share, and lines for its logs.
 import io
+import json
 import system { FakeDisk }
 import ./board { Board }
+import ./ledger { Clip, Content }
 import ./logs { EventLog }
 import ./notes { Note }
 import ./production { Production }
@@ -42,12 +44,21 @@ pub fn night_ferry() -> Production {
 // At 100 MB a second, a clip of this size takes a minute.
 pub const clip_size = 6_000_000_000
 
-// Each of these returns a line without its time, which `dated` adds.
-pub fn inventory(card: Str, clips: [Str]) -> Text {
-  listed = clips.map(id => {
-    """
-      \{"clip":"{id}","name":"{id}.mov","size":{clip_size},"fingerprint":"hash-{id}"}
-      """
+// What a clip holds, unless a test says otherwise.
+fn usual_content(id: Str) -> Content { Content { size: clip_size, fingerprint: "hash-{id}" } }
+
+fn fields_of(content: Content) -> Text {
+  "\"size\":{content.size},\"fingerprint\":\"{content.fingerprint}\""
+}
+
+// Each of these returns a line without its time, which `dated` adds. Nothing in it is escaped.
+pub fn inventory(card: Str, ids: [Str]) -> Text {
+  inventory_of(card, ids.map(id => Clip { id, name: "{id}.mov", content: usual_content(id) }))
+}
+
+pub fn inventory_of(card: Str, clips: [Clip]) -> Text {
+  listed = clips.map(clip => {
+    "\{\"clip\":\"{clip.id}\",\"name\":\"{clip.name}\",{fields_of(clip.content)}}"
   })
 
   line("card", [("card", card)]) + `,"clips":[` + listed.join(",") + "]"
@@ -64,6 +75,7 @@ pub fn failed(clip: Str, folder: Str) -> Text {
 pub fn lost(drive: Str) -> Text { line("lost", [("drive", drive)]) }
 pub fn found(drive: Str) -> Text { line("found", [("drive", drive)]) }
 pub fn wiped(card: Str) -> Text { line("wiped", [("card", card)]) }
+pub fn dismissed(problem: Str) -> Text { line("dismissed", [("problem", problem)]) }
 
 pub fn started(job: Str) -> Text { line("started", [("job", job)]) }
 pub fn ended(job: Str) -> Text { line("ended", [("job", job)]) }
@@ -72,6 +84,8 @@ pub fn queued(job: Str, kind: Str, card: Str, folder: Str) -> Text {
   line("queued", [("job", job), ("kind", kind), ("card", card), ("folder", folder)])
 }
 
+pub fn moved_up(jobs: [Text]) -> Text { line("moved_up", []) + `,"jobs":` + json.encode(copy jobs) }
+
 // Queues a copy and then a check for each folder, with ids such as "copy A001 /raid".
 pub fn backup_jobs(card: Str, folders: [Str]) -> List<Text> {
   folders.flat_map(folder => {
@@ -79,10 +93,10 @@ pub fn backup_jobs(card: Str, folders: [Str]) -> List<Text> {
   })
 }
 
-pub fn checked(clip: Str, folder: Str) -> Text {
-  line("checked", [("clip", clip), ("folder", folder), ("fingerprint", "hash-{clip}")])
-    + `,"size":`
-    + "{clip_size}"
+pub fn checked(clip: Str, folder: Str) -> Text { checked_as(clip, folder, usual_content(clip)) }
+
+pub fn checked_as(clip: Str, folder: Str, content: Content) -> Text {
+  "{line("checked", [("clip", clip), ("folder", folder)])},{fields_of(content)}"
 }
 
 pub fn mismatched(clip: Str, folder: Str) -> Text { checked(clip, folder).replace("hash", "other") }

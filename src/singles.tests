@@ -1,9 +1,8 @@
 // Cards with one file each, whose names are the same, and ways to import and ask about them.
-import ./inquiries
 import ./ledger { Content }
 import ./offloads { import_card, import_copy }
 import ./production { Name }
-import ./samples { nine, ten }
+import ./samples { nine }
 
 pub const a1 = Content { size: 1000, fingerprint: "aa11" }
 pub const b1 = Content { size: 2000, fingerprint: "bb22" }
@@ -44,13 +43,4 @@ pub fn back_up_a1() {
   scan("A1", 0, a1)
   Single { minute: 5 }.import_from("/raid/day1")
   Single { minute: 10 }.import_from("/s1/day1")
-}
-
-// The exit code of --status.
-pub fn ask(label: Str) -> u8 { inquiries.run("room", label, ten) }
-
-// The exit code and the record on one line, without the clip's name, size and fingerprint.
-pub fn summary(exit_code: u8, record: [u8]) -> Text {
-  lines = record.utf8_lossy().lines().map(line => copy (line.cut_last('\t').1 else line))
-  "{exit_code} {lines.join(" | ")}"
 }

@@ -1,7 +1,7 @@
 // A wipe of an unknown card may be of a safe one, which could be back on set with new footage.
 import io
 import ./desk { Desk }
-import ./samples { dated, disk_with_safe_card, line, log, nine, wiped }
+import ./samples { dated, disk_with_safe_card, dismissed, line, log, nine, wiped }
 
 with Fs, Disk, FileInfo, FileControl = disk_with_safe_card()
 
@@ -19,7 +19,7 @@ test "dismissing one misspelled wipe doesn't hide the next" {
 test "an older board's dismissal still covers the wipe that it listed, and no other" {
   run_as_written()
   log("b", nine + 2m, [wiped("a1")])
-  log("board", nine + 10m, [line("dismissed", [("problem", "82b9156dbe0cfaf7486a2215")])])
+  log("board", nine + 10m, [dismissed("82b9156dbe0cfaf7486a2215")])
   var desk = Desk.start()
   expect desk.cards() == "A1 SAFE TO WIPE"
   log("b", nine + each(3m, 20m), [wiped("a1")])
