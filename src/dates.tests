@@ -2,9 +2,8 @@
 import system { FakeLog, FakeStdout }
 import ./desk { Desk }
 import ./manifests { Action, Manifest }
-import ./offloads { import_copy }
+import ./offloads { Mhl, MhlFile, OtherHash, a1, back_up_a1 }
 import ./samples { disk_with_empty_room, nine }
-import ./singles { Single, back_up_a1 }
 
 with Fs, Disk, FileInfo, FileControl = disk_with_empty_room(),
   Log = FakeLog.new(),
@@ -12,32 +11,27 @@ with Fs, Disk, FileInfo, FileControl = disk_with_empty_room(),
 
 test "case 5: an unchecked transfer with its source's date still ends the last check" {
   back_up_a1()
-  transfer = Single { minute: 25, action: "original" }.to_xml()
-  expect import_copy("/s1/day1", transfer.replace("<xxh64", "<xxh64 hashdate='{nine}'")) == 0
+  Mhl { minute: 25, action: "original", files: [MhlFile { ..a1, minute: 0 }] }.import_from(
+    "/s1/day1"
+  )
   expect Desk.start().progress() == "A1 WITHDRAWN 0/1 1 to check"
-  Single { minute: 30, process: "in-place" }.import_from("/s1/day1")
+  Mhl { minute: 30, process: "in-place" }.import_from("/s1/day1")
   expect Desk.start().progress() == "A1 SAFE TO WIPE 1/1"
 }
 
 test "case 5: a failure with no date doesn't take an older hash's" {
   back_up_a1()
-  (date, shown) = each(
-    (Text(""), "A1 WITHDRAWN 0/1 1 to copy"),
-    ("hashdate='{nine + 2m}'", "A1 SAFE TO WIPE 1/1"),
-  )
-  check = Single { minute: 25, process: "in-place", action: "failed" }.to_xml()
-    .replace("<xxh64", "<md5 action='original' hashdate='{nine}'>0</md5><xxh64 {date}")
-  expect import_copy("/s1/day1", check) == 0 and Desk.start().progress() == shown
+  (minute, shown) = each((none, "A1 WITHDRAWN 0/1 1 to copy"), (some(2), "A1 SAFE TO WIPE 1/1"))
+  file = MhlFile { ..a1, minute, md5: OtherHash { action: "original", minute: 0 } }
+  Mhl { minute: 25, process: "in-place", action: "failed", files: [file] }.import_from("/s1/day1")
+  expect Desk.start().progress() == shown
 }
 
 // Minutes from the manifest's creation.
 type Offset = Int where -2 <= it <= 2
 data Hash { action: Action, offset: Offset? }
 
-fn Hash.to_xml(self, kind: Str) -> Text {
-  date = @offset.map(offset => "hashdate='{nine + 1m * offset}'") else ""
-  "<{kind} action='{@action.name}' {date}>0</{kind}>"
-}
+fn Hash.to_other(self) -> OtherHash { OtherHash { action: @action.name, minute: @offset } }
 
 test "a file is dated by its hashes, and later only if they don't say when its bad news came" (
   is_transfer: Bool,
@@ -45,12 +39,11 @@ test "a file is dated by its hashes, and later only if they don't say when its b
   md5: Hash?,
   c4: Hash?,
 ) {
-  hashes = [some(chosen), md5, c4]
-  xml = List.filled_by(3, at => hashes[at].map(hash => hash.to_xml(["xxh64", "md5", "c4"][at])))
-  source = Single { minute: 0, process: if is_transfer { "transfer" } else { "in-place" } }.to_xml()
-    .replace(`<xxh64 action="verified">aa11</xxh64>`, xml.filter_map(text => text).join(""))
+  file = MhlFile { ..a1, minute: chosen.offset, md5: md5?.to_other(), c4: c4?.to_other() }
+  process = if is_transfer { "transfer" } else { "in-place" }
+  source = Mhl { minute: 0, process, action: chosen.action.name, files: [file] }.to_xml()
 
-  present = hashes.filter_map(hash => hash)
+  present = [some(chosen), md5, c4].filter_map(hash => hash)
   failures = present.filter(hash => hash.action is :failed)
   latest = present.filter_map(hash => hash.offset).max() else 0
   var times: List<Int> = [if failures.is_empty() { chosen.offset else latest } else { latest }]

@@ -3,11 +3,9 @@
 // board's code.
 import system { FakeLog, FakeStdout }
 import ./desk { Desk }
-import ./ledger { Content }
-import ./offloads
+import ./offloads { Mhl, MhlFile, a1, b1, dead, scan }
 import ./production { Name }
 import ./samples { checked_as, copied, disk_with_empty_room, failed, log, nine }
-import ./singles { Single, a1, b1, dead }
 
 with Fs, Disk, FileInfo, FileControl = disk_with_empty_room(),
   Log = FakeLog.new(),
@@ -33,7 +31,7 @@ table Address | folder: Str      | path: Str          | file: File   | is_own: B
 
 type Footage = first | second | damaged
 
-table content_of(footage: Footage) -> Content {
+table file_of(footage: Footage) -> MhlFile {
   :first   => a1
   :second  => b1
   :damaged => dead
@@ -63,7 +61,7 @@ fn News.found(self) -> Footage? {
 }
 
 fn News.deliver(self, minute: Int) {
-  content = content_of(@found() else @label.footage)
+  file = MhlFile { ..file_of(@found() else @label.footage), path: @address.path }
   if not @is_from_job {
     process = if @fact is :write | :transfer { "transfer" } else { "in-place" }
     action = match @fact {
@@ -72,15 +70,15 @@ fn News.deliver(self, minute: Int) {
       :check(_) | :transfer => "verified"
     }
 
-    single = Single { minute, process, action, path: @address.path, content }
-    return single.import_from(@address.folder, Name(@label.name))
+    manifest = Mhl { minute, process, action, files: [file] }
+    return manifest.import_from(@address.folder, Name(@label.name))
   }
 
   (clip, folder) = ("{@label.name}/{@address.path}", @address.folder)
   var lines = List<Text>()
   if @fact is :write | :transfer { lines.push(copied(clip, folder)) }
   if @fact is :failure { lines.push(failed(clip, folder)) }
-  if @found() is not none { lines.push(checked_as(clip, folder, content)) }
+  if @found() is not none { lines.push(checked_as(clip, folder, file.content)) }
   log("job{minute}", nine + 1m * minute, lines)
 }
 
@@ -123,8 +121,7 @@ test "in any order of import, a copy counts exactly if its file is still as its 
 ) {
   run_as_written()
   for label in cards {
-    manifest = Single { minute: 0, path: Address.raid.path, content: content_of(label.footage) }
-    expect offloads.import_card(manifest.to_xml(label.name), Name(label.name)) == 0
+    scan(Name(label.name), 0, [MhlFile { ..file_of(label.footage), path: Address.raid.path }])
   }
 
   // One card begins with its copies, so that most runs have a clearance to lose.

@@ -1,13 +1,52 @@
-// The manifests of a morning's offloads, and ways to import them.
+// Manifests for the tests' room, and ways to import them.
 import io
 import system
 import ./imports
+import ./ledger { Content }
 import ./production { Name }
 import ./samples { nine }
+
+// Each `minute` here counts from 09:00.
+pub data Mhl {
+  minute: Int,
+  process: Text = "transfer",
+  action: Text = "verified",
+  files: List<MhlFile> = [a1],
+}
+
+// `action` and `minute` are those of its xxh64. Without its own action, it has the manifest's.
+pub data MhlFile {
+  path: Text = "Clips/C0001.mov",
+  content: Content,
+  action: Text? = none,
+  minute: Int? = none,
+  md5: OtherHash? = none,
+  c4: OtherHash? = none,
+}
+
+pub data OtherHash { action: Text, minute: Int? = none }
+
+// The one file of card A1, the one of card B1, and a damaged copy. All have the same path.
+pub const a1 = MhlFile { content: Content { size: 1000, fingerprint: "aa11" } }
+pub const b1 = MhlFile { content: Content { size: 2000, fingerprint: "bb22" } }
+pub const dead = MhlFile { content: Content { size: 1000, fingerprint: "dead" } }
 
 pub const c1_hash = "0ea03b369a463d9d"
 pub const c2_hash = "7680e5f98f4a80fd"
 
+pub const c1 = MhlFile {
+  path: "Clips/C1.mov",
+  content: Content { size: 1000, fingerprint: c1_hash },
+}
+
+pub const c2 = MhlFile {
+  path: "Clips/C2.mov",
+  content: Content { size: 2000, fingerprint: c2_hash },
+}
+
+pub const two_clips: List<MhlFile> = [c1, c2]
+
+// A manifest with all of the details that a copy tool writes. It lists `two_clips`.
 pub const card_manifest = """
   <?xml version="1.0" encoding="UTF-8"?>
   <hashlist version="2.0" xmlns="urn:ASC:MHL:v2.0">
@@ -39,12 +78,31 @@ pub const card_manifest = """
   </hashlist>
   """
 
-// Like the card's manifest, with all of its dates this many minutes after nine.
-pub fn manifest(process: Str, minute: Int, action: Str = "verified") -> Text {
-  card_manifest
-    .replace("in-place", process)
-    .replace("2026-03-14T09:00:00+00:00", "{nine + 1m * minute}")
-    .replace("original", action)
+pub fn MhlFile.hashed_as(self, fingerprint: Name) -> MhlFile {
+  MhlFile { ..self, content: Content { size: @content.size, fingerprint } }
+}
+
+// A manifest is only used once, so `remark` tells apart those that would have the same bytes.
+pub fn Mhl.to_xml(self, remark: Str = "") -> Text {
+  """
+    <hashlist version="2.0" xmlns="urn:ASC:MHL:v2.0"><!-- {remark} -->
+    <creatorinfo><creationdate>{nine + 1m * @minute}</creationdate></creatorinfo>
+    <processinfo><process>{@process}</process></processinfo>
+    <hashes>{@files.map(file => file.to_xml(@action)).join("")}</hashes></hashlist>
+    """
+}
+
+fn MhlFile.to_xml(self, usual_action: Str) -> Text {
+  var xml = "<hash><path size='{@content.size}'>{@path}</path>"
+  if @md5 is some(hash) { xml.add(hash_xml("md5", hash.action, hash.minute, "0")) }
+  xml.add(hash_xml("xxh64", @action else usual_action, @minute, @content.fingerprint))
+  if @c4 is some(hash) { xml.add(hash_xml("c4", hash.action, hash.minute, "0")) }
+  xml + "</hash>"
+}
+
+fn hash_xml(kind: Str, action: Str, minute: Int?, value: Str) -> Text {
+  date = minute.map(count => " hashdate='{nine + 1m * count}'") else ""
+  "<{kind} action='{action}'{date}>{value}</{kind}>"
 }
 
 // These two return the exit code.
@@ -60,10 +118,21 @@ pub fn import_copy(folder: Str, source: Str, label: Name = "A1") -> u8 {
   imports.run("room", :copy_of_card, label, path)
 }
 
-pub fn import_r() -> u8 { import_copy("/raid/A1", manifest("transfer", 5)) }
-pub fn import_s() -> u8 { import_copy("/s1/A1", manifest("transfer", 10)) }
+// These three expect their imports to succeed.
+pub fn Mhl.import_from(self, folder: Str, label: Name = "A1") {
+  expect import_copy(folder, @to_xml("{label} {folder}"), label) == 0
+}
 
-pub fn import_safe_card() { expect [import_card(), import_r(), import_s()] == [0, 0, 0] }
+pub fn scan(label: Name, minute: Int, files: List<MhlFile>) {
+  manifest = Mhl { minute, process: "in-place", action: "original", files }
+  expect import_card(manifest.to_xml(label), label) == 0
+}
+
+pub fn back_up_a1(files: List<MhlFile> = [a1]) {
+  scan("A1", 0, files)
+  Mhl { minute: 5, files }.import_from("/raid/day1")
+  Mhl { minute: 10, files }.import_from("/s1/day1")
+}
 
 pub fn room_files() -> List<(Text, List<u8>)> {
   io.list_names("room").map(name => (copy name, io.read("room/{name}")))

@@ -3,7 +3,8 @@
 // code.
 import system { FakeLog, FakeStdout }
 import ./desk { Desk }
-import ./offloads { import_card, import_copy }
+import ./ledger { Content }
+import ./offloads { Mhl, MhlFile, OtherHash, import_card, import_copy }
 import ./samples { disk_with_empty_room, found, log, lost, nine, wiped }
 
 with Fs, Disk, FileInfo, FileControl = disk_with_empty_room(),
@@ -32,21 +33,20 @@ data Offload { folder: Folder, is_transfer: Bool, minute: Minute, entries: [Entr
 fn time_of(minute: Minute) -> Moment { nine + 5m * minute }
 
 fn Offload.to_xml(self, serial: Int) -> Text {
-  var hashes = ""
-  for file, listed in @entries {
+  var files = List<MhlFile>()
+  for number, listed in @entries {
     entry = listed else continue
-    date = entry.minute.map(minute => "hashdate='{time_of(minute)}'") else ""
-    md5 = if entry.has_failed_md5 { "<md5 action='failed'>0</md5>" } else { "" }
-    hashes.add("<hash><path size='1'>C{file}</path>{md5}")
-    hashes.add("<xxh64 action='{entry.action.name}' {date}>{entry.hash.name}</xxh64></hash>")
+    files.push(MhlFile {
+      path: "C{number}",
+      content: Content { size: 1, fingerprint: entry.hash.name },
+      action: entry.action.name,
+      minute: entry.minute.map(minute => 5 * minute),
+      md5: if entry.has_failed_md5 { OtherHash { action: "failed" } } else { none },
+    })
   }
 
   process = if @is_transfer { "transfer" } else { "in-place" }
-  """
-    <hashlist version="2.0" xmlns="urn:ASC:MHL:v2.0"><!-- {serial} -->
-    <creatorinfo><creationdate>{time_of(@minute)}</creationdate></creatorinfo>
-    <processinfo><process>{process}</process></processinfo><hashes>{hashes}</hashes></hashlist>
-    """
+  Mhl { minute: 5 * @minute, process, files }.to_xml("{serial}")
 }
 
 fn sound(folder: Folder, minute: Minute, hash: Hash) -> Offload {

@@ -1,6 +1,6 @@
 import system { FakeLog, FakeStdout }
 import ./desk { Desk }
-import ./offloads { c1_hash, c2_hash, import_card, import_copy, import_safe_card, manifest }
+import ./offloads { Mhl, MhlFile, back_up_a1, c1, c2, scan, two_clips }
 import ./samples {
   board_of, checked, copied, disk_with_empty_room, failed, inventory, log, nine, queued, wiped,
 }
@@ -10,15 +10,13 @@ with Fs, Disk, FileInfo, FileControl = disk_with_empty_room(),
   Log = FakeLog.new(),
   Stdout, Console = FakeStdout.new()
 
-// The label's second card has the same paths, and other hashes.
-fn second(process: Str, minute: Int, action: Str = "verified") -> Text {
-  manifest(process, minute, action).replace(c1_hash, "1111").replace(c2_hash, "2222")
-}
+// The label's second card has the same paths as its first, and other hashes.
+const next_clips: List<MhlFile> = [c1.hashed_as("1111"), c2.hashed_as("2222")]
 
 fn label_comes_back() -> Desk {
-  import_safe_card()
+  back_up_a1(two_clips)
   log("crew", nine + 20m, [wiped("A1")])
-  expect import_card(second("in-place", 30, "original")) == 0
+  scan("A1", 30, next_clips)
   Desk.start()
 }
 
@@ -40,9 +38,9 @@ test "case 8: a new card doesn't show the old one's copies, and writing over the
   desk.app.selected_clip = 0
   expect desk.screen().contains("Clips/C1.mov") and not desk.screen().contains("BAD")
 
-  expect import_copy("/raid/day2/A1", second("transfer", 35)) == 0
+  Mhl { minute: 35, files: next_clips }.import_from("/raid/day2/A1")
   expect desk.drives() == [both, "RAID 2 verified"]
-  expect import_copy("/s1/A1", second("transfer", 40)) == 0
+  Mhl { minute: 40, files: next_clips }.import_from("/s1/day1")
   expect desk.progress() == "A1 AT RISK 0/2 2 to copy; A1 SAFE TO WIPE 2/2"
   expect desk.drives() == ["RAID 2 verified", both] and desk.problems() == []
 }
@@ -52,10 +50,10 @@ test "an unchecked or failed copy is shown for the card that its manifest names,
   (action, shown) = each(("original", "S2 2 unchecked"), ("failed", "S2 2 BAD"))
   minute = each(15, 25, 35)
   if each(true, false) {
-    expect import_copy("/s2/A1", manifest("transfer", minute, action)) == 0
+    Mhl { minute, action, files: two_clips }.import_from("/s2/A1")
     expect desk.drives() == ["{both}, {shown}", ""]
   } else {
-    expect import_copy("/s2/A1", second("transfer", minute, action)) == 0
+    Mhl { minute, action, files: next_clips }.import_from("/s2/A1")
     expect desk.drives() == [both, shown]
   }
 }
@@ -75,24 +73,25 @@ test "a line that names neither card's content is about the last one listed" {
 
 test "the old card's copy is still its own when it fails, or is found to have changed" {
   var desk = label_comes_back()
-  check = each(manifest("in-place", 40, "failed"), second("in-place", 40))
-  expect import_copy("/s1/A1", check) == 0 and desk.look() == "A1 AT RISK, A1 waiting"
+  (action, files) = each(("failed", two_clips), ("verified", next_clips))
+  Mhl { minute: 40, process: "in-place", action, files }.import_from("/s1/day1")
+  expect desk.look() == "A1 AT RISK, A1 waiting"
   expect desk.drives() == ["RAID 2 verified, S1 2 BAD", ""]
 }
 
 test "new footage in the old card's folder only counts with a transfer manifest" {
   var desk = label_comes_back()
-  expect import_copy("/raid/day2/A1", second("transfer", 35)) == 0
-  expect import_copy("/s1/A1", second("in-place", 40)) == 0
+  Mhl { minute: 35, files: next_clips }.import_from("/raid/day2/A1")
+  Mhl { minute: 40, process: "in-place", files: next_clips }.import_from("/s1/day1")
   expect desk.look() == "A1 AT RISK, A1 waiting"
-  expect import_copy("/s1/A1", second("transfer", 45)) == 0
+  Mhl { minute: 45, files: next_clips }.import_from("/s1/day1")
   expect desk.look() == "A1 AT RISK, A1 SAFE TO WIPE"
 }
 
 test "the old card's unchecked copies don't shorten what remains of the new one, or its jobs" {
   var desk = label_comes_back()
   for minute, folder in ["/raid/old", "/s2/A1"] {
-    expect import_copy(folder, manifest("transfer", 11 + minute, "original")) == 0
+    Mhl { minute: 11 + minute, action: "original", files: two_clips }.import_from(folder)
   }
 
   log("jobs", nine + 40m, [queued("j", "copy", "A1", "/s2/A1")])
@@ -108,9 +107,9 @@ test "a check that fits a clip of the same card, or of another label, is still B
 
 test "a copy that's written under another label is then the card's that a check finds in it" {
   var desk = label_comes_back()
-  expect import_copy("/raid/day2/A1", second("transfer", 35)) == 0
-  expect import_copy("/s1/A1", second("transfer", 40), "A01") == 0
-  expect import_copy("/s1/A1", second("in-place", 45)) == 0
+  Mhl { minute: 35, files: next_clips }.import_from("/raid/day2/A1")
+  Mhl { minute: 40, files: next_clips }.import_from("/s1/day1", "A01")
+  Mhl { minute: 45, process: "in-place", files: next_clips }.import_from("/s1/day1")
   expect desk.drives() == ["RAID 2 verified", both]
     and desk.cards() == "A1 AT RISK, A1 SAFE TO WIPE"
 }

@@ -1,15 +1,15 @@
 // Runs imports as processes that share a disk, and pauses or stops them at each file operation.
 import server/scenarios { check_all_or_nothing, check_concurrent }
 import ./main
-import ./offloads
+import ./offloads { Mhl, card_manifest, two_clips }
 import ./samples
 
 // Runs commands on a machine where one manifest has been copied along with the footage.
 fn with_copied_manifest(scene: fn()) {
-  transfer = offloads.manifest("transfer", 5)
+  transfer = Mhl { minute: 5, files: two_clips }.to_xml()
   files: [(Str, [u8])] = [
     ("room/production.json", samples.production_json),
-    ("card.mhl", offloads.card_manifest),
+    ("card.mhl", card_manifest),
     ("/raid/A1/ascmhl/R.mhl", transfer),
     ("/s1/A1/ascmhl/R.mhl", transfer),
   ]

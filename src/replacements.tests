@@ -2,8 +2,8 @@
 import io
 import system { FakeLog, FakeStdout }
 import ./desk { Desk, status }
+import ./offloads { Mhl, a1, back_up_a1 }
 import ./samples { checked_as, disk_with_empty_room, found, log, lost, nine, production_json }
-import ./singles { Single, a1, back_up_a1 }
 
 with Fs, Disk, FileInfo, FileControl = disk_with_empty_room(),
   Log = FakeLog.new(),
@@ -37,7 +37,7 @@ test "case 4: a new drive in a lost one's place has no copies until they're chec
   }
 
   expect desk.cards() == "A1 WITHDRAWN" and status("A1") == withdrawn
-  Single { minute: 40 }.import_from("/s1/day1")
+  Mhl { minute: 40 }.import_from("/s1/day1")
   expect desk.look() == "A1 SAFE TO WIPE" and status("A1") == safe_on_s3
 }
 
@@ -69,7 +69,7 @@ test "a check that isn't dated after the loss doesn't count, wherever its log pu
   replace_s1()
   delay = each(-10s, 0s, 1us)
   log("jobs", nine + 20m + 10s, [found("S2")])
-  log("jobs", nine + 20m + delay, [checked_as("A1/{singles.clip_path}", "/s1/day1", a1)])
+  log("jobs", nine + 20m + delay, [checked_as("A1/{a1.path}", "/s1/day1", a1.content)])
   expect status("A1") == if delay > 0s { safe_on_s3 } else { withdrawn }
 }
 

@@ -1,8 +1,9 @@
 import ./ledger
-import ./offloads { c1_hash, card_manifest, manifest }
+import ./offloads { Mhl, c1_hash, card_manifest, two_clips }
 import ./samples { log_of, nine }
 
-fn kinds(source: Str) -> List<Text> {
+fn kinds(process: Str, action: Str) -> List<Text> {
+  source = Mhl { minute: 5, process, action, files: two_clips }.to_xml()
   of_copy(Manifest.parse(source, :xxh64), "A1", "/s1/A1").map(each => copy each.event.value.name)
 }
 
@@ -27,11 +28,11 @@ test "a card's manifest can't have a failure" {
 }
 
 test "the process and the action say what was written, and what was checked" {
-  expect kinds(manifest("transfer", 5)) == ["copied", "copied", "checked", "checked"]
-  expect kinds(manifest("transfer", 5, "original")) == ["copied", "copied"]
-  expect kinds(manifest("transfer", 5, "failed")) == ["copied", "copied", "failed", "failed"]
-  expect kinds(manifest("in-place", 5, each("verified", "original"))) == ["checked", "checked"]
-  expect kinds(manifest("in-place", 5, "failed")) == ["failed", "failed"]
+  expect kinds("transfer", "verified") == ["copied", "copied", "checked", "checked"]
+  expect kinds("transfer", "original") == ["copied", "copied"]
+  expect kinds("transfer", "failed") == ["copied", "copied", "failed", "failed"]
+  expect kinds("in-place", each("verified", "original")) == ["checked", "checked"]
+  expect kinds("in-place", "failed") == ["failed", "failed"]
 }
 
 test "each line is played at its own time and rank, whatever the order of the entries" (
