@@ -9,7 +9,7 @@ with Fs, Disk, FileInfo, FileControl = disk_with_empty_room(),
   Log = FakeLog.new(),
   Stdout, Console = FakeStdout.new()
 
-test "case 6: the cursor and an open list stay with a card that gets an earlier inventory" {
+test "the cursor and an open list stay with a card that gets an earlier inventory" {
   back_up_a1()
   scan("B1", 20, [b1])
   Mhl { minute: 25, files: [b1] }.import_from("/raid/B1", "B1")

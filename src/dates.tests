@@ -9,7 +9,7 @@ with Fs, Disk, FileInfo, FileControl = disk_with_empty_room(),
   Log = FakeLog.new(),
   Stdout, Console = FakeStdout.new()
 
-test "case 5: an unchecked transfer with its source's date still ends the last check" {
+test "an unchecked transfer with its source's date still ends the last check" {
   back_up_a1()
   Mhl { minute: 25, action: "original", files: [MhlFile { ..a1, minute: 0 }] }.import_from(
     "/s1/day1"
@@ -19,7 +19,7 @@ test "case 5: an unchecked transfer with its source's date still ends the last c
   expect Desk.start().progress() == "A1 SAFE TO WIPE 1/1"
 }
 
-test "case 5: a failure with no date doesn't take an older hash's" {
+test "a failure with no date doesn't take an older hash's" {
   back_up_a1()
   (minute, shown) = each((none, "A1 WITHDRAWN 0/1 1 to copy"), (some(2), "A1 SAFE TO WIPE 1/1"))
   file = MhlFile { ..a1, minute, md5: OtherHash { action: "original", minute: 0 } }

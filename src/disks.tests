@@ -1,5 +1,5 @@
 // Draws news of a few files under many names, from manifests and from a job's log, and compares the
-// board with a search of that news. The model is written from the ticket, and calls none of the
+// board with a search of that news. The model follows README.md and NOTES.md, and calls none of the
 // board's code.
 import system { FakeLog, FakeStdout }
 import ./desk { Desk }

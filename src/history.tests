@@ -1,5 +1,5 @@
 // Plays generated days on a whole board, and compares it after each step with a search of the
-// history. The model is written from NOTES.md, and calls none of the board's code.
+// history. The model follows README.md and NOTES.md, and calls none of the board's code.
 import io
 import system { FakeLog, FakeStdout }
 import zone { Zone }

@@ -31,7 +31,7 @@ test "an import adds one log, and prints its name and the number of files" {
   expect Stdout.out == "Imported 2 files as {name}\n" and Log.lines.is_empty()
 }
 
-test "case 1: a card and two verified transfers are safe, until another log has a failure" {
+test "a card and two verified transfers are safe, until another log has a failure" {
   var desk = Desk.start()
   expect import_card() == 0
     and import_raid_copy() == 0
@@ -41,7 +41,7 @@ test "case 1: a card and two verified transfers are safe, until another log has 
   expect desk.look() == "A1 WITHDRAWN" and desk.problems() == []
 }
 
-test "case 1: the order of the imports doesn't matter" {
+test "a card and its two transfers can be imported in any order" {
   var desk = Desk.start()
   for step in each("crs", "csr", "rcs", "rsc", "scr", "src").chars {
     expect desk.look() != "A1 SAFE TO WIPE"
@@ -55,7 +55,7 @@ test "case 1: the order of the imports doesn't matter" {
   expect desk.progress() == "A1 SAFE TO WIPE 2/2"
 }
 
-test "case 2: an original hash is a check in place, but not in a transfer" {
+test "an original hash is a check in place, but not in a transfer" {
   var desk = Desk.start()
   expect import_card() == 0 and import_raid_copy() == 0
   Mhl { minute: 10, action: "original", files: two_clips }.import_from("/s1/day1")
@@ -73,7 +73,7 @@ test "case 2: an original hash is a check in place, but not in a transfer" {
   expect desk.progress() == shown and desk.problems() == []
 }
 
-test "case 3: any hash that fails spoils a copy, until it's written again" {
+test "any hash that fails spoils a copy, until it's written again" {
   back_up_a1(two_clips)
   var desk = Desk.start()
   for (minute, second) in [(20, MhlFile { ..c2, md5: OtherHash { action: "failed" } }), (30, c2)] {
@@ -85,7 +85,7 @@ test "case 3: any hash that fails spoils a copy, until it's written again" {
   expect Stdout.out.contains("Imported 1 file as") and desk.progress() == "A1 SAFE TO WIPE 2/2"
 }
 
-test "case 4: each file is dated by its own hash" {
+test "each file is dated by its own hash" {
   log("drives", nine + 20m, [lost("S1")])
   log("drives", nine + 30m, [found("S1")])
   back_up_a1(two_clips)
@@ -98,7 +98,7 @@ test "case 4: each file is dated by its own hash" {
   expect desk.progress() == shown and desk.problems() == []
 }
 
-test "case 5: a manifest is only used once" {
+test "a manifest is only used once" {
   expect import_card() == 0 and import_raid_copy() == 0
   before = room_files()
   expect run("room", :copy_of_card, "A1", "../raid/day1/ascmhl/0001.mhl") == 0
@@ -148,7 +148,7 @@ test "removing its log undoes an import, and is a problem" {
   expect import_copy("/s2/A1", s1_manifest) == 0 and desk.look() == "A1 ON HOLD"
 }
 
-test "case 7: an invalid production changes nothing" {
+test "an invalid production changes nothing" {
   choose_hash("crc32")
   before = room_files()
   expect import_card(each(card_manifest, "<hashlist")) == 1 and room_files() == before
@@ -157,7 +157,7 @@ test "case 7: an invalid production changes nothing" {
 
 fn cut_short() -> Text { s1_manifest.cut_text("</hash>").0 + "</hash>" }
 
-test "case 6: a manifest that can't be understood holds the board until it's dismissed" {
+test "a manifest that can't be understood holds the board until it's dismissed" {
   back_up_a1(two_clips)
   var desk = Desk.start()
   nested =
@@ -190,7 +190,7 @@ test "the problem says where the manifest is and what's wrong, and a dismissal c
   }
 }
 
-test "case 7: a manifest that was refused can be imported later" {
+test "a manifest that was refused can be imported later" {
   choose_hash("md5")
   var desk = Desk.start()
   expect import_card() == 1 and desk.look() == "" and desk.problems() == ["card.mhl"]

@@ -38,13 +38,13 @@ fn answer(exit_code: Int, lines: [Str]) -> CommandResult {
 const c2_backed_up = "C2.mov→2000→bb22→RAID, S1"
 const c1_backed_up = "C1.mov→1000→aa11→RAID, S1"
 
-test "case 1: a card that's backed up is safe" with scenarios {
+test "a card that's backed up is safe, and each clip's drives are named" with scenarios {
   in_room(backed_up(), () => {
     expect ask() == answer(0, ["A1: SAFE TO WIPE, 2/2", c2_backed_up, c1_backed_up])
   })
 }
 
-test "case 2: a copy that hasn't been checked doesn't count" with scenarios {
+test "a copy that hasn't been checked doesn't count" with scenarios {
   in_room(
     [inventory_of("A1", [c2, c1]), c1.passed("/raid/A1"), samples.copied("c2", "/s1/A1")],
     () => {
@@ -54,38 +54,38 @@ test "case 2: a copy that hasn't been checked doesn't count" with scenarios {
   )
 }
 
-test "case 3: a lost drive withdraws the card" with scenarios {
+test "a lost drive withdraws the card" with scenarios {
   in_room(backed_up() + [lost("S1")], () => {
     expect ask()
       == answer(3, ["A1: WITHDRAWN, 0/2", "C2.mov→2000→bb22→RAID", "C1.mov→1000→aa11→RAID"])
   })
 }
 
-test "case 4: a problem holds the card, and is counted" with scenarios {
+test "a problem holds the card, and is counted" with scenarios {
   in_room(backed_up(), () => {
     write_file("room/other.jsonl", "oops\n")
     expect ask() == answer(3, ["A1: ON HOLD, 2/2", c2_backed_up, c1_backed_up, "Problems: 1"])
   })
 }
 
-test "case 5: a card that has been wiped isn't safe to wipe again" with scenarios {
+test "a card that has been wiped isn't safe to wipe again" with scenarios {
   in_room(backed_up() + [wiped("A1")], () => {
     expect ask() == answer(3, ["A1: wiped, 2/2", c2_backed_up, c1_backed_up])
   })
 }
 
-test "case 6: the answer is for the label's latest card" with scenarios {
+test "the answer is for the label's latest card" with scenarios {
   c3 = clip_of("c3", `C3\ttake\n2.mov`, 5, "cc33")
   in_room(backed_up() + [wiped("A1"), inventory_of("A1", [c3])], () => {
     expect ask() == answer(3, ["A1: waiting, 0/1", "C3 take 2.mov→5→cc33→none"])
   })
 }
 
-test "case 7: an empty card isn't safe" with scenarios {
+test "an empty card isn't safe" with scenarios {
   in_room([inventory("B1", [])], () => { expect ask("B1") == answer(3, ["B1: no clips, 0/0"]) })
 }
 
-test "case 8: the label has to be exactly a card's" with scenarios {
+test "the label has to be exactly a card's" with scenarios {
   (label, shown) =
     each(("a1", "a1"), ("A", "A"), ("'A1 '", `"A1 "`), ("'A\t1'", `"A 1"`), ("''", `""`))
   in_room(backed_up(), () => {
@@ -94,7 +94,7 @@ test "case 8: the label has to be exactly a card's" with scenarios {
   })
 }
 
-test "case 8: there's no answer without a valid production" with scenarios {
+test "there's no answer without a valid production" with scenarios {
   is_removed = each(true, false)
   in_room(backed_up(), () => {
     if is_removed {
@@ -109,7 +109,7 @@ test "case 8: there's no answer without a valid production" with scenarios {
   })
 }
 
-test "case 8: --status doesn't go with an import" with scenarios {
+test "--status doesn't go with an import" with scenarios {
   others = each("--card A1 card.mhl", "--copy A1 card.mhl", "--card A1", "--copy A1", "card.mhl")
   in_room(backed_up(), () => {
     refusal = run_command("room --status A1 {others}")

@@ -1,6 +1,6 @@
 // Draws edits to production.json among checks, losses and restarts, and compares each board with a
-// search of what happened. The model is written from the ticket, and calls none of the board's
-// code.
+// search of what happened. The model follows README.md and NOTES.md, and calls none of the
+// board's code.
 import io
 import ./desk { Desk }
 import ./samples { checked, disk_with_empty_room, found, inventory, log, lost, nine }

@@ -82,7 +82,7 @@ test "--status exits with its answer even if the record is lost, and says so" {
   expect main() == 0 and Log.lines.any(line => line.contains("record was lost"))
 }
 
-test "case 8: an option that's given twice is a usage error, and changes nothing" {
+test "an option that's given twice is a usage error, and changes nothing" {
   Fs.files["room/day.jsonl"] = samples.dated(samples.safe_card(), Moment.epoch()).into_bytes()
   Fs.files["A1/ascmhl/1.mhl"] = copy offloads.card_manifest.bytes
   arguments = each(

@@ -1,6 +1,6 @@
 // Imports generated manifests in any order, with a board running, and compares the result with a
-// search of those manifests. The model is written from the ticket, and calls none of the board's
-// code.
+// search of those manifests. The model follows README.md and NOTES.md, and calls none of the
+// board's code.
 import system { FakeLog, FakeStdout }
 import ./desk { Desk }
 import ./ledger { Content }

@@ -17,7 +17,7 @@ fn write_b1_over_a1() {
   Mhl { minute: 30, files: [b1] }.import_from("/s1/day1", "B1")
 }
 
-test "case 1: another card's transfers into a card's folders withdraw it" {
+test "another card's transfers into a card's folders withdraw it" {
   back_up_a1()
   scan("B1", 20, [b1])
   var desk = Desk.start()
@@ -32,7 +32,7 @@ test "case 1: another card's transfers into a card's folders withdraw it" {
   expect status("A1") == a1_safe and status("B1") == b1_safe
 }
 
-test "case 1: the order of the imports doesn't matter, and nor does the other card's inventory" (
+test "an overwrite withdraws a card in any order of import, even with no inventory for the other" (
   turns: [u8; 6],
   has_b1: Bool,
 ) {
@@ -51,7 +51,7 @@ test "case 1: the order of the imports doesn't matter, and nor does the other ca
   expect status("A1") == "3 A1: WITHDRAWN, 0/1 | none"
 }
 
-test "case 1: a wiped card whose files are written over is at risk" {
+test "a wiped card whose files are written over is at risk" {
   back_up_a1()
   log("crew", nine + 15m, [wiped("A1")])
   scan("B1", 20, [b1])
@@ -59,7 +59,7 @@ test "case 1: a wiped card whose files are written over is at risk" {
   expect status("A1") == "3 A1: AT RISK, 0/1 | none"
 }
 
-test "case 2: a file is the same under any split, label or case" {
+test "a file is the same under any split, label or case" {
   back_up_a1()
   (label, folder, process, path) = each(
     ("A1", "/raid", "in-place", "day1/Clips/C0001.mov"),
@@ -72,7 +72,7 @@ test "case 2: a file is the same under any split, label or case" {
   expect status("A1") == "3 A1: WITHDRAWN, 0/1 | S1"
 }
 
-test "case 3: good news under another name, and files nearby, change nothing" {
+test "good news under another name, and files nearby, change nothing" {
   back_up_a1()
   files: List<MhlFile> = [MhlFile { ..a1, path: "day1/Clips/C0001.mov" }]
   Mhl { minute: 25, process: "in-place", files }.import_from("/raid")

@@ -31,7 +31,7 @@ fn Desk.drives(edit self) -> List<Text> {
 
 const both = "RAID 2 verified, S1 2 verified"
 
-test "case 8: a new card doesn't show the old one's copies, and writing over them spoils them" {
+test "a new card doesn't show the old one's copies, and writing over them spoils them" {
   var desk = label_comes_back()
   expect desk.progress() == "A1 waiting 0/2 2 to copy; A1 wiped 2/2" and desk.drives() == [both, ""]
   expect desk.screen().contains("Nothing has been copied yet.")

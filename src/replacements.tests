@@ -28,7 +28,7 @@ fn replace_s1() {
 
 fn lose_s1() { log("drives", nine + 20m, [lost("S1")]) }
 
-test "case 4: a new drive in a lost one's place has no copies until they're checked" {
+test "a new drive in a lost one's place has no copies until they're checked" {
   call_a1_safe()
   var desk = Desk.start()
   for step in each("le", "el").chars {
@@ -41,7 +41,7 @@ test "case 4: a new drive in a lost one's place has no copies until they're chec
   expect desk.look() == "A1 SAFE TO WIPE" and status("A1") == safe_on_s3
 }
 
-test "case 4: taking the lost drive out of production.json doesn't bring its copies back" {
+test "taking the lost drive out of production.json doesn't bring its copies back" {
   call_a1_safe()
   lose_s1()
   rename_s1()
@@ -50,7 +50,7 @@ test "case 4: taking the lost drive out of production.json doesn't bring its cop
   expect desk.cards() == "A1 WITHDRAWN" and status("A1") == withdrawn
 }
 
-test "case 4: with no loss, a drive that's renamed keeps its copies" {
+test "with no loss, a drive that's renamed keeps its copies" {
   call_a1_safe()
   if each(true, false) { rename_s1() } else { replace_s1() }
   expect status("A1") == safe_on_s3

@@ -7,7 +7,7 @@ import ./samples {
 
 with Fs, Disk, FileInfo, FileControl = disk_with_empty_room()
 
-test "case 7: each copy goes ahead of its check, whatever their logs are called" {
+test "each copy goes ahead of its check, whatever their logs are called" {
   log("cards", nine, [inventory("A1", ["a1"]).replace("{clip_size}", "60000000000")])
   for (name, kind) in [("copies", "copy"), (each("checks", "verifies"), "verify")] {
     jobs = ["raid", "s1"].map(drive => queued("{kind}-{drive}", kind, "A1", "/{drive}/A1"))

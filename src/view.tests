@@ -283,7 +283,7 @@ test "any keys can be pressed on any size of screen, and none makes a waiting ca
   }
 }
 
-test "case 8: a short screen lists the cards" {
+test "a short screen lists the cards" {
   var desk = desk_after(safe_card() + waiting_card(), (80, each(12, 8)))
   expect desk.row("A001").starts_with("A001 SAFE TO WIPE") and desk.row("B001") != ""
 }
