@@ -3,17 +3,12 @@
 
 The number of cards in the long shoot can be given as an argument.
 """
-import fcntl
 import hashlib
 import json
 import os
-import pty
-import select
-import struct
-import subprocess
 import sys
-import termios
-import time
+
+from running_board import running_board, wait_for
 
 CARDS = int(sys.argv[1]) if len(sys.argv) > 1 else 300
 WAITING_CARDS = CARDS // 5
@@ -77,15 +72,6 @@ def sightings(history):
         yield line("seen", log="shoot.jsonl", edition=0, size=size, sha256=digest.hexdigest())
 
 
-def wait_for(terminal, text, seconds):
-    start, output = time.monotonic(), b""
-    while text.encode() not in output:
-        left = start + seconds - time.monotonic()
-        assert left > 0 and select.select([terminal], [], [], left)[0], f"no {text!r} in {output!r}"
-        output += os.read(terminal, 65536)
-    print(f"{text}: {time.monotonic() - start:.2f} s")
-
-
 def time_news(history, news, notes=()):
     """Starts a board on these lines, and then logs each piece of news and waits for its text."""
     with open("room/shoot.jsonl", "w") as file:
@@ -93,19 +79,12 @@ def time_news(history, news, notes=()):
     with open("room/board.jsonl", "w") as file:
         file.writelines(notes)
 
-    terminal, child_end = pty.openpty()
-    fcntl.ioctl(child_end, termios.TIOCSWINSZ, struct.pack("HHHH", 24, 80, 0, 0))
-    board = subprocess.Popen([os.environ["PROGRAM"], "room"], stdin=child_end, stdout=child_end)
-    try:
+    with running_board("room") as terminal:
         wait_for(terminal, "SAFE TO WIPE", 30)
         for text, shown in news:
             with open("room/shoot.jsonl", "a") as file:
                 file.write(text)
             wait_for(terminal, shown, 5)
-        os.write(terminal, b"q")
-        assert board.wait(10) == 0
-    finally:
-        board.kill()
 
 
 os.mkdir("room")

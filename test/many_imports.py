@@ -4,18 +4,15 @@ It also asks about the last card with --status, before and after.
 
 The number of labels that the cards share can be given as an argument.
 """
-import fcntl
 import json
 import os
-import pty
-import select
-import struct
 import subprocess
 import sys
-import termios
 import time
 from concurrent.futures import ThreadPoolExecutor
 from datetime import datetime, timedelta, timezone
+
+from running_board import running_board, wait_for
 
 LABELS = int(sys.argv[1]) if len(sys.argv) > 1 else 12
 CARDS = 334
@@ -64,29 +61,13 @@ def import_card(number, name, clips=CLIPS_PER_CARD):
         run_import("--copy", name, write_manifest(drive, number, second, "transfer", "verified", clips))
 
 
-def wait_for(terminal, text, seconds):
-    start, output = time.monotonic(), b""
-    while text.encode() not in output:
-        left = start + seconds - time.monotonic()
-        assert left > 0 and select.select([terminal], [], [], left)[0], f"no {text!r} in {output!r}"
-        output += os.read(terminal, 65536)
-    print(f"{text}: {time.monotonic() - start:.2f} s")
-
-
 def time_failure(number, name):
     """Starts a board, and imports a failed check of this card."""
-    terminal, child_end = pty.openpty()
-    fcntl.ioctl(child_end, termios.TIOCSWINSZ, struct.pack("HHHH", 24, 80, 0, 0))
-    board = subprocess.Popen([PROGRAM, "room"], stdin=child_end, stdout=child_end)
-    try:
+    with running_board("room") as terminal:
         # The board is still reading its own notes when the news comes, which is the slowest case.
         wait_for(terminal, "SAFE TO WIPE", 30)
         run_import("--copy", name, write_manifest(DRIVES[1], number, 9, "in-place", "failed", 1))
         wait_for(terminal, f"clearance withdrawn: {name}", 5)
-        os.write(terminal, b"q")
-        assert board.wait(10) == 0
-    finally:
-        board.kill()
 
 
 def check_status(number, name, clips, has_failed):
