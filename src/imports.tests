@@ -148,6 +148,17 @@ test "removing its log undoes an import, and is a problem" {
   expect import_copy("/s2/A1", s1_manifest) == 0 and desk.look() == "A1 ON HOLD"
 }
 
+test "a repeat is refused if its log has been emptied" {
+  expect import_card() == 0
+  others = io.list_names("room")
+  expect import_raid_copy() == 0
+  [added] = io.list_names("room").filter(name => not others.has(name)) else panic("it's one log")
+  io.save("room/{added}", "")
+  before = room_files()
+  expect import_raid_copy() == 1 and room_files() == before
+  expect Log.lines[0].contains("has been changed since")
+}
+
 test "an invalid production changes nothing" {
   choose_hash("crc32")
   before = room_files()

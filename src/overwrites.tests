@@ -109,3 +109,12 @@ test "a job's repair that's out of order doesn't overtake a manifest, under any 
   log("jobs", nine + 25m - 10s, [copied(clip, folder), checked_as(clip, folder, a1.content)])
   expect status("A1") == if is_held { "3 A1: WITHDRAWN, 0/1 | RAID | Problems: 1" } else { a1_safe }
 }
+
+test "another card's files that are only checked in place count for neither card" {
+  back_up_a1()
+  scan("B1", 20, [b1])
+  Mhl { minute: 25, process: "in-place", files: [b1] }.import_from("/raid/day1", "B1")
+  Mhl { minute: 30, process: "in-place", files: [b1] }.import_from("/s1/day1", "B1")
+  expect status("A1") == "3 A1: WITHDRAWN, 0/1 | none"
+  expect status("B1") == "3 B1: waiting, 0/1 | none"
+}

@@ -37,6 +37,12 @@ pub fn disk_with_safe_card() -> FakeDisk {
   disk
 }
 
+// Adds the drive to production.json with /s1 as its folder, and leaves the last one with none.
+pub fn give_s1_to(drive: Str) {
+  moved = `[], "mb_per_second": 100}, {"name": "` + drive + `", "folders": ["/s1"]`
+  io.save("room/production.json", io.read_text("room/production.json").replace(`["/s1"]`, moved))
+}
+
 pub fn night_ferry() -> Production {
   Production.parse(production_json) catch e { panic("the sample is invalid: {e.reason}") }
 }
