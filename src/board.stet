@@ -291,10 +291,7 @@ fn Board.record(edit self, entry: Entry) {
 
   place = @place_of(folder)
   @last_activity[place.drive] = entry.at
-
-  // An import's log is in order of time, and a job's may not be.
-  is_superseded = entry.file is none and @ledger.is_superseded(id, place, report, entry.at)
-  @ledger.record(id, place, report, is_superseded or @ledger.is_outdated(place, entry.at))
+  @ledger.record(id, place, report, entry.at, if entry.file is none { :job } else { :manifest })
   if report is :checked(found) and @waiting_for.swap_remove(found) is some(positions) {
     for position in positions { @remember_clearance(position) }
   }

@@ -9,8 +9,11 @@ pub data Content { size: Size, fingerprint: Name }
 // `id` is the identity that the camera gave the clip. `name` is only for people to read.
 pub data Clip { id: Name, name: Name, content: Content }
 
-// What a job has said about the copy of a clip in one folder.
+// What a line says about the copy of a clip in one folder.
 pub type Report = copied | checked(Content) | failed
+
+// Whether a report comes from a job's own log, or from an imported manifest.
+pub type Reporter = job | manifest
 
 // What has been learned about a copy since it was last written. A check isn't current if its drive
 // was missing then, or has been since.
@@ -257,7 +260,15 @@ pub fn Ledger.folders_on_drive(self, id: Str, drive: Size) -> List<Text> {
   folders.keys()
 }
 
-pub fn Ledger.record(edit self, id: Str, place: Place, report: Report, is_outdated: Bool = false) {
+// Records a report that names this clip and place.
+pub fn Ledger.record(
+  edit self,
+  id: Str,
+  place: Place,
+  report: Report,
+  date: Moment,
+  reporter: Reporter,
+) {
   require place.drive < @drives.size
   claim @required == old @required and @drives.size == (old @drives).size
   claim identical(@files, old @files) and identical(@endings, old @endings)
@@ -275,7 +286,8 @@ pub fn Ledger.record(edit self, id: Str, place: Place, report: Report, is_outdat
     if clip.id == id
         and report is :checked(found)
         and found == clip.content
-        and not is_outdated
+        and not (old self).is_outdated(place, date)
+        and not (reporter is :job and (old self).supersedes(clip, place, date))
         and not (old @drives)[place.drive].is_lost
         and is_new(old @files, (old @drives)[place.drive], id, place.folder) {
       is_verified(@files, @drives[place.drive], clip, place.folder)
@@ -316,10 +328,12 @@ pub fn Ledger.record(edit self, id: Str, place: Place, report: Report, is_outdat
 
   claim every clip: Clip {
     every at: Place {
+      is_outdated = (old self).is_outdated(place, date)
+      is_superseded = reporter is :job and (old self).supersedes(clip, place, date)
       @counts(clip, at)
         == if clip.id != id or at != place {
           (old self).counts(clip, at)
-        } else if is_outdated {
+        } else if is_outdated or is_superseded {
           report == :checked(clip.content) and (old self).counts(clip, at)
         } else {
           report == :checked(clip.content)
@@ -329,17 +343,34 @@ pub fn Ledger.record(edit self, id: Str, place: Place, report: Report, is_outdat
     }
   }
 
+  is_too_old = @is_too_old(id, place, report, date, reporter)
   edit drive = @drives[place.drive]
   is_present = not drive.is_lost
   edit record = drive.copies.get_or_insert(id, Map()).get_or_insert(place.folder, Record {})
   known = @files.evidence(id, place.folder, record)
-  next = if is_outdated {
+  next = if is_too_old {
     overheard(known, report)
   } else {
     evidence_after(known, report, is_present)
   }
 
   record = Record { evidence: next, heard: @files.reports }
+}
+
+// Whether a check with this date can't make its copy count, wherever its log puts it. Either it's
+// outdated, by the loss of a drive that used to have its folder, or a later manifest supersedes it.
+// Only a job's can be superseded, since an import's log is in order of time.
+fn Ledger.is_too_old(
+  self,
+  id: Str,
+  place: Place,
+  report: Report,
+  date: Moment,
+  reporter: Reporter,
+) -> Bool {
+  @is_outdated(place, date)
+    or (reporter is :job
+      and @files.contradicts(@files.paths.file_of(id, place.folder), report, date))
 }
 
 // Records what a manifest says of a file, for every clip whose copy that is.
@@ -386,15 +417,6 @@ pub spec fn Ledger.supersedes(self, clip: Clip, place: Place, at: Moment) -> Boo
 
   place.drive < @drives.size
     and @files.contradicts(@files.paths.file_of(clip.id, place.folder), :checked(clip.content), at)
-}
-
-pub fn Ledger.is_superseded(self, id: Str, place: Place, report: Report, at: Moment) -> Bool {
-  require place.drive < @drives.size
-  claim every clip: Clip {
-    if clip.id == id and report == :checked(clip.content) { result == @supersedes(clip, place, at) }
-  }
-
-  @files.contradicts(@files.paths.file_of(id, place.folder), report, at)
 }
 
 // A copy that has failed, or has read differently in two checks, has to be written again. So the

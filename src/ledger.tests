@@ -5,9 +5,13 @@ const edit_room = Place { drive: 0, folder: "/edit/" }
 const s1 = Place { drive: 1, folder: "/s1/" }
 const tape = Place { drive: 2, folder: "/tape/" }
 
+fn Ledger.tell(edit self, place: Place, report: Report) {
+  @record(clip.id, place, report, Moment.epoch(), :job)
+}
+
 fn verified_in(places: [Place]) -> Ledger {
   var ledger = Ledger.new(2, 3)
-  for place in places { ledger.record("c1", place, :checked(content)) }
+  for place in places { ledger.tell(place, :checked(content)) }
   ledger
 }
 
@@ -33,20 +37,20 @@ test "a clip with the same name, but another identity, size or fingerprint, has 
 test "a failure, a mismatch or an overwrite withdraws only a clearance that depended on it" {
   report = each(Report.failed, Report.checked(Content { ..content, size: 99 }), Report.copied)
   var ledger = verified_in([raid, s1, tape])
-  ledger.record("c1", tape, report)
+  ledger.tell(tape, report)
   expect ledger.is_cleared([clip])
-  ledger.record("c1", s1, report)
+  ledger.tell(s1, report)
   expect not ledger.is_cleared([clip])
 }
 
 test "a bad copy has to be written again before a check counts" {
   var ledger = verified_in([raid])
-  ledger.record("c1", s1, each(Report.failed, Report.checked(Content { ..content, size: 1 })))
-  ledger.record("c1", s1, :checked(content))
+  ledger.tell(s1, each(Report.failed, Report.checked(Content { ..content, size: 1 })))
+  ledger.tell(s1, :checked(content))
   expect ledger.stage(clip, s1) is :bad
-  ledger.record("c1", s1, :copied)
+  ledger.tell(s1, :copied)
   expect ledger.stage(clip, s1) is :unchecked
-  ledger.record("c1", s1, :checked(content))
+  ledger.tell(s1, :checked(content))
   expect ledger.is_cleared([clip])
 }
 
@@ -54,15 +58,15 @@ test "a drive that was lost only counts when it's been found and then checked" {
   var ledger = verified_in([raid, s1])
   ledger.lose(1)
   expect not ledger.is_cleared([clip])
-  ledger.record("c1", s1, :checked(content))
+  ledger.tell(s1, :checked(content))
   ledger.find(1)
   expect ledger.stage(clip, s1) is :unchecked
-  ledger.record("c1", s1, :checked(content))
+  ledger.tell(s1, :checked(content))
   expect ledger.is_cleared([clip])
 }
 
 test "a drive is shown by its best copy" {
   var ledger = verified_in([edit_room])
-  ledger.record("c1", raid, :failed)
+  ledger.tell(raid, :failed)
   expect ledger.stage_on_drive(clip, 0) is :verified and ledger.stage_on_drive(clip, 1) is :missing
 }

@@ -97,7 +97,7 @@ fn Files.catch_up(self, file: Text?, record: Record) -> Evidence {
   known
 }
 
-// A check that doesn't name the clip, or is outdated, can spoil its copy, and can't make it count.
+// A check that doesn't name the clip, or is too old, can spoil its copy, and can't make it count.
 fn overheard(known: Evidence, report: Report) -> Evidence {
   evidence_after(known, report, can_count: known is :checked(_, true))
 }
