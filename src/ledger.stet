@@ -72,11 +72,6 @@ spec fn holds(news: Files, drive: Drive, clip: Clip) -> Bool {
     and any folder, _ in folders { is_verified(news, drive, clip, folder) }
 }
 
-// Whether nothing has been said about this copy since it was last written.
-spec fn is_new(news: Files, drive: Drive, id: Str, folder: Str) -> Bool {
-  news.catch_up(news.paths.file_of(id, folder), drive.record_of(id, folder)) is :unchecked
-}
-
 // Whether this copy has failed a check, or was found to be something else, since it was written.
 spec fn has_failed(news: Files, drive: Drive, clip: Clip, folder: Text) -> Bool {
   match news.catch_up(news.paths.file_of(clip.id, folder), drive.record_of(clip.id, folder)) {
@@ -139,12 +134,6 @@ pub fn Ledger.new(
 ) -> Ledger {
   claim identical(result.paths(), paths) and result.endings.is_empty()
   claim result.required == required and result.drives.size == drive_count
-  claim every drive in result.drives {
-    every clip: Clip {
-      every folder: Text { not is_verified(result.files, drive, clip, folder) }
-    }
-  }
-
   claim every clip: Clip {
     every place: Place {
       not result.counts(clip, place)
@@ -276,31 +265,8 @@ pub fn Ledger.record(
   // This copy counts afterward only if the report is a check that found exactly this clip. So it
   // doesn't after a failure, a mismatch or a write.
   claim every clip: Clip {
-    if clip.id == id and is_verified(@files, @drives[place.drive], clip, place.folder) {
+    if clip.id == id and @counts(clip, place) {
       report is :checked(found) and found == clip.content
-    }
-  }
-
-  // A good check of a new copy does count.
-  claim every clip: Clip {
-    if clip.id == id
-        and report is :checked(found)
-        and found == clip.content
-        and not (old self).is_outdated(place, date)
-        and not (reporter is :job and (old self).supersedes(clip, place, date))
-        and not (old @drives)[place.drive].is_lost
-        and is_new(old @files, (old @drives)[place.drive], id, place.folder) {
-      is_verified(@files, @drives[place.drive], clip, place.folder)
-    }
-  }
-
-  // It says nothing about any other clip, folder or drive.
-  claim every clip: Clip {
-    every folder: Text {
-      if clip.id != id or folder != place.folder {
-        is_verified(@files, @drives[place.drive], clip, folder)
-          == is_verified(old @files, (old @drives)[place.drive], clip, folder)
-      }
     }
   }
 
@@ -326,6 +292,7 @@ pub fn Ledger.record(
     }
   }
 
+  // A good check of a sound copy counts, unless it's too old. No other copy is affected.
   claim every clip: Clip {
     every at: Place {
       is_outdated = (old self).is_outdated(place, date)
@@ -483,20 +450,11 @@ pub fn Ledger.find(edit self, drive: Size) {
   claim @required == old @required and @drives.size == (old @drives).size
   claim identical(@files, old @files) and identical(@endings, old @endings)
 
-  // Finding a drive makes no copy count, on it or on any other.
-  claim every each in 0..@drives.size {
-    every clip: Clip {
-      every folder: Text {
-        is_verified(@files, @drives[each], clip, folder)
-          == is_verified(old @files, (old @drives)[each], clip, folder)
-      }
-    }
-  }
-
   claim every each: Size {
     @has_lost(each) == (each != drive and (old self).has_lost(each))
   }
 
+  // Finding a drive makes no copy count, on it or on any other.
   claim every clip: Clip {
     every at: Place {
       @counts(clip, at) == (old self).counts(clip, at)
