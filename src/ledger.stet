@@ -56,25 +56,25 @@ spec fn Drive.record_of(self, id: Str, folder: Str) -> Record { @find(id, folder
 
 // Whether the copy in this folder counts: a check that's still current found the clip's own
 // identity, size and fingerprint there, and the drive isn't lost.
-spec fn is_verified(news: Files, drive: Drive, clip: Clip, folder: Text) -> Bool {
+spec fn is_verified(files: Files, drive: Drive, clip: Clip, folder: Text) -> Bool {
   not drive.is_lost
     and drive.copies.get(clip.id) is some(folders)
     and folders.get(folder) is some(record)
-    and news.catch_up(news.paths.file_of(clip.id, folder), record) is :checked(found, true)
+    and files.catch_up(files.paths.file_of(clip.id, folder), record) is :checked(found, true)
     and found.size == clip.content.size
     and found.fingerprint == clip.content.fingerprint
 }
 
-spec fn holds(news: Files, drive: Drive, clip: Clip) -> Bool {
+spec fn holds(files: Files, drive: Drive, clip: Clip) -> Bool {
   opaque
 
   drive.copies.get(clip.id) is some(folders)
-    and any folder, _ in folders { is_verified(news, drive, clip, folder) }
+    and any folder, _ in folders { is_verified(files, drive, clip, folder) }
 }
 
 // Whether this copy has failed a check, or was found to be something else, since it was written.
-spec fn has_failed(news: Files, drive: Drive, clip: Clip, folder: Text) -> Bool {
-  match news.catch_up(news.paths.file_of(clip.id, folder), drive.record_of(clip.id, folder)) {
+spec fn has_failed(files: Files, drive: Drive, clip: Clip, folder: Text) -> Bool {
+  match files.catch_up(files.paths.file_of(clip.id, folder), drive.record_of(clip.id, folder)) {
     :failed => true
     :checked(found, _) => found != clip.content
     :unchecked => false
@@ -194,15 +194,15 @@ pub fn Ledger.drives_holding(self, clip: Clip) -> List<Size> {
   holders
 }
 
-fn Drive.has_verified(self, news: Files, clip: Clip) -> Bool {
-  claim result == holds(news, self, clip)
+fn Drive.has_verified(self, files: Files, clip: Clip) -> Bool {
+  claim result == holds(files, self, clip)
 
   folders = @copies.get(clip.id) else return false
 
   // The first test is much quicker, and later news of a file never makes a copy count.
   folders.any((folder, record) => {
     record.evidence.stage(clip.content) is :verified
-      and news.evidence(clip.id, folder, record).stage(clip.content) is :verified
+      and files.evidence(clip.id, folder, record).stage(clip.content) is :verified
   })
 }
 
@@ -435,14 +435,17 @@ spec fn expired(record: Record?) -> Record? {
   }
 }
 
+// The check no longer counts, but what it found still has to agree with the next one.
+fn Record.expire_check(edit self) {
+  if @evidence is :checked(found, _) { @evidence = :checked(found, false) }
+}
+
 fn expire_checks(edit folders: Map<Text, Record>) {
   claim every _, record in folders { record.evidence is not :checked(_, true) }
 
   claim every folder: Text { folders.get(folder) == expired((old folders).get(folder)) }
 
-  for _, edit record in folders {
-    if record.evidence is :checked(found, _) { record.evidence = :checked(found, false) }
-  }
+  for _, edit record in folders { record.expire_check() }
 }
 
 pub fn Ledger.find(edit self, drive: Size) {

@@ -58,6 +58,6 @@ fn end_in_folders(edit folders: Map<Text, Record>, position: Size, ending: Endin
   for folder, edit record in folders {
     if not ending.covers(position, folder) { continue }
     record.is_gone = true
-    if record.evidence is :checked(found, _) { record.evidence = :checked(found, false) }
+    record.expire_check()
   }
 }
