@@ -244,7 +244,7 @@ fn Board.apply(edit self, entry: Entry, turn: Size?) {
     }
     :copied(_) | :checked(_) | :failed(_) => @record(entry)
     :lost(_) => @record_loss(entry)
-    :found(named) => @ledger.find(@drive_named(named.drive))
+    :found(named) => @ledger.mark_found(@drive_named(named.drive))
     :queued(job) => @queue.add(Job {
       id: job.job,
       kind: job.kind,
@@ -307,7 +307,7 @@ fn Board.record_loss(edit self, entry: Entry) {
   drive = @production.find_drive(named.drive)
   holdings = @former.filter(holding => holding.drive == named.drive)
   if not holdings.is_empty() { @ledger.end_copies(Ending { drive, holdings, at: entry.at }) }
-  @ledger.lose(drive else fail Unknown.drive(named.drive))
+  @ledger.mark_lost(drive else fail Unknown.drive(named.drive))
 }
 
 // A card that's short of a clip can't be cleared until a check finds that clip's content.

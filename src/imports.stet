@@ -11,21 +11,21 @@ import ./room { read_production }
 import ./transcripts
 
 // What a manifest is taken to tell of.
-pub type Subject = card | copy_of_card
+pub type ImportKind = card | copy_of_card
 
 // `folder` is the one that holds the manifest's ascmhl folder, if it's in one.
-data Request { subject: Subject, label: Name, folder: Name? }
+data Request { kind: ImportKind, label: Name, folder: Name? }
 
 data Outcome { log: Text, files: Size, is_repeat: Bool }
 
 data Refusal { reason: Text }
 
 // Says what happened, and returns the exit code.
-pub fn run(room: Path, subject: Subject, label: Name, manifest: Path) -> u8 {
+pub fn run(room: Path, kind: ImportKind, label: Name, manifest: Path) -> u8 {
   claim never uses files except [files.read, io.save_new, io.sync_parent]
   claim io.save_new.calls.size <= 1
 
-  outcome = import_manifest(room, subject, label, manifest) catch e {
+  outcome = import_manifest(room, kind, label, manifest) catch e {
     reason = match e {
       production.Invalid(invalid) => "production.json: {invalid.reason}"
       Refusal(refusal) => copy refusal.reason
@@ -40,14 +40,14 @@ pub fn run(room: Path, subject: Subject, label: Name, manifest: Path) -> u8 {
   0
 }
 
-fn import_manifest(room: Path, subject: Subject, label: Name, path: Path) -> Outcome {
+fn import_manifest(room: Path, kind: ImportKind, label: Name, path: Path) -> Outcome {
   claim if Request.transcribe failed _ { fails }
   claim after Request.transcribe(_, _, _) failed _ { leave_problem called }
 
   production = read_production(room)
   source = io.read(path)
   real_path = io.real_path(path)
-  request = Request { subject, label, folder: holder_of(real_path) }
+  request = Request { kind, label, folder: holder_of(real_path) }
 
   // The name depends on the bytes alone, so however many imports run at once, only one can have it.
   log = "import-{codec.hex(sha256.sha256(source)[..16])}.jsonl"
@@ -83,7 +83,7 @@ fn holder_of(real_path: Str) -> Name? {
 fn Request.transcribe(self, source: [u8], production: Production) -> (Size, Text) {
   manifest = Manifest.parse(source, production.hash)
   var receipt = Receipt { card: @label, files: manifest.files.size }
-  lines = match @subject {
+  lines = match @kind {
     :card => [transcripts.of_card(manifest, @label)]
     :copy_of_card => {
       folder = @folder else fail Unclear { reason: "it's a copy's, and isn't in an ascmhl folder" }
@@ -113,7 +113,7 @@ fn Request.repeat(self, room: Path, log: Str, production: Production) -> Outcome
 
 fn Request.is_same_as(self, receipt: Receipt, production: Production) -> Bool {
   if @label != receipt.card { return false }
-  used = receipt.folder else return @subject is :card
-  (:copy_of_card, some(folder)) = (@subject, @folder) else return false
+  used = receipt.folder else return @kind is :card
+  (:copy_of_card, some(folder)) = (@kind, @folder) else return false
   folder == used or (production.locate(folder) is some(place) and production.locate(used) == place)
 }

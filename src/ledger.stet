@@ -50,9 +50,9 @@ pub type Ledger {
     }
   }
 
-spec fn Drive.find(self, id: Str, folder: Str) -> Record? { (try @copies.get(id)).get(folder) }
+spec fn Drive.lookup(self, id: Str, folder: Str) -> Record? { (try @copies.get(id)).get(folder) }
 
-spec fn Drive.record_of(self, id: Str, folder: Str) -> Record { @find(id, folder) else Record {} }
+spec fn Drive.record_of(self, id: Str, folder: Str) -> Record { @lookup(id, folder) else Record {} }
 
 // Whether the copy in this folder counts: a check that's still current found the clip's own
 // identity, size and fingerprint there, and the drive isn't lost.
@@ -401,7 +401,7 @@ fn evidence_after(known: Evidence, report: Report, can_count: Bool) -> Evidence 
 }
 
 // Nobody knows what happens to a drive while it's missing, so its checks never count again.
-pub fn Ledger.lose(edit self, drive: Size) {
+pub fn Ledger.mark_lost(edit self, drive: Size) {
   require drive < @drives.size
   claim @required == old @required and @drives.size == (old @drives).size
   claim identical(@files, old @files) and identical(@endings, old @endings)
@@ -448,7 +448,7 @@ fn expire_checks(edit folders: Map<Text, Record>) {
   for _, edit record in folders { record.expire_check() }
 }
 
-pub fn Ledger.find(edit self, drive: Size) {
+pub fn Ledger.mark_found(edit self, drive: Size) {
   require drive < @drives.size
   claim @required == old @required and @drives.size == (old @drives).size
   claim identical(@files, old @files) and identical(@endings, old @endings)

@@ -56,10 +56,10 @@ test "a bad copy has to be written again before a check counts" {
 
 test "a drive that was lost only counts when it's been found and then checked" {
   var ledger = verified_in([raid, s1])
-  ledger.lose(1)
+  ledger.mark_lost(1)
   expect not ledger.is_cleared([clip])
   ledger.tell(s1, :checked(content))
-  ledger.find(1)
+  ledger.mark_found(1)
   expect ledger.stage(clip, s1) is :unchecked
   ledger.tell(s1, :checked(content))
   expect ledger.is_cleared([clip])

@@ -41,7 +41,7 @@ fn Drive.end_copies(edit self, position: Size, ending: Ending) {
   claim @is_lost == old @is_lost
   claim every id: Text {
     every folder: Text {
-      @find(id, folder) == ended((old self).find(id, folder), ending.covers(position, folder))
+      @lookup(id, folder) == ended((old self).lookup(id, folder), ending.covers(position, folder))
     }
   }
 

@@ -5,7 +5,7 @@
 part of ledger
 
 // `written` and `spoiled` are the numbers of reports, or 0.
-data Trail {
+data FileHistory {
   written: Size = 0,
   spoiled: Size = 0,  // since that write, the last failure, or check that a later one contradicts
   checked: (Size, Content)? = none,  // since that write, the last check
@@ -25,18 +25,18 @@ fn Newest.add(edit self, report: Report, at: Moment) {
   }
 }
 
-type Files { paths: Paths, trails: Map<Text, Trail> = Map(), reports: Size = 0 }
-  claim every _, trail in @trails {
-    trail.written <= @reports
-      and trail.spoiled <= @reports
-      and (trail.checked?.0 else 0) <= @reports
-      and (trail.newest.other_at else trail.newest.at) <= trail.newest.at
+type Files { paths: Paths, histories: Map<Text, FileHistory> = Map(), reports: Size = 0 }
+  claim every _, history in @histories {
+    history.written <= @reports
+      and history.spoiled <= @reports
+      and (history.checked?.0 else 0) <= @reports
+      and (history.newest.other_at else history.newest.at) <= history.newest.at
   }
 
 // Whether a report that's dated after this one says something else of the file.
 fn Files.contradicts(self, file: Text?, report: Report, at: Moment) -> Bool {
-  trail = @trails.get(file else return false) else return false
-  newest = trail.newest
+  history = @histories.get(file else return false) else return false
+  newest = history.newest
   (report != newest.report and at < newest.at) or at < (newest.other_at else at)
 }
 
@@ -63,17 +63,18 @@ fn Files.add(edit self, file: Str, report: Report, at: Moment) {
   }
 
   @reports += 1
-  edit trail = @trails.get_or_insert_by(file, () => Trail { newest: Newest { report, at } })
-  trail.newest.add(report, at)
+  edit history =
+    @histories.get_or_insert_by(file, () => FileHistory { newest: Newest { report, at } })
+  history.newest.add(report, at)
   match report {
-    :copied => (trail.written, trail.spoiled, trail.checked) = (@reports, 0, none)
-    :failed => trail.spoiled = @reports
+    :copied => (history.written, history.spoiled, history.checked) = (@reports, 0, none)
+    :failed => history.spoiled = @reports
     :checked(found) => {
-      if trail.checked is some((number, earlier)) and earlier != found {
-        trail.spoiled = max(trail.spoiled, number)
+      if history.checked is some((number, earlier)) and earlier != found {
+        history.spoiled = max(history.spoiled, number)
       }
 
-      trail.checked = (@reports, found)
+      history.checked = (@reports, found)
     }
   }
 }
@@ -87,10 +88,10 @@ fn Files.evidence(self, id: Str, folder: Str, record: Record) -> Evidence {
 fn Files.catch_up(self, file: Text?, record: Record) -> Evidence {
   claim if result is :checked(_, true) { result == record.evidence }
 
-  trail = @trails.get(file else return record.evidence) else return record.evidence
-  if trail.spoiled > record.heard { return :failed }
-  known: Evidence = if trail.written > record.heard { :unchecked } else { record.evidence }
-  if trail.checked is some((number, found)) and number > record.heard {
+  history = @histories.get(file else return record.evidence) else return record.evidence
+  if history.spoiled > record.heard { return :failed }
+  known: Evidence = if history.written > record.heard { :unchecked } else { record.evidence }
+  if history.checked is some((number, found)) and number > record.heard {
     return overheard(known, :checked(found))
   }
 

@@ -13,7 +13,7 @@ import terminal
 import zone
 import extra/term_ui as ui
 import ./app { App }
-import ./imports { Subject }
+import ./imports { ImportKind }
 import ./inquiries
 import ./production { Name }
 import ./room { Room }
@@ -70,9 +70,9 @@ pub fn main() -> u8 {
   }
 
   manifest = options.manifest else return run_board(options.folder.path())
-  subject: Subject = if options.card is none { :copy_of_card } else { :card }
+  kind: ImportKind = if options.card is none { :copy_of_card } else { :card }
   label = options.card else options.copy_of else panic("a manifest comes with a label")
-  imports.run(options.folder.path(), subject, label, manifest.path())
+  imports.run(options.folder.path(), kind, label, manifest.path())
 }
 
 fn run_board(folder: Path) -> u8 {

@@ -3,12 +3,12 @@
 import codec
 import sha256 { Sha256 }
 import ./logs { EventLog }
-import ./notes { Clearance, EarlyLine, Loss, Note, Sighting }
+import ./notes { Clearance, EarlyLine, VanishedLog, Note, Sighting }
 import ./problems { Problem }
 import ./production { Holding, Production }
 
 // What's known about the log with one name.
-type Trail {
+type LogHistory {
   edition: Int = 0,
   was_removed: Bool = false,         // how the last edition ended
   sightings: Set<Sighting> = Set(),  // of this edition
@@ -17,7 +17,7 @@ type Trail {
 }
 
 pub type Memory {
-  trails: Map<Text, Trail> = Map(),
+  histories: Map<Text, LogHistory> = Map(),
   pub readonly clearances: Set<Clearance> = Set(),
   holdings: Set<Holding> = Set(),
   fresh: List<Note> = [],  // what this board has noted, and not yet handed over to be saved
@@ -31,23 +31,24 @@ pub fn Memory.take_fresh(edit self) -> List<Note> { replace(edit @fresh, []) }
 pub fn Memory.recall(edit self, note: Note) -> Bool {
   match note {
     :seen(sighting) => {
-      edit trail = @trail(sighting.log)
-      _ = trail.advance(sighting.edition)
-      if sighting.edition < trail.edition or not trail.sightings.add(sighting) { return false }
-      trail.is_checked = false
+      edit history = @history_of(sighting.log)
+      _ = history.advance(sighting.edition)
+      if sighting.edition < history.edition or not history.sightings.add(sighting) { return false }
+      history.is_checked = false
     }
-    :vanished(loss) => {
-      edit trail = @trail(loss.log)
-      if not trail.advance(loss.edition) { return false }
-      trail.was_removed = loss.was_removed
+    :vanished(vanished) => {
+      edit history = @history_of(vanished.log)
+      if not history.advance(vanished.edition) { return false }
+      history.was_removed = vanished.was_removed
     }
     :early(line) => {
-      edit trail = @trail(line.log)
-      if trail.early is some(known) and (line.edition, line.until) <= (known.edition, known.until) {
+      edit history = @history_of(line.log)
+      if history.early is some(known)
+          and (line.edition, line.until) <= (known.edition, known.until) {
         return false
       }
 
-      trail.early = line
+      history.early = line
     }
     :cleared(clearance) => return @clearances.add(clearance)
     :listed(holding) => return @holdings.add(holding)
@@ -57,12 +58,14 @@ pub fn Memory.recall(edit self, note: Note) -> Bool {
   true
 }
 
-fn Memory.trail(edit self, log: Str) -> edit Trail { @trails.get_or_insert(log, Trail {}) }
+fn Memory.history_of(edit self, log: Str) -> edit LogHistory {
+  @histories.get_or_insert(log, LogHistory {})
+}
 
 // Returns false if the log has already reached this edition.
-fn Trail.advance(edit self, edition: Int) -> Bool {
+fn LogHistory.advance(edit self, edition: Int) -> Bool {
   if edition <= @edition { return false }
-  self = Trail { edition, early: @early }
+  self = LogHistory { edition, early: @early }
   true
 }
 
@@ -71,16 +74,20 @@ fn Memory.note(edit self, take note: Note) {
 }
 
 // The log that had the notes has lost lines, so all that this board knows has to be saved again.
-pub fn Memory.note_loss_of_notes(edit self, own_log: Str, was_removed: Bool) {
-  @note_loss(own_log, was_removed)
+pub fn Memory.note_own_log_vanished(edit self, own_log: Str, was_removed: Bool) {
+  @note_vanished(own_log, was_removed)
   @fresh.clear()
-  for log, trail in @trails {
-    if trail.edition > 0 {
-      @fresh.push(:vanished(Loss { log, edition: trail.edition, was_removed: trail.was_removed }))
+  for log, history in @histories {
+    if history.edition > 0 {
+      @fresh.push(:vanished(VanishedLog {
+        log,
+        edition: history.edition,
+        was_removed: history.was_removed,
+      }))
     }
 
-    for sighting in trail.sightings { @fresh.push(:seen(sighting)) }
-    if trail.early is some(line) { @fresh.push(:early(line)) }
+    for sighting in history.sightings { @fresh.push(:seen(sighting)) }
+    if history.early is some(line) { @fresh.push(:early(line)) }
   }
 
   for clearance in @clearances { @fresh.push(:cleared(clearance)) }
@@ -98,34 +105,34 @@ pub fn Memory.former_holdings(self, production: Production) -> List<Holding> {
 
 pub fn Memory.note_clearance(edit self, take clearance: Clearance) { @note(:cleared(clearance)) }
 
-fn Memory.note_loss(edit self, log: Str, was_removed: Bool) {
-  edition = @trail(log).edition + 1
-  @note(:vanished(Loss { log, edition, was_removed }))
+fn Memory.note_vanished(edit self, log: Str, was_removed: Bool) {
+  edition = @history_of(log).edition + 1
+  @note(:vanished(VanishedLog { log, edition, was_removed }))
 }
 
 // `names` has to have been listed after the last note was recalled, or a new log could look
 // removed.
-pub fn Memory.note_listing(edit self, names: [Text]) {
-  seen = @trails.keys().filter(log => not @trails[log].sightings.is_empty())
+pub fn Memory.note_removed_logs(edit self, names: [Text]) {
+  seen = @histories.keys().filter(log => not @histories[log].sightings.is_empty())
   for log in seen {
-    if not names.has(log) { @note_loss(log, was_removed: true) }
+    if not names.has(log) { @note_vanished(log, was_removed: true) }
   }
 }
 
 // Whether the log has been compared with all that any board has seen of it.
-pub fn Memory.has_checked(self, log: Str) -> Bool { @trails.get(log)?.is_checked == true }
+pub fn Memory.has_checked(self, log: Str) -> Bool { @histories.get(log)?.is_checked == true }
 
 // `source` has to have been read after the last note was recalled, or a log that has grown could
 // look rewritten.
 pub fn Memory.note_contents(edit self, log: Str, source: [u8]) {
-  (is_intact, digest) = compare(source, @trail(log).sightings.keys())
-  if not is_intact { @note_loss(log, was_removed: false) }
-  whole = Sighting { log, edition: @trail(log).edition, size: source.size, sha256: digest }
+  (is_intact, digest) = compare(source, @history_of(log).sightings.keys())
+  if not is_intact { @note_vanished(log, was_removed: false) }
+  whole = Sighting { log, edition: @history_of(log).edition, size: source.size, sha256: digest }
   @note(:seen(whole))
 
   // Whatever begins with this begins with the others too.
-  edit trail = @trail(log)
-  (trail.sightings, trail.is_checked) = (Set.of([whole]), true)
+  edit history = @history_of(log)
+  (history.sightings, history.is_checked) = (Set.of([whole]), true)
 }
 
 // Returns whether `source` begins with all that was seen, and its own hash, from one pass over it.
@@ -144,7 +151,7 @@ fn compare(source: [u8], sightings: [Sighting]) -> (Bool, Text) {
 // A line won't look early once its time has come, so this can't be worked out later.
 pub fn Memory.note_early_lines(edit self, log: EventLog, now: Moment) {
   (some(first), some(until)) = (log.first_ahead_of(now), log.latest_time()) else return
-  edition = @trail(log.name).edition
+  edition = @history_of(log.name).edition
   @note(:early(EarlyLine {
     log: log.name,
     edition,
@@ -156,13 +163,13 @@ pub fn Memory.note_early_lines(edit self, log: EventLog, now: Moment) {
 
 // These include the ones that have been dismissed.
 pub fn Memory.problems(self, now: Moment) -> List<Problem> {
-  @trails.filter_map((_, trail) => trail.early_problem(now))
-    + @trails.filter_map((log, trail) => trail.loss_problem(log))
+  @histories.filter_map((_, history) => history.early_problem(now))
+    + @histories.filter_map((log, history) => history.vanished_problem(log))
 }
 
 // A repair that's dated in the future outranks every failure until then. So this problem can't be
 // dismissed before that, unless the log has been replaced, and doesn't go by itself afterward.
-fn Trail.early_problem(self, now: Moment) -> Problem? {
+fn LogHistory.early_problem(self, now: Moment) -> Problem? {
   early = try @early
   source = "{early.log}:{early.line}"
   if now < early.until and early.edition >= @edition {
@@ -174,7 +181,7 @@ fn Trail.early_problem(self, now: Moment) -> Problem? {
   Problem.dismissible(source, reason, "", identity)
 }
 
-fn Trail.loss_problem(self, log: Str) -> Problem? {
+fn LogHistory.vanished_problem(self, log: Str) -> Problem? {
   if @edition == 0 { return none }
   how = if @was_removed { "removed" } else { "rewritten" }
   reason = "was {how}, so bad news may have gone from it"

@@ -11,7 +11,7 @@ NoteLine is Json { is_saved = true }
 
 pub type Note =
   | seen(Sighting)
-  | vanished(Loss)
+  | vanished(VanishedLog)
   | early(EarlyLine)
   | cleared(Clearance)
   | imported(Receipt)
@@ -21,11 +21,11 @@ pub type Note =
 pub Note is Json { tag = :member("type") }
 
 // A log's edition is the number of times that it has been found removed or rewritten. Two boards
-// that find the same loss give it the same number, so one dismissal does for both.
+// that find the same change give it the same number, so one dismissal does for both.
 pub data Sighting { log: Text, edition: Int, size: Size, sha256: Text }
 
-// `edition` is the one that begins with this loss.
-pub data Loss { log: Text, edition: Int, was_removed: Bool }
+// A log that was removed or rewritten. `edition` is the one that begins then.
+pub data VanishedLog { log: Text, edition: Int, was_removed: Bool }
 
 // The first of a log's lines that were too far in the future, and the time of the last.
 pub data EarlyLine { log: Text, edition: Int, line: Size, dated: Moment, until: Moment }

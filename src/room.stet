@@ -170,12 +170,12 @@ fn Room.refresh_logs(edit self, now: Moment) -> Bool {
   }
 
   names = listing.filter(name => is_log(name))
-  @memory.note_listing(names)
+  @memory.note_removed_logs(names)
   removed = @logs
     .map(log => copy log.name)
     .filter(name => if name == own_log { not has_own_log } else { not names.has(name) })
   for name in removed {
-    if name == own_log { @memory.note_loss_of_notes(name, was_removed: true) }
+    if name == own_log { @memory.note_own_log_vanished(name, was_removed: true) }
     @logs.retain(log => log.name != name)
     @stats.swap_remove(name)
     has_changed = true
@@ -223,7 +223,10 @@ fn Room.read_log(edit self, name: Str) -> Bool {
   if not @stats.has(name) { @logs.insert(position, EventLog.new(name)) }
   @stats[name] = stat
   has_only_grown = @logs[position].update(source)
-  if name == own_log and not has_only_grown { @memory.note_loss_of_notes(name, was_removed: false) }
+  if name == own_log and not has_only_grown {
+    @memory.note_own_log_vanished(name, was_removed: false)
+  }
+
   for note in @logs[position].take_notes() { _ = @memory.recall(note) }
   true
 }
