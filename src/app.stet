@@ -118,10 +118,7 @@ pub fn App.describe_time(self, wait: Duration) -> Text {
 
 // A card that has gained clips isn't the one that the user was asked about, even if they're safe.
 fn is_still_safe(asked: Card, board: Board, listed: [Row]) -> Bool {
-  listed.any(row => {
-    card = board.cards[row.position]
-    row.status is :safe and card.key() == asked.key() and card.clips == asked.clips
-  })
+  listed.any(row => row.status is :safe and board.cards[row.position].is_unchanged_from(asked))
 }
 
 pub fn App.ask_if_wiped(edit self) {

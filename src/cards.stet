@@ -27,28 +27,38 @@ pub type Status =
 
 pub fn Card.new(label: Name, arrived: Moment) -> Card { Card { label, arrived } }
 
-// Tells this load from the others, even after a late line has changed their positions.
-pub fn Card.key(self) -> (Text, Moment) { (@label, @arrived) }
+// Late lines can change a load's position, its clips and even when it arrived, and there are two
+// ways to recognize it afterward. A wipe can't be undone, so its question uses this exact test, and
+// is called off at any change. The cursor has to follow those changes, so it uses a Bookmark.
+pub fn Card.is_unchanged_from(self, earlier: Card) -> Bool {
+  @label == earlier.label and @arrived == earlier.arrived and @clips == earlier.clips
+}
 
-// What it takes to find a load again after late lines, which can change even when it arrived.
+// What it takes to find the load that's most like one that was seen before. `clip` is its first.
 pub data Bookmark { label: Text, arrived: Moment, is_wiped: Bool, clip: Clip? }
 
 pub fn Card.bookmark(self) -> Bookmark {
   Bookmark { label: @label, arrived: @arrived, is_wiped: @is_wiped, clip: @clips.first() }
 }
 
-// Returns the position of the label's first load that hadn't been wiped when this one arrived.
-// Several loads can have one time, and then the clip and the wipe tell them apart.
+// Returns the position of the label's likeliest load, or none if the label has gone.
 pub fn Bookmark.find_in(self, cards: [Card]) -> Size? {
   positions = List.filled_by(cards.size, at => Size(at)).filter(at => cards[at].label == @label)
   positions.max_by(at => {
     card = cards[at]
     is_same_time = card.arrived == @arrived
+
+    // Each part only breaks a tie in those above it.
     (
+      // Several loads can have one time. The clip tells them apart best, since it survives a wipe.
       is_same_time and @clip is some(clip) and card.known.has(clip),
+      // If they have the same clip, whether they've been wiped may still differ.
       is_same_time and card.is_wiped == @is_wiped,
+      // Even with neither in common, a load that arrived at that time is likelier than any other.
       is_same_time,
+      // Otherwise a late line has changed its time. A load that was wiped before then is older.
       (card.wiped_at else @arrived) >= @arrived,
+      // Of the loads that are left, all but the first are newer.
       -at,
     )
   })
