@@ -4,9 +4,9 @@ part board_terms
 import ./cards { Card }
 import ./catalog { Catalog }
 import ./clearances { Timeline }
+import ./clip_paths { Paths }
 import ./doubts { Doubts }
 import ./events { Event, Inventory }
-import ./file_keys { Paths }
 import ./jobs { Job, Queue }
 import ./ledger { Clip, Content, Ending, Ledger, Stage }
 import ./logs { Entry, EventLog }
@@ -329,11 +329,8 @@ fn Board.place_of(edit self, folder: Str) -> Place {
 fn Board.place_of_copy(edit self, event: Event) -> Place? {
   claim if event is :failed(file) { result == @production.locate(file.folder) }
 
-  match event {
-    :copied(file) | :failed(file) => @locate(file.folder)
-    :checked(file) => @locate(file.folder)
-    else => none
-  }
+  (_, folder) = try event.copy_named()
+  @locate(folder)
 }
 
 fn Board.locate(edit self, folder: Str) -> Place? {

@@ -1,7 +1,7 @@
 // What is known about each copy on each drive, and the rule that clears a card.
 part ledger_endings, ledger_files
 
-import ./file_keys { Paths }
+import ./clip_paths { Paths }
 import ./production { CopyCount, Holding, Name, Place }
 
 pub data Content { size: Size, fingerprint: Name }

@@ -1,7 +1,7 @@
 // Reads logs as they grow, and puts all of their events in one order.
 import ./events { Event, Line }
-import ./file_keys
 import ./notes { Note, Rejection }
+import ./path_keys { key_from_root }
 import ./problems { Problem }
 
 // How far a line's time may be out before it's a problem.
@@ -107,7 +107,8 @@ pub fn EventLog.path_of(self, id: Str) -> Str? { id.strip_prefix(try @id_prefix)
 
 fn EventLog.file_named(self, event: Event) -> Text? {
   (id, folder) = try event.copy_named()
-  file_keys.file_at(folder, try @path_of(id))
+  path = try @path_of(id)
+  key_from_root("{folder}/{path}")
 }
 
 fn EventLog.add_fault(edit self, text: [u8], reason: Str) {

@@ -1,8 +1,8 @@
 // What a history of events says about each copy and card. Only claims use this, and it shares no
 // code with the ledger. Finding a folder's drive has its own claims, and finding a copy's file is
 // only tested.
+import ./clip_paths { Paths }
 import ./events { Check, Event }
-import ./file_keys { Paths }
 import ./ledger { Clip, Ledger }
 import ./logs { Entry }
 import ./production { Holding, Place, Production }

@@ -2,8 +2,8 @@
 // another log that should have had the last word. Nobody can tell which of the two came last.
 // The same goes for bad news from a clock that was set back.
 import ./catalog { Catalog }
-import ./events { Check }
-import ./file_keys { Paths }
+import ./clip_paths { Paths }
+import ./events { Check, Event }
 import ./logs { Entry, EventLog }
 import ./production { Place, Production }
 
@@ -58,13 +58,7 @@ pub fn Overtaking.review(
   located: Place?,
   production: Production,
 ) -> Text? {
-  (name, folder): (Str, Str?) = match entry.event {
-    :copied(file) | :failed(file) => (file.clip[..], some(file.folder[..]))
-    :checked(file) => (file.clip[..], some(file.folder[..]))
-    :lost(named) | :found(named) => (named.drive[..], none)
-    else => return none
-  }
-
+  (name, folder) = try name_and_folder(entry.event)
   if not is_bad_news and entry.event is :checked(file) {
     if not @is_stale_check(entry, file, log, try located, production) { return none }
     return "is a check that may be older than another log's copy or find"
@@ -84,6 +78,13 @@ pub fn Overtaking.review(
   time = try last_rival(@bad_news, name, Mention { log, time: entry.at, folder }, production)
   if time == entry.order.0 { return "undoes another log's bad news of the same time" }
   "undoes another log's bad news, which may be later"
+}
+
+// Returns the clip and the folder that the line is about, or else its drive.
+fn name_and_folder(event: Event) -> (Str, Str?)? {
+  if event is :lost(named) | :found(named) { return (named.drive[..], none) }
+  (id, folder) = try event.copy_named()
+  (id, some(folder))
 }
 
 // Whether the check has been carried past a repair of its copy or its drive.

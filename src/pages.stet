@@ -3,7 +3,7 @@ import extra/term_ui as ui
 import ./app { App }
 import ./board { Board }
 import ./jobs { Job }
-import ./production
+import ./path_keys { standard_spelling }
 import ./wording
 
 const drive_columns = [
@@ -53,7 +53,7 @@ fn job_cell(app: App, position: Size, column: Size) {
     0 => ui.label(job.id)
     1 => ui.label(describe_work(job))
     2 => ui.label(board.production.drives[job.place.drive].name)
-    3 => ui.label(production.standard_spelling(job.folder) else job.folder)
+    3 => ui.label(standard_spelling(job.folder) else job.folder)
     4 if board.ledger.is_lost(job.place.drive) => ui.label("drive lost", style: wording.alarm)
     4 => ui.label(if job.is_running { "running" } else { "queued" })
     else =>

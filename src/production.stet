@@ -1,6 +1,7 @@
 // What the production requires, and which folders share a physical drive.
 import json { Json }
 import unicode
+import ./path_keys { climbs, key_of, spelling, standard_spelling }
 
 pub type Name = Text where not it.is_blank(), "can't be blank"
 pub type CopyCount = Int where it >= 1
@@ -28,22 +29,6 @@ pub data Place { drive: Size, folder: Text }
 pub data Holding { drive: Name, folder: Text, except: List<Text> }
 
 pub data Invalid { reason: Text }
-
-// A folder's names, without "." or extra slashes, and each followed by one slash. So one folder is
-// at or above another exactly when its spelling begins the other's.
-pub spec fn spelling(folder: Str) -> [u8] {
-  opaque
-
-  claim result.size > 0
-
-  root = if folder.starts_with("/") { "/".bytes } else { "./".bytes }
-  root + folder.parts('/')
-    .flat_map(name => if name == "" or name == "." { [] } else { name + "/".bytes })
-}
-
-spec fn climbs(folder: Str) -> Bool {
-  any name in folder.parts('/') { name == ".." }
-}
 
 spec fn is_parent(listed: Str, standard: [u8]) -> Bool {
   not climbs(listed) and spelling(listed).is_prefix_of(standard)
@@ -206,23 +191,4 @@ fn DriveSetup.closest_parent(self, standard: Str) -> Size {
   }
 
   closest
-}
-
-// Two folders are one if they have the same key. The disks ignore case, and how an accent is
-// encoded.
-pub fn key_of(folder: Str) -> Text { unicode.name_key(standard_spelling(folder) else folder) }
-
-// Ends each name with one slash, so that /raid isn't a prefix of /raid2. A path with .. has no
-// standard spelling, since a link could make it lead to any drive.
-pub fn standard_spelling(folder: Str) -> Text? {
-  claim (result is none) == climbs(folder)
-  claim if result is some(text) { text == spelling(folder) }
-
-  var standard: Text = if folder.starts_with("/") { "/" } else { "./" }
-  for name in folder.split('/') {
-    if name == ".." { return none }
-    if name != "" and name != "." { standard.add("{name}/") }
-  }
-
-  standard
 }

@@ -2,7 +2,7 @@
 // copies that other logs queued at the same time, for its card and folder.
 import ./jobs { Kind }
 import ./logs { EventLog }
-import ./production
+import ./path_keys { key_of }
 
 // A `queued` line. Lines have the same `work` if they have the same date, card and folder.
 data JobLine { log: Size, position: Size, played: Moment, kind: Kind, work: Size }
@@ -39,7 +39,7 @@ fn queued_lines(all_logs: [EventLog], order: [(Size, Size)]) -> List<JobLine> {
   for (log, position) in order {
     entry = all_logs[log].entries[position]
     :queued(job) = entry.event else continue
-    work = works.get_or_insert((entry.at, job.card, production.key_of(job.folder)), works.size)
+    work = works.get_or_insert((entry.at, job.card, key_of(job.folder)), works.size)
     lines.push(JobLine { log, position, played: entry.order.0, kind: job.kind, work })
   }
 
