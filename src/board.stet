@@ -14,7 +14,7 @@ import ./meaning
 import ./notes { Clearance }
 import ./overtaking { Overtaking }
 import ./owners { Owners }
-import ./problems { Problem }
+import ./problems { Problem, ProblemList }
 import ./production { Holding, Place, Production }
 import ./turns
 
@@ -30,9 +30,7 @@ pub type Board {
   waiting_for: Map<Content, Set<Size>> = Map(),  // uncleared cards, by a clip that each lacks
   places: Map<Text, Place?> = Map(),  // remembers what `production.locate` has said
   last_activity: Map<Size, Moment> = Map(),  // when each drive last started a job or ended a clip
-  dismissed: Set<Text> = Set(),
-  problems: List<Problem> = [],
-  reported: Set<Text> = Set(),  // the reasons that have been given for unknown names
+  problems: ProblemList,
   pub readonly history: ProofOnly<List<Entry>> = proof_only([]),  // the lines that were played
 }
   claim @ledger.required == @production.copies and @ledger.drive_count() == @production.drives.size
@@ -75,7 +73,7 @@ pub fn Board.replay(
   claim every at in logs.in_order(all_logs) { result.reports_if_stray(all_logs, at) }
 
   // Only a line can dismiss a problem.
-  claim every id in result.dismissed {
+  claim every id in result.problems.dismissed {
     any told in result.history { told.event is :dismissed(named) and named.problem == id }
   }
 
@@ -85,6 +83,7 @@ pub fn Board.replay(
     ledger: Ledger.new(production.copies, production.drives.size, paths),
     production,
     former,
+    problems: ProblemList.new(dismissal_times(all_logs)),
   }
 
   for done, log in all_logs {
@@ -94,7 +93,6 @@ pub fn Board.replay(
   }
 
   var doubts = Doubts.new(Catalog.of(all_logs))
-  dismissals = dismissal_times(all_logs)
   order = logs.in_order(all_logs)
   job_turns = turns.of(all_logs, order)
   for played, (log_position, position) in order {
@@ -105,7 +103,7 @@ pub fn Board.replay(
     invariant board.has_cards_of(board.history)
     invariant board.reports_faults(all_logs)
     invariant every at in order[..played] { board.reports_if_stray(all_logs, at) }
-    invariant every id in board.dismissed {
+    invariant every id in board.problems.dismissed {
       any told in board.history { told.event is :dismissed(named) and named.problem == id }
     }
 
@@ -116,30 +114,30 @@ pub fn Board.replay(
     is_bad_news = doubts.is_bad_news(entry.event)
     place = board.place_of_copy(entry.event)
     if doubts.review(entry.event, is_bad_news, place, board.ledger) is some(reason) {
-      board.report_line(log.source_of(entry), reason)
+      board.problems.add_line(log.source_of(entry), reason)
     }
 
     overtaking.overhear(entry, log_position, doubts.catalog)
     if overtaking.review(entry, log_position, is_bad_news, place, board.production)
         is some(reason) {
-      board.report_line(log.source_of(entry), reason)
+      board.problems.add_line(log.source_of(entry), reason)
     }
 
     // Bad news is reported every time, so that an earlier dismissal can't hide it.
     board.apply(entry, job_turns.get((log_position, position))) catch unknown {
       if is_bad_news {
-        board.report_line(log.source_of(entry), unknown.reason())
+        board.problems.add_line(log.source_of(entry), unknown.reason())
       } else if unknown is :card(_) {
-        board.report_wipe(log.source_of(entry), unknown.reason(), entry.at, dismissals)
+        board.problems.add_wipe(log.source_of(entry), unknown.reason(), entry.at)
       } else {
-        board.report_once(log.source_of(entry), unknown.reason())
+        board.problems.add_name(log.source_of(entry), unknown.reason())
       }
     }
 
     proof meaning.step_is_recorded(was.ledger, board.ledger, board.site(), board.history, entry)
     prove board.has_cards_of(board.history + [entry])
-    prove every id in board.dismissed {
-      was.dismissed.has(id) or (entry.event is :dismissed(named) and named.problem == id)
+    prove every id in board.problems.dismissed {
+      was.problems.dismissed.has(id) or (entry.event is :dismissed(named) and named.problem == id)
     }
 
     board.history = proof_only(board.history + [entry])
@@ -171,41 +169,6 @@ fn Board.recall(edit self, clearance: Clearance) {
   @cards[@latest_cards[clearance.card]].mark_cleared()
 }
 
-fn Board.report_line(edit self, source: Str, reason: Str) {
-  claim every id in @dismissed { (old @dismissed).has(id) }
-
-  problem = Problem.dismissible(source, reason, "", "{source}: {reason}")
-
-  // A dismissal from before this line was for another that had its number, in a log that's gone.
-  if problem.id is some(own) { _ = @dismissed.swap_remove(own) }
-  @problems.push(problem)
-}
-
-// A name is reported at its first line, and not at each of the thousands that may follow.
-fn Board.report_once(edit self, source: Str, reason: Str) {
-  if @reported.add(reason) {
-    @problems.push(Problem.dismissible(source, reason, "", reason))
-  }
-}
-
-// The date tells this wipe from any that had its number in an older log.
-fn Board.report_wipe(
-  edit self,
-  source: Str,
-  reason: Str,
-  at: Moment,
-  dismissals: Map<Text, Moment>,
-) {
-  // Older boards listed only a name's first wipe, and their dismissals still cover that one.
-  by_name = Problem.dismissible(source, reason, "", reason)
-  is_first = @reported.add(reason)
-  if is_first and by_name.id is some(id) and dismissals.get(id) is some(time) and at <= time {
-    return @problems.push(by_name)
-  }
-
-  @problems.push(Problem.dismissible(source, reason, "", "{source}: {reason} at {at}"))
-}
-
 fn dismissal_times(all_logs: [EventLog]) -> Map<Text, Moment> {
   var times = Map<Text, Moment>()
   for log in all_logs {
@@ -231,8 +194,8 @@ fn Board.apply(edit self, entry: Entry, turn: Size?) {
   claim meaning.is_step(old @ledger, @ledger, @site(), entry)
   claim @has_cards_after(old self, entry.event)
   claim if meaning.is_misplaced(@production, entry.event) { fails }
-  claim every id in @dismissed {
-    (old @dismissed).has(id) or (entry.event is :dismissed(named) and named.problem == id)
+  claim every id in @problems.dismissed {
+    (old @problems.dismissed).has(id) or (entry.event is :dismissed(named) and named.problem == id)
   }
 
   at = entry.at
@@ -258,7 +221,7 @@ fn Board.apply(edit self, entry: Entry, turn: Size?) {
     :started(named) => if @queue.start(named.job) is some(drive) { @last_activity[drive] = at }
     :ended(named) => @queue.end(named.job)
     :moved_up(named) => @queue.move_up(named.jobs)
-    :dismissed(named) => @dismissed.add(named.problem)
+    :dismissed(named) => @problems.dismiss(named.problem)
   }
 }
 
@@ -369,15 +332,13 @@ pub fn Board.quiet_time(self, drive: Size, now: Moment) -> Duration {
 }
 
 pub spec fn Board.has_no_open_problems(self) -> Bool {
-  every problem in @problems { problem.id is some(id) and @dismissed.has(id) }
+  every problem in @problems.listed { problem.id is some(id) and @problems.dismissed.has(id) }
 }
 
 pub fn Board.open_problems(self) -> List<Problem> {
   claim result.is_empty() == @has_no_open_problems()
 
-  @problems.filter(problem => not @has_dismissed(problem))
+  @problems.listed.filter(problem => not @has_dismissed(problem))
 }
 
-pub fn Board.has_dismissed(self, problem: Problem) -> Bool {
-  problem.id is some(id) and @dismissed.has(id)
-}
+pub fn Board.has_dismissed(self, problem: Problem) -> Bool { @problems.has_dismissed(problem) }

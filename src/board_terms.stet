@@ -67,11 +67,11 @@ spec fn Board.reports_if_stray(self, all_logs: [EventLog], at: (Size, Size)) -> 
   log = all_logs.get(at.0) else return true
   entry = log.entries.get(at.1) else return true
   not is_stray(entry.event, @production, all_logs)
-    or any problem in @problems { log.is_source(entry, problem.source) }
+    or any problem in @problems.listed { log.is_source(entry, problem.source) }
 }
 
 spec fn Board.reports_faults(self, all_logs: [EventLog]) -> Bool {
   every log in all_logs {
-    every fault in log.faults { @problems.has(fault.1) }
+    every fault in log.faults { @problems.listed.has(fault.1) }
   }
 }

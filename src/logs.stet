@@ -115,7 +115,7 @@ fn EventLog.add_fault(edit self, text: [u8], reason: Str) {
   line_number = @whole_lines + 1
   source = "{@name}:{line_number}"
   excerpt = text.first_items(excerpt_bytes).utf8_lossy()
-  problem = Problem.dismissible(source, reason, excerpt, concat(["{source}:", text]))
+  problem = Problem.dismissible(source, reason, :text(source, text), excerpt)
   @faults.push((line_number, problem))
 }
 
@@ -124,8 +124,9 @@ fn EventLog.add_rejection(edit self, text: [u8], rejection: Rejection) {
   line_number = @whole_lines + 1
   name = rejection.manifest.cut_last('/').1 else rejection.manifest
   reason = "wasn't imported for {rejection.card}: {rejection.reason}"
-  identity = concat(["{@name}:{line_number}:", text])
-  @faults.push((line_number, Problem.dismissible(name, reason, rejection.manifest, identity)))
+  line = "{@name}:{line_number}"
+  problem = Problem.dismissible(name, reason, :text(line, text), rejection.manifest)
+  @faults.push((line_number, problem))
 }
 
 pub fn EventLog.take_notes(edit self) -> List<Note> { replace(edit @notes, []) }

@@ -177,13 +177,12 @@ fn LogHistory.early_problem(self, now: Moment) -> Problem? {
   }
 
   reason = "was dated in the future, so it may be hiding bad news from before {early.until}"
-  identity = "{early.log} was ahead until {early.until} in edition {early.edition}"
-  Problem.dismissible(source, reason, "", identity)
+  Problem.dismissible(source, reason, :early(early.log, early.edition, early.until))
 }
 
 fn LogHistory.vanished_problem(self, log: Str) -> Problem? {
   if @edition == 0 { return none }
   how = if @was_removed { "removed" } else { "rewritten" }
   reason = "was {how}, so bad news may have gone from it"
-  Problem.dismissible(log, reason, "", "{log} reached edition {@edition}")
+  Problem.dismissible(log, reason, :edition(log, @edition))
 }

@@ -32,6 +32,23 @@ test "a saved clearance withdraws a card that would otherwise be waiting" {
   expect status("A1") == "3 A1: WITHDRAWN, 0/1 | RAID"
 }
 
+test "saved dismissals cover early lines and a manifest that was refused" {
+  back_up_a1()
+  save_note(
+    `{"at":"2026-03-14T09:30:00Z","type":"early","log":"fast.jsonl","edition":0,"line":1,`
+      + `"dated":"2026-03-14T09:35:00Z","until":"2026-03-14T09:40:00Z"}`
+  )
+  refusal =
+    `{"at":"2026-03-14T09:30:00Z","type":"refused","manifest":"/m.mhl","card":"B1","reason":"odd"}`
+  io.save("room/refused.jsonl", refusal)
+  expect status("A1") == "3 A1: ON HOLD, 1/1 | RAID, S1 | Problems: 2"
+  log("board", nine + 50m, [
+    dismissed("d55dc9f64e9146bad891b022"),
+    dismissed("77f6f37b17c75711efa38a4e"),
+  ])
+  expect status("A1") == "0 A1: SAFE TO WIPE, 1/1 | RAID, S1"
+}
+
 test "saved dismissals cover a stray loss, a stray wipe, an unreadable line and a removed log" {
   back_up_a1()
   log("crew", nine + 20m, [lost("S9")])
