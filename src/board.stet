@@ -1,18 +1,17 @@
 // Plays the logs' events in order, to find the state of the room.
 part board_terms
 
+import ./audit { Audit, Unknown, reports, reports_faults }
 import ./cards { Card }
-import ./catalog { Catalog }
+import ./catalog
 import ./clearances { Timeline }
 import ./clip_paths { Paths }
-import ./doubts { Doubts }
 import ./events { Event, Inventory }
 import ./jobs { Job, Queue }
 import ./ledger { Clip, Content, Ending, Ledger, Stage }
 import ./logs { Entry, EventLog }
 import ./meaning
 import ./notes { Clearance }
-import ./overtaking { Overtaking }
 import ./owners { Owners }
 import ./problems { Problem, ProblemList }
 import ./production { Holding, Place, Production }
@@ -30,7 +29,7 @@ pub type Board {
   waiting_for: Map<Content, Set<Size>> = Map(),  // uncleared cards, by a clip that each lacks
   places: Map<Text, Place?> = Map(),  // remembers what `production.locate` has said
   last_activity: Map<Size, Moment> = Map(),  // when each drive last started a job or ended a clip
-  problems: ProblemList,
+  problems: ProblemList = ProblemList.new(),
   pub readonly history: ProofOnly<List<Entry>> = proof_only([]),  // the lines that were played
 }
   claim @ledger.required == @production.copies and @ledger.drive_count() == @production.drives.size
@@ -43,9 +42,6 @@ pub type Board {
   claim every position, card in @cards {
     card.is_wiped or @latest_cards.get(card.label) == position
   }
-
-// The name of something that an event is about, and that the board hasn't heard of.
-type Unknown = folder(Text) | drive(Text) | card(Text)
 
 // Logs arrive late and in any order, so the board is always built again from all of them.
 pub fn Board.replay(
@@ -70,7 +66,9 @@ pub fn Board.replay(
   }
 
   // Rule 5: each stray failure or loss is a problem.
-  claim every at in logs.in_order(all_logs) { result.reports_if_stray(all_logs, at) }
+  claim every at in logs.in_order(all_logs) {
+    reports_if_stray(result.problems, production, all_logs, at)
+  }
 
   // Only a line can dismiss a problem.
   claim every id in result.problems.dismissed {
@@ -78,21 +76,13 @@ pub fn Board.replay(
   }
 
   paths = Paths.of(all_logs)
-  var overtaking = Overtaking.new(all_logs, paths)
+  var audit = Audit.new(all_logs, paths)
   var board = Board {
     ledger: Ledger.new(production.copies, production.drives.size, paths),
     production,
     former,
-    problems: ProblemList.new(dismissal_times(all_logs)),
   }
 
-  for done, log in all_logs {
-    invariant board.reports_faults(all_logs[..done])
-
-    board.problems.append(log.problems())
-  }
-
-  var doubts = Doubts.new(Catalog.of(all_logs))
   order = logs.in_order(all_logs)
   job_turns = turns.of(all_logs, order)
   for played, (log_position, position) in order {
@@ -101,9 +91,12 @@ pub fn Board.replay(
     // After each line, the ledger and the cards are what the history so far means.
     invariant meaning.is_recorded_in(board.ledger, board.site(), board.history)
     invariant board.has_cards_of(board.history)
-    invariant board.reports_faults(all_logs)
-    invariant every at in order[..played] { board.reports_if_stray(all_logs, at) }
-    invariant every id in board.problems.dismissed {
+    invariant reports_faults(audit.problems, all_logs)
+    invariant every at in order[..played] {
+      reports_if_stray(audit.problems, board.production, all_logs, at)
+    }
+
+    invariant every id in audit.problems.dismissed {
       any told in board.history { told.event is :dismissed(named) and named.problem == id }
     }
 
@@ -111,38 +104,18 @@ pub fn Board.replay(
     log = all_logs[log_position]
     entry = log.entries[position]
     board.timeline.add(entry)
-    is_bad_news = doubts.is_bad_news(entry.event)
     place = board.place_of_copy(entry.event)
-    if doubts.review(entry.event, is_bad_news, place, board.ledger) is some(reason) {
-      board.problems.add_line(log.source_of(entry), reason)
-    }
-
-    overtaking.overhear(entry, log_position, doubts.catalog)
-    if overtaking.review(entry, log_position, is_bad_news, place, board.production)
-        is some(reason) {
-      board.problems.add_line(log.source_of(entry), reason)
-    }
-
-    // Bad news is reported every time, so that an earlier dismissal can't hide it.
+    audit.review(log, log_position, entry, place, board.ledger, board.production)
     board.apply(entry, job_turns.get((log_position, position))) catch unknown {
-      if is_bad_news {
-        board.problems.add_line(log.source_of(entry), unknown.reason())
-      } else if unknown is :card(_) {
-        board.problems.add_wipe(log.source_of(entry), unknown.reason(), entry.at)
-      } else {
-        board.problems.add_name(log.source_of(entry), unknown.reason())
-      }
+      audit.report_unknown(log, entry, unknown)
     }
 
     proof meaning.step_is_recorded(was.ledger, board.ledger, board.site(), board.history, entry)
     prove board.has_cards_of(board.history + [entry])
-    prove every id in board.problems.dismissed {
-      was.problems.dismissed.has(id) or (entry.event is :dismissed(named) and named.problem == id)
-    }
-
     board.history = proof_only(board.history + [entry])
   }
 
+  board.problems = audit.finish()
   for clearance in called_safe { board.recall(clearance) }
   board.owners = Owners.of(board.cards, all_logs, order, board.places, board.ledger)
 
@@ -169,34 +142,12 @@ fn Board.recall(edit self, clearance: Clearance) {
   @cards[@latest_cards[clearance.card]].mark_cleared()
 }
 
-fn dismissal_times(all_logs: [EventLog]) -> Map<Text, Moment> {
-  var times = Map<Text, Moment>()
-  for log in all_logs {
-    for entry in log.entries {
-      if entry.event is :dismissed(named) { times[named.problem] = entry.at }
-    }
-  }
-
-  times
-}
-
-fn Unknown.reason(self) -> Text {
-  match self {
-    :folder(folder) => "the folder {folder} isn't on any drive in production.json"
-    :drive(drive) => "the drive {drive} isn't in production.json"
-    :card(label) => "the card {label} has no inventory"
-  }
-}
-
 // `turn` is that of the job that the line queues.
 fn Board.apply(edit self, entry: Entry, turn: Size?) {
   claim identical(@site(), (old self).site())
   claim meaning.is_step(old @ledger, @ledger, @site(), entry)
   claim @has_cards_after(old self, entry.event)
   claim if meaning.is_misplaced(@production, entry.event) { fails }
-  claim every id in @problems.dismissed {
-    (old @problems.dismissed).has(id) or (entry.event is :dismissed(named) and named.problem == id)
-  }
 
   at = entry.at
   match entry.event {
@@ -221,7 +172,7 @@ fn Board.apply(edit self, entry: Entry, turn: Size?) {
     :started(named) => if @queue.start(named.job) is some(drive) { @last_activity[drive] = at }
     :ended(named) => @queue.end(named.job)
     :moved_up(named) => @queue.move_up(named.jobs)
-    :dismissed(named) => @problems.dismiss(named.problem)
+    :dismissed(_) => {}  // The audit keeps these.
   }
 }
 

@@ -11,7 +11,7 @@ pub spec fn Board.is_built_from(self, all_logs: [EventLog]) -> Bool {
   opaque
 
   logs.is_history_of(all_logs, @history)
-    and @reports_faults(all_logs)
+    and reports_faults(@problems, all_logs)
     and meaning.is_recorded_in(@ledger, @site(), @history)
     and @clears_what_is_backed_up()
 }
@@ -63,15 +63,13 @@ spec fn is_stray(event: Event, production: Production, all_logs: [EventLog]) -> 
     or (event is :failed(file) and not catalog.is_listed(all_logs, file.clip))
 }
 
-spec fn Board.reports_if_stray(self, all_logs: [EventLog], at: (Size, Size)) -> Bool {
+spec fn reports_if_stray(
+  problems: ProblemList,
+  production: Production,
+  all_logs: [EventLog],
+  at: (Size, Size),
+) -> Bool {
   log = all_logs.get(at.0) else return true
   entry = log.entries.get(at.1) else return true
-  not is_stray(entry.event, @production, all_logs)
-    or any problem in @problems.listed { log.is_source(entry, problem.source) }
-}
-
-spec fn Board.reports_faults(self, all_logs: [EventLog]) -> Bool {
-  every log in all_logs {
-    every fault in log.faults { @problems.listed.has(fault.1) }
-  }
+  not is_stray(entry.event, production, all_logs) or reports(problems, log, entry)
 }
