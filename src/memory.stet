@@ -27,8 +27,12 @@ pub fn Memory.new() -> Memory { Memory {} }
 
 pub fn Memory.take_fresh(edit self) -> List<Note> { replace(edit @fresh, []) }
 
+pub fn Memory.recall_all(edit self, notes: [Note]) {
+  for note in notes { _ = @recall(note) }
+}
+
 // Takes a note from any board, and returns whether it's news.
-pub fn Memory.recall(edit self, note: Note) -> Bool {
+fn Memory.recall(edit self, note: Note) -> Bool {
   match note {
     :seen(sighting) => {
       edit history = @history_of(sighting.log)

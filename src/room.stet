@@ -1,4 +1,6 @@
 // Follows the room's folder, which holds production.json and the logs.
+part room_own_log
+
 import format
 import io
 import ./board { Board }
@@ -7,16 +9,11 @@ import ./events { Event, Line }
 import ./logs { EventLog }
 import ./meaning
 import ./memory { Memory }
+import ./notes { Note }
 import ./problems { Problem }
 import ./production { Production }
 
 const production_file = "production.json"
-
-// The board's own log, which is the only file that it writes.
-const own_log = "board.jsonl"
-
-// The screen is frozen while this board waits for another to finish writing.
-const lock_wait = 200ms
 
 pub type Room {
   folder: Path,
@@ -62,7 +59,8 @@ pub fn read_production(folder: Path) -> Production {
   Production.parse(source)
 }
 
-// Reads whatever has changed, and returns whether the board was built again.
+// Reads whatever has changed, and returns whether the board was built again. The steps have to come
+// in this order.
 pub fn Room.refresh(edit self, now: Moment) -> Bool {
   claim if (old self).is_current() { @is_current() }
   claim result or identical(@board, old @board)
@@ -71,7 +69,8 @@ pub fn Room.refresh(edit self, now: Moment) -> Bool {
 
   // Whatever couldn't be read or saved is a problem.
   claim if read_production failed _
-      or Room.read_log failed _
+      or Room.read_own_log failed _
+      or Room.read_other_log failed _
       or io.list_names failed _
       or not @unsaved.is_empty() {
     not @file_errors.is_empty()
@@ -83,16 +82,32 @@ pub fn Room.refresh(edit self, now: Moment) -> Bool {
     copy @board.production
   }
 
-  // What has been seen is saved before it's shown, so that a kill can't lose it.
-  var has_changed = @refresh_logs(now)
+  // 1. Read the notes, so that no log that's read afterward is older than what they say of it.
+  has_own_log = @has_own_log()
+  var has_changed = has_own_log and @try_reading_own_log()
+
+  // 2. Compare the logs with those notes. A folder that can't be listed may only be away, so then
+  // nothing counts as removed.
+  if @try_listing_logs() is some(names) {
+    @memory.note_removed_logs(names)
+    if not has_own_log and @drop_own_log() { has_changed = true }
+    if @refresh_other_logs(without_own_log(names)) { has_changed = true }
+    for log in @logs { @memory.note_early_lines(log, now) }
+  }
+
+  // 3. Save what has been seen before it's shown, so that a kill can't lose it. The keys are saved
+  // too, and only take effect by being read back.
   @memory.note_drives(current)
-  if @try_saving(now) and @try_reading(own_log) { has_changed = true }
+  if @try_saving(now) and @try_reading_own_log() { has_changed = true }
+
+  // 4. Build the board.
   if current != @board.production { has_changed = true }
   if has_changed {
     @board =
       Board.replay(current, @logs, @memory.clearances.keys(), @memory.former_holdings(current))
   }
 
+  // 5. Save which cards are safe before they're shown. Failing to is a problem, which holds them.
   if @problems(now).is_empty() { @note_safe_cards() }
   if @file_errors.is_empty() { _ = @try_saving(now) }
   has_changed
@@ -107,97 +122,16 @@ fn Room.note_safe_cards(edit self) {
   }
 }
 
-// The next refresh saves the event, and then reads it back like any other line.
-pub fn Room.record(edit self, event: Event, now: Moment) {
-  // The board itself only ever marks a safe card as wiped.
-  proved require if event is :wiped(named) {
-    any card in @board.cards { card.label == named.card and @is_safe(card, now) }
-  }
-
-  claim identical(self, Room { ..old self, unsaved: @unsaved })
-
-  // It has to come after all that the user has seen, even from a clock that's a little fast.
-  var at = now
-  for log in @logs {
-    if log.latest_time() is some(latest) and at <= latest <= now + logs.clock_tolerance {
-      at = latest + 1us
-    }
-  }
-
-  @unsaved.add("{Line { at, event: format.Flat(event) }.to_json()}\n")
-}
-
-fn own_log_in(folder: Path) -> Path { "{folder}/{own_log}" }
-
-pub spec fn is_own_log(path: Path) -> Bool {
-  any folder: Path { identical(path, own_log_in(folder)) }
-}
-
-pub fn Room.save(edit self) {
-  if @unsaved.is_empty() { return }
-  io.append_lines(own_log_in(@folder), @unsaved, wait: lock_wait)
-  @unsaved.clear()
-}
-
-// Saves the keys and the fresh notes, and returns whether it added anything to the board's log.
-fn Room.try_saving(edit self, now: Moment) -> Bool {
+fn Room.try_listing_logs(edit self) -> List<Text>? {
   claim @file_errors.size >= (old @file_errors).size
-  claim @unsaved.is_empty() or not @file_errors.is_empty()
+  claim if io.list_names failed _ { not @file_errors.is_empty() }
 
-  for note in @memory.take_fresh() { @unsaved.add("{note.to_json(now)}\n") }
-  if @unsaved.is_empty() { return false }
-  @save() catch e {
-    reason = "can't be written, and the board is still trying: {e.reason}"
-    @file_errors.push(Problem { source: own_log, reason })
-    return false
-  }
-
-  true
-}
-
-fn Room.refresh_logs(edit self, now: Moment) -> Bool {
-  claim result or identical(@logs, old @logs)
-  claim @file_errors.size >= (old @file_errors).size
-  claim if Room.read_log failed _ or io.list_names failed _ { not @file_errors.is_empty() }
-
-  // The notes are read first, so that no log is older than what they say of it.
-  // Reading it will say what's wrong.
-  has_own_log = io.exists("{@folder}/{own_log}") catch _ { true }
-  var has_changed = has_own_log and @try_reading(own_log)
   listing = io.list_names(@folder) catch e {
-    @file_errors.push(Problem { source: "the folder", reason: "can't be read: {e.reason}" })
-    return has_changed
+    @file_errors.push(unreadable("the folder", e))
+    return none
   }
 
-  names = listing.filter(name => is_log(name))
-  @memory.note_removed_logs(names)
-  removed = @logs
-    .map(log => copy log.name)
-    .filter(name => if name == own_log { not has_own_log } else { not names.has(name) })
-  for name in removed {
-    if name == own_log { @memory.note_own_log_vanished(name, was_removed: true) }
-    @logs.retain(log => log.name != name)
-    @stats.swap_remove(name)
-    has_changed = true
-  }
-
-  for name in names {
-    if name != own_log and @try_reading(name) { has_changed = true }
-  }
-
-  for log in @logs { @memory.note_early_lines(log, now) }
-  has_changed
-}
-
-fn Room.try_reading(edit self, name: Str) -> Bool {
-  claim result or identical(@logs, old @logs)
-  claim @file_errors.size >= (old @file_errors).size
-  claim if Room.read_log failed _ { not @file_errors.is_empty() }
-
-  @read_log(name) catch e {
-    @file_errors.push_unique(Problem { source: name, reason: "can't be read: {e.reason}" })
-    false
-  }
+  listing.filter(name => is_log(name))
 }
 
 // macOS leaves a binary ._NAME beside each file on a shared disk.
@@ -205,30 +139,81 @@ fn is_log(name: Str) -> Bool {
   name.lower_ascii().ends_with(".jsonl") and not name.starts_with(".")
 }
 
+// `names` are those of the other programs' logs that are now in the folder.
+fn Room.refresh_other_logs(edit self, names: [Text]) -> Bool {
+  claim result or identical(@logs, old @logs)
+  claim @file_errors.size >= (old @file_errors).size
+  claim if Room.read_other_log failed _ { not @file_errors.is_empty() }
+
+  removed = without_own_log(@logs.map(log => copy log.name)).filter(name => not names.has(name))
+  var has_changed = false
+  for name in removed {
+    @drop_log(name)
+    has_changed = true
+  }
+
+  for name in names {
+    if @try_reading_other_log(name) { has_changed = true }
+  }
+
+  has_changed
+}
+
+fn Room.try_reading_other_log(edit self, name: Str) -> Bool {
+  claim result or identical(@logs, old @logs)
+  claim @file_errors.size >= (old @file_errors).size
+  claim if Room.read_other_log failed _ { not @file_errors.is_empty() }
+
+  @read_other_log(name) catch e {
+    @file_errors.push_unique(unreadable(name, e))
+    false
+  }
+}
+
 // Returns false if the log is as it was.
-fn Room.read_log(edit self, name: Str) -> Bool {
+fn Room.read_other_log(edit self, name: Str) -> Bool {
   claim (succeeds and result) or identical(@logs, old @logs)
 
   path: Path = "{@folder}/{name}"
-  stat = io.stat(path) else fail io.error(path, :missing)
-  if stat.kind is not :file { fail io.error(path, :not_file) }
-
-  // A note about the board's own log, under any name, would change it and call for another.
-  is_own = name == own_log or @stats.get(own_log) == stat
-  if @stats.get(name) == stat and (is_own or @memory.has_checked(name)) { return false }
+  stat = stat_of_log(path)
+  needs_notes = not @is_same_file_as_own_log(stat)
+  is_due = needs_notes and not @memory.has_checked(name)
+  if @stats.get(name) == stat and not is_due { return false }
 
   source = io.read(path)
-  if not is_own { @memory.note_contents(name, source) }
+  if needs_notes { @memory.note_contents(name, source) }
+  (_, notes) = @update_log(name, stat, source)
+  @memory.recall_all(notes)
+  true
+}
+
+fn stat_of_log(path: Path) -> io.Stat {
+  stat = io.stat(path) else fail io.error(path, :missing)
+  if stat.kind is not :file { fail io.error(path, :not_file) }
+  stat
+}
+
+// Returns whether the log has only grown, and the notes that it has gained.
+fn Room.update_log(
+  edit self,
+  name: Str,
+  stat: io.Stat,
+  take source: List<u8>,
+) -> (Bool, List<Note>) {
   position = @logs.partition_point(log => log.name < name)
   if not @stats.has(name) { @logs.insert(position, EventLog.new(name)) }
   @stats[name] = stat
   has_only_grown = @logs[position].update(source)
-  if name == own_log and not has_only_grown {
-    @memory.note_own_log_vanished(name, was_removed: false)
-  }
+  (has_only_grown, @logs[position].take_notes())
+}
 
-  for note in @logs[position].take_notes() { _ = @memory.recall(note) }
-  true
+fn Room.drop_log(edit self, name: Str) {
+  @logs.retain(log => log.name != name)
+  @stats.swap_remove(name)
+}
+
+fn unreadable(source: Str, error: io.Error) -> Problem {
+  Problem { source, reason: "can't be read: {error.reason}" }
 }
 
 pub fn Room.problems(self, now: Moment) -> List<Problem> {
