@@ -36,8 +36,8 @@ These are the rules that neither SPEC.md nor README.md gives.
 - Identities, fingerprints, labels and drive names are compared exactly, including case. But two
   drives can't have names that differ only in case.
 - Extra slashes and `.` are ignored in a folder and in a manifest's path. In a path, `..` leads to
-  the folder above. Case goes by Unicode's full folding, so `ß` is `ss`. One drive may list a folder
-  in several spellings.
+  the folder above. Case goes by Unicode's full folding, so `ß` is `ss`. One drive may list a
+  folder in several spellings.
 - A check counts even if no `copied` line came before it, and even if it came before the inventory.
 - Writing a copy again makes it unchecked, even if a manifest writes it under another name. A copy
   in which another label's check finds other content is shown as BAD.
@@ -71,9 +71,6 @@ These are the rules that neither SPEC.md nor README.md gives.
 - Between logs, a failure or a loss wins a tie in time. It's a problem if a log's own order puts its
   `copied` or `found` after another's bad news that's no earlier, or its check after another's later
   `copied` or `found`. That goes for a manifest's line about the same file under any name.
-- A failure that's dated before a repair is taken as repaired, so a clock that's always slow, or
-  under a minute fast, can leave a card safe.
-- Files whose names begin with a dot aren't read.
 - Bad news is a `failed`, a `lost`, or a check that fits no listed clip with its identity. If no
   clip has that identity, the check is compared with any that has it as a file name, or in another
   case. Any other check of a clip that no inventory lists holds nothing, since that may be late.
@@ -106,11 +103,9 @@ These are the rules that neither SPEC.md nor README.md gives.
   repeats an element that the board reads. Two paths are only a repeat if they're exactly the same.
   Each such refusal is its own problem, with its own log.
 - A clip is an imported one if any import names its identity. Its copy in a folder is then the file
-  at its path there, even if only a job's log has checked it. If a label with a slash gives one
-  identity two paths in one folder, only one of those files is followed.
+  at its path there, even if only a job's log has checked it.
 - A copy's folder is found with links followed, so production.json has to list real folders. A
-  manifest from a folder on no drive is imported, and still spoils the files that it reaches. A
-  manifest won't open through a link that leads out of the room's own folder.
+  manifest from a folder on no drive is imported, and still spoils the files that it reaches.
 - A repeat has the same bytes, command, label and folder, whatever `hash` now is. It's refused if
   its log no longer begins with the `imported` line.
 
@@ -120,12 +115,9 @@ These are the rules that neither SPEC.md nor README.md gives.
 - It waits 0.2 s for another's turn at `board.jsonl`, and doesn't try again.
 - Drives' names have their control characters printed as spaces too. Those include Unicode's line
   and paragraph separators and its direction marks. CR LF is two characters, and so two spaces.
-- A safe card gives 0 even if its record can't be written. Standard error then says so.
 - A blank label is one that no card has. The number of problems is the whole room's.
 
 ### Estimates and suggestions
-- The board runs no job. Taking a suggestion reorders its queue and records that, for whoever starts
-  the jobs to follow.
 - Each drive is expected to take its jobs one at a time, starting now, at its listed speed, and
   every check to pass. A job skips clips that don't need it, going by the lines that name its own
   folder.
@@ -136,8 +128,8 @@ These are the rules that neither SPEC.md nor README.md gives.
   contradict each other, one of the checks goes first.
 - A running job counts down through one clip, and then waits for its log. Estimates are worked out
   at each change and every 5 seconds, and are rounded up to a minute.
-- A card is released at the end of the job that clears it. A job is for its label's latest card, and
-  isn't expected to help or spoil another card's clip that has the same identity.
+- A card is released at the end of the job that clears it. A job isn't expected to help or spoil
+  another card's clip that has the same identity.
 - The suggestion is for the quickest card that would gain at least a minute by going right after the
   quicker ones. It never delays a card that's due by the time it promises, or the repair of a wiped
   card's backups, even one with too few jobs. A rush may delay any.

@@ -25,10 +25,11 @@ def running_board(room):
 
 
 def wait_for(terminal, text, seconds):
-    """Reads until the board draws this text, and prints how long that took."""
+    """Reads until the board draws this text, prints how long that took, and returns what it read."""
     start, output = time.monotonic(), b""
     while text.encode() not in output:
         left = start + seconds - time.monotonic()
         assert left > 0 and select.select([terminal], [], [], left)[0], f"no {text!r} in {output!r}"
         output += os.read(terminal, 65536)
     print(f"{text}: {time.monotonic() - start:.2f} s")
+    return output.decode(errors="replace")
